@@ -1,0 +1,29 @@
+# Notes
+
+## Open questions about the spec
+SPEC.md is a short brief. Each of these is a matter of town policy, with the answer used for now.
+
+1. **May a phase that's larger than its reserve use it?** Yes, if what's left of the reserve covers
+   at least half of the phase. Unreserved permits make up the rest. With no top-up, a phase of 12
+   could never use a reserve of 10. With no limit on it, one leftover reserved permit would put a
+   large, low-scoring project ahead of everyone.
+2. **Who is eligible for a reserve?** The planner says so, for a whole application. A mixed-income
+   project is either affordable or not, and nothing stops one builder from filing several lots.
+3. **Is sewer capacity yearly?** Yes. A year's figure is the new flow that its awards may add.
+   Neither unused flow nor unused permits carry over.
+4. **Who may have a commitment?** Only a project that already has a phase granted. One that can't
+   start this year gets waiting credit instead. Credit raises its rank but holds no room for it, so
+   a very large first phase can keep losing to commitments and reserves.
+5. **What if a limit is lowered below what was already promised?** If the promises exceed a year's
+   cap or sewer capacity, the round is refused, since only the town can choose whose to break. If
+   they only exceed the future share, or cut into a reserve, they stand.
+
+## Rules that must always hold
+1. No year's awards exceed its permit cap or its sewer capacity.
+2. A phase is granted whole, and never for an earlier year than the phase it depends on.
+3. Reserved permits open to other projects only after every eligible applicant has been considered.
+   So a future year's reserves never open.
+4. A round never commits a future year beyond the share that the town allows.
+5. A promise is kept: a phase that has been granted keeps its year.
+6. Nobody is left waiting while this year still has room for their next phase.
+7. A project that's passed over keeps its application and gains waiting credit.

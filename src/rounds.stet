@@ -1,0 +1,140 @@
+// What the planner enters for one yearly round, and the checks that it has to pass.
+import json { Json }
+import unicode
+
+pub type Year = Int where 1 <= it <= 9999
+pub type Count = Int where it >= 0, "can't be negative"
+pub type Homes = Int where it >= 1, "must be at least 1"
+pub type Percent = Int where 0 <= it <= 100
+
+// Says which reserve an application may use. A general one may use neither.
+pub type Category = general | affordable | single_lot
+
+// The smallest part of a project that's worth building. Phases are numbered from 1.
+pub data Phase {
+  homes: Homes,
+  sewer: Count,           // the whole phase's demand, in the same unit as the limits
+  after: Count? = none,   // the phase it depends on, or 0 for none. By default, the one before it
+  granted: Year? = none,  // the year that its permits are for
+}
+
+pub data Application {
+  name: Text,
+  category: Category = :general,
+  score: Count,
+  credit: Count = 0,  // points earned by being passed over
+  phases: List<Phase>,
+}
+
+// What one year may give out. The reserves are part of `permits`.
+pub data Limits {
+  year: Year,
+  permits: Count,
+  sewer: Count,
+  affordable_reserve: Count = 0,
+  single_lot_reserve: Count = 0,
+}
+
+pub data Round {
+  year: Year,
+  future_percent: Percent,          // how much of a future year may be committed
+  waiting_credit: Count,            // the points that a project gains when it's passed over
+  limits: List<Limits>,             // for `year`, and then each future year that may be committed
+  applications: List<Application>,  // in the order they were filed, which breaks ties
+}
+
+Round is Json
+
+pub type Problem =
+  | missing_limits(year: Int)
+  | reserves_exceed_cap(year: Year)
+  | application(name: Text, Flaw)
+
+// What can be wrong with one application.
+pub type Flaw =
+  | blank_name
+  | repeated_name
+  | no_phases
+  | not_one_home
+  | too_many_points
+  | bad_dependency(phase: Int)
+  | granted_early(phase: Int)
+  | granted_beyond_limits(phase: Int)
+
+Problem is Shown {
+  fn text(self) -> Text {
+    match self {
+      :missing_limits(year) =>
+        "expected limits for {year}: list them year by year, from the round's year"
+      :reserves_exceed_cap(year) => "the reserves for {year} add up to more than its permits"
+      :application(name, flaw) => "application \"{name}\": {describe(flaw)}"
+    }
+  }
+}
+
+fn describe(flaw: Flaw) -> Text {
+  match flaw {
+    :blank_name => "its name is blank"
+    :repeated_name => "another application has the same name"
+    :no_phases => "it has no phases"
+    :not_one_home => "a single lot must be one phase of one home"
+    :too_many_points => "its score and credit are too large to add up"
+    :bad_dependency(phase) => "phase {phase} can only depend on a phase that's listed before it"
+    :granted_early(phase) => "phase {phase} is granted ahead of the phase it depends on"
+    :granted_beyond_limits(phase) => "phase {phase} is granted for a year that has no limits"
+  }
+}
+
+// Returns the number of the phase that `phases[at]` depends on, or 0 if it stands alone.
+pub fn dependency(phases: [Phase], at: Size) -> Count {
+  require at < phases.size
+
+  phases[at].after else at
+}
+
+// Whether what `phases[at]` depends on has been granted for `year` or earlier.
+pub fn is_ready(phases: [Phase], at: Size, year: Year) -> Bool {
+  require at < phases.size
+
+  number = dependency(phases, at)
+  number == 0 or (number <= at and phases[number - 1].granted is some(granted) and granted <= year)
+}
+
+// Fails with the first mistake in the round.
+pub fn Round.validate(self) fails Problem {
+  if @limits.is_empty() { fail :missing_limits(@year) }
+  for at, limits in @limits {
+    if limits.year != @year + at { fail :missing_limits(@year + at) }
+    if limits.affordable_reserve > limits.permits - limits.single_lot_reserve {
+      fail :reserves_exceed_cap(limits.year)
+    }
+  }
+
+  last_year = @limits[@limits.size - 1].year
+  var names = Set<Text>()
+  for application in @applications {
+    name = application.name
+    key = unicode.name_key(name)
+    if key.is_empty() { fail :application(name, :blank_name) }
+    if not names.add(key) { fail :application(name, :repeated_name) }
+    if application.flaw(@waiting_credit, last_year) is some(flaw) { fail :application(name, flaw) }
+  }
+}
+
+fn Application.flaw(self, waiting_credit: Count, last_year: Year) -> Flaw? {
+  if @phases.is_empty() { return :no_phases }
+  if @category is :single_lot and (@phases.size > 1 or @phases[0].homes > 1) {
+    return :not_one_home
+  }
+
+  if @score.checked_add(@credit)?.checked_add(waiting_credit) is none { return :too_many_points }
+
+  for at, phase in @phases {
+    if dependency(@phases, at) > at { return :bad_dependency(at + 1) }
+    year = phase.granted else continue
+    if year > last_year { return :granted_beyond_limits(at + 1) }
+    if not is_ready(@phases, at, year) { return :granted_early(at + 1) }
+  }
+
+  none
+}

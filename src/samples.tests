@@ -1,0 +1,44 @@
+// Short ways to write rounds in tests.
+import ./rounds { Application, Category, Count, Homes, Limits, Phase, Round, Year }
+
+// A phase whose homes need 10 units of sewer each.
+pub fn phase(homes: Homes, after: Count? = none, granted: Year? = none) -> Phase {
+  Phase { homes, sewer: homes * 10, after, granted }
+}
+
+pub fn project(
+  name: Str,
+  score: Count,
+  phases: [Phase],
+  category: Category = :general,
+) -> Application {
+  Application { name, category, score, phases: copy phases }
+}
+
+pub fn lot(name: Str, score: Count) -> Application { project(name, score, [phase(1)], :single_lot) }
+
+// A round for 2027, in which every year has the same limits.
+pub fn town(
+  applications: [Application],
+  permits: Count = 20,
+  sewer: Count = 1000,
+  affordable: Count = 0,
+  single_lots: Count = 0,
+  years: Size = 1,
+) -> Round {
+  limits = List.filled_by(years, at => Limits {
+    year: 2027 + at,
+    permits,
+    sewer,
+    affordable_reserve: affordable,
+    single_lot_reserve: single_lots,
+  })
+
+  Round {
+    year: 2027,
+    future_percent: 50,
+    waiting_credit: 5,
+    limits,
+    applications: copy applications,
+  }
+}

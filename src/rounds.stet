@@ -48,6 +48,7 @@ Round is Json
 pub type Problem =
   | missing_limits(year: Int)
   | reserves_exceed_cap(year: Year)
+  | overcommitted(year: Year)
   | application(name: Text, Flaw)
 
 // What can be wrong with one application.
@@ -67,6 +68,8 @@ Problem is Shown {
       :missing_limits(year) =>
         "expected limits for {year}: list them year by year, from the round's year"
       :reserves_exceed_cap(year) => "the reserves for {year} add up to more than its permits"
+      :overcommitted(year) =>
+        "the phases already granted for {year} need more permits or sewer than it has"
       :application(name, flaw) => "application \"{name}\": {describe(flaw)}"
     }
   }

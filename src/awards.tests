@@ -1,4 +1,4 @@
-import ./samples { phase, project, town }
+import ./samples { lot, phase, project, town }
 
 // The year that each phase gets, application by application, or "-" if it waits.
 fn outcome(round: Round) -> Text {
@@ -49,4 +49,45 @@ test "a round is refused if its promises already exceed a limit" {
   promised = project("A", 1, [phase(15, granted: 2027)])
   expect award(town([promised], permits: 14)) fails :overcommitted(2027)
   expect award(town([promised], sewer: 149)) fails :overcommitted(2027)
+}
+
+fn affordable(score: Count, phases: [Phase]) -> Application {
+  project("Affordable {score}", score, phases, :affordable)
+}
+
+test "eligible applicants get their reserves ahead of a better score" {
+  applications = [project("Top", 99, [phase(20)]), affordable(1, [phase(6)]), lot("Lot", 0)]
+  expect outcome(town(applications, affordable: 6, single_lots: 1)) == "-, 2027, 2027"
+  expect outcome(town(applications)) == "2027, -, -"
+}
+
+test "a reserve isn't left without sewer" {
+  applications = [project("Top", 99, [phase(10)]), lot("Lot", 0)]
+  expect outcome(town(applications, sewer: 100, single_lots: 1)) == "-, 2027"
+}
+
+test "unused reserves open to the best score, even if it needs them to fit" {
+  applications = [project("Top", 99, [phase(19)]), project("Small", 50, [phase(5)]), lot("Lot", 0)]
+  expect outcome(town(applications, affordable: 6, single_lots: 4)) == "2027, -, 2027"
+}
+
+test "once a reserve is used up, its applicants compete by score" {
+  applications = [lot("A", 1), lot("B", 2), lot("C", 3), project("General", 9, [phase(18)])]
+  expect outcome(town(applications, single_lots: 1)) == "-, 2027, 2027, 2027"
+}
+
+test "a phase may top up its reserve if that covers at least half of it" {
+  top = project("Top", 99, [phase(15)])
+  expect outcome(town([top, affordable(1, [phase(12)])], affordable: 6)) == "-, 2027"
+  expect outcome(town([top, affordable(1, [phase(13)])], affordable: 6)) == "2027, -"
+}
+
+test "a top-up never takes the other reserve" {
+  applications = [affordable(99, [phase(20)]), lot("Lot", 0)]
+  expect outcome(town(applications, affordable: 19, single_lots: 1)) == "-, 2027"
+}
+
+test "promises that cut into the reserves don't open what's left of them early" {
+  promised = project("Promised", 99, [phase(17, granted: 2027), phase(3)])
+  expect outcome(town([promised, lot("Lot", 0)], affordable: 5, single_lots: 5)) == "2027 -, 2027"
 }

@@ -1,11 +1,13 @@
 // Decides which phases are granted, and for which year.
 import ./ledgers { Ledger }
-import ./rounds { Application, Category, Count, Phase, Problem, Round, is_ready }
+import ./rounds { Application, Category, Count, Percent, Phase, Problem, Round, is_ready }
 
 // Each stage goes through all the applications, best first.
 type Stage =
   | reserved  // Eligible applicants draw on their reserves, and have first call on the sewer.
   | open      // Whatever is left, reserved or not, is open to everyone.
+  // Projects that have started share part of a later year. Its reserves stay shut.
+  | future(Percent)
 
 pub fn points(application: Application) -> Count { application.score + application.credit }
 
@@ -27,6 +29,11 @@ pub fn award(round: Round) -> Round fails Problem {
   run_stage(:reserved, order, edit applications, edit ledger)
   run_stage(:open, order, edit applications, edit ledger)
 
+  for limits in round.limits[1..] {
+    ledger = Ledger.of(limits, applications)
+    run_stage(:future(round.future_percent), order, edit applications, edit ledger)
+  }
+
   Round { ..round, applications }
 }
 
@@ -42,6 +49,8 @@ fn run_stage(
 // Grants each waiting phase that's ready and fits. One pass is enough, because a phase is listed
 // after the one it depends on.
 fn consider(stage: Stage, edit application: Application, edit ledger: Ledger) {
+  if stage is :future(_) and not application.has_started() { return }
+
   year = ledger.limits.year
   for at in 0..application.phases.size {
     phase = application.phases[at]
@@ -59,5 +68,7 @@ fn fits(stage: Stage, ledger: Ledger, category: Category, phase: Phase) -> Bool 
     :reserved => phase.homes.ceil_div(2) <= ledger.reserve_left(category)
       and ledger.spares_reserves(category, phase)
     :open => true
+    :future(percent) =>
+      ledger.stays_within(percent, phase) and ledger.spares_reserves(category, phase)
   }
 }

@@ -1,3 +1,4 @@
+import ./rounds { Homes }
 import ./samples { lot, phase, project, town }
 
 // The year that each phase gets, application by application, or "-" if it waits.
@@ -90,4 +91,46 @@ test "a top-up never takes the other reserve" {
 test "promises that cut into the reserves don't open what's left of them early" {
   promised = project("Promised", 99, [phase(17, granted: 2027), phase(3)])
   expect outcome(town([promised, lot("Lot", 0)], affordable: 5, single_lots: 5)) == "2027 -, 2027"
+}
+
+test "later phases are committed to the earliest year whose share has room" {
+  phases = [phase(20), phase(6), phase(4), phase(1), phase(11), phase(1)]
+  expect outcome(town([project("A", 1, phases)], years: 4)) == "2027 2028 2028 2029 - -"
+}
+
+test "the share rounds down, and covers sewer too" {
+  applications = [project("A", 1, [phase(20), phase(11)])]
+  expect outcome(town(applications, permits: 22, sewer: 220, years: 2)) == "2027 2028"
+  expect outcome(town(applications, permits: 21, sewer: 220, years: 2)) == "2027 -"
+  expect outcome(town(applications, permits: 22, sewer: 219, years: 2)) == "2027 -"
+}
+
+test "earlier promises count toward the share, and stand even if they exceed it" {
+  started = project("Started", 9, [phase(20), phase(2)])
+  for (homes, expected) in [(8, "2027 2028, 2028"), (9, "2027 -, 2028"), (20, "2027 -, 2028")] {
+    promised = project("Promised", 1, [phase(Homes(homes), granted: 2028)])
+    expect outcome(town([started, promised], years: 2)) == expected
+  }
+
+  too_many = project("Promised", 1, [phase(21, granted: 2028)])
+  expect award(town([too_many], years: 2)) fails :overcommitted(2028)
+}
+
+test "a project that can't start gets no commitment" {
+  applications = [project("Top", 9, [phase(20)]), project("Next", 8, [phase(1)])]
+  expect outcome(town(applications, years: 2)) == "2027, -"
+}
+
+test "a future year's reserve is only for those who are eligible" {
+  phases = [phase(20), phase(5)]
+  expect outcome(town([project("A", 1, phases)], affordable: 15, years: 2)) == "2027 2028"
+  expect outcome(town([project("A", 1, phases)], affordable: 16, years: 2)) == "2027 -"
+  expect outcome(town([affordable(1, phases)], affordable: 16, years: 2)) == "2027 2028"
+}
+
+test "the largest numbers don't overflow" {
+  huge = Int.max_value()
+  phases = [huge, huge / 2, 1].map(homes => Phase { homes: Homes(homes), sewer: Count(homes) })
+  round = town([affordable(huge - 5, phases)], huge, huge, affordable: huge, years: 2)
+  expect outcome(round) == "2027 2028 -"
 }

@@ -1,5 +1,5 @@
 // Counts what one year has given out.
-import ./rounds { Application, Category, Count, Limits, Phase, Problem }
+import ./rounds { Application, Category, Count, Limits, Percent, Phase, Problem }
 
 pub type Ledger {
   pub readonly limits: Limits,
@@ -46,6 +46,15 @@ pub fn Ledger.spares_reserves(self, category: Category, phase: Phase) -> Bool {
   unreserved = @free_permits() - @reserve_left(:affordable) - @reserve_left(:single_lot)
   phase.homes - @reserve_left(category) <= max(unreserved, 0)
 }
+
+// Whether the year would still be within `percent` of both its limits, with this phase added.
+pub fn Ledger.stays_within(self, percent: Percent, phase: Phase) -> Bool {
+  phase.homes <= share(@limits.permits, percent) - @permits_used
+    and phase.sewer <= share(@limits.sewer, percent) - @sewer_used
+}
+
+// Rounds down.
+fn share(whole: Count, percent: Percent) -> Count { Count(i128(whole) * percent / 100) }
 
 pub fn Ledger.record(edit self, category: Category, phase: Phase) {
   require @has_room(phase)

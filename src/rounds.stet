@@ -103,6 +103,8 @@ pub fn is_ready(phases: [Phase], at: Size, year: Year) -> Bool {
   number == 0 or (number <= at and phases[number - 1].granted is some(granted) and granted <= year)
 }
 
+pub fn Application.has_started(self) -> Bool { @phases.any(phase => phase.granted is not none) }
+
 // Fails with the first mistake in the round.
 pub fn Round.validate(self) fails Problem {
   if @limits.is_empty() { fail :missing_limits(@year) }

@@ -49,6 +49,7 @@ pub type Problem =
   | missing_limits(year: Int)
   | reserves_exceed_cap(year: Year)
   | overcommitted(year: Year)
+  | no_next_year
   | application(name: Text, Flaw)
 
 // What can be wrong with one application.
@@ -70,6 +71,7 @@ Problem is Shown {
       :reserves_exceed_cap(year) => "the reserves for {year} add up to more than its permits"
       :overcommitted(year) =>
         "the phases already granted for {year} need more permits or sewer than it has"
+      :no_next_year => "no round can follow the year 9999"
       :application(name, flaw) => "application \"{name}\": {describe(flaw)}"
     }
   }

@@ -1,0 +1,50 @@
+import ./rounds { Limits }
+import ./samples { phase, project, town }
+
+test "finished projects leave, promises stay, and a project that's passed over gains credit" {
+  round = town(
+    [
+      project("Finished", 9, [phase(10)]),
+      project("Passed over", 7, [phase(10)]),
+      project("Promised", 8, [phase(10), phase(10)]),
+    ],
+    years: 2,
+  )
+
+  expect next_round(round) == Round {
+    ..round,
+    year: 2028,
+    limits: [round.limits[1]],
+    applications: [
+      Application { ..project("Passed over", 7, [phase(10)]), credit: 5 },
+      project("Promised", 8, [phase(10, granted: 2027), phase(10, granted: 2028)]),
+    ],
+  }
+}
+
+test "credit is spent by permits for this year or later, and is earned again after that" {
+  for (year, credit) in [(2026, 20), (2027, 0), (2028, 0)] {
+    phases = [phase(1, granted: Year(year)), phase(99)]
+    round = town([Application { ..project("A", 1, phases), credit: 15 }], years: 2)
+    expect next_round(round).applications[0].credit == credit
+  }
+}
+
+test "a project that keeps waiting overtakes better newcomers in the end" {
+  var round = town([project("Patient", 80, [phase(20)])], years: 4)
+  for _ in 0..3 {
+    round.applications.push(project("Newcomer", 94, [phase(20)]))
+    round = next_round(round)
+    expect round.applications.map(application => application.name) == ["Patient"]
+  }
+
+  round.applications.push(project("Newcomer", 94, [phase(20)]))
+  expect next_round(round).applications.map(application => application.name) == ["Newcomer"]
+}
+
+test "the next year's limits are never made up" {
+  expect next_round(next_round(town([]))) fails :missing_limits(2028)
+
+  last = Round { ..town([]), year: 9999, limits: [Limits { year: 9999, permits: 1, sewer: 1 }] }
+  expect next_round(last) fails :no_next_year
+}

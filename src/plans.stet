@@ -1,0 +1,113 @@
+// Lays out a round's result: its awards, the schedule, the capacity still free and who is waiting.
+import json { Json }
+import ./awards
+import ./carryover
+import ./ledgers { Ledger }
+import ./rounds { Application, Category, Count, Homes, Limits, Problem, Round, Year }
+
+pub data Plan {
+  year: Year,
+  schedule: List<YearPlan>,  // this year's awards, and then each future year's commitments
+  waiting: List<Waiting>,    // best first
+}
+
+pub data YearPlan {
+  limits: Limits,
+  grants: List<Grant>,  // best first
+  free_permits: Count,
+  free_sewer: Count,
+}
+
+pub data Grant {
+  project: Text,
+  category: Category,
+  phase: Count,
+  homes: Homes,
+  sewer: Count,
+  is_new: Bool,  // false if an earlier round promised it
+}
+
+// A project with phases that have no year yet.
+pub data Waiting {
+  project: Text,
+  points: Count,       // its score and credit in this round
+  next_credit: Count,  // the credit that it takes into the next round
+  phases: List<WaitingPhase>,
+}
+
+pub data WaitingPhase { phase: Count, homes: Homes, sewer: Count, reason: Reason }
+
+// Why a phase wasn't granted for this year. If several apply, it's the first.
+pub table Reason | text: Str {
+  dependency     | "needs an earlier phase"
+  over_cap       | "larger than the year's cap"
+  over_sewer     | "larger than the year's sewer capacity"
+  permits        | "too few permits left"
+  sewer          | "too little sewer left"
+}
+
+Plan is Json
+
+// Decides the round, and lays out the result.
+pub fn plan(round: Round) -> Plan fails Problem {
+  decided = awards.award(round).applications
+  order = awards.ranking(decided)
+
+  var schedule = List<YearPlan>()
+  for limits in round.limits {
+    ledger = Ledger.of(limits, decided)
+    schedule.push(YearPlan {
+      limits,
+      grants: order.flat_map(at => grants_for(limits.year, round.applications[at], decided[at])),
+      free_permits: ledger.free_permits(),
+      free_sewer: ledger.free_sewer(),
+    })
+  }
+
+  waiting = order.filter_map(at => waiting_for(decided[at], schedule[0], round.waiting_credit))
+  Plan { year: round.year, schedule, waiting }
+}
+
+fn grants_for(year: Year, entered: Application, decided: Application) -> List<Grant> {
+  var grants = List<Grant>()
+  for at, phase in decided.phases {
+    if phase.granted != year { continue }
+    grants.push(Grant {
+      project: decided.name,
+      category: decided.category,
+      phase: at + 1,
+      homes: phase.homes,
+      sewer: phase.sewer,
+      is_new: entered.phases[at].granted is none,
+    })
+  }
+
+  grants
+}
+
+fn waiting_for(decided: Application, this_year: YearPlan, waiting_credit: Count) -> Waiting? {
+  var phases = List<WaitingPhase>()
+  for at, phase in decided.phases {
+    if phase.granted is not none { continue }
+    reason = reason_for(decided, at, this_year)
+    phases.push(WaitingPhase { phase: at + 1, homes: phase.homes, sewer: phase.sewer, reason })
+  }
+
+  if phases.is_empty() { return none }
+  Waiting {
+    project: decided.name,
+    points: awards.points(decided),
+    next_credit: carryover.credit_after(decided, this_year.limits.year, waiting_credit),
+    phases,
+  }
+}
+
+fn reason_for(decided: Application, at: Size, this_year: YearPlan) -> Reason {
+  phase = decided.phases[at]
+  if not rounds.is_ready(decided.phases, at, this_year.limits.year) { return :dependency }
+  if phase.homes > this_year.limits.permits { return :over_cap }
+  if phase.sewer > this_year.limits.sewer { return :over_sewer }
+  if phase.homes > this_year.free_permits { return :permits }
+  if phase.sewer > this_year.free_sewer { return :sewer }
+  panic("a phase that's ready and fits is never left waiting")
+}

@@ -1,0 +1,58 @@
+import ./rounds { Phase }
+import ./samples { lot, phase, project, town }
+
+test "the schedule lists each year's grants, best first, and what's still free" {
+  round = town(
+    [
+      lot("Lot", 1),
+      project("Oak", 9, [phase(3, granted: 2026), phase(12, granted: 2027), phase(9)]),
+    ],
+    years: 3,
+  )
+
+  oak = Grant { project: "Oak", category: :general, phase: 2, homes: 12, sewer: 120, is_new: false }
+  one = Grant { project: "Lot", category: :single_lot, phase: 1, homes: 1, sewer: 10, is_new: true }
+  later = Grant { ..oak, phase: 3, homes: 9, sewer: 90, is_new: true }
+  expect plan(round) == Plan {
+    year: 2027,
+    schedule: [
+      YearPlan { limits: round.limits[0], grants: [oak, one], free_permits: 7, free_sewer: 870 },
+      YearPlan { limits: round.limits[1], grants: [later], free_permits: 11, free_sewer: 910 },
+      YearPlan { limits: round.limits[2], grants: [], free_permits: 20, free_sewer: 1000 },
+    ],
+    waiting: [],
+  }
+}
+
+test "those who wait are listed best first, with their next credit" {
+  late = Application { ..project("Late", 1, [phase(6)]), credit: 3 }
+  waiting = plan(town([late, project("Partly", 9, [phase(15), phase(7)])])).waiting
+  expect waiting == [
+    Waiting {
+      project: "Partly",
+      points: 9,
+      next_credit: 0,
+      phases: [WaitingPhase { phase: 2, homes: 7, sewer: 70, reason: :permits }],
+    },
+    Waiting {
+      project: "Late",
+      points: 4,
+      next_credit: 8,
+      phases: [WaitingPhase { phase: 1, homes: 6, sewer: 60, reason: :permits }],
+    },
+  ]
+}
+
+test "each waiting phase has its reason" {
+  phases = [
+    phase(15),
+    phase(21),
+    phase(1),
+    Phase { homes: 1, sewer: 1001, after: 0 },
+    phase(20, after: 0),
+    Phase { homes: 5, sewer: 1000, after: 0 },
+  ]
+
+  expect plan(town([project("A", 1, phases)])).waiting[0].phases.map(it => it.reason)
+    == [:over_cap, :dependency, :over_sewer, :permits, :sewer]
+}

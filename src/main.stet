@@ -5,16 +5,22 @@ import json
 import system
 import ./carryover
 import ./plans
+import ./report
 import ./rounds { Round }
 
 // Awards a town's yearly housing permits. FILE holds the round as JSON, and - is standard input.
 data Options { command: Command }
 
 type Command =
-  | plan(file: cli.FileOrDash)  // print the awards, the schedule and the free capacity
+  | plan(file: cli.FileOrDash, Style)  // print the awards, the schedule and the free capacity
   | next(file: cli.FileOrDash)  // print next year's round, with promises and credit carried over
 
+data Style {
+  json: Bool,  // print JSON in place of tables
+}
+
 Options is cli.Cli { command as "COMMAND" }
+Style is cli.Cli
 
 // A misspelled field is refused, since skipping it could drop a reserve or a promise.
 fn read_round(file: cli.FileOrDash) -> Round {
@@ -23,7 +29,10 @@ fn read_round(file: cli.FileOrDash) -> Round {
 
 fn run(command: Command) -> Text {
   match command {
-    :plan(file) => json.pretty(json.encode(plans.plan(read_round(file))))
+    :plan(file, style) => {
+      plan = plans.plan(read_round(file))
+      if style.json { json.pretty(json.encode(plan)) } else { report.text(plan) }
+    }
     :next(file) => json.pretty(json.encode(carryover.next_round(read_round(file))))
   }
 }

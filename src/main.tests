@@ -2,6 +2,7 @@
 import server/scenarios { CommandResult, run_command }
 
 const demo: [u8] = embed "../demo/2027.json"
+const demo_report: [u8] = embed "../test/2027.out"
 
 fn with_tool(scene: fn()) { scenarios.run(main, autostart: false, scene) }
 
@@ -11,9 +12,16 @@ fn refusal(message: Str) -> CommandResult {
   CommandResult { exit_code: 1, stderr: "permits: {message}\n" }
 }
 
-test "plan prints the library's plan" with scenarios {
+test "plan prints tables" with scenarios {
   with_tool(() => {
-    run = run_command("plan -", input: demo_text())
+    expect run_command("plan -", input: demo_text())
+      == CommandResult { stdout: demo_report.utf8_lossy() }
+  })
+}
+
+test "plan --json prints the library's plan" with scenarios {
+  with_tool(() => {
+    run = run_command("plan - --json", input: demo_text())
     expect run.exit_code == 0
     expect json.decode_strict<plans.Plan>(run.stdout) == plans.plan(json.decode<Round>(demo))
   })
@@ -22,7 +30,7 @@ test "plan prints the library's plan" with scenarios {
 test "what next prints can be read as the following round" with scenarios {
   with_tool(() => {
     next = run_command("next -", input: demo_text()).stdout
-    plan = json.decode<plans.Plan>(run_command("plan -", input: next).stdout)
+    plan = json.decode<plans.Plan>(run_command("plan - --json", input: next).stdout)
     expect plan.year == 2028
     expect plan.schedule[0].grants.map(grant => "{grant.project} {grant.phase} {grant.is_new}")
       == ["Orchard Hill 2 false", "Quarry Ridge 1 true"]

@@ -1,6 +1,10 @@
 // Decides which phases are granted, and for which year.
 import ./ledgers { Ledger }
-import ./rounds { Application, Category, Count, Percent, Phase, Problem, Round, is_ready }
+import ./rounds { Application, Category, Count, Percent, Phase, Problem, Round, Year, is_ready }
+import ./rules {
+  all_only_gain, homes_granted, is_in_order, is_within, only_gains, sewer_granted, total_homes,
+  total_sewer,
+}
 
 // Each stage goes through all the applications, best first.
 type Stage =
@@ -14,6 +18,8 @@ pub fn points(application: Application) -> Count { application.score + applicati
 // Returns the applications' positions, best first. A tie in points goes to the one with more
 // waiting credit, and then to the one that was filed first.
 pub fn ranking(applications: [Application]) -> List<Size> {
+  claim every at in result { at < applications.size }
+
   var order = List<Size>.filled_by(applications.size, at => at)
   order.sort_by(at => (-points(applications[at]), -applications[at].credit))
   order
@@ -21,6 +27,27 @@ pub fn ranking(applications: [Application]) -> List<Size> {
 
 // Returns the same round, with a year in each phase that it grants.
 pub fn award(round: Round) -> Round fails Problem {
+  // No year's awards exceed its permit cap or its sewer capacity.
+  claim if succeeds {
+    every limits in round.limits { is_within(limits, result.applications) }
+  }
+
+  // Phases are granted whole, only for years that have limits, and every promise keeps its year.
+  claim if succeeds {
+    result == Round { ..round, applications: result.applications }
+      and all_only_gain(
+        round.applications,
+        result.applications,
+        round.year,
+        round.year + round.limits.size - 1,
+      )
+  }
+
+  // No phase is ahead of the phase it depends on.
+  claim if succeeds {
+    every application in result.applications { is_in_order(application) }
+  }
+
   round.validate()
 
   var applications = round.applications
@@ -29,8 +56,12 @@ pub fn award(round: Round) -> Round fails Problem {
   run_stage(:reserved, order, edit applications, edit ledger)
   run_stage(:open, order, edit applications, edit ledger)
 
-  for limits in round.limits[1..] {
-    ledger = Ledger.of(limits, applications)
+  for ahead in 1..round.limits.size {
+    invariant all_only_gain(round.applications, applications, round.year, round.year + ahead - 1)
+    invariant every application in applications { is_in_order(application) }
+    invariant every at in 0..ahead { is_within(round.limits[at], applications) }
+
+    ledger = Ledger.of(round.limits[ahead], applications)
     run_stage(:future(round.future_percent), order, edit applications, edit ledger)
   }
 
@@ -43,12 +74,42 @@ fn run_stage(
   edit applications: List<Application>,
   edit ledger: Ledger,
 ) {
+  spec year = old ledger.limits.year
+  proved require every at in order { at < applications.size }
+  proved require ledger.counts(applications)
+  proved require every application in applications { is_in_order(application) }
+
+  claim ledger.limits == old ledger.limits and ledger.counts(applications)
+  claim all_only_gain(old applications, applications, year, year)
+  claim every application in applications { is_in_order(application) }
+  claim every other: Year {
+    other == year
+      or (total_homes(applications, other) == total_homes(old applications, other)
+        and total_sewer(applications, other) == total_sewer(old applications, other))
+  }
+
   for at in order { consider(stage, edit applications[at], edit ledger) }
 }
 
 // Grants each waiting phase that's ready and fits. One pass is enough, because a phase is listed
 // after the one it depends on.
 fn consider(stage: Stage, edit application: Application, edit ledger: Ledger) {
+  spec this = old ledger.limits.year
+  proved require is_in_order(application)
+
+  claim ledger.limits == old ledger.limits
+  claim ledger.permits_used - old ledger.permits_used
+    == homes_granted(application, this) - homes_granted(old application, this)
+  claim ledger.sewer_used - old ledger.sewer_used
+    == sewer_granted(application, this) - sewer_granted(old application, this)
+  claim only_gains(old application, application, this, this)
+  claim is_in_order(application)
+  claim every other: Year {
+    other == this
+      or (homes_granted(application, other) == homes_granted(old application, other)
+        and sewer_granted(application, other) == sewer_granted(old application, other))
+  }
+
   if stage is :future(_) and not application.has_started() { return }
 
   year = ledger.limits.year

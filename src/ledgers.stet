@@ -1,5 +1,6 @@
 // Counts what one year has given out.
 import ./rounds { Application, Category, Count, Limits, Percent, Phase, Problem }
+import ./rules { is_within, total_homes, total_sewer }
 
 pub type Ledger {
   pub readonly limits: Limits,
@@ -8,19 +9,50 @@ pub type Ledger {
   pub readonly affordable_homes: Count = 0,
   pub readonly single_lots: Count = 0,
 }
+  claim @permits_used <= @limits.permits and @sewer_used <= @limits.sewer
+
+// Whether the ledger's totals are those of these applications.
+pub spec fn Ledger.counts(self, applications: [Application]) -> Bool {
+  @permits_used == total_homes(applications, @limits.year)
+    and @sewer_used == total_sewer(applications, @limits.year)
+}
 
 // Adds up the phases that are granted for the year of these limits.
 pub fn Ledger.of(limits: Limits, applications: [Application]) -> Ledger fails Problem {
+  claim succeeds == is_within(limits, applications)
+  claim if succeeds { result.limits == limits and result.counts(applications) }
+
   var ledger = Ledger { limits }
-  for application in applications {
-    for phase in application.phases {
-      if phase.granted != limits.year { continue }
-      if not ledger.has_room(phase) { fail :overcommitted(limits.year) }
-      ledger.record(application.category, phase)
-    }
+  for at, application in applications {
+    invariant ledger.limits == limits and ledger.counts(applications[..at])
+
+    ledger.record_promises(application)
   }
 
   ledger
+}
+
+// Whether the totals have changed by just what `application` has been granted.
+pub spec fn Ledger.has_added(self, before: Ledger, application: Application) -> Bool {
+  @limits == before.limits
+    and @permits_used == before.permits_used + rules.homes_granted(application, @limits.year)
+    and @sewer_used == before.sewer_used + rules.sewer_granted(application, @limits.year)
+}
+
+fn Ledger.record_promises(edit self, application: Application) fails Problem {
+  claim if succeeds { @has_added(old self, application) }
+  claim if fails {
+    rules.homes_granted(application, @limits.year) > (old self).free_permits()
+      or rules.sewer_granted(application, @limits.year) > (old self).free_sewer()
+  }
+
+  claim @limits == old @limits
+
+  for phase in application.phases {
+    if phase.granted != @limits.year { continue }
+    if not @has_room(phase) { fail :overcommitted(@limits.year) }
+    @record(application.category, phase)
+  }
 }
 
 pub fn Ledger.free_permits(self) -> Count { @limits.permits - @permits_used }

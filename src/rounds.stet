@@ -1,6 +1,7 @@
 // What the planner enters for one yearly round, and the checks that it has to pass.
 import json { Json }
 import unicode
+import ./rules
 
 pub type Year = Int where 1 <= it <= 9999
 pub type Count = Int where it >= 0, "can't be negative"
@@ -100,6 +101,7 @@ pub fn dependency(phases: [Phase], at: Size) -> Count {
 // Whether what `phases[at]` depends on has been granted for `year` or earlier.
 pub fn is_ready(phases: [Phase], at: Size, year: Year) -> Bool {
   require at < phases.size
+  claim result == rules.may_follow(phases, at, year)
 
   number = dependency(phases, at)
   number == 0 or (number <= at and phases[number - 1].granted is some(granted) and granted <= year)
@@ -109,6 +111,14 @@ pub fn Application.has_started(self) -> Bool { @phases.any(phase => phase.grante
 
 // Fails with the first mistake in the round.
 pub fn Round.validate(self) fails Problem {
+  claim if succeeds {
+    @limits.size > 0 and every at, limits in @limits { limits.year == @year + at }
+  }
+
+  claim if succeeds {
+    every application in @applications { rules.is_in_order(application) }
+  }
+
   if @limits.is_empty() { fail :missing_limits(@year) }
   for at, limits in @limits {
     if limits.year != @year + at { fail :missing_limits(@year + at) }
@@ -129,6 +139,8 @@ pub fn Round.validate(self) fails Problem {
 }
 
 fn Application.flaw(self, waiting_credit: Count, last_year: Year) -> Flaw? {
+  claim if result is none { rules.is_in_order(self) }
+
   if @phases.is_empty() { return :no_phases }
   if @category is :single_lot and (@phases.size > 1 or @phases[0].homes > 1) {
     return :not_one_home

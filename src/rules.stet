@@ -1,0 +1,61 @@
+// The terms that the claims are written in. They read only a round's data, and share no code with
+// what they judge.
+import ./rounds { Application, Limits, Phase, Year }
+
+pub spec fn homes_granted(application: Application, year: Year) -> Int {
+  application.phases.sum(phase => if phase.granted == year { phase.homes } else { 0 })
+}
+
+pub spec fn sewer_granted(application: Application, year: Year) -> Int {
+  application.phases.sum(phase => if phase.granted == year { phase.sewer } else { 0 })
+}
+
+pub spec fn total_homes(applications: [Application], year: Year) -> Int {
+  applications.sum(application => homes_granted(application, year))
+}
+
+pub spec fn total_sewer(applications: [Application], year: Year) -> Int {
+  applications.sum(application => sewer_granted(application, year))
+}
+
+pub spec fn is_within(limits: Limits, applications: [Application]) -> Bool {
+  total_homes(applications, limits.year) <= limits.permits
+    and total_sewer(applications, limits.year) <= limits.sewer
+}
+
+// Whether the phase that `phases[at]` depends on, if any, has permits by `year`.
+pub spec fn may_follow(phases: [Phase], at: Int, year: Int) -> Bool {
+  require 0 <= at < phases.size
+
+  number = phases[at].after else at
+  number == 0 or (number <= at and phases[number - 1].granted is some(first) and first <= year)
+}
+
+pub spec fn is_in_order(application: Application) -> Bool {
+  every at, phase in application.phases {
+    if phase.granted is some(year) { may_follow(application.phases, at, year) }
+  }
+}
+
+// Whether the only change is that waiting phases got a year from `first` to `last`. So no phase has
+// been trimmed, dropped or moved.
+pub spec fn only_gains(before: Application, after: Application, first: Int, last: Int) -> Bool {
+  after == Application { ..before, phases: after.phases }
+    and after.phases.size == before.phases.size
+    and every at, phase in before.phases {
+      now = after.phases[at]
+      now == Phase { ..phase, granted: now.granted }
+        and (now.granted == phase.granted
+          or (phase.granted is none and now.granted is some(year) and first <= year <= last))
+    }
+}
+
+pub spec fn all_only_gain(
+  before: [Application],
+  after: [Application],
+  first: Int,
+  last: Int,
+) -> Bool {
+  after.size == before.size
+    and every at in 0..before.size { only_gains(before[at], after[at], first, last) }
+}

@@ -2,8 +2,8 @@
 import ./ledgers { Ledger }
 import ./rounds { Application, Category, Count, Percent, Phase, Problem, Round, Year, is_ready }
 import ./rules {
-  all_only_gain, homes_granted, is_in_order, is_within, only_gains, sewer_granted, total_homes,
-  total_sewer,
+  all_only_gain, homes_granted, is_in_order, is_within, keeps_reserves, keeps_share, only_gains,
+  same_totals, sewer_granted,
 }
 
 // Each stage goes through all the applications, best first.
@@ -48,6 +48,18 @@ pub fn award(round: Round) -> Round fails Problem {
     every application in result.applications { is_in_order(application) }
   }
 
+  // A future year is never committed beyond its share, and its reserves never open.
+  claim if succeeds {
+    every ahead in 1..round.limits.size {
+      keeps_share(
+        round.limits[ahead],
+        round.future_percent,
+        round.applications,
+        result.applications,
+      ) and keeps_reserves(round.limits[ahead], round.applications, result.applications)
+    }
+  }
+
   round.validate()
 
   var applications = round.applications
@@ -60,6 +72,14 @@ pub fn award(round: Round) -> Round fails Problem {
     invariant all_only_gain(round.applications, applications, round.year, round.year + ahead - 1)
     invariant every application in applications { is_in_order(application) }
     invariant every at in 0..ahead { is_within(round.limits[at], applications) }
+    invariant every at in 1..ahead {
+      keeps_share(round.limits[at], round.future_percent, round.applications, applications)
+        and keeps_reserves(round.limits[at], round.applications, applications)
+    }
+
+    invariant every at in ahead..round.limits.size {
+      same_totals(round.applications, applications, round.limits[at].year)
+    }
 
     ledger = Ledger.of(round.limits[ahead], applications)
     run_stage(:future(round.future_percent), order, edit applications, edit ledger)
@@ -83,9 +103,12 @@ fn run_stage(
   claim all_only_gain(old applications, applications, year, year)
   claim every application in applications { is_in_order(application) }
   claim every other: Year {
-    other == year
-      or (total_homes(applications, other) == total_homes(old applications, other)
-        and total_sewer(applications, other) == total_sewer(old applications, other))
+    other == year or same_totals(old applications, applications, other)
+  }
+
+  claim stage is :open or keeps_reserves(ledger.limits, old applications, applications)
+  claim if stage is :future(percent) {
+    keeps_share(ledger.limits, percent, old applications, applications)
   }
 
   for at in order { consider(stage, edit applications[at], edit ledger) }
@@ -97,11 +120,20 @@ fn consider(stage: Stage, edit application: Application, edit ledger: Ledger) {
   spec this = old ledger.limits.year
   proved require is_in_order(application)
 
-  claim ledger.limits == old ledger.limits
-  claim ledger.permits_used - old ledger.permits_used
-    == homes_granted(application, this) - homes_granted(old application, this)
-  claim ledger.sewer_used - old ledger.sewer_used
-    == sewer_granted(application, this) - sewer_granted(old application, this)
+  claim ledger.has_added(
+    old ledger,
+    application.category,
+    homes_granted(application, this) - homes_granted(old application, this),
+    sewer_granted(application, this) - sewer_granted(old application, this),
+  )
+  claim stage is :open
+    or ledger.spoken_for() <= max((old ledger).spoken_for(), ledger.limits.permits)
+  claim if stage is :future(percent) {
+    ledger == old ledger
+      or (ledger.permits_used * 100 <= ledger.limits.permits * percent
+        and ledger.sewer_used * 100 <= ledger.limits.sewer * percent)
+  }
+
   claim only_gains(old application, application, this, this)
   claim is_in_order(application)
   claim every other: Year {

@@ -1,6 +1,6 @@
 // Counts what one year has given out.
 import ./rounds { Application, Category, Count, Limits, Percent, Phase, Problem }
-import ./rules { is_within, total_homes, total_sewer }
+import ./rules { homes_for, homes_granted, is_within, sewer_granted, total_homes, total_sewer }
 
 pub type Ledger {
   pub readonly limits: Limits,
@@ -15,6 +15,24 @@ pub type Ledger {
 pub spec fn Ledger.counts(self, applications: [Application]) -> Bool {
   @permits_used == total_homes(applications, @limits.year)
     and @sewer_used == total_sewer(applications, @limits.year)
+    and @affordable_homes == homes_for(:affordable, applications, @limits.year)
+    and @single_lots == homes_for(:single_lot, applications, @limits.year)
+}
+
+// Whether this is `before`, with just these homes and this sewer demand added.
+pub spec fn Ledger.has_added(
+  self,
+  before: Ledger,
+  category: Category,
+  homes: Int,
+  sewer: Int,
+) -> Bool {
+  @limits == before.limits
+    and @permits_used == before.permits_used + homes
+    and @sewer_used == before.sewer_used + sewer
+    and @affordable_homes
+      == before.affordable_homes + if category is :affordable { homes } else { 0 }
+    and @single_lots == before.single_lots + if category is :single_lot { homes } else { 0 }
 }
 
 // Adds up the phases that are granted for the year of these limits.
@@ -32,21 +50,11 @@ pub fn Ledger.of(limits: Limits, applications: [Application]) -> Ledger fails Pr
   ledger
 }
 
-// Whether the totals have changed by just what `application` has been granted.
-pub spec fn Ledger.has_added(self, before: Ledger, application: Application) -> Bool {
-  @limits == before.limits
-    and @permits_used == before.permits_used + rules.homes_granted(application, @limits.year)
-    and @sewer_used == before.sewer_used + rules.sewer_granted(application, @limits.year)
-}
-
 fn Ledger.record_promises(edit self, application: Application) fails Problem {
-  claim if succeeds { @has_added(old self, application) }
-  claim if fails {
-    rules.homes_granted(application, @limits.year) > (old self).free_permits()
-      or rules.sewer_granted(application, @limits.year) > (old self).free_sewer()
-  }
-
-  claim @limits == old @limits
+  spec homes = homes_granted(application, old @limits.year)
+  spec sewer = sewer_granted(application, old @limits.year)
+  claim fails == (homes > (old self).free_permits() or sewer > (old self).free_sewer())
+  claim if succeeds { @has_added(old self, application.category, homes, sewer) }
 
   for phase in application.phases {
     if phase.granted != @limits.year { continue }
@@ -73,10 +81,13 @@ pub fn Ledger.has_room(self, phase: Phase) -> Bool {
 
 // Whether the phase can do without the permits that are reserved for others.
 pub fn Ledger.spares_reserves(self, category: Category, phase: Phase) -> Bool {
-  // This is negative if earlier promises have cut into the reserves. A category still keeps its
-  // own.
+  // This is negative if earlier promises have cut into the reserves.
   unreserved = @free_permits() - @reserve_left(:affordable) - @reserve_left(:single_lot)
   phase.homes - @reserve_left(category) <= max(unreserved, 0)
+}
+
+pub spec fn Ledger.spoken_for(self) -> Int {
+  @permits_used + @reserve_left(:affordable) + @reserve_left(:single_lot)
 }
 
 // Whether the year would still be within `percent` of both its limits, with this phase added.

@@ -1,6 +1,6 @@
 // The terms that the claims are written in. They read only a round's data, and share no code with
 // what they judge.
-import ./rounds { Application, Limits, Phase, Year }
+import ./rounds { Application, Category, Limits, Phase, Year }
 
 pub spec fn homes_granted(application: Application, year: Year) -> Int {
   application.phases.sum(phase => if phase.granted == year { phase.homes } else { 0 })
@@ -58,4 +58,52 @@ pub spec fn all_only_gain(
 ) -> Bool {
   after.size == before.size
     and every at in 0..before.size { only_gains(before[at], after[at], first, last) }
+}
+
+pub spec fn homes_for(category: Category, applications: [Application], year: Year) -> Int {
+  applications.sum(it => if it.category == category { homes_granted(it, year) } else { 0 })
+}
+
+// The permits of a reserve that its own applicants don't hold.
+pub spec fn unused_reserve(category: Category, limits: Limits, applications: [Application]) -> Int {
+  size = match category {
+    :general => 0
+    :affordable => limits.affordable_reserve
+    :single_lot => limits.single_lot_reserve
+  }
+
+  max(size - homes_for(category, applications, limits.year), 0)
+}
+
+// The permits that a year needs in order to keep its promises and still fill both reserves.
+pub spec fn spoken_for(limits: Limits, applications: [Application]) -> Int {
+  total_homes(applications, limits.year)
+    + unused_reserve(:affordable, limits, applications)
+    + unused_reserve(:single_lot, limits, applications)
+}
+
+// Whether a change leaves room for the reserves, or at least no less room than there was.
+pub spec fn keeps_reserves(limits: Limits, before: [Application], after: [Application]) -> Bool {
+  spoken_for(limits, after) <= max(spoken_for(limits, before), limits.permits)
+}
+
+// Whether a change adds nothing to a year, or leaves it within `percent` of both its limits.
+pub spec fn keeps_share(
+  limits: Limits,
+  percent: Int,
+  before: [Application],
+  after: [Application],
+) -> Bool {
+  homes = total_homes(after, limits.year)
+  sewer = total_sewer(after, limits.year)
+  (homes == total_homes(before, limits.year) and sewer == total_sewer(before, limits.year))
+    or (homes * 100 <= limits.permits * percent and sewer * 100 <= limits.sewer * percent)
+}
+
+// Whether two lists of applications take the same from a year.
+pub spec fn same_totals(before: [Application], after: [Application], year: Year) -> Bool {
+  total_homes(after, year) == total_homes(before, year)
+    and total_sewer(after, year) == total_sewer(before, year)
+    and homes_for(:affordable, after, year) == homes_for(:affordable, before, year)
+    and homes_for(:single_lot, after, year) == homes_for(:single_lot, before, year)
 }

@@ -3,7 +3,7 @@ import ./ledgers { Ledger }
 import ./rounds { Application, Category, Count, Percent, Phase, Problem, Round, Year, is_ready }
 import ./rules {
   all_only_gain, homes_granted, is_in_order, is_within, keeps_reserves, keeps_share, only_gains,
-  same_totals, sewer_granted,
+  same_totals, sewer_granted, wastes_no_room,
 }
 
 // Each stage goes through all the applications, best first.
@@ -19,6 +19,7 @@ pub fn points(application: Application) -> Count { application.score + applicati
 // waiting credit, and then to the one that was filed first.
 pub fn ranking(applications: [Application]) -> List<Size> {
   claim every at in result { at < applications.size }
+  claim every at in 0..applications.size { result.has(at) }
 
   var order = List<Size>.filled_by(applications.size, at => at)
   order.sort_by(at => (-points(applications[at]), -applications[at].credit))
@@ -60,6 +61,11 @@ pub fn award(round: Round) -> Round fails Problem {
     }
   }
 
+  // No phase waits, or is put off to a later year, if this year has room for it.
+  claim if succeeds {
+    wastes_no_room(round.limits[0], round.applications, result.applications)
+  }
+
   round.validate()
 
   var applications = round.applications
@@ -72,6 +78,7 @@ pub fn award(round: Round) -> Round fails Problem {
     invariant all_only_gain(round.applications, applications, round.year, round.year + ahead - 1)
     invariant every application in applications { is_in_order(application) }
     invariant every at in 0..ahead { is_within(round.limits[at], applications) }
+    invariant wastes_no_room(round.limits[0], round.applications, applications)
     invariant every at in 1..ahead {
       keeps_share(round.limits[at], round.future_percent, round.applications, applications)
         and keeps_reserves(round.limits[at], round.applications, applications)
@@ -96,6 +103,7 @@ fn run_stage(
 ) {
   spec year = old ledger.limits.year
   proved require every at in order { at < applications.size }
+  proved require every at in 0..applications.size { order.has(at) }
   proved require ledger.counts(applications)
   proved require every application in applications { is_in_order(application) }
 
@@ -111,7 +119,22 @@ fn run_stage(
     keeps_share(ledger.limits, percent, old applications, applications)
   }
 
-  for at in order { consider(stage, edit applications[at], edit ledger) }
+  claim every application in applications { is_settled(stage, ledger, application) }
+
+  for done, at in order {
+    invariant every earlier in order[..done] { is_settled(stage, ledger, applications[earlier]) }
+
+    consider(stage, edit applications[at], edit ledger)
+  }
+}
+
+// Whether the stage has nothing more to give to this application.
+spec fn is_settled(stage: Stage, ledger: Ledger, application: Application) -> Bool {
+  stage is :future(_) or every at, phase in application.phases {
+    if phase.granted is none and rules.may_follow(application.phases, at, ledger.limits.year) {
+      not fits(stage, ledger, application.category, phase)
+    }
+  }
 }
 
 // Grants each waiting phase that's ready and fits. One pass is enough, because a phase is listed
@@ -136,6 +159,9 @@ fn consider(stage: Stage, edit application: Application, edit ledger: Ledger) {
 
   claim only_gains(old application, application, this, this)
   claim is_in_order(application)
+  claim is_settled(stage, ledger, application)
+  claim ledger.permits_used >= old ledger.permits_used
+    and ledger.sewer_used >= old ledger.sewer_used
   claim every other: Year {
     other == this
       or (homes_granted(application, other) == homes_granted(old application, other)

@@ -81,9 +81,10 @@ pub fn Ledger.has_room(self, phase: Phase) -> Bool {
 
 // Whether the phase can do without the permits that are reserved for others.
 pub fn Ledger.spares_reserves(self, category: Category, phase: Phase) -> Bool {
-  // This is negative if earlier promises have cut into the reserves.
-  unreserved = @free_permits() - @reserve_left(:affordable) - @reserve_left(:single_lot)
-  phase.homes - @reserve_left(category) <= max(unreserved, 0)
+  // Earlier promises may have cut into the reserves, which then exceed what's free.
+  beyond_affordable = max(@free_permits() - @reserve_left(:affordable), 0)
+  unreserved = max(beyond_affordable - @reserve_left(:single_lot), 0)
+  phase.homes - @reserve_left(category) <= unreserved
 }
 
 pub spec fn Ledger.spoken_for(self) -> Int {

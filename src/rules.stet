@@ -107,3 +107,25 @@ pub spec fn same_totals(before: [Application], after: [Application], year: Year)
     and homes_for(:affordable, after, year) == homes_for(:affordable, before, year)
     and homes_for(:single_lot, after, year) == homes_for(:single_lot, before, year)
 }
+
+// Whether a phase had no year, was free to go ahead in `year`, and didn't get that year.
+pub spec fn missed_out(before: Application, after: Application, at: Int, year: Year) -> Bool {
+  0 <= at < before.phases.size
+    and at < after.phases.size
+    and before.phases[at].granted is none
+    and after.phases[at].granted != year
+    and may_follow(after.phases, at, year)
+}
+
+// Whether each phase that missed out is too large for what the year has left.
+pub spec fn wastes_no_room(limits: Limits, before: [Application], after: [Application]) -> Bool {
+  free_permits = limits.permits - total_homes(after, limits.year)
+  free_sewer = limits.sewer - total_sewer(after, limits.year)
+  after.size == before.size and every project in 0..before.size {
+    every at, phase in before[project].phases {
+      if missed_out(before[project], after[project], at, limits.year) {
+        phase.homes > free_permits or phase.sewer > free_sewer
+      }
+    }
+  }
+}

@@ -3,7 +3,8 @@ import ./ledgers { Ledger }
 import ./rounds { Application, Category, Count, Percent, Phase, Problem, Round, Year, is_ready }
 import ./rules {
   all_only_gain, homes_granted, is_in_order, is_within, keeps_reserves, keeps_share, only_gains,
-  same_totals, sewer_granted, wastes_no_room,
+  same_totals, sewer_granted, wastes_no_room, protects_eligible, eligible_homes, eligible_sewer,
+  homes_for, sewer_for,
 }
 
 // Each stage goes through all the applications, best first.
@@ -66,6 +67,11 @@ pub fn award(round: Round) -> Round fails Problem {
     wastes_no_room(round.limits[0], round.applications, result.applications)
   }
 
+  // A general project never takes the permits or the sewer of a phase that its reserve would hold.
+  claim if succeeds {
+    protects_eligible(round.limits[0], round.applications, result.applications)
+  }
+
   round.validate()
 
   var applications = round.applications
@@ -79,6 +85,7 @@ pub fn award(round: Round) -> Round fails Problem {
     invariant every application in applications { is_in_order(application) }
     invariant every at in 0..ahead { is_within(round.limits[at], applications) }
     invariant wastes_no_room(round.limits[0], round.applications, applications)
+    invariant protects_eligible(round.limits[0], round.applications, applications)
     invariant every at in 1..ahead {
       keeps_share(round.limits[at], round.future_percent, round.applications, applications)
         and keeps_reserves(round.limits[at], round.applications, applications)
@@ -104,6 +111,12 @@ fn run_stage(
   spec year = old ledger.limits.year
   proved require every at in order { at < applications.size }
   proved require every at in 0..applications.size { order.has(at) }
+
+  // The reserves open only after every eligible phase has been tried against them.
+  proved require if stage is :open {
+    every application in applications { is_settled(:reserved, ledger, application) }
+  }
+
   proved require ledger.counts(applications)
   proved require every application in applications { is_in_order(application) }
 
@@ -121,7 +134,26 @@ fn run_stage(
 
   claim every application in applications { is_settled(stage, ledger, application) }
 
+  claim if stage is :reserved {
+    homes_for(:general, applications, year) == homes_for(:general, old applications, year)
+      and sewer_for(:general, applications, year) == sewer_for(:general, old applications, year)
+  }
+
+  claim eligible_homes(applications, year) >= eligible_homes(old applications, year)
+    and eligible_sewer(applications, year) >= eligible_sewer(old applications, year)
+  claim ledger.affordable_homes >= old ledger.affordable_homes
+    and ledger.single_lots >= old ledger.single_lots
+  claim if stage is :open {
+    every at, application in applications {
+      application == (old applications)[at] or ledger.reserve_left(application.category) == 0
+    }
+  }
+
   for done, at in order {
+    invariant if stage is :open {
+      every application in applications { is_settled(:reserved, ledger, application) }
+    }
+
     invariant every earlier in order[..done] { is_settled(stage, ledger, applications[earlier]) }
 
     consider(stage, edit applications[at], edit ledger)
@@ -160,6 +192,14 @@ fn consider(stage: Stage, edit application: Application, edit ledger: Ledger) {
   claim only_gains(old application, application, this, this)
   claim is_in_order(application)
   claim is_settled(stage, ledger, application)
+  claim if stage is :reserved and application.category is :general {
+    application == old application
+  }
+
+  claim if stage is :open and is_settled(:reserved, old ledger, old application) {
+    application == old application or ledger.reserve_left(application.category) == 0
+  }
+
   claim ledger.permits_used >= old ledger.permits_used
     and ledger.sewer_used >= old ledger.sewer_used
   claim every other: Year {

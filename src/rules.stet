@@ -106,6 +106,8 @@ pub spec fn same_totals(before: [Application], after: [Application], year: Year)
     and total_sewer(after, year) == total_sewer(before, year)
     and homes_for(:affordable, after, year) == homes_for(:affordable, before, year)
     and homes_for(:single_lot, after, year) == homes_for(:single_lot, before, year)
+    and homes_for(:general, after, year) == homes_for(:general, before, year)
+    and sewer_for(:general, after, year) == sewer_for(:general, before, year)
 }
 
 // Whether a phase had no year, was free to go ahead in `year`, and didn't get that year.
@@ -128,4 +130,34 @@ pub spec fn wastes_no_room(limits: Limits, before: [Application], after: [Applic
       }
     }
   }
+}
+
+pub spec fn sewer_for(category: Category, applications: [Application], year: Year) -> Int {
+  applications.sum(it => if it.category == category { sewer_granted(it, year) } else { 0 })
+}
+
+// Whether each phase that missed out, though its unused reserve would hold it, is too large for the
+// year even if every new award to a general project is taken back.
+pub spec fn protects_eligible(limits: Limits, before: [Application], after: [Application]) -> Bool {
+  year = limits.year
+  general_homes = homes_for(:general, after, year) - homes_for(:general, before, year)
+  general_sewer = sewer_for(:general, after, year) - sewer_for(:general, before, year)
+  after.size == before.size and every project in 0..before.size {
+    reserve = unused_reserve(before[project].category, limits, after)
+    every at, phase in before[project].phases {
+      if missed_out(before[project], after[project], at, year) and phase.homes <= reserve {
+        phase.homes > limits.permits - total_homes(after, year) + general_homes
+          or phase.sewer > limits.sewer - total_sewer(after, year) + general_sewer
+      }
+    }
+  }
+}
+
+// What the affordable projects and the single lots take from a year.
+pub spec fn eligible_homes(applications: [Application], year: Year) -> Int {
+  total_homes(applications, year) - homes_for(:general, applications, year)
+}
+
+pub spec fn eligible_sewer(applications: [Application], year: Year) -> Int {
+  total_sewer(applications, year) - sewer_for(:general, applications, year)
 }

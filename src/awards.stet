@@ -19,8 +19,13 @@ pub fn points(application: Application) -> Count { application.score + applicati
 // Returns the applications' positions, best first. A tie in points goes to the one with more
 // waiting credit, and then to the one that was filed first.
 pub fn ranking(applications: [Application]) -> List<Size> {
-  claim every at in result { at < applications.size }
-  claim every at in 0..applications.size { result.has(at) }
+  claim is_permutation(result, range_list(0, applications.size))
+  claim every place in 1..result.size {
+    better = applications[result[place - 1]]
+    worse = applications[result[place]]
+    (better.score + better.credit, better.credit, result[place])
+      > (worse.score + worse.credit, worse.credit, result[place - 1])
+  }
 
   var order = List<Size>.filled_by(applications.size, at => at)
   order.sort_by(at => (-points(applications[at]), -applications[at].credit))
@@ -29,6 +34,11 @@ pub fn ranking(applications: [Application]) -> List<Size> {
 
 // Returns the same round, with a year in each phase that it grants.
 pub fn award(round: Round) -> Round fails Problem {
+  // A round is refused only for a mistake in it, or for promises that already exceed a limit.
+  claim if round.validate() returns _ {
+    succeeds == every limits in round.limits { is_within(limits, round.applications) }
+  }
+
   // No year's awards exceed its permit cap or its sewer capacity.
   claim if succeeds {
     every limits in round.limits { is_within(limits, result.applications) }

@@ -17,6 +17,33 @@ fn is_finished(decided: Application, year: Year) -> Bool {
 // Decides this round, and returns the start of the next one. The planner then adds the new
 // applications, and the limits for one more year.
 pub fn next_round(round: Round) -> Round fails Problem {
+  // Every project with a phase that's waiting or still to come is carried over, with all its years.
+  claim if succeeds {
+    if awards.award(round) returns awarded {
+      every application in awarded.applications {
+        if application.phases.any(phase => (phase.granted else 10_000) > round.year) {
+          any kept in result.applications {
+            kept == Application { ..application, credit: kept.credit }
+          }
+        }
+      }
+    }
+  }
+
+  // A project that has never had a phase granted is carried over with more credit.
+  claim if succeeds {
+    if awards.award(round) returns awarded {
+      every application in awarded.applications {
+        if application.phases.size > 0 and not application.has_started() {
+          any kept in result.applications {
+            kept.name == application.name
+              and kept.credit == application.credit + round.waiting_credit
+          }
+        }
+      }
+    }
+  }
+
   decided = awards.award(round)
   next_year = Year.of(round.year + 1) else fail :no_next_year
 

@@ -4,6 +4,7 @@ import ./awards
 import ./carryover
 import ./ledgers { Ledger }
 import ./rounds { Application, Category, Count, Homes, Limits, Problem, Round, Year }
+import ./rules { homes_granted, sewer_granted, total_homes, total_sewer }
 
 pub data Plan {
   year: Year,
@@ -48,27 +49,62 @@ pub table Reason | text: Str {
 
 Plan is Json
 
+pub spec fn adds_up(year: YearPlan, limits: Limits, decided: [Application]) -> Bool {
+  homes = total_homes(decided, limits.year)
+  sewer = total_sewer(decided, limits.year)
+  year.limits == limits
+    and year.grants.sum(grant => grant.homes) == homes
+    and year.grants.sum(grant => grant.sewer) == sewer
+    and year.free_permits == limits.permits - homes
+    and year.free_sewer == limits.sewer - sewer
+}
+
 // Decides the round, and lays out the result.
 pub fn plan(round: Round) -> Plan fails Problem {
+  // Each year's grants add up to what `award` gave it, and the rest of its limits is shown as free.
+  claim if succeeds {
+    if awards.award(round) returns awarded {
+      result.schedule.size == round.limits.size and every at, year in result.schedule {
+        adds_up(year, round.limits[at], awarded.applications)
+      }
+    }
+  }
+
   decided = awards.award(round).applications
   order = awards.ranking(decided)
 
-  var schedule = List<YearPlan>()
-  for limits in round.limits {
-    ledger = Ledger.of(limits, decided)
-    schedule.push(YearPlan {
-      limits,
-      grants: order.flat_map(at => grants_for(limits.year, round.applications[at], decided[at])),
-      free_permits: ledger.free_permits(),
-      free_sewer: ledger.free_sewer(),
-    })
-  }
-
+  schedule = round.limits.map(limits => plan_year(limits, round.applications, decided, order))
   waiting = order.filter_map(at => waiting_for(decided[at], schedule[0], round.waiting_credit))
   Plan { year: round.year, schedule, waiting }
 }
 
+fn plan_year(
+  limits: Limits,
+  entered: [Application],
+  decided: [Application],
+  order: [Size],
+) -> YearPlan fails Problem {
+  proved require is_permutation(order, range_list(0, decided.size))
+  claim if succeeds { adds_up(result, limits, decided) }
+
+  var grants = List<Grant>()
+  for done, at in order {
+    invariant grants.sum(grant => grant.homes)
+      == order[..done].sum(it => homes_granted(decided[it], limits.year))
+    invariant grants.sum(grant => grant.sewer)
+      == order[..done].sum(it => sewer_granted(decided[it], limits.year))
+
+    grants.append(grants_for(limits.year, entered[at], decided[at]))
+  }
+
+  ledger = Ledger.of(limits, decided)
+  YearPlan { limits, grants, free_permits: ledger.free_permits(), free_sewer: ledger.free_sewer() }
+}
+
 fn grants_for(year: Year, entered: Application, decided: Application) -> List<Grant> {
+  claim result.sum(grant => grant.homes) == homes_granted(decided, year)
+  claim result.sum(grant => grant.sewer) == sewer_granted(decided, year)
+
   var grants = List<Grant>()
   for at, phase in decided.phases {
     if phase.granted != year { continue }

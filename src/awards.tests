@@ -1,4 +1,4 @@
-import ./rounds { Homes }
+import ./rounds { Homes, Phase }
 import ./samples { lot, phase, project, town }
 
 // The year that each phase gets, application by application, or "-" if it waits.

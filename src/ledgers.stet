@@ -87,6 +87,7 @@ pub fn Ledger.spares_reserves(self, category: Category, phase: Phase) -> Bool {
   phase.homes - @reserve_left(category) <= unreserved
 }
 
+// The permits that are used, or still held in a reserve.
 pub spec fn Ledger.spoken_for(self) -> Int {
   @permits_used + @reserve_left(:affordable) + @reserve_left(:single_lot)
 }

@@ -1,5 +1,5 @@
-// The terms that the claims are written in. They read only a round's data, and share no code with
-// what they judge.
+// The terms that the claims are written in. They read only a round's data, and call none of the
+// code that they judge.
 import ./rounds { Application, Category, Limits, Phase, Year }
 
 pub spec fn homes_granted(application: Application, year: Year) -> Int {

@@ -1,0 +1,143 @@
+// Offers one year's capacity to the applications, under one set of terms.
+import ./ledgers { Ledger }
+import ./rounds { Application, Category, Percent, Phase, Year, is_ready }
+import ./rules {
+  all_only_gain, eligible_homes, eligible_sewer, homes_for, homes_granted, is_in_order,
+  keeps_reserves, keeps_share, only_gains, same_totals, sewer_for, sewer_granted,
+}
+
+pub type Stage =
+  | reserved         // Eligible applicants use their reserves, with first call on the sewer.
+  | open             // Whatever is left, reserved or not, is open to everyone.
+  | future(Percent)  // Projects that have started share part of a later year.
+
+fn fits(stage: Stage, ledger: Ledger, category: Category, phase: Phase) -> Bool {
+  ledger.has_room(phase) and match stage {
+    // A phase can't be split, so it may top up its reserve with as many permits as it finds there.
+    :reserved => phase.homes.ceil_div(2) <= ledger.reserve_left(category)
+      and ledger.spares_reserves(category, phase)
+    :open => true
+    :future(percent) =>
+      ledger.stays_within(percent, phase) and ledger.spares_reserves(category, phase)
+  }
+}
+
+// Whether the stage has nothing more to give to this application.
+spec fn is_settled(stage: Stage, ledger: Ledger, application: Application) -> Bool {
+  stage is :future(_) or every at, phase in application.phases {
+    if phase.granted is none and rules.may_follow(application.phases, at, ledger.limits.year) {
+      not fits(stage, ledger, application.category, phase)
+    }
+  }
+}
+
+// Goes through all the applications in this order, and grants what fits in the ledger's year.
+pub fn run(stage: Stage, order: [Size], edit applications: List<Application>, edit ledger: Ledger) {
+  spec year = old ledger.limits.year
+  proved require every at in order { at < applications.size }
+  proved require every at in 0..applications.size { order.has(at) }
+
+  // The reserves open only after every eligible phase has been tried against them.
+  proved require if stage is :open {
+    every application in applications { is_settled(:reserved, ledger, application) }
+  }
+
+  proved require ledger.counts(applications)
+  proved require every application in applications { is_in_order(application) }
+
+  claim ledger.limits == old ledger.limits and ledger.counts(applications)
+  claim all_only_gain(old applications, applications, year, year)
+  claim every application in applications { is_in_order(application) }
+  claim every other: Year {
+    other == year or same_totals(old applications, applications, other)
+  }
+
+  // Only the open stage may give one category's reserve to another.
+  claim stage is :open or keeps_reserves(ledger.limits, old applications, applications)
+  claim if stage is :future(percent) {
+    keeps_share(ledger.limits, percent, old applications, applications)
+  }
+
+  claim every application in applications { is_settled(stage, ledger, application) }
+
+  // The rest shows that an eligible phase which missed its reserve didn't lose to a general one.
+  claim if stage is :reserved {
+    homes_for(:general, applications, year) == homes_for(:general, old applications, year)
+      and sewer_for(:general, applications, year) == sewer_for(:general, old applications, year)
+  }
+
+  claim eligible_homes(applications, year) >= eligible_homes(old applications, year)
+    and eligible_sewer(applications, year) >= eligible_sewer(old applications, year)
+  claim ledger.affordable_homes >= old ledger.affordable_homes
+    and ledger.single_lots >= old ledger.single_lots
+
+  // An eligible project that had to wait for the open stage was larger than its reserve.
+  claim if stage is :open {
+    every at, application in applications {
+      application == (old applications)[at] or ledger.reserve_left(application.category) == 0
+    }
+  }
+
+  for done, at in order {
+    invariant if stage is :open {
+      every application in applications { is_settled(:reserved, ledger, application) }
+    }
+
+    invariant every earlier in order[..done] { is_settled(stage, ledger, applications[earlier]) }
+
+    consider(stage, edit applications[at], edit ledger)
+  }
+}
+
+// Grants each waiting phase that's ready and fits. One pass is enough, because a phase is listed
+// after the one it depends on.
+fn consider(stage: Stage, edit application: Application, edit ledger: Ledger) {
+  spec this_year = old ledger.limits.year
+  proved require is_in_order(application)
+
+  // These are `run`'s claims, for one application.
+  claim ledger.has_added(
+    old ledger,
+    application.category,
+    homes_granted(application, this_year) - homes_granted(old application, this_year),
+    sewer_granted(application, this_year) - sewer_granted(old application, this_year),
+  )
+  claim stage is :open
+    or ledger.spoken_for() <= max((old ledger).spoken_for(), ledger.limits.permits)
+  claim if stage is :future(percent) {
+    ledger == old ledger
+      or (ledger.permits_used * 100 <= ledger.limits.permits * percent
+        and ledger.sewer_used * 100 <= ledger.limits.sewer * percent)
+  }
+
+  claim only_gains(old application, application, this_year, this_year)
+  claim is_in_order(application)
+  claim is_settled(stage, ledger, application)
+  claim if stage is :reserved and application.category is :general {
+    application == old application
+  }
+
+  claim if stage is :open and is_settled(:reserved, old ledger, old application) {
+    application == old application or ledger.reserve_left(application.category) == 0
+  }
+
+  claim ledger.permits_used >= old ledger.permits_used
+    and ledger.sewer_used >= old ledger.sewer_used
+  claim every other: Year {
+    other == this_year
+      or (homes_granted(application, other) == homes_granted(old application, other)
+        and sewer_granted(application, other) == sewer_granted(old application, other))
+  }
+
+  if stage is :future(_) and not application.has_started() { return }
+
+  year = ledger.limits.year
+  for at in 0..application.phases.size {
+    phase = application.phases[at]
+    is_candidate = phase.granted is none and is_ready(application.phases, at, year)
+    if is_candidate and fits(stage, ledger, application.category, phase) {
+      ledger.record(application.category, phase)
+      application.phases[at].granted = year
+    }
+  }
+}

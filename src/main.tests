@@ -78,3 +78,14 @@ test "a missing file or a wrong command exits with 2" with scenarios {
     expect run_command("--help").stdout.contains("usage")
   })
 }
+
+// Changes one byte of the demo, or cuts it short there.
+test "a damaged round is either planned or refused" (position: u16, new_byte: u8?) {
+  var input = copy demo
+  at = Int(position) % input.size
+  if new_byte is some(byte) { input[at] = byte } else { input.truncate(at) }
+
+  round = json.decode_strict<Round>(input) catch _ { return }
+  plan = plans.plan(round) catch _ { return }
+  expect report.text(plan).starts_with("Awards for 2027\n")
+}

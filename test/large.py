@@ -1,0 +1,56 @@
+#!/usr/bin/env python3
+# Runs a round far larger than any town's through the built program, and adds up its answer again.
+import json
+import os
+import random
+import subprocess
+
+rng = random.Random(1)
+limits = [
+    dict(year=year, permits=200_000, sewer=55_000_000, affordable_reserve=40_000,
+         single_lot_reserve=5_000)
+    for year in range(2027, 2047)
+]
+
+
+def application(number):
+    category = rng.choice(["general", "general", "affordable", "single_lot"])
+    sizes = [1] if category == "single_lot" else [rng.randint(1, 40) for _ in range(4)]
+    phases = [dict(homes=homes, sewer=homes * rng.randint(200, 350)) for homes in sizes]
+    return dict(name=f"Project {number}", category=category, score=rng.randint(0, 100),
+                phases=phases)
+
+
+applications = [application(number) for number in range(50_000)]
+# One project with a very long chain of phases, which reaches into the last year.
+applications.append(dict(name="Chain", score=101, phases=[dict(homes=50, sewer=1)] * 50_000))
+with open("round.json", "w") as file:
+    json.dump(dict(year=2027, future_percent=50, waiting_credit=5, limits=limits,
+                   applications=applications), file)
+
+
+def run(*arguments):
+    command = [os.environ["PROGRAM"], *arguments, "round.json"]
+    return subprocess.run(command, check=True, stdout=subprocess.PIPE, timeout=60).stdout
+
+
+plan = json.loads(run("plan", "--json"))
+assert [year["limits"] for year in plan["schedule"]] == limits
+for year in plan["schedule"]:
+    homes = sum(grant["homes"] for grant in year["grants"])
+    sewer = sum(grant["sewer"] for grant in year["grants"])
+    percent = 100 if year["limits"]["year"] == 2027 else 50
+    assert 0 < homes * 100 <= year["limits"]["permits"] * percent
+    assert 0 < sewer * 100 <= year["limits"]["sewer"] * percent
+    assert year["free_permits"] == year["limits"]["permits"] - homes
+    assert year["free_sewer"] == year["limits"]["sewer"] - sewer
+
+# Every phase is in the plan exactly once.
+listed = [(it["project"], it["phase"]) for year in plan["schedule"] for it in year["grants"]]
+listed += [(it["project"], phase["phase"]) for it in plan["waiting"] for phase in it["phases"]]
+entered = [(it["name"], at + 1) for it in applications for at in range(len(it["phases"]))]
+assert sorted(listed) == sorted(entered)
+
+assert run("plan").count(b"\n") > len(entered)
+credits = {it["name"]: it["credit"] for it in json.loads(run("next"))["applications"]}
+assert all(credits[it["project"]] == it["next_credit"] for it in plan["waiting"])

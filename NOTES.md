@@ -27,3 +27,21 @@ SPEC.md is a short brief. Each of these is a matter of town policy, with the ans
 5. A promise is kept: a phase that has been granted keeps its year.
 6. Nobody is left waiting while this year still has room for their next phase.
 7. A project that's passed over keeps its application and gains waiting credit.
+
+## Other rules
+- A project is passed over if it has a phase waiting and no permits for this year or a later one.
+  Getting or holding any such permits resets its credit to 0.
+- A project may get several phases in one year, even one that depends on another of them.
+- A commitment is never moved up, even if an earlier year turns out to have room.
+- An eligible project's permits count against its reserve first, including those promised earlier.
+- An eligible phase that its reserve can't half cover competes by rank once the reserves are open.
+- Reserves hold permits and not sewer. In a future year, only `future_percent` keeps sewer for them.
+- The future share rounds down, and counts the commitments of earlier rounds.
+- A future year's free permits include its unused reserves and the part that may not be committed.
+- A waiting phase's reason is about this year, and is the first that applies: its dependency, its
+  size against the year's limits, the permits left, the sewer left.
+- A single lot is one phase of one home.
+- Names that differ only in case, or in spaces at either end, are the same name.
+- A round is refused if a year's reserves exceed its cap, or if a promise is ahead of its dependency
+  or beyond the last year that has limits. Years run from 1 to 9999.
+- Limits are never made up, so the next round can't be planned until its year has some.

@@ -3,64 +3,7 @@ import ./awards
 import ./carryover
 import ./plans
 import ./rounds { Application, Category, Limits, Percent, Phase, Round, Year }
-
-// The numbers are small so that ties, exact fits and full years are all common.
-type Small = Int where 0 <= it <= 7
-type Few<T> = List<T> where it.size <= 6
-
-data DrawnPhase { extra_homes: Small, sewer: Small, after: Small? }
-data DrawnProject { category: Category, score: Small, first: DrawnPhase, rest: Few<DrawnPhase> }
-
-data DrawnYear {
-  unreserved: Small,
-  affordable: Small,
-  single_lots: Small,
-  sewer: Small,
-  filed: Few<DrawnProject>,
-}
-
-fn limits_of(drawn: DrawnYear, year: Year) -> Limits {
-  Limits {
-    year,
-    permits: drawn.unreserved * 2 + drawn.affordable + drawn.single_lots,
-    sewer: drawn.sewer * 5,
-    affordable_reserve: drawn.affordable,
-    single_lot_reserve: drawn.single_lots,
-  }
-}
-
-fn application_of(drawn: DrawnProject, name: Str) -> Application {
-  var phases: List<Phase> = [Phase { homes: 1, sewer: drawn.first.sewer }]
-  if drawn.category is not :single_lot {
-    phases[0].homes += drawn.first.extra_homes
-    for at, it in drawn.rest {
-      after = it.after.map(number => rounds.Count(number % (at + 2)))
-      phases.push(Phase { homes: it.extra_homes + 1, sewer: it.sewer, after })
-    }
-  }
-
-  Application { name, category: drawn.category, score: drawn.score, phases }
-}
-
-// Calls `inspect` with each year's round, which includes what the earlier ones left.
-fn each_round<E>(years: [DrawnYear], percent: Percent, inspect: fn(Round) fails E) {
-  var round = Round {
-    year: 2027,
-    future_percent: percent,
-    waiting_credit: 2,
-    limits: List.filled_by(years.size, at => limits_of(years[at], 2027 + at)),
-    applications: [],
-  }
-
-  for drawn in years {
-    for at, project in drawn.filed {
-      round.applications.push(application_of(project, "{round.year}/{at}"))
-    }
-
-    inspect(round)
-    round = carryover.next_round(round)
-  }
-}
+import ./towns { Town, busy_town, each_busy_round, overcommitted_year }
 
 // The model keeps no totals. It lists a year's permits one by one, by who holds them.
 fn holders(round: Round, year: Year) -> List<Category> {
@@ -147,52 +90,110 @@ fn model(entered: Round) -> Round {
   round
 }
 
-test "each round matches the model" (years: Few<DrawnYear>, percent: Percent) {
-  each_round(years, percent, round => {
-    expected = model(round)
-    expect awards.award(round) == expected
-    expect awards.award(expected) == expected
+fn check_against_model(round: Round) {
+  expected = model(round)
+  expect awards.award(round) == expected
+  expect awards.award(expected) == expected
 
-    plan = plans.plan(round)
-    for at, limits in round.limits {
-      year = plan.schedule[at]
-      expect year.grants.sum(grant => grant.homes) == holders(expected, limits.year).size
-      expect year.grants.sum(grant => grant.sewer) == flow(expected, limits.year)
-      expect year.free_permits == limits.permits - holders(expected, limits.year).size
-      expect year.free_sewer == limits.sewer - flow(expected, limits.year)
-    }
+  plan = plans.plan(round)
+  for at, limits in round.limits {
+    year = plan.schedule[at]
+    expect year.grants.sum(grant => grant.homes) == holders(expected, limits.year).size
+    expect year.grants.sum(grant => grant.sewer) == flow(expected, limits.year)
+    expect year.free_permits == limits.permits - holders(expected, limits.year).size
+    expect year.free_sewer == limits.sewer - flow(expected, limits.year)
+  }
 
-    expect plan.waiting.sum(waiting => waiting.phases.size)
-      == expected.applications.sum(it => it.phases.count(phase => phase.granted is none))
-  })
+  expect plan.waiting.sum(waiting => waiting.phases.size)
+    == expected.applications.sum(it => it.phases.count(phase => phase.granted is none))
 }
 
-// This looks only at the result, and knows nothing of stages or top-ups.
-test "a general project never takes the room of an applicant who fits in a reserve" (
-  years: Few<DrawnYear>,
-  percent: Percent,
-) {
-  each_round(years, percent, round => {
-    var undone = awards.award(round)  // The result, less this round's grants to general projects.
-    for at, application in round.applications {
-      if application.category is :general { undone.applications[at] = application }
+// A general project never takes the room of an applicant who fits in a reserve. This looks only at
+// the result, and knows nothing of stages or top-ups.
+fn check_eligible_are_protected(round: Round) {
+  var undone = awards.award(round)  // The result, less this round's grants to general projects.
+  for at, application in round.applications {
+    if application.category is :general { undone.applications[at] = application }
+  }
+
+  limits = round.limits[0]
+  for application in undone.applications {
+    for at, phase in application.phases {
+      has_permits = phase.granted is some(year) and year <= round.year
+      was_promised = round.applications.any(
+        entered => entered.name == application.name and entered.phases[at].granted is not none
+      )
+      if has_permits or was_promised or not may_follow(application.phases, at, round.year) {
+        continue
+      }
+
+      expect phase.homes > unused_reserve(undone, limits, application.category)
+        or phase.homes > limits.permits - holders(undone, round.year).size
+        or phase.sewer > limits.sewer - flow(undone, round.year)
     }
+  }
+}
 
-    limits = round.limits[0]
-    for application in undone.applications {
-      for at, phase in application.phases {
-        has_permits = phase.granted is some(year) and year <= round.year
-        was_promised = round.applications.any(
-          entered => entered.name == application.name and entered.phases[at].granted is not none
-        )
-        if has_permits or was_promised or not may_follow(application.phases, at, round.year) {
-          continue
-        }
+fn is_over_share(round: Round, limits: Limits) -> Bool {
+  holders(round, limits.year).size * 100 > limits.permits * round.future_percent
+    or flow(round, limits.year) * 100 > limits.sewer * round.future_percent
+}
 
-        expect phase.homes > unused_reserve(undone, limits, application.category)
-          or phase.homes > limits.permits - holders(undone, round.year).size
-          or phase.sewer > limits.sewer - flow(undone, round.year)
+fn cuts_into_reserves(round: Round, limits: Limits) -> Bool {
+  held = Category.all.sum(category => unused_reserve(round, limits, category))
+  holders(round, limits.year).size + held > limits.permits
+}
+
+// Promises stand after a future year's limits are lowered, and the round makes that year no worse.
+fn check_strained_years(round: Round) {
+  decided = awards.award(round)
+  for limits in round.limits[1..] {
+    before = holders(round, limits.year)
+    after = holders(decided, limits.year)
+    if is_over_share(round, limits) { expect after == before }
+    if cuts_into_reserves(round, limits) {
+      for category in Category.all {
+        gained = after.count(it => it == category) - before.count(it => it == category)
+        expect 0 <= gained <= unused_reserve(round, limits, category)
       }
     }
+  }
+}
+
+fn check_round(round: Round) {
+  if overcommitted_year(round) is some(year) {
+    expect awards.award(round) fails :overcommitted(year)
+    expect plans.plan(round) fails :overcommitted(year)
+    expect carryover.next_round(round) fails :overcommitted(year)
+    return
+  }
+
+  check_against_model(round)
+  check_eligible_are_protected(round)
+  check_strained_years(round)
+}
+
+test "a sparse town's rounds match the model, and keep the rules" (town: Town) {
+  town.each_round(check_round)
+}
+
+test "a busy town's rounds match the model, and keep the rules" (seed: u64) {
+  busy_town(seed).each_round(check_round)
+}
+
+test "busy towns often lower a limit after promises were made" {
+  var refused = 0, over_share = 0, cut_this_year = 0, cut_later = 0
+  each_busy_round(round => {
+    check_round(round)
+    if overcommitted_year(round) is not none {
+      refused += 1
+      return
+    }
+
+    if round.limits[1..].any(limits => is_over_share(round, limits)) { over_share += 1 }
+    if cuts_into_reserves(round, round.limits[0]) { cut_this_year += 1 }
+    if round.limits[1..].any(limits => cuts_into_reserves(round, limits)) { cut_later += 1 }
   })
+
+  for count in [refused, over_share, cut_this_year, cut_later] { expect count >= 50 }
 }

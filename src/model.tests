@@ -1,7 +1,8 @@
 // Runs a small town for several years, and compares each round with a slow model of the rules.
+import json
 import ./awards
 import ./carryover
-import ./plans
+import ./plans { Grant, Plan, Reason, Waiting, WaitingPhase, YearPlan }
 import ./rounds { Application, Category, Limits, Percent, Phase, Round, Year }
 import ./towns { Town, busy_town, each_busy_round, overcommitted_year }
 
@@ -62,19 +63,21 @@ fn attempt(edit round: Round, project: Size, at: Size, limits: Limits, rule: Rul
   if not is_allowed { round.applications[project].phases[at].granted = none }
 }
 
-// Unlike the library, this takes the future project by project, and not year by year.
-fn model(entered: Round) -> Round {
-  var round = entered
-  order = List<Size>
+fn best_first(round: Round) -> List<Size> {
+  List<Size>
     .filled_by(round.applications.size, at => at)
     .sorted_by(at => {
-      application = entered.applications[at]
+      application = round.applications[at]
       (application.score + application.credit, application.credit, -at)
     })
     .reversed()
+}
 
+// Unlike the library, this takes the future project by project, and not year by year.
+fn model(entered: Round) -> Round {
+  var round = entered
   for rule in [Rule.from_reserve, Rule.from_anything, Rule.from_future] {
-    for project in order {
+    for project in best_first(entered) {
       phases = copy round.applications[project].phases
       if rule is :from_future and phases.all(phase => phase.granted is none) { continue }
       for at in 0..phases.size {
@@ -90,12 +93,103 @@ fn model(entered: Round) -> Round {
   round
 }
 
+// The last year that a project has permits for, or 0 if it has none.
+fn last_year(application: Application) -> Int {
+  application.phases.filter_map(phase => phase.granted).max() else 0
+}
+
+fn model_credit(decided: Round, application: Application) -> Int {
+  if last_year(application) < decided.year {
+    application.credit + decided.waiting_credit
+  } else {
+    0
+  }
+}
+
+fn model_next_round(decided: Round) -> Round {
+  var next = decided
+  next.year += 1
+  _ = next.limits.remove(0)
+  next.applications.retain(
+    it => last_year(it) > decided.year or it.phases.any(phase => phase.granted is none)
+  )
+  for edit application in next.applications {
+    application.credit = model_credit(decided, application)
+  }
+
+  next
+}
+
+fn model_reason(decided: Round, phases: [Phase], at: Size) -> Reason {
+  limits = decided.limits[0]
+  phase = phases[at]
+  Reason.all.first_where(reason => match reason {
+    :dependency => not may_follow(phases, at, decided.year)
+    :over_cap => phase.homes > limits.permits
+    :over_sewer => phase.sewer > limits.sewer
+    :permits => holders(decided, decided.year).size + phase.homes > limits.permits
+    :sewer => flow(decided, decided.year) + phase.sewer > limits.sewer
+  }) else panic("the model left a phase waiting for no reason")
+}
+
+// Unlike the library, this starts from empty years, and files each phase where it belongs.
+fn model_plan(entered: Round, decided: Round) -> Plan {
+  var schedule = entered.limits.map(limits => YearPlan {
+    limits,
+    grants: [],
+    free_permits: limits.permits,
+    free_sewer: limits.sewer,
+  })
+
+  var waiting = List<Waiting>()
+  for project in best_first(entered) {
+    application = decided.applications[project]
+    var phases = List<WaitingPhase>()
+    for at, phase in application.phases {
+      (homes, sewer) = (phase.homes, phase.sewer)
+      year = phase.granted else {
+        reason = model_reason(decided, application.phases, at)
+        phases.push(WaitingPhase { phase: at + 1, homes, sewer, reason })
+        continue
+      }
+
+      if year < entered.year { continue }
+      edit planned = schedule[year - entered.year]
+      planned.free_permits -= homes
+      planned.free_sewer -= sewer
+      planned.grants.push(Grant {
+        project: application.name,
+        category: application.category,
+        phase: at + 1,
+        homes,
+        sewer,
+        is_new: phase != entered.applications[project].phases[at],
+      })
+    }
+
+    if phases.is_empty() { continue }
+    waiting.push(Waiting {
+      project: application.name,
+      points: application.score + application.credit,
+      next_credit: model_credit(decided, application),
+      phases,
+    })
+  }
+
+  Plan { year: entered.year, schedule, waiting }
+}
+
 fn check_against_model(round: Round) {
   expected = model(round)
   expect awards.award(round) == expected
   expect awards.award(expected) == expected
 
+  next = carryover.next_round(round)
+  expect next == model_next_round(expected)
+  expect json.decode_strict<Round>(json.encode(next)) == next
+
   plan = plans.plan(round)
+  expect plan == model_plan(round, expected)
   for at, limits in round.limits {
     year = plan.schedule[at]
     expect year.grants.sum(grant => grant.homes) == holders(expected, limits.year).size

@@ -2,7 +2,7 @@
 import ./ledgers { Ledger }
 import ./rounds { Application, Count, Problem, Round }
 import ./rules {
-  all_only_gain, is_in_order, is_within, keeps_reserves, keeps_share, protects_eligible,
+  all_only_gain, is_in_order, is_sound, is_within, keeps_reserves, keeps_share, protects_eligible,
   same_totals, wastes_no_room,
 }
 import ./stages
@@ -27,10 +27,9 @@ pub fn ranking(applications: [Application]) -> List<Size> {
 
 // Returns the same round, with a year in each phase that it grants.
 pub fn award(round: Round) -> Round fails Problem {
-  // A round is refused only for a mistake in it, or for promises that already exceed a limit.
-  claim if round.validate() returns _ {
-    succeeds == every limits in round.limits { is_within(limits, round.applications) }
-  }
+  // A round is refused just when it has a mistake, or promises that already exceed a limit.
+  claim succeeds
+    == (is_sound(round) and every limits in round.limits { is_within(limits, round.applications) })
 
   // No year's awards exceed its permit cap or its sewer capacity.
   claim if succeeds {

@@ -111,6 +111,9 @@ pub fn Application.has_started(self) -> Bool { @phases.any(phase => phase.grante
 
 // Fails with the first mistake in the round.
 pub fn Round.validate(self) fails Problem {
+  // Every sound round passes, and no other.
+  claim succeeds == rules.is_sound(self)
+
   claim if succeeds {
     @limits.size > 0 and every at, limits in @limits { limits.year == @year + at }
   }
@@ -121,15 +124,28 @@ pub fn Round.validate(self) fails Problem {
 
   if @limits.is_empty() { fail :missing_limits(@year) }
   for at, limits in @limits {
+    invariant every earlier in 0..at {
+      it = @limits[earlier]
+      it.year == @year + earlier and it.affordable_reserve + it.single_lot_reserve <= it.permits
+    }
+
     if limits.year != @year + at { fail :missing_limits(@year + at) }
     if limits.affordable_reserve > limits.permits - limits.single_lot_reserve {
       fail :reserves_exceed_cap(limits.year)
     }
   }
 
+  prove rules.has_sound_limits(self)
   last_year = @limits[@limits.size - 1].year
   var names = Set<Text>()
-  for application in @applications {
+  for at, application in @applications {
+    invariant every key: Text {
+      names.has(key)
+        == any earlier in 0..at { unicode.name_key(@applications[earlier].name) == key }
+    }
+
+    invariant rules.has_own_names(@applications[..at])
+
     name = application.name
     key = unicode.name_key(name)
     if key.is_empty() { fail :application(name, :blank_name) }
@@ -139,7 +155,7 @@ pub fn Round.validate(self) fails Problem {
 }
 
 fn Application.flaw(self, waiting_credit: Count, last_year: Year) -> Flaw? {
-  claim if result is none { rules.is_in_order(self) }
+  claim (result is none) == rules.is_sound_application(self, waiting_credit, last_year)
 
   if @phases.is_empty() { return :no_phases }
   if @category is :single_lot and (@phases.size > 1 or @phases[0].homes > 1) {

@@ -1,6 +1,7 @@
 // The terms that the claims are written in. They read only a round's data, and call none of the
 // code that they judge.
-import ./rounds { Application, Category, Limits, Phase, Year }
+import unicode
+import ./rounds { Application, Category, Limits, Phase, Round, Year }
 
 pub spec fn homes_granted(application: Application, year: Year) -> Int {
   application.phases.sum(phase => if phase.granted == year { phase.homes } else { 0 })
@@ -35,6 +36,44 @@ pub spec fn is_in_order(application: Application) -> Bool {
   every at, phase in application.phases {
     if phase.granted is some(year) { may_follow(application.phases, at, year) }
   }
+}
+
+// Whether the planner has made none of the mistakes that a round is refused for.
+pub spec fn is_sound(round: Round) -> Bool {
+  has_sound_limits(round)
+    and has_own_names(round.applications)
+    and every application in round.applications {
+      is_sound_application(application, round.waiting_credit, round.year + round.limits.size - 1)
+    }
+}
+
+pub spec fn has_sound_limits(round: Round) -> Bool {
+  round.limits.size > 0 and every ahead, limits in round.limits {
+    limits.year == round.year + ahead
+      and limits.affordable_reserve + limits.single_lot_reserve <= limits.permits
+  }
+}
+
+pub spec fn has_own_names(applications: [Application]) -> Bool {
+  every at, application in applications {
+    key = unicode.name_key(application.name)
+    key.size > 0 and every earlier in 0..at { unicode.name_key(applications[earlier].name) != key }
+  }
+}
+
+pub spec fn is_sound_application(
+  application: Application,
+  waiting_credit: Int,
+  last_year: Int,
+) -> Bool {
+  phases = application.phases
+  phases.size > 0
+    and (application.category is not :single_lot or (phases.size == 1 and phases[0].homes == 1))
+    and application.score + application.credit + waiting_credit <= Int.max_value()
+    and is_in_order(application)
+    and every at, phase in phases {
+      (phase.after else 0) <= at and (phase.granted else 0) <= last_year
+    }
 }
 
 // Whether the only change is that waiting phases got a year from `first` to `last`. So no phase has

@@ -1,22 +1,50 @@
 // Carries promises and waiting credit from one round into the next.
+import unicode
 import ./awards
 import ./rounds { Application, Count, Problem, Round, Year }
+import ./rules {
+  carries_over, credit_due, has_own_names, is_passed_over, is_unfinished, total_homes, total_sewer,
+}
 
 // Returns an application's credit once the round for `year` has been decided. It grows if the
 // project was passed over, and is spent when the project has permits for this year or a later one.
 pub fn credit_after(decided: Application, year: Year, waiting_credit: Count) -> Count {
+  claim result == credit_due(decided, year, waiting_credit)
+
   is_waiting = decided.phases.any(phase => phase.granted is none)
   is_served = decided.phases.any(phase => phase.granted is some(granted) and granted >= year)
   if is_waiting and not is_served { decided.credit + waiting_credit } else { 0 }
 }
 
 fn is_finished(decided: Application, year: Year) -> Bool {
+  claim result == not is_unfinished(decided, year)
+
   decided.phases.all(phase => phase.granted is some(granted) and granted <= year)
 }
 
 // Decides this round, and returns the start of the next one. The planner then adds the new
 // applications, and the limits for one more year.
 pub fn next_round(round: Round) -> Round fails Problem {
+  // Every round that can be awarded has a next one, until the years run out.
+  claim succeeds == (awards.award(round) succeeds and round.year < 9999)
+
+  // The year moves on by one and its limits go. The other limits and the town's terms stay.
+  claim if succeeds {
+    result.year == round.year + 1
+      and result.limits == round.limits[1..]
+      and result == Round {
+        ..round,
+        year: result.year,
+        limits: result.limits,
+        applications: result.applications,
+      }
+  }
+
+  // Just the unfinished projects are carried over, each once, with the credit that's due to it.
+  claim if succeeds {
+    if awards.award(round) returns awarded { carries_over(awarded, result.applications) }
+  }
+
   // Every project with a phase that's waiting or still to come is carried over, with all its years.
   claim if succeeds {
     if awards.award(round) returns awarded {
@@ -30,11 +58,11 @@ pub fn next_round(round: Round) -> Round fails Problem {
     }
   }
 
-  // A project that has never had a phase granted is carried over with more credit.
+  // A project that's passed over is carried over with more credit, even if it has started.
   claim if succeeds {
     if awards.award(round) returns awarded {
       every application in awarded.applications {
-        if application.phases.size > 0 and not application.has_started() {
+        if is_passed_over(application, round.year) {
           any kept in result.applications {
             kept.name == application.name
               and kept.credit == application.credit + round.waiting_credit
@@ -44,15 +72,49 @@ pub fn next_round(round: Round) -> Round fails Problem {
     }
   }
 
+  // No name is there twice, and each later year starts with just what has been committed in it.
+  claim if succeeds { has_own_names(result.applications) }
+  claim if succeeds {
+    if awards.award(round) returns awarded {
+      every limits in result.limits {
+        total_homes(result.applications, limits.year)
+            == total_homes(awarded.applications, limits.year)
+          and total_sewer(result.applications, limits.year)
+            == total_sewer(awarded.applications, limits.year)
+      }
+    }
+  }
+
   decided = awards.award(round)
   next_year = Year.of(round.year + 1) else fail :no_next_year
+  applications = carry(decided)
+  Round { ..round, year: next_year, limits: copy round.limits[1..], applications }
+}
+
+fn carry(decided: Round) -> List<Application> {
+  claim carries_over(decided, result)
+  claim if has_own_names(decided.applications) { has_own_names(result) }
+  claim every later: Year {
+    if later > decided.year {
+      total_homes(result, later) == total_homes(decided.applications, later)
+        and total_sewer(result, later) == total_sewer(decided.applications, later)
+    }
+  }
 
   var applications = List<Application>()
-  for application in decided.applications {
-    if is_finished(application, round.year) { continue }
-    credit = credit_after(application, round.year, round.waiting_credit)
+  for at, application in decided.applications {
+    invariant if has_own_names(decided.applications) {
+      has_own_names(applications) and every kept in applications {
+        every rest in at..decided.applications.size {
+          unicode.name_key(kept.name) != unicode.name_key(decided.applications[rest].name)
+        }
+      }
+    }
+
+    if is_finished(application, decided.year) { continue }
+    credit = credit_after(application, decided.year, decided.waiting_credit)
     applications.push(Application { ..application, credit })
   }
 
-  Round { ..round, year: next_year, limits: copy round.limits[1..], applications }
+  applications
 }

@@ -200,3 +200,28 @@ pub spec fn eligible_homes(applications: [Application], year: Year) -> Int {
 pub spec fn eligible_sewer(applications: [Application], year: Year) -> Int {
   total_sewer(applications, year) - sewer_for(:general, applications, year)
 }
+
+// Whether a project has a phase that's waiting, or promised for a year after `year`.
+pub spec fn is_unfinished(decided: Application, year: Int) -> Bool {
+  any phase in decided.phases { phase.granted is none or (phase.granted else 0) > year }
+}
+
+// Whether a project has a phase waiting, and no permits for `year` or later.
+pub spec fn is_passed_over(decided: Application, year: Int) -> Bool {
+  (any phase in decided.phases { phase.granted is none })
+    and every phase in decided.phases { (phase.granted else 0) < year }
+}
+
+pub spec fn credit_due(decided: Application, year: Int, waiting_credit: Int) -> Int {
+  if is_passed_over(decided, year) { decided.credit + waiting_credit } else { 0 }
+}
+
+// Whether `carried` is the unfinished projects, in the order they were filed, with no change but
+// to their credit.
+pub spec fn carries_over(decided: Round, carried: [Application]) -> Bool {
+  unfinished = decided.applications.filter(it => is_unfinished(it, decided.year))
+  carried.size == unfinished.size and every at, kept in carried {
+    kept == Application { ..unfinished[at], credit: kept.credit }
+      and kept.credit == credit_due(unfinished[at], decided.year, decided.waiting_credit)
+  }
+}

@@ -4,7 +4,7 @@ import ./awards
 import ./carryover
 import ./ledgers { Ledger }
 import ./rounds { Application, Category, Count, Homes, Limits, Problem, Round, Year }
-import ./rules { homes_granted, sewer_granted, total_homes, total_sewer }
+import ./rules { credit_due, homes_granted, may_follow, sewer_granted, total_homes, total_sewer }
 
 pub data Plan {
   year: Year,
@@ -59,6 +59,29 @@ pub spec fn adds_up(year: YearPlan, limits: Limits, decided: [Application]) -> B
     and year.free_sewer == limits.sewer - sewer
 }
 
+// One project's grants for a year, among its first `count` phases.
+pub spec fn grants_among(
+  count: Int,
+  year: Year,
+  entered: Application,
+  decided: Application,
+) -> List<Grant> {
+  require count <= decided.phases.size
+
+  range_list(0, count).filter(at => decided.phases[at].granted == year).map(at => Grant {
+    project: decided.name,
+    category: decided.category,
+    phase: at + 1,
+    homes: decided.phases[at].homes,
+    sewer: decided.phases[at].sewer,
+    is_new: entered.phases.get(at)?.granted is none,
+  })
+}
+
+pub spec fn grants_due(year: Year, entered: Application, decided: Application) -> List<Grant> {
+  grants_among(decided.phases.size, year, entered, decided)
+}
+
 // Decides the round, and lays out the result.
 pub fn plan(round: Round) -> Plan fails Problem {
   // Each year's grants add up to what `award` gave it, and the rest of its limits is shown as free.
@@ -66,6 +89,21 @@ pub fn plan(round: Round) -> Plan fails Problem {
     if awards.award(round) returns awarded {
       result.schedule.size == round.limits.size and every at, year in result.schedule {
         adds_up(year, round.limits[at], awarded.applications)
+      }
+    }
+  }
+
+  // Each year lists just the phases that have its permits, best project first.
+  claim if succeeds {
+    if awards.award(round) returns awarded {
+      every ahead, year in result.schedule {
+        year.grants == awards.ranking(awarded.applications).flat_map(
+          at => grants_due(
+            round.limits[ahead].year,
+            round.applications[at],
+            awarded.applications[at],
+          )
+        )
       }
     }
   }
@@ -85,7 +123,11 @@ fn plan_year(
   order: [Size],
 ) -> YearPlan fails Problem {
   proved require is_permutation(order, range_list(0, decided.size))
+  proved require entered.size == decided.size
   claim if succeeds { adds_up(result, limits, decided) }
+  claim if succeeds {
+    result.grants == order.flat_map(at => grants_due(limits.year, entered[at], decided[at]))
+  }
 
   var grants = List<Grant>()
   for done, at in order {
@@ -102,11 +144,14 @@ fn plan_year(
 }
 
 fn grants_for(year: Year, entered: Application, decided: Application) -> List<Grant> {
+  claim result == grants_due(year, entered, decided)
   claim result.sum(grant => grant.homes) == homes_granted(decided, year)
   claim result.sum(grant => grant.sewer) == sewer_granted(decided, year)
 
   var grants = List<Grant>()
   for at, phase in decided.phases {
+    invariant grants == grants_among(at, year, entered, decided)
+
     if phase.granted != year { continue }
     grants.push(Grant {
       project: decided.name,

@@ -3,8 +3,11 @@ import json { Json }
 import ./awards
 import ./carryover
 import ./ledgers { Ledger }
-import ./rounds { Application, Category, Count, Homes, Limits, Problem, Round, Year }
-import ./rules { credit_due, homes_granted, may_follow, sewer_granted, total_homes, total_sewer }
+import ./rounds { Application, Category, Count, Homes, Limits, Phase, Problem, Round, Year }
+import ./rules {
+  credit_due, homes_granted, is_waiting, is_within, may_follow, sewer_granted, total_homes,
+  total_sewer,
+}
 
 pub data Plan {
   year: Year,
@@ -82,8 +85,84 @@ pub spec fn grants_due(year: Year, entered: Application, decided: Application) -
   grants_among(decided.phases.size, year, entered, decided)
 }
 
+pub spec fn applies(reason: Reason, phases: [Phase], at: Int, this_year: YearPlan) -> Bool {
+  require 0 <= at < phases.size
+
+  match reason {
+    :dependency => not may_follow(phases, at, this_year.limits.year)
+    :over_cap => phases[at].homes > this_year.limits.permits
+    :over_sewer => phases[at].sewer > this_year.limits.sewer
+    :permits => phases[at].homes > this_year.free_permits
+    :sewer => phases[at].sewer > this_year.free_sewer
+  }
+}
+
+pub spec fn has_reason(phases: [Phase], at: Int, this_year: YearPlan) -> Bool {
+  require 0 <= at < phases.size
+
+  applies(:dependency, phases, at, this_year)
+    or applies(:permits, phases, at, this_year)
+    or applies(:sewer, phases, at, this_year)
+}
+
+pub spec fn is_first_reason(reason: Reason, phases: [Phase], at: Int, this_year: YearPlan) -> Bool {
+  require 0 <= at < phases.size
+
+  applies(reason, phases, at, this_year) and every other: Reason {
+    if Int(other) < Int(reason) { not applies(other, phases, at, this_year) }
+  }
+}
+
+// Whether `listed` is just the phases with no year, among the first `count`.
+pub spec fn lists_phases(
+  listed: [WaitingPhase],
+  count: Int,
+  phases: [Phase],
+  this_year: YearPlan,
+) -> Bool {
+  positions = range_list(0, count).filter(at => phases.get(at)?.granted is none)
+  listed.size == positions.size and every row, it in listed {
+    at = positions[row]
+    0 <= at < phases.size
+      and it.phase == at + 1
+      and it.homes == phases[at].homes
+      and it.sewer == phases[at].sewer
+      and is_first_reason(it.reason, phases, at, this_year)
+  }
+}
+
+pub spec fn describes(
+  waiting: Waiting,
+  decided: Application,
+  this_year: YearPlan,
+  waiting_credit: Int,
+) -> Bool {
+  waiting.project == decided.name
+    and waiting.points == decided.score + decided.credit
+    and waiting.next_credit == credit_due(decided, this_year.limits.year, waiting_credit)
+    and lists_phases(waiting.phases, decided.phases.size, decided.phases, this_year)
+}
+
+// Whether `listed` is just the projects that have a phase waiting, in this order.
+pub spec fn lists_waiting(
+  listed: [Waiting],
+  order: [Size],
+  decided: [Application],
+  this_year: YearPlan,
+  waiting_credit: Int,
+) -> Bool {
+  projects = order.filter(at => at < decided.size and is_waiting(decided[at]))
+  listed.size == projects.size and every row, waiting in listed {
+    projects[row] < decided.size
+      and describes(waiting, decided[projects[row]], this_year, waiting_credit)
+  }
+}
+
 // Decides the round, and lays out the result.
 pub fn plan(round: Round) -> Plan fails Problem {
+  // Every round that can be awarded has a plan.
+  claim succeeds == (awards.award(round) succeeds)
+
   // Each year's grants add up to what `award` gave it, and the rest of its limits is shown as free.
   claim if succeeds {
     if awards.award(round) returns awarded {
@@ -108,6 +187,21 @@ pub fn plan(round: Round) -> Plan fails Problem {
     }
   }
 
+  // The waiting list has just the phases with no year, best project first. Each has the first
+  // reason that applies, and each project has the credit that it takes into the next round.
+  claim if succeeds {
+    if awards.award(round) returns awarded {
+      result.year == round.year
+        and lists_waiting(
+          result.waiting,
+          awards.ranking(awarded.applications),
+          awarded.applications,
+          result.schedule[0],
+          round.waiting_credit,
+        )
+    }
+  }
+
   decided = awards.award(round).applications
   order = awards.ranking(decided)
 
@@ -124,6 +218,7 @@ fn plan_year(
 ) -> YearPlan fails Problem {
   proved require is_permutation(order, range_list(0, decided.size))
   proved require entered.size == decided.size
+  claim succeeds == is_within(limits, decided)
   claim if succeeds { adds_up(result, limits, decided) }
   claim if succeeds {
     result.grants == order.flat_map(at => grants_due(limits.year, entered[at], decided[at]))
@@ -167,8 +262,17 @@ fn grants_for(year: Year, entered: Application, decided: Application) -> List<Gr
 }
 
 fn waiting_for(decided: Application, this_year: YearPlan, waiting_credit: Count) -> Waiting? {
+  proved require every at, phase in decided.phases {
+    if phase.granted is none { has_reason(decided.phases, at, this_year) }
+  }
+
+  claim (result is not none) == is_waiting(decided)
+  claim if result is some(waiting) { describes(waiting, decided, this_year, waiting_credit) }
+
   var phases = List<WaitingPhase>()
   for at, phase in decided.phases {
+    invariant lists_phases(phases, at, decided.phases, this_year)
+
     if phase.granted is not none { continue }
     reason = reason_for(decided, at, this_year)
     phases.push(WaitingPhase { phase: at + 1, homes: phase.homes, sewer: phase.sewer, reason })
@@ -184,6 +288,12 @@ fn waiting_for(decided: Application, this_year: YearPlan, waiting_credit: Count)
 }
 
 fn reason_for(decided: Application, at: Size, this_year: YearPlan) -> Reason {
+  require at < decided.phases.size
+
+  // This rules out the panic below.
+  proved require has_reason(decided.phases, at, this_year)
+  claim is_first_reason(result, decided.phases, at, this_year)
+
   phase = decided.phases[at]
   if not rounds.is_ready(decided.phases, at, this_year.limits.year) { return :dependency }
   if phase.homes > this_year.limits.permits { return :over_cap }

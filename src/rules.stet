@@ -201,6 +201,10 @@ pub spec fn eligible_sewer(applications: [Application], year: Year) -> Int {
   total_sewer(applications, year) - sewer_for(:general, applications, year)
 }
 
+pub spec fn is_waiting(decided: Application) -> Bool {
+  any phase in decided.phases { phase.granted is none }
+}
+
 // Whether a project has a phase that's waiting, or promised for a year after `year`.
 pub spec fn is_unfinished(decided: Application, year: Int) -> Bool {
   any phase in decided.phases { phase.granted is none or (phase.granted else 0) > year }
@@ -208,8 +212,7 @@ pub spec fn is_unfinished(decided: Application, year: Int) -> Bool {
 
 // Whether a project has a phase waiting, and no permits for `year` or later.
 pub spec fn is_passed_over(decided: Application, year: Int) -> Bool {
-  (any phase in decided.phases { phase.granted is none })
-    and every phase in decided.phases { (phase.granted else 0) < year }
+  is_waiting(decided) and every phase in decided.phases { (phase.granted else 0) < year }
 }
 
 pub spec fn credit_due(decided: Application, year: Int, waiting_credit: Int) -> Int {

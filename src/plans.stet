@@ -3,11 +3,12 @@ import json { Json }
 import ./awards
 import ./carryover
 import ./ledgers { Ledger }
-import ./rounds { Application, Category, Count, Homes, Limits, Phase, Problem, Round, Year }
-import ./rules {
-  credit_due, homes_granted, is_waiting, is_within, may_follow, sewer_granted, total_homes,
-  total_sewer,
+import ./plan_rules {
+  adds_up, describes, grants_among, grants_due, has_reason, is_first_reason, lists_phases,
+  lists_waiting,
 }
+import ./rounds { Application, Category, Count, Homes, Limits, Problem, Round, Year }
+import ./rules { homes_granted, is_waiting, is_within, sewer_granted }
 
 pub data Plan {
   year: Year,
@@ -51,112 +52,6 @@ pub table Reason | text: Str {
 }
 
 Plan is Json
-
-pub spec fn adds_up(year: YearPlan, limits: Limits, decided: [Application]) -> Bool {
-  homes = total_homes(decided, limits.year)
-  sewer = total_sewer(decided, limits.year)
-  year.limits == limits
-    and year.grants.sum(grant => grant.homes) == homes
-    and year.grants.sum(grant => grant.sewer) == sewer
-    and year.free_permits == limits.permits - homes
-    and year.free_sewer == limits.sewer - sewer
-}
-
-// One project's grants for a year, among its first `count` phases.
-pub spec fn grants_among(
-  count: Int,
-  year: Year,
-  entered: Application,
-  decided: Application,
-) -> List<Grant> {
-  require count <= decided.phases.size
-
-  range_list(0, count).filter(at => decided.phases[at].granted == year).map(at => Grant {
-    project: decided.name,
-    category: decided.category,
-    phase: at + 1,
-    homes: decided.phases[at].homes,
-    sewer: decided.phases[at].sewer,
-    is_new: entered.phases.get(at)?.granted is none,
-  })
-}
-
-pub spec fn grants_due(year: Year, entered: Application, decided: Application) -> List<Grant> {
-  grants_among(decided.phases.size, year, entered, decided)
-}
-
-pub spec fn applies(reason: Reason, phases: [Phase], at: Int, this_year: YearPlan) -> Bool {
-  require 0 <= at < phases.size
-
-  match reason {
-    :dependency => not may_follow(phases, at, this_year.limits.year)
-    :over_cap => phases[at].homes > this_year.limits.permits
-    :over_sewer => phases[at].sewer > this_year.limits.sewer
-    :permits => phases[at].homes > this_year.free_permits
-    :sewer => phases[at].sewer > this_year.free_sewer
-  }
-}
-
-pub spec fn has_reason(phases: [Phase], at: Int, this_year: YearPlan) -> Bool {
-  require 0 <= at < phases.size
-
-  applies(:dependency, phases, at, this_year)
-    or applies(:permits, phases, at, this_year)
-    or applies(:sewer, phases, at, this_year)
-}
-
-pub spec fn is_first_reason(reason: Reason, phases: [Phase], at: Int, this_year: YearPlan) -> Bool {
-  require 0 <= at < phases.size
-
-  applies(reason, phases, at, this_year) and every other: Reason {
-    if Int(other) < Int(reason) { not applies(other, phases, at, this_year) }
-  }
-}
-
-// Whether `listed` is just the phases with no year, among the first `count`.
-pub spec fn lists_phases(
-  listed: [WaitingPhase],
-  count: Int,
-  phases: [Phase],
-  this_year: YearPlan,
-) -> Bool {
-  positions = range_list(0, count).filter(at => phases.get(at)?.granted is none)
-  listed.size == positions.size and every row, it in listed {
-    at = positions[row]
-    0 <= at < phases.size
-      and it.phase == at + 1
-      and it.homes == phases[at].homes
-      and it.sewer == phases[at].sewer
-      and is_first_reason(it.reason, phases, at, this_year)
-  }
-}
-
-pub spec fn describes(
-  waiting: Waiting,
-  decided: Application,
-  this_year: YearPlan,
-  waiting_credit: Int,
-) -> Bool {
-  waiting.project == decided.name
-    and waiting.points == decided.score + decided.credit
-    and waiting.next_credit == credit_due(decided, this_year.limits.year, waiting_credit)
-    and lists_phases(waiting.phases, decided.phases.size, decided.phases, this_year)
-}
-
-// Whether `listed` is just the projects that have a phase waiting, in this order.
-pub spec fn lists_waiting(
-  listed: [Waiting],
-  order: [Size],
-  decided: [Application],
-  this_year: YearPlan,
-  waiting_credit: Int,
-) -> Bool {
-  projects = order.filter(at => at < decided.size and is_waiting(decided[at]))
-  listed.size == projects.size and every row, waiting in listed {
-    projects[row] < decided.size
-      and describes(waiting, decided[projects[row]], this_year, waiting_credit)
-  }
-}
 
 // Decides the round, and lays out the result.
 pub fn plan(round: Round) -> Plan fails Problem {

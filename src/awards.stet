@@ -1,10 +1,12 @@
 // Decides which phases are granted, and for which year.
 import ./ledgers { Ledger }
-import ./rounds { Application, Count, Problem, Round }
+import ./rounds { Application, Count, Limits, Problem, Round, Year }
 import ./rules {
-  all_only_gain, is_in_order, is_sound, is_within, keeps_reserves, keeps_share, protects_eligible,
-  same_totals, wastes_no_room,
+  all_only_gain, has_sound_limits, is_in_order, is_sound, is_within, keeps_reserves, keeps_share,
+  protects_eligible, same_totals, wastes_no_room,
 }
+import ./stage_lemmas { fills_share_from_start, still_fills_share, still_only_started }
+import ./stage_rules { commits_only_to_started, fills_share }
 import ./stages
 
 pub fn points(application: Application) -> Count { application.score + application.credit }
@@ -74,32 +76,134 @@ pub fn award(round: Round) -> Round fails Problem {
     protects_eligible(round.limits[0], round.applications, result.applications)
   }
 
+  // A project gets a commitment only if it starts this year, or already had a phase granted.
+  claim if succeeds {
+    commits_only_to_started(round.year, round.applications, result.applications)
+  }
+
+  // No phase of a started project waits, or is put off, if a future year's share has room for it.
+  claim if succeeds {
+    every ahead in 1..round.limits.size {
+      fills_share(
+        round.limits[ahead],
+        round.future_percent,
+        round.applications,
+        result.applications,
+      )
+    }
+  }
+
   round.validate()
 
   var applications = round.applications
   order = ranking(applications)
-  var ledger = Ledger.of(round.limits[0], applications)
+  award_this_year(round.limits[0], order, edit applications)
+  commit_future_years(round, order, edit applications)
+  Round { ..round, applications }
+}
+
+// The claims of this function and the next are their parts of `award`'s.
+fn award_this_year(limits: Limits, order: [Size], edit applications: List<Application>)
+    fails Problem {
+  proved require is_permutation(order, range_list(0, applications.size))
+  proved require every application in applications { is_in_order(application) }
+
+  claim succeeds == is_within(limits, old applications)
+  claim all_only_gain(old applications, applications, limits.year, limits.year)
+  claim every application in applications { is_in_order(application) }
+  claim every other: Year {
+    other == limits.year or same_totals(old applications, applications, other)
+  }
+
+  claim if succeeds { is_within(limits, applications) }
+  claim if succeeds { wastes_no_room(limits, old applications, applications) }
+  claim if succeeds { protects_eligible(limits, old applications, applications) }
+  claim commits_only_to_started(limits.year, old applications, applications)
+
+  var ledger = Ledger.of(limits, applications)
   stages.run(:reserved, order, edit applications, edit ledger)
   stages.run(:open, order, edit applications, edit ledger)
+}
+
+fn commit_future_years(round: Round, order: [Size], edit applications: List<Application>)
+    fails Problem {
+  spec entered = round.applications
+  spec percent = round.future_percent
+  proved require has_sound_limits(round)
+  proved require is_permutation(order, range_list(0, applications.size))
+  proved require every application in applications { is_in_order(application) }
+  proved require all_only_gain(entered, applications, round.year, round.year)
+  proved require every other: Year {
+    other == round.year or same_totals(entered, applications, other)
+  }
+
+  proved require commits_only_to_started(round.year, entered, applications)
+
+  claim succeeds == every at in 1..round.limits.size { is_within(round.limits[at], entered) }
+  claim all_only_gain(
+    old applications,
+    applications,
+    round.year + 1,
+    round.year + round.limits.size - 1,
+  )
+  claim every application in applications { is_in_order(application) }
+  claim same_totals(old applications, applications, round.year)
+  claim commits_only_to_started(round.year, entered, applications)
+  claim if succeeds {
+    every at in 1..round.limits.size {
+      is_within(round.limits[at], applications)
+        and keeps_share(round.limits[at], percent, entered, applications)
+        and keeps_reserves(round.limits[at], entered, applications)
+        and fills_share(round.limits[at], percent, entered, applications)
+    }
+  }
 
   for ahead in 1..round.limits.size {
-    invariant all_only_gain(round.applications, applications, round.year, round.year + ahead - 1)
+    invariant all_only_gain(entered, applications, round.year, round.year + ahead - 1)
+    invariant all_only_gain(old applications, applications, round.year + 1, round.year + ahead - 1)
     invariant every application in applications { is_in_order(application) }
-    invariant every at in 0..ahead { is_within(round.limits[at], applications) }
-    invariant wastes_no_room(round.limits[0], round.applications, applications)
-    invariant protects_eligible(round.limits[0], round.applications, applications)
+    invariant same_totals(old applications, applications, round.year)
+    invariant commits_only_to_started(round.year, entered, applications)
+    invariant every at in 1..ahead { is_within(round.limits[at], entered) }
+    invariant every at in 1..ahead { is_within(round.limits[at], applications) }
     invariant every at in 1..ahead {
-      keeps_share(round.limits[at], round.future_percent, round.applications, applications)
-        and keeps_reserves(round.limits[at], round.applications, applications)
+      keeps_share(round.limits[at], percent, entered, applications)
+        and keeps_reserves(round.limits[at], entered, applications)
+    }
+
+    invariant every at in 1..ahead {
+      fills_share(round.limits[at], percent, entered, applications)
     }
 
     invariant every at in ahead..round.limits.size {
-      same_totals(round.applications, applications, round.limits[at].year)
+      same_totals(entered, applications, round.limits[at].year)
     }
 
-    ledger = Ledger.of(round.limits[ahead], applications)
+    spec so_far = applications
+    var ledger = Ledger.of(round.limits[ahead], applications)
     stages.run(:future(round.future_percent), order, edit applications, edit ledger)
-  }
 
-  Round { ..round, applications }
+    prove every at in 0..ahead { same_totals(so_far, applications, round.limits[at].year) }
+    proof still_only_started(round.year, entered, so_far, applications, round.year + ahead)
+    proof fills_share_from_start(
+      round.limits[ahead],
+      percent,
+      entered,
+      so_far,
+      applications,
+      round.year,
+    )
+    prove every at in 1..ahead {
+      fills_share(round.limits[at], percent, entered, applications)
+    } by {
+      still_fills_share(
+        round.limits[at],
+        percent,
+        entered,
+        so_far,
+        applications,
+        round.year + ahead,
+      )
+    }
+  }
 }

@@ -1,6 +1,7 @@
 // Counts what one year has given out.
 import ./rounds { Application, Category, Count, Limits, Percent, Phase, Problem }
 import ./rules { homes_for, homes_granted, is_within, sewer_granted, total_homes, total_sewer }
+import ./stage_rules { Usage }
 
 pub type Ledger {
   pub readonly limits: Limits,
@@ -10,6 +11,15 @@ pub type Ledger {
   pub readonly single_lots: Count = 0,
 }
   claim @permits_used <= @limits.permits and @sewer_used <= @limits.sewer
+
+pub spec fn Ledger.used(self) -> Usage {
+  Usage {
+    homes: @permits_used,
+    sewer: @sewer_used,
+    affordable_homes: @affordable_homes,
+    single_lots: @single_lots,
+  }
+}
 
 // Whether the ledger's totals are those of these applications.
 pub spec fn Ledger.counts(self, applications: [Application]) -> Bool {

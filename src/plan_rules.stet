@@ -37,6 +37,18 @@ pub spec fn grants_due(year: Year, entered: Application, decided: Application) -
   grants_among(decided.phases.size, year, entered, decided)
 }
 
+// Whether `listed` is just the year's grants, with the projects in this order.
+pub spec fn lists_grants(
+  listed: [Grant],
+  year: Year,
+  order: [Size],
+  entered: [Application],
+  decided: [Application],
+) -> Bool {
+  (every at in order { at < entered.size and at < decided.size })
+    and listed == order.flat_map(at => grants_due(year, entered[at], decided[at]))
+}
+
 pub spec fn applies(reason: Reason, phases: [Phase], at: Int, this_year: YearPlan) -> Bool {
   require 0 <= at < phases.size
 

@@ -4,8 +4,8 @@ import ./awards
 import ./carryover
 import ./ledgers { Ledger }
 import ./plan_rules {
-  adds_up, describes, grants_among, grants_due, has_reason, is_first_reason, lists_phases,
-  lists_waiting,
+  adds_up, describes, grants_among, grants_due, has_reason, is_first_reason, lists_grants,
+  lists_phases, lists_waiting,
 }
 import ./rounds { Application, Category, Count, Homes, Limits, Problem, Round, Year }
 import ./rules { homes_granted, is_waiting, is_within, sewer_granted }
@@ -70,14 +70,9 @@ pub fn plan(round: Round) -> Plan fails Problem {
   // Each year lists just the phases that have its permits, best project first.
   claim if succeeds {
     if awards.award(round) returns awarded {
-      every ahead, year in result.schedule {
-        year.grants == awards.ranking(awarded.applications).flat_map(
-          at => grants_due(
-            round.limits[ahead].year,
-            round.applications[at],
-            awarded.applications[at],
-          )
-        )
+      order = awards.ranking(awarded.applications)
+      every year in result.schedule {
+        lists_grants(year.grants, year.limits.year, order, round.applications, awarded.applications)
       }
     }
   }
@@ -116,7 +111,7 @@ fn plan_year(
   claim succeeds == is_within(limits, decided)
   claim if succeeds { adds_up(result, limits, decided) }
   claim if succeeds {
-    result.grants == order.flat_map(at => grants_due(limits.year, entered[at], decided[at]))
+    lists_grants(result.grants, limits.year, order, entered, decided)
   }
 
   var grants = List<Grant>()

@@ -201,6 +201,10 @@ pub spec fn eligible_sewer(applications: [Application], year: Year) -> Int {
   total_sewer(applications, year) - sewer_for(:general, applications, year)
 }
 
+pub spec fn has_a_grant(application: Application) -> Bool {
+  any phase in application.phases { phase.granted is not none }
+}
+
 pub spec fn is_waiting(decided: Application) -> Bool {
   any phase in decided.phases { phase.granted is none }
 }

@@ -2,9 +2,10 @@
 import ./ledgers { Ledger }
 import ./rounds { Application, Category, Percent, Phase, Year, is_ready }
 import ./rules {
-  all_only_gain, eligible_homes, eligible_sewer, homes_for, homes_granted, is_in_order,
+  all_only_gain, eligible_homes, eligible_sewer, has_a_grant, homes_for, homes_granted, is_in_order,
   keeps_reserves, keeps_share, only_gains, same_totals, sewer_for, sewer_granted,
 }
+import ./stage_rules { allows, fills_share, starts_nobody }
 
 pub type Stage =
   | reserved         // Eligible applicants use their reserves, with first call on the sewer.
@@ -12,6 +13,8 @@ pub type Stage =
   | future(Percent)  // Projects that have started share part of a later year.
 
 fn fits(stage: Stage, ledger: Ledger, category: Category, phase: Phase) -> Bool {
+  claim result == allows(stage, ledger.limits, ledger.used(), category, phase)
+
   ledger.has_room(phase) and match stage {
     // A phase can't be split, so it may top up its reserve with as many permits as it finds there.
     :reserved => phase.homes.ceil_div(2) <= ledger.reserve_left(category)
@@ -24,7 +27,7 @@ fn fits(stage: Stage, ledger: Ledger, category: Category, phase: Phase) -> Bool 
 
 // Whether the stage has nothing more to give to this application.
 spec fn is_settled(stage: Stage, ledger: Ledger, application: Application) -> Bool {
-  stage is :future(_) or every at, phase in application.phases {
+  (stage is :future(_) and not has_a_grant(application)) or every at, phase in application.phases {
     if phase.granted is none and rules.may_follow(application.phases, at, ledger.limits.year) {
       not fits(stage, ledger, application.category, phase)
     }
@@ -56,9 +59,11 @@ pub fn run(stage: Stage, order: [Size], edit applications: List<Application>, ed
   claim stage is :open or keeps_reserves(ledger.limits, old applications, applications)
   claim if stage is :future(percent) {
     keeps_share(ledger.limits, percent, old applications, applications)
+      and fills_share(ledger.limits, percent, old applications, applications)
   }
 
   claim every application in applications { is_settled(stage, ledger, application) }
+  claim if stage is :future(_) { starts_nobody(old applications, applications) }
 
   // The rest shows that an eligible phase which missed its reserve didn't lose to a general one.
   claim if stage is :reserved {
@@ -113,6 +118,10 @@ fn consider(stage: Stage, edit application: Application, edit ledger: Ledger) {
   claim only_gains(old application, application, this_year, this_year)
   claim is_in_order(application)
   claim is_settled(stage, ledger, application)
+  claim if stage is :future(_) {
+    has_a_grant(old application) or application == old application
+  }
+
   claim if stage is :reserved and application.category is :general {
     application == old application
   }

@@ -6,7 +6,9 @@ import ./rules {
   protects_eligible, same_totals, wastes_no_room,
 }
 import ./stage_lemmas { fills_share_from_start, still_fills_share, still_only_started }
-import ./stage_rules { commits_only_to_started, fills_share }
+import ./stage_rules {
+  commits_only_to_started, fills_share, follows_stages, is_best_first, is_this_year,
+}
 import ./stages
 
 pub fn points(application: Application) -> Count { application.score + application.credit }
@@ -21,6 +23,8 @@ pub fn ranking(applications: [Application]) -> List<Size> {
     (better.score + better.credit, better.credit, result[place])
       > (worse.score + worse.credit, worse.credit, result[place - 1])
   }
+
+  claim is_best_first(result, applications)
 
   var order = List<Size>.filled_by(applications.size, at => at)
   order.sort_by(at => (-points(applications[at]), -applications[at].credit))
@@ -93,6 +97,12 @@ pub fn award(round: Round) -> Round fails Problem {
     }
   }
 
+  // Awards follow the ranking. In each stage, a project gets just the phases that are ready and fit
+  // in what the better projects have left.
+  claim if succeeds {
+    follows_stages(round, round.limits.size - 1, result.applications)
+  }
+
   round.validate()
 
   var applications = round.applications
@@ -106,6 +116,7 @@ pub fn award(round: Round) -> Round fails Problem {
 fn award_this_year(limits: Limits, order: [Size], edit applications: List<Application>)
     fails Problem {
   proved require is_permutation(order, range_list(0, applications.size))
+  proved require is_best_first(order, applications)
   proved require every application in applications { is_in_order(application) }
 
   claim succeeds == is_within(limits, old applications)
@@ -119,6 +130,8 @@ fn award_this_year(limits: Limits, order: [Size], edit applications: List<Applic
   claim if succeeds { wastes_no_room(limits, old applications, applications) }
   claim if succeeds { protects_eligible(limits, old applications, applications) }
   claim commits_only_to_started(limits.year, old applications, applications)
+  claim is_best_first(order, applications)
+  claim if succeeds { is_this_year(limits, old applications, applications) }
 
   var ledger = Ledger.of(limits, applications)
   stages.run(:reserved, order, edit applications, edit ledger)
@@ -131,6 +144,7 @@ fn commit_future_years(round: Round, order: [Size], edit applications: List<Appl
   spec percent = round.future_percent
   proved require has_sound_limits(round)
   proved require is_permutation(order, range_list(0, applications.size))
+  proved require is_best_first(order, applications)
   proved require every application in applications { is_in_order(application) }
   proved require all_only_gain(entered, applications, round.year, round.year)
   proved require every other: Year {
@@ -138,6 +152,7 @@ fn commit_future_years(round: Round, order: [Size], edit applications: List<Appl
   }
 
   proved require commits_only_to_started(round.year, entered, applications)
+  proved require follows_stages(round, 0, applications)
 
   claim succeeds == every at in 1..round.limits.size { is_within(round.limits[at], entered) }
   claim all_only_gain(
@@ -149,6 +164,7 @@ fn commit_future_years(round: Round, order: [Size], edit applications: List<Appl
   claim every application in applications { is_in_order(application) }
   claim same_totals(old applications, applications, round.year)
   claim commits_only_to_started(round.year, entered, applications)
+  claim if succeeds { follows_stages(round, round.limits.size - 1, applications) }
   claim if succeeds {
     every at in 1..round.limits.size {
       is_within(round.limits[at], applications)
@@ -164,6 +180,8 @@ fn commit_future_years(round: Round, order: [Size], edit applications: List<Appl
     invariant every application in applications { is_in_order(application) }
     invariant same_totals(old applications, applications, round.year)
     invariant commits_only_to_started(round.year, entered, applications)
+    invariant is_best_first(order, applications)
+    invariant follows_stages(round, ahead - 1, applications)
     invariant every at in 1..ahead { is_within(round.limits[at], entered) }
     invariant every at in 1..ahead { is_within(round.limits[at], applications) }
     invariant every at in 1..ahead {

@@ -3,12 +3,20 @@
 import unicode
 import ./rounds { Application, Category, Limits, Phase, Round, Year }
 
+pub spec fn homes_in(phases: [Phase], year: Year) -> Int {
+  phases.sum(phase => if phase.granted == year { phase.homes } else { 0 })
+}
+
+pub spec fn sewer_in(phases: [Phase], year: Year) -> Int {
+  phases.sum(phase => if phase.granted == year { phase.sewer } else { 0 })
+}
+
 pub spec fn homes_granted(application: Application, year: Year) -> Int {
-  application.phases.sum(phase => if phase.granted == year { phase.homes } else { 0 })
+  homes_in(application.phases, year)
 }
 
 pub spec fn sewer_granted(application: Application, year: Year) -> Int {
-  application.phases.sum(phase => if phase.granted == year { phase.sewer } else { 0 })
+  sewer_in(application.phases, year)
 }
 
 pub spec fn total_homes(applications: [Application], year: Year) -> Int {

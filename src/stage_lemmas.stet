@@ -1,7 +1,10 @@
 // Steps that take the claims about one stage to the claims about a whole round.
 import ./rounds { Application, Limits, Percent, Year }
 import ./rules { all_only_gain, same_totals }
-import ./stage_rules { commits_only_to_started, fills_share, starts_nobody }
+import ./stage_rules {
+  at_turn, commits_only_to_started, fills_share, is_best_first, is_turn, starts_nobody, usage,
+}
+import ./stages { Stage }
 
 pub proof fn still_only_started(
   year: Year,
@@ -43,4 +46,70 @@ pub proof fn still_fills_share(
   require later > limits.year, all_only_gain(middle, after, later, later)
   require starts_nobody(middle, after), same_totals(middle, after, limits.year)
   claim fills_share(limits, percent, before, after)
+}
+
+// Whether the first `done` projects in the order have had their turns, and the rest are untouched.
+pub spec fn has_had_turns(
+  done: Int,
+  order: [Size],
+  stage: Stage,
+  limits: Limits,
+  before: [Application],
+  now: [Application],
+) -> Bool {
+  opaque
+  now.size == before.size and every place, project in order {
+    project < before.size
+      and if place < done {
+        is_turn(
+          stage,
+          limits,
+          usage(at_turn(project, before, now), limits.year),
+          before[project],
+          now[project],
+        )
+      } else {
+        now[project] == before[project]
+      }
+  }
+}
+
+pub proof fn one_more_turn(
+  done: Int,
+  order: [Size],
+  stage: Stage,
+  limits: Limits,
+  before: [Application],
+  middle: [Application],
+  after: [Application],
+) {
+  require 0 <= done < order.size, is_best_first(order, before)
+  require every project in 0..before.size { order.has(project) }
+  require has_had_turns(done, order, stage, limits, before, middle)
+  require middle.size == before.size, after.size == before.size, order[done] < before.size
+  require every other in 0..before.size { other == order[done] or after[other] == middle[other] }
+  require is_turn(
+    stage,
+    limits,
+    usage(middle, limits.year),
+    middle[order[done]],
+    after[order[done]],
+  )
+  claim has_had_turns(done + 1, order, stage, limits, before, after)
+
+  prove at_turn(order[done], before, after) == middle
+  prove every place in 0..done {
+    at_turn(order[place], before, after) == at_turn(order[place], before, middle)
+  }
+}
+
+pub proof fn still_best_first(
+  order: [Size],
+  before: [Application],
+  after: [Application],
+  first: Int,
+  last: Int,
+) {
+  require is_best_first(order, before), all_only_gain(before, after, first, last)
+  claim is_best_first(order, after)
 }

@@ -1,7 +1,9 @@
 // The terms of the claims about who gets a year's room. Like those in rules.stet, they call none of
 // the code that they judge.
-import ./rounds { Application, Category, Limits, Percent, Phase, Year }
-import ./rules { has_a_grant, homes_for, may_follow, total_homes, total_sewer }
+import ./rounds { Application, Category, Limits, Percent, Phase, Round, Year }
+import ./rules {
+  all_only_gain, has_a_grant, homes_for, homes_in, may_follow, sewer_in, total_homes, total_sewer,
+}
 import ./stages { Stage }
 
 // What has been given out of one year.
@@ -90,5 +92,109 @@ pub spec fn fills_share(
         not allows(:future(percent), limits, usage(after, limits.year), application.category, phase)
       }
     }
+  }
+}
+
+// Whether one project ranks above another: by points, then by credit, then by being filed first.
+pub spec fn outranks(applications: [Application], better: Int, worse: Int) -> Bool {
+  first = applications.get(better) else return false
+  second = applications.get(worse) else return false
+  (first.score + first.credit, first.credit, worse)
+    > (second.score + second.credit, second.credit, better)
+}
+
+pub spec fn is_best_first(order: [Size], applications: [Application]) -> Bool {
+  every later in 0..order.size {
+    every earlier in 0..later { outranks(applications, order[earlier], order[later]) }
+  }
+}
+
+// The applications when a project's turn comes: only those that outrank it have been served.
+pub spec fn at_turn(
+  project: Int,
+  before: [Application],
+  after: [Application],
+) -> List<Application> {
+  require after.size == before.size
+  claim result.size == before.size
+  claim every other in 0..before.size {
+    result[other] == if outranks(before, other, project) { after[other] } else { before[other] }
+  }
+
+  range_list(0, before.size)
+    .map(other => if outranks(before, other, project) { after[other] } else { before[other] })
+}
+
+// Whether the phase at `at` is due its permits in a turn that begins with `used` given out: it's
+// ready, and fits beside what the project's earlier phases got.
+pub spec fn is_due(
+  stage: Stage,
+  limits: Limits,
+  used: Usage,
+  before: Application,
+  after: Application,
+  at: Int,
+) -> Bool {
+  require 0 <= at < before.phases.size, after.phases.size == before.phases.size
+
+  year = limits.year
+  homes = homes_in(after.phases[..at], year) - homes_in(before.phases[..at], year)
+  sewer = sewer_in(after.phases[..at], year) - sewer_in(before.phases[..at], year)
+  (stage is not :future(_) or has_a_grant(before))
+    and may_follow(after.phases, at, year)
+    and allows(
+      stage,
+      limits,
+      used.plus(before.category, homes, sewer),
+      before.category,
+      before.phases[at],
+    )
+}
+
+// Whether a project's turn grants every waiting phase that's due, and no other.
+pub spec fn is_turn(
+  stage: Stage,
+  limits: Limits,
+  used: Usage,
+  before: Application,
+  after: Application,
+) -> Bool {
+  after.phases.size == before.phases.size and every at in 0..before.phases.size {
+    if before.phases[at].granted is none {
+      (after.phases[at].granted is not none) == is_due(stage, limits, used, before, after, at)
+    }
+  }
+}
+
+// Whether `after` is what comes of giving each project one turn, from the best to the worst.
+pub spec fn is_stage(
+  stage: Stage,
+  limits: Limits,
+  before: [Application],
+  after: [Application],
+) -> Bool {
+  opaque
+  all_only_gain(before, after, limits.year, limits.year) and every project in 0..before.size {
+    used = usage(at_turn(project, before, after), limits.year)
+    is_turn(stage, limits, used, before[project], after[project])
+  }
+}
+
+// Whether `after` is what comes of the reserves' stage, the open stage, and then a stage for each
+// of the next `ahead` years.
+pub spec fn follows_stages(round: Round, ahead: Int, after: [Application]) -> Bool {
+  decreases ahead
+
+  limits = round.limits.get(ahead) else return false
+  if ahead == 0 { return is_this_year(limits, round.applications, after) }
+  any before: List<Application> {
+    follows_stages(round, ahead - 1, before)
+      and is_stage(:future(round.future_percent), limits, before, after)
+  }
+}
+
+pub spec fn is_this_year(limits: Limits, before: [Application], after: [Application]) -> Bool {
+  any reserved: List<Application> {
+    is_stage(:reserved, limits, before, reserved) and is_stage(:open, limits, reserved, after)
   }
 }

@@ -2,10 +2,14 @@
 import ./ledgers { Ledger }
 import ./rounds { Application, Category, Percent, Phase, Year, is_ready }
 import ./rules {
-  all_only_gain, eligible_homes, eligible_sewer, has_a_grant, homes_for, homes_granted, is_in_order,
-  keeps_reserves, keeps_share, only_gains, same_totals, sewer_for, sewer_granted,
+  all_only_gain, eligible_homes, eligible_sewer, has_a_grant, homes_for, homes_granted, homes_in,
+  is_in_order, keeps_reserves, keeps_share, only_gains, same_totals, sewer_for, sewer_granted,
+  sewer_in,
 }
-import ./stage_rules { allows, fills_share, starts_nobody }
+import ./stage_lemmas { has_had_turns, one_more_turn, still_best_first }
+import ./stage_rules {
+  allows, fills_share, is_best_first, is_due, is_stage, is_turn, starts_nobody,
+}
 
 pub type Stage =
   | reserved         // Eligible applicants use their reserves, with first call on the sewer.
@@ -39,6 +43,7 @@ pub fn run(stage: Stage, order: [Size], edit applications: List<Application>, ed
   spec year = old ledger.limits.year
   proved require every at in order { at < applications.size }
   proved require every at in 0..applications.size { order.has(at) }
+  proved require is_best_first(order, applications)
 
   // The reserves open only after every eligible phase has been tried against them.
   proved require if stage is :open {
@@ -50,6 +55,8 @@ pub fn run(stage: Stage, order: [Size], edit applications: List<Application>, ed
 
   claim ledger.limits == old ledger.limits and ledger.counts(applications)
   claim all_only_gain(old applications, applications, year, year)
+  claim is_best_first(order, applications)
+  claim is_stage(stage, ledger.limits, old applications, applications)
   claim every application in applications { is_in_order(application) }
   claim every other: Year {
     other == year or same_totals(old applications, applications, other)
@@ -89,8 +96,11 @@ pub fn run(stage: Stage, order: [Size], edit applications: List<Application>, ed
     }
 
     invariant every earlier in order[..done] { is_settled(stage, ledger, applications[earlier]) }
+    invariant has_had_turns(done, order, stage, old ledger.limits, old applications, applications)
 
+    spec so_far = applications
     consider(stage, edit applications[at], edit ledger)
+    proof one_more_turn(done, order, stage, ledger.limits, old applications, so_far, applications)
   }
 }
 
@@ -116,6 +126,7 @@ fn consider(stage: Stage, edit application: Application, edit ledger: Ledger) {
   }
 
   claim only_gains(old application, application, this_year, this_year)
+  claim is_turn(stage, old ledger.limits, (old ledger).used(), old application, application)
   claim is_in_order(application)
   claim is_settled(stage, ledger, application)
   claim if stage is :future(_) {
@@ -142,6 +153,30 @@ fn consider(stage: Stage, edit application: Application, edit ledger: Ledger) {
 
   year = ledger.limits.year
   for at in 0..application.phases.size {
+    invariant only_gains(old application, application, year, year)
+    invariant every rest in at..application.phases.size {
+      application.phases[rest] == (old application).phases[rest]
+    }
+
+    invariant ledger.has_added(
+      old ledger,
+      application.category,
+      homes_in(application.phases[..at], year) - homes_in((old application).phases[..at], year),
+      sewer_in(application.phases[..at], year) - sewer_in((old application).phases[..at], year),
+    )
+    invariant every done in 0..at {
+      if (old application).phases[done].granted is none {
+        (application.phases[done].granted is not none) == is_due(
+          stage,
+          old ledger.limits,
+          (old ledger).used(),
+          old application,
+          application,
+          done,
+        )
+      }
+    }
+
     phase = application.phases[at]
     is_candidate = phase.granted is none and is_ready(application.phases, at, year)
     if is_candidate and fits(stage, ledger, application.category, phase) {

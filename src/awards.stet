@@ -1,5 +1,6 @@
 // Decides which phases are granted, and for which year.
 import ./ledgers { Ledger }
+import ./rank_lemmas { still_protects_better, turns_protect_better }
 import ./rounds { Application, Count, Limits, Problem, Round, Year }
 import ./rules {
   all_only_gain, has_sound_limits, is_in_order, is_sound, is_within, keeps_reserves, keeps_share,
@@ -8,6 +9,7 @@ import ./rules {
 import ./stage_lemmas { fills_share_from_start, still_fills_share, still_only_started }
 import ./stage_rules {
   commits_only_to_started, fills_share, follows_stages, is_best_first, is_this_year,
+  protects_better,
 }
 import ./stages
 
@@ -103,12 +105,26 @@ pub fn award(round: Round) -> Round fails Problem {
     follows_stages(round, round.limits.size - 1, result.applications)
   }
 
+  // A worse project never takes this year's room from a better one of the same category, unless it
+  // has a reserve that's too small for the better one's phase.
+  claim if succeeds {
+    protects_better(round.limits[0], round.applications, result.applications)
+  }
+
   round.validate()
 
   var applications = round.applications
   order = ranking(applications)
   award_this_year(round.limits[0], order, edit applications)
+  spec this_year = applications
   commit_future_years(round, order, edit applications)
+  proof still_protects_better(
+    round.limits[0],
+    round.applications,
+    this_year,
+    applications,
+    round.year + round.limits.size - 1,
+  )
   Round { ..round, applications }
 }
 
@@ -129,13 +145,16 @@ fn award_this_year(limits: Limits, order: [Size], edit applications: List<Applic
   claim if succeeds { is_within(limits, applications) }
   claim if succeeds { wastes_no_room(limits, old applications, applications) }
   claim if succeeds { protects_eligible(limits, old applications, applications) }
+  claim if succeeds { protects_better(limits, old applications, applications) }
   claim commits_only_to_started(limits.year, old applications, applications)
   claim is_best_first(order, applications)
   claim if succeeds { is_this_year(limits, old applications, applications) }
 
   var ledger = Ledger.of(limits, applications)
   stages.run(:reserved, order, edit applications, edit ledger)
+  spec reserved = applications
   stages.run(:open, order, edit applications, edit ledger)
+  proof turns_protect_better(limits, old applications, reserved, applications)
 }
 
 fn commit_future_years(round: Round, order: [Size], edit applications: List<Application>)

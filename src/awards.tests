@@ -83,6 +83,12 @@ test "a phase may top up its reserve if that covers at least half of it" {
   expect outcome(town([top, affordable(1, [phase(13)])], affordable: 6)) == "2027, -"
 }
 
+test "a worse project may draw on a reserve that can't half cover a better one" {
+  applications = [affordable(9, [phase(15)]), affordable(1, [phase(6)])]
+  expect outcome(town(applications, affordable: 7)) == "-, 2027"
+  expect outcome(town(applications, affordable: each(0, 8))) == "2027, -"
+}
+
 test "a top-up never takes the other reserve" {
   applications = [affordable(99, [phase(20)]), lot("Lot", 0)]
   expect outcome(town(applications, affordable: 19, single_lots: 1)) == "-, 2027"

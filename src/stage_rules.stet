@@ -2,7 +2,8 @@
 // the code that they judge.
 import ./rounds { Application, Category, Limits, Percent, Phase, Round, Year }
 import ./rules {
-  all_only_gain, has_a_grant, homes_for, homes_in, may_follow, sewer_in, total_homes, total_sewer,
+  all_only_gain, has_a_grant, homes_for, homes_in, may_follow, missed_out, sewer_in, total_homes,
+  total_sewer, unused_reserve,
 }
 import ./stages { Stage }
 
@@ -196,5 +197,61 @@ pub spec fn follows_stages(round: Round, ahead: Int, after: [Application]) -> Bo
 pub spec fn is_this_year(limits: Limits, before: [Application], after: [Application]) -> Bool {
   any reserved: List<Application> {
     is_stage(:reserved, limits, before, reserved) and is_stage(:open, limits, reserved, after)
+  }
+}
+
+// Whether `other` is a worse project of the same category.
+pub spec fn is_rival(other: Int, project: Int, applications: [Application]) -> Bool {
+  outranks(applications, project, other)
+    and applications.get(other)?.category == applications.get(project)?.category
+}
+
+// The result of a round, with every new award to a project's rivals taken back.
+pub spec fn without_rivals(
+  project: Int,
+  before: [Application],
+  after: [Application],
+) -> List<Application> {
+  require after.size == before.size
+  claim result.size == before.size
+  claim every other in 0..before.size {
+    result[other] == if is_rival(other, project, before) { before[other] } else { after[other] }
+  }
+
+  range_list(0, before.size)
+    .map(other => if is_rival(other, project, before) { before[other] } else { after[other] })
+}
+
+pub spec fn lacks_room(limits: Limits, applications: [Application], phase: Phase) -> Bool {
+  total_homes(applications, limits.year) + phase.homes > limits.permits
+    or total_sewer(applications, limits.year) + phase.sewer > limits.sewer
+}
+
+// Whether a phase that missed out is too large for the year even without its rivals. This leaves
+// out one that's larger than what there is of its reserve, since a smaller rival may draw on that
+// first.
+pub spec fn lost_fairly(
+  limits: Limits,
+  before: [Application],
+  after: [Application],
+  project: Int,
+  at: Int,
+) -> Bool {
+  opaque
+
+  require 0 <= project < before.size, after.size == before.size
+
+  if not missed_out(before[project], after[project], at, limits.year) { return true }
+  category = before[project].category
+  phase = before[project].phases[at]
+  undone = without_rivals(project, before, after)
+  exceeds_reserve = unused_reserve(category, limits, before) > 0
+    and phase.homes > unused_reserve(category, limits, undone)
+  exceeds_reserve or lacks_room(limits, undone, phase)
+}
+
+pub spec fn protects_better(limits: Limits, before: [Application], after: [Application]) -> Bool {
+  after.size == before.size and every project in 0..before.size {
+    every at in 0..before[project].phases.size { lost_fairly(limits, before, after, project, at) }
   }
 }

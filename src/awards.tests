@@ -99,6 +99,14 @@ test "promises that cut into the reserves don't open what's left of them early" 
   expect outcome(town([promised, lot("Lot", 0)], affordable: 5, single_lots: 5)) == "2027 -, 2027"
 }
 
+test "reserves that promises have cut into share what's left by rank" {
+  promised = project("Promised", 0, [phase(17, granted: 2027)])
+  for (score, expected) in [(1, "2027, 2027, -"), (9, "2027, -, 2027")] {
+    applications = [promised, affordable(5, [phase(3)]), lot("Lot", Count(score))]
+    expect outcome(town(applications, affordable: 5, single_lots: 5)) == expected
+  }
+}
+
 test "later phases are committed to the earliest year whose share has room" {
   phases = [phase(20), phase(6), phase(4), phase(1), phase(11), phase(1)]
   expect outcome(town([project("A", 1, phases)], years: 4)) == "2027 2028 2028 2029 - -"

@@ -62,6 +62,34 @@ test "a mistake in the round is named, and nothing is awarded" with scenarios {
         `"homes": 41`,
         "the phases already granted for 2027 need more permits or sewer than it has",
       ),
+      (`"permits": 30`, `"permits": 11`, "the reserves for 2029 add up to more than its permits"),
+      (`Quarry Ridge`, ` `, `application " ": its name is blank`),
+      (`{"homes": 18, "sewer": 5400}`, "", `application "Quarry Ridge": it has no phases`),
+      (
+        `"homes": 1,`,
+        `"homes": 2,`,
+        `application "14 Elm Street": a single lot must be one phase of one home`,
+      ),
+      (
+        `"credit": 5`,
+        `"credit": 9223372036854775807`,
+        `application "Quarry Ridge": its score and credit are too large to add up`,
+      ),
+      (
+        `"homes": 14`,
+        `"after": 3, "homes": 14`,
+        `application "Orchard Hill": phase 2 can only depend on a phase that's listed before it`,
+      ),
+      (
+        `"granted": 2026`,
+        `"granted": 2028`,
+        `application "Mill Pond": phase 2 is granted ahead of the phase it depends on`,
+      ),
+      (
+        `"granted": 2027`,
+        `"granted": 2030`,
+        `application "Mill Pond": phase 2 is granted for a year that has no limits`,
+      ),
     ] {
       for command in ["plan -", "next -"] {
         expect run_command(command, input: demo_text().replace(from, to)) == refusal(message)

@@ -1,4 +1,5 @@
-import ./samples { lot, town }
+import ./rounds { Application, Phase }
+import ./samples { lot, phase, project, town }
 
 test "an empty round still shows its capacity" {
   expect text(plans.plan(town([]))) == """
@@ -11,6 +12,24 @@ test "an empty round still shows its capacity" {
 
     Waiting
       none
+    """
+}
+
+test "each waiting phase has a row, with its reason in words" {
+  oak = project("Oak", 9, [phase(15), phase(21), phase(1), phase(6, after: 1)])
+  elm = project("Elm", 1, [
+    Phase { homes: 2, sewer: 1001 },
+    Phase { homes: 3, sewer: 900, after: 0 },
+  ])
+  report = text(plans.plan(town([Application { ..elm, credit: 3 }, oak])))
+  expect report.split_text("\n\n").last() == """
+    Waiting
+      Project  Points  Next credit  Phase  Homes  Sewer  Why not this year
+      Oak           9            0      2     21    210  larger than the year's cap
+      Oak           9            0      3      1     10  needs an earlier phase
+      Oak           9            0      4      6     60  too few permits left
+      Elm           4            8      1      2  1,001  larger than the year's sewer capacity
+      Elm           4            8      2      3    900  too little sewer left
     """
 }
 

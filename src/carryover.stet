@@ -1,5 +1,4 @@
 // Carries promises and waiting credit from one round into the next.
-import unicode
 import ./awards
 import ./rounds { Application, Count, Problem, Round, Year }
 import ./rules {
@@ -102,15 +101,7 @@ fn carry(decided: Round) -> List<Application> {
   }
 
   var applications = List<Application>()
-  for at, application in decided.applications {
-    invariant if has_own_names(decided.applications) {
-      has_own_names(applications) and every kept in applications {
-        every rest in at..decided.applications.size {
-          unicode.name_key(kept.name) != unicode.name_key(decided.applications[rest].name)
-        }
-      }
-    }
-
+  for application in decided.applications {
     if is_finished(application, decided.year) { continue }
     credit = credit_after(application, decided.year, decided.waiting_credit)
     applications.push(Application { ..application, credit })

@@ -161,8 +161,6 @@ fn waiting_for(decided: Application, this_year: YearPlan, waiting_credit: Count)
 
   var phases = List<WaitingPhase>()
   for at, phase in decided.phases {
-    invariant lists_phases(phases, at, decided.phases, this_year)
-
     if phase.granted is not none { continue }
     reason = reason_for(decided, at, this_year)
     phases.push(WaitingPhase { phase: at + 1, homes: phase.homes, sewer: phase.sewer, reason })

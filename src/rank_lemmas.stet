@@ -85,7 +85,6 @@ proof fn needs_a_reserve(
   require unused_reserve(before[project].category, limits, before) == 0
   claim reserved[project] == before[project]
 
-  nobody_loses(before, reserved, limits.year)
   totals_grow(before, at_turn(project, before, reserved), limits.year, project)
   prove every at in 0..before[project].phases.size {
     reserved[project].phases[at] == before[project].phases[at]
@@ -117,17 +116,17 @@ proof fn was_ready(
   year = limits.year
   if not may_follow(reserved[project].phases, at, year) {
     needed = (before[project].phases[at].after else at) - 1
-    phase = before[project].phases[needed]
     was_ready(limits, before, reserved, after, project, needed)
     turn_settles(:reserved, limits, before, reserved, project, needed)
     nobody_loses(before, reserved, year)
     nobody_loses(reserved, after, year)
     gains_add_up(reserved[project], after[project], year, needed)
     gains_add_up(reserved[project], after[project], year, needed + 1)
+
+    // The open stage granted the phase that's needed, so the year had room for it. It was therefore
+    // larger than its reserve, and has used that up.
     prove homes_granted(after[project], year)
-      >= homes_granted(reserved[project], year) + phase.homes
-    prove sewer_granted(after[project], year)
-      >= sewer_granted(reserved[project], year) + phase.sewer
+      >= homes_granted(reserved[project], year) + before[project].phases[needed].homes
     totals_grow(after_turn(project, before, reserved), after, year, project)
     totals_grow(
       after_turn(project, before, reserved),
@@ -184,7 +183,6 @@ pub proof fn turns_protect_better(
   require is_within(limits, after), every application in after { is_in_order(application) }
   claim protects_better(limits, before, after)
 
-  prove after.size == before.size
   prove every project in 0..before.size {
     every at in 0..before[project].phases.size { lost_fairly(limits, before, after, project, at) }
   } by {

@@ -124,18 +124,12 @@ pub fn Round.validate(self) fails Problem {
 
   if @limits.is_empty() { fail :missing_limits(@year) }
   for at, limits in @limits {
-    invariant every earlier in 0..at {
-      it = @limits[earlier]
-      it.year == @year + earlier and it.affordable_reserve + it.single_lot_reserve <= it.permits
-    }
-
     if limits.year != @year + at { fail :missing_limits(@year + at) }
     if limits.affordable_reserve > limits.permits - limits.single_lot_reserve {
       fail :reserves_exceed_cap(limits.year)
     }
   }
 
-  prove rules.has_sound_limits(self)
   last_year = @limits[@limits.size - 1].year
   var names = Set<Text>()
   for at, application in @applications {
@@ -143,8 +137,6 @@ pub fn Round.validate(self) fails Problem {
       names.has(key)
         == any earlier in 0..at { unicode.name_key(@applications[earlier].name) == key }
     }
-
-    invariant rules.has_own_names(@applications[..at])
 
     name = application.name
     key = unicode.name_key(name)

@@ -1,4 +1,4 @@
-// Steps that take the claims about one stage to the claims about a whole round.
+// Steps that lead from one turn to a whole stage, and from one stage to a whole round.
 import ./rounds { Application, Limits, Percent, Year }
 import ./rules { all_only_gain, same_totals }
 import ./stage_rules {
@@ -18,7 +18,7 @@ pub proof fn still_only_started(
   claim commits_only_to_started(year, before, after)
 }
 
-// What a year's stage did is still true when it's compared with the start of the round.
+// A year that its stage has filled is also full for the phases that waited when the round began.
 pub proof fn fills_share_from_start(
   limits: Limits,
   percent: Percent,
@@ -33,7 +33,7 @@ pub proof fn fills_share_from_start(
   claim fills_share(limits, percent, before, after)
 }
 
-// A later year's stage doesn't undo it.
+// A year stays full through the stages for later ones.
 pub proof fn still_fills_share(
   limits: Limits,
   percent: Percent,
@@ -101,15 +101,4 @@ pub proof fn one_more_turn(
   prove every place in 0..done {
     at_turn(order[place], before, after) == at_turn(order[place], before, middle)
   }
-}
-
-pub proof fn still_best_first(
-  order: [Size],
-  before: [Application],
-  after: [Application],
-  first: Int,
-  last: Int,
-) {
-  require is_best_first(order, before), all_only_gain(before, after, first, last)
-  claim is_best_first(order, after)
 }

@@ -6,9 +6,9 @@ import ./rules {
   is_in_order, keeps_reserves, keeps_share, only_gains, same_totals, sewer_for, sewer_granted,
   sewer_in,
 }
-import ./stage_lemmas { has_had_turns, one_more_turn, still_best_first }
+import ./stage_lemmas { has_had_turns, one_more_turn }
 import ./stage_rules {
-  allows, fills_share, is_best_first, is_due, is_stage, is_turn, starts_nobody,
+  allows, fills_share, is_best_first, is_due, is_stage, is_turn, starts_nobody, usage,
 }
 
 pub type Stage =
@@ -36,6 +36,19 @@ spec fn is_settled(stage: Stage, ledger: Ledger, application: Application) -> Bo
       not fits(stage, ledger, application.category, phase)
     }
   }
+}
+
+proof fn settled_fills_share(
+  percent: Percent,
+  ledger: Ledger,
+  before: [Application],
+  after: [Application],
+) {
+  require ledger.counts(after), all_only_gain(before, after, ledger.limits.year, ledger.limits.year)
+  require every application in after { is_settled(:future(percent), ledger, application) }
+  claim fills_share(ledger.limits, percent, before, after)
+
+  prove usage(after, ledger.limits.year) == ledger.used()
 }
 
 // Goes through all the applications in this order, and grants what fits in the ledger's year.
@@ -101,6 +114,14 @@ pub fn run(stage: Stage, order: [Size], edit applications: List<Application>, ed
     spec so_far = applications
     consider(stage, edit applications[at], edit ledger)
     proof one_more_turn(done, order, stage, ledger.limits, old applications, so_far, applications)
+  }
+
+  prove if stage is :future(percent) {
+    fills_share(ledger.limits, percent, old applications, applications)
+  } by {
+    if stage is :future(percent) {
+      settled_fills_share(percent, ledger, old applications, applications)
+    }
   }
 }
 

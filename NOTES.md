@@ -17,6 +17,10 @@ SPEC.md is a short brief. Each of these is a matter of town policy, with the ans
 5. **What if a limit is lowered below what was already promised?** If the promises exceed a year's
    cap or sewer capacity, the round is refused, since only the town can choose whose to break. If
    they only exceed the future share, or cut into a reserve, they stand.
+6. **May a worse project win over a better one of the same category?** Only by way of a reserve. If
+   the reserve can't serve the better one's phase, a smaller rival draws on it first, and that may
+   leave too little for the better one. With a cap of 20, a phase of 15 beats a worse one of 6 if the
+   reserve is 0 or 8, but loses to it if the reserve is 7.
 
 ## Rules that must always hold
 1. No year's awards exceed its permit cap or its sewer capacity.
@@ -27,6 +31,11 @@ SPEC.md is a short brief. Each of these is a matter of town policy, with the ans
 5. A promise is kept: a phase that has been granted keeps its year.
 6. Nobody is left waiting while this year still has room for their next phase.
 7. A project that's passed over keeps its application and gains waiting credit.
+8. Each stage serves the projects in the order of their rank.
+9. A project that has started gets the earliest future year with room, and no other project gets one.
+10. A plan shows each phase of this year or later, or still waiting, exactly once. The next round has
+    each unfinished project exactly once, and no other.
+11. A round is refused only for a mistake in it, or for promises that exceed a limit.
 
 ## Other rules
 - A project is passed over if it has a phase waiting and no permits for this year or a later one.
@@ -35,6 +44,7 @@ SPEC.md is a short brief. Each of these is a matter of town policy, with the ans
 - A commitment is never moved up, even if an earlier year turns out to have room.
 - An eligible project's permits count against its reserve first, including those promised earlier.
 - An eligible phase that its reserve can't half cover competes by rank once the reserves are open.
+- If promises leave too little for both reserves, their applicants share what's left by rank.
 - Reserves hold permits and not sewer. In a future year, only `future_percent` keeps sewer for them.
 - The future share rounds down, and counts the commitments of earlier rounds.
 - A future year's free permits include its unused reserves and the part that may not be committed.

@@ -82,28 +82,64 @@ fn main() {
 ```
 
 ## What's proved
-These hold for every round that the library answers. Most of the claims are on `award` in
-src/awards.stet, in terms that src/rules.stet defines.
+These hold for every round that the library answers. The claims are on `award`, `plan`, `next_round`
+and `Round.validate`, in terms that src/rules.stet, src/stage_rules.stet and src/plan_rules.stet
+define.
 
+**Limits and promises**
 - No listed year's awards, with its earlier promises, exceed its permit cap or its sewer capacity.
 - A phase is granted whole, and never for an earlier year than the phase it depends on. A promise
   keeps its year.
+
+**Who gets this year's room**
+- The ranking lists each application once, in the order described above.
+- The awards are just those of the stages above. In each, a project gets every phase that's ready and
+  fits on that stage's terms in what the better projects have left, and no other. That includes the
+  limit on topping up a reserve, and the stage for each future year.
+- A ready phase misses this year only if it's larger than the permits or the sewer left over.
+- It wouldn't have fitted even with this round's awards to the worse projects of its category taken
+  back. The exception is a category that began with some reserve unused, where the phase is larger
+  than what would then be left of it (NOTES.md, question 6).
 - This year's reserves open only after every eligible phase that's ready has been tried against them.
   If a ready phase misses this year though its unused reserve would hold it, it wouldn't have fitted
   even with this round's awards to general projects taken back.
-- A round adds to a future year only if that leaves it within the allowed share of both limits, and
-  never takes room that its reserves need.
-- A ready phase misses this year only if it's larger than the permits or the sewer left over.
-- The ranking lists each application once, in the order described above.
-- In a plan, each year's grants add up to what was awarded, and the rest is shown as free.
-- Every project with a phase that's waiting or still to come is in the next round, with its promises.
-  One that has never had a phase granted gains the waiting credit.
-- `award` refuses a round that passes the input checks only if its promises already exceed a limit.
 
-## What's only tested
-That the stages follow the ranking, the limit on topping up a reserve, and which phases are committed
-to which future year are compared with a slow model, over years of generated rounds. Examples test
-the input checks, credit for partly granted projects, the names on grants, the waiting list, the
-tables, the JSON and the command. A script runs a round of 50,000 applications over 20 years.
+**Future years**
+- A round adds to a future year only if that leaves it within the allowed share of both limits.
+- It leaves room for that year's unused reserves. If promises have already cut into them, it doesn't
+  add to the shortfall.
+- A project gets a commitment only if it starts this year, or already had a phase granted.
+- No phase of such a project waits, or is put off, if it's ready for an earlier future year that
+  still has room for it on those terms.
 
-Array indexes and arithmetic that the compiler can't show to be safe are checked at run time.
+**The plan**
+- Each year lists just the phases that have its permits, best project first, with the right project,
+  category, number, homes and sewer, and whether this round granted them. The rest is shown as free.
+- The waiting list has just the phases with no year, best project first. Each has the first reason
+  that applies, and each project has its points and the credit that it takes into the next round.
+
+**The next round**
+- It has just the projects with a phase that's waiting or still to come, each once and in the order
+  they were filed. Each is as this round decided it, apart from its credit.
+- Every project that's passed over gains the waiting credit, whether or not it has started. Every
+  other project's credit is 0.
+- The year moves on by one, and the limits of the year that's over are dropped. The other limits,
+  the share and the waiting credit stay, and each later year starts with just what's committed in it.
+
+**Refusals**
+- Every sound round passes the input checks, and no other. `is_sound` in src/rules.stet says what
+  that means.
+- `award` and `plan` refuse a sound round just when its promises already exceed a limit. So does
+  `next_round`, which also refuses the year 9999.
+
+## Where the proofs stop
+They're about calls that end with an answer or a refusal. That every call does so is only tested, and
+array indexes and arithmetic that the compiler can't show to be safe are checked at run time.
+
+The claims compare names with `unicode.name_key`, as the code does, so which names count as blank or
+the same is only tested. So are which mistake a refusal names, its words, the tables, the JSON and
+the command.
+
+A slow model also judges the awards, the whole plan and the next round, over years of generated
+rounds. Those lower caps, sewer capacity and the share, and raise reserves, after promises were made,
+and a test counts that they do. A script runs a round of 50,000 applications over 20 years.

@@ -96,7 +96,8 @@ define.
 - The awards are just those of the stages above. In each, a project gets every phase that's ready and
   fits on that stage's terms in what the better projects have left, and no other. That includes the
   limit on topping up a reserve, and the stage for each future year.
-- A ready phase misses this year only if it's larger than the permits or the sewer left over.
+- A ready phase misses this year only if it's larger than the permits or the sewer left over. Here
+  and below, that's a phase with no earlier promise, since a promise is never moved up.
 - It wouldn't have fitted even with this round's awards to the worse projects of its category taken
   back. The exception is a category that began with some reserve unused, where the phase is larger
   than what would then be left of it (NOTES.md, question 6).

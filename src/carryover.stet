@@ -90,7 +90,7 @@ pub fn next_round(round: Round) -> Round fails Problem {
   Round { ..round, year: next_year, limits: copy round.limits[1..], applications }
 }
 
-fn carry(decided: Round) -> List<Application> {
+fn carry(take decided: Round) -> List<Application> {
   claim carries_over(decided, result)
   claim if has_own_names(decided.applications) { has_own_names(result) }
   claim every later: Year {

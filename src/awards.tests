@@ -142,6 +142,16 @@ test "a future year's reserve is only for those who are eligible" {
   expect outcome(town([affordable(1, phases)], affordable: 16, years: 2)) == "2027 2028"
 }
 
+test "a commitment doesn't take the other reserve, even if promises have cut into the two" {
+  // The promise leaves 10 permits in 2028, and the reserves come to 14.
+  promised = project("Promised", 0, [phase(10, granted: 2028)])
+  for (homes, expected) in [(6, "2028, 2027 2028"), (7, "2028, 2027 -"), (10, "2028, 2027 -")] {
+    applications = [promised, affordable(1, [phase(20), phase(Homes(homes))])]
+    round = town(applications, affordable: 10, single_lots: 4, years: 2)
+    expect outcome(Round { ..round, future_percent: 100 }) == expected
+  }
+}
+
 test "the largest numbers don't overflow" {
   huge = Int.max_value()
   phases = [huge, huge / 2, 1].map(homes => Phase { homes: Homes(homes), sewer: Count(homes) })

@@ -1,5 +1,5 @@
 import ./rounds { Limits }
-import ./samples { phase, project, town }
+import ./samples { lot, phase, project, town }
 
 test "finished projects leave, promises stay, and a project that's passed over gains credit" {
   round = town(
@@ -40,6 +40,18 @@ test "a project that keeps waiting overtakes better newcomers in the end" {
 
   round.applications.push(project("Newcomer", 94, [phase(20)]))
   expect next_round(round).applications.map(application => application.name) == ["Newcomer"]
+}
+
+test "a single lot finds its reserve still there when its year comes" {
+  applications = [
+    project("Promised", 0, [phase(10, granted: 2028)]),
+    project("Affordable", 1, [phase(20), phase(10)], :affordable),
+  ]
+
+  round = town(applications, affordable: 10, single_lots: 4, years: 2)
+  var next = next_round(Round { ..round, future_percent: 100 })
+  next.applications.push(lot("Lot", 99))
+  expect awards.award(next).applications[2].phases[0].granted == 2028
 }
 
 test "the next year's limits are never made up" {

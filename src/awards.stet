@@ -3,8 +3,8 @@ import ./ledgers { Ledger }
 import ./rank_lemmas { still_protects_better, turns_protect_better }
 import ./rounds { Application, Count, Limits, Problem, Round, Year }
 import ./rules {
-  all_only_gain, has_sound_limits, is_in_order, is_sound, is_within, keeps_reserves, keeps_share,
-  protects_eligible, same_totals, wastes_no_room,
+  all_only_gain, has_sound_limits, is_in_order, is_sound, is_within, keeps_each_reserve,
+  keeps_reserves, keeps_share, protects_eligible, same_totals, wastes_no_room,
 }
 import ./stage_lemmas { fills_share_from_start, still_fills_share, still_only_started }
 import ./stage_rules {
@@ -69,6 +69,13 @@ pub fn award(round: Round) -> Round fails Problem {
         round.applications,
         result.applications,
       ) and keeps_reserves(round.limits[ahead], round.applications, result.applications)
+    }
+  }
+
+  // No project is promised a permit that a future year needs for another category's reserve.
+  claim if succeeds {
+    every ahead in 1..round.limits.size {
+      keeps_each_reserve(round.limits[ahead], round.applications, result.applications)
     }
   }
 
@@ -189,6 +196,7 @@ fn commit_future_years(round: Round, order: [Size], edit applications: List<Appl
       is_within(round.limits[at], applications)
         and keeps_share(round.limits[at], percent, entered, applications)
         and keeps_reserves(round.limits[at], entered, applications)
+        and keeps_each_reserve(round.limits[at], entered, applications)
         and fills_share(round.limits[at], percent, entered, applications)
     }
   }
@@ -206,6 +214,7 @@ fn commit_future_years(round: Round, order: [Size], edit applications: List<Appl
     invariant every at in 1..ahead {
       keeps_share(round.limits[at], percent, entered, applications)
         and keeps_reserves(round.limits[at], entered, applications)
+        and keeps_each_reserve(round.limits[at], entered, applications)
     }
 
     invariant every at in 1..ahead {

@@ -3,7 +3,8 @@ import json
 import ./awards
 import ./carryover
 import ./plans { Grant, Plan, Reason, Waiting, WaitingPhase, YearPlan }
-import ./rounds { Application, Category, Limits, Percent, Phase, Round, Year }
+import ./rounds { Application, Category, Homes, Limits, Percent, Phase, Round, Year }
+import ./samples
 import ./towns { Town, busy_town, each_busy_round, overcommitted_year }
 
 // The model keeps no totals. It lists a year's permits one by one, by who holds them.
@@ -254,6 +255,23 @@ fn check_strained_years(round: Round) {
   }
 }
 
+// The permits of a reserve that its applicants hold, or could still get.
+fn within_reach(round: Round, limits: Limits, category: Category) -> Int {
+  permits = holders(round, limits.year)
+  permits.count(holder => holder == category)
+    + min(unused_reserve(round, limits, category), limits.permits - permits.size)
+}
+
+// A future year's applicants haven't been considered yet, so no round leaves them less.
+fn check_future_reserves(round: Round) {
+  decided = awards.award(round)
+  for limits in round.limits[1..] {
+    for category in Category.all {
+      expect within_reach(decided, limits, category) >= within_reach(round, limits, category)
+    }
+  }
+}
+
 fn check_round(round: Round) {
   if overcommitted_year(round) is some(year) {
     expect awards.award(round) fails :overcommitted(year)
@@ -265,6 +283,7 @@ fn check_round(round: Round) {
   check_against_model(round)
   check_eligible_are_protected(round)
   check_strained_years(round)
+  check_future_reserves(round)
 }
 
 test "a sparse town's rounds match the model, and keep the rules" (town: Town) {
@@ -290,4 +309,29 @@ test "busy towns often lower a limit after promises were made" {
   })
 
   for count in [refused, over_share, cut_this_year, cut_later] { expect count >= 50 }
+}
+
+// Busy towns seldom have a phase waiting for a future year whose reserves are cut, so this tries
+// every way to reserve, promise and ask for the permits of a small one.
+test "a crowded future year matches the model, and keeps the rules" {
+  promised = samples.project(
+    "Promised",
+    1,
+    [samples.phase(Homes(each(1..=5)), granted: 2028)],
+    each(Category.general, Category.affordable),
+  )
+
+  started = samples.project(
+    "Started",
+    1,
+    [samples.phase(5, granted: 2027), samples.phase(Homes(each(1..=5)))],
+    each(Category.general, Category.affordable),
+  )
+
+  for affordable in 0..=5 {
+    for single_lots in 0..=5 - affordable {
+      round = samples.town([promised, started], 5, 1000, affordable, single_lots, years: 2)
+      check_round(Round { ..round, future_percent: 100 })
+    }
+  }
 }

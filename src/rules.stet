@@ -134,6 +134,30 @@ pub spec fn keeps_reserves(limits: Limits, before: [Application], after: [Applic
   spoken_for(limits, after) <= max(spoken_for(limits, before), limits.permits)
 }
 
+// Whether a change gives none of a year's permits to other categories, or leaves enough of them
+// free for all that's unused of this one's reserve.
+pub spec fn keeps_reserve_of(
+  category: Category,
+  limits: Limits,
+  before: [Application],
+  after: [Application],
+) -> Bool {
+  year = limits.year
+  gained = total_homes(after, year) - total_homes(before, year)
+  own_gain = homes_for(category, after, year) - homes_for(category, before, year)
+  gained == own_gain
+    or total_homes(after, year) + unused_reserve(category, limits, after) <= limits.permits
+}
+
+pub spec fn keeps_each_reserve(
+  limits: Limits,
+  before: [Application],
+  after: [Application],
+) -> Bool {
+  keeps_reserve_of(:affordable, limits, before, after)
+    and keeps_reserve_of(:single_lot, limits, before, after)
+}
+
 // Whether a change adds nothing to a year, or leaves it within `percent` of both its limits.
 pub spec fn keeps_share(
   limits: Limits,

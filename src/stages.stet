@@ -3,8 +3,8 @@ import ./ledgers { Ledger }
 import ./rounds { Application, Category, Percent, Phase, Year, is_ready }
 import ./rules {
   all_only_gain, eligible_homes, eligible_sewer, has_a_grant, homes_for, homes_granted, homes_in,
-  is_in_order, keeps_reserves, keeps_share, only_gains, same_totals, sewer_for, sewer_granted,
-  sewer_in,
+  is_in_order, keeps_each_reserve, keeps_reserves, keeps_share, only_gains, same_totals, sewer_for,
+  sewer_granted, sewer_in,
 }
 import ./stage_lemmas { has_had_turns, one_more_turn }
 import ./stage_rules {
@@ -79,6 +79,7 @@ pub fn run(stage: Stage, order: [Size], edit applications: List<Application>, ed
   claim stage is :open or keeps_reserves(ledger.limits, old applications, applications)
   claim if stage is :future(percent) {
     keeps_share(ledger.limits, percent, old applications, applications)
+      and keeps_each_reserve(ledger.limits, old applications, applications)
       and fills_share(ledger.limits, percent, old applications, applications)
   }
 
@@ -144,6 +145,12 @@ fn consider(stage: Stage, edit application: Application, edit ledger: Ledger) {
     ledger == old ledger
       or (ledger.permits_used * 100 <= ledger.limits.permits * percent
         and ledger.sewer_used * 100 <= ledger.limits.sewer * percent)
+  }
+
+  claim if stage is :future(_) and ledger != old ledger {
+    every other: Category {
+      other == application.category or ledger.reserve_left(other) <= ledger.free_permits()
+    }
   }
 
   claim only_gains(old application, application, this_year, this_year)

@@ -44,7 +44,9 @@ SPEC.md is a short brief. Each of these is a matter of town policy, with the ans
 - A commitment is never moved up, even if an earlier year turns out to have room.
 - An eligible project's permits count against its reserve first, including those promised earlier.
 - An eligible phase that its reserve can't half cover competes by rank once the reserves are open.
-- If promises leave too little for both reserves, their applicants share what's left by rank.
+- If promises leave a year too little for both reserves, their applicants share what's left by rank
+  in that year's round. Until then, an affordable project's commitment has to spare all of the
+  single lots' reserve.
 - Reserves hold permits and not sewer. In a future year, only `future_percent` keeps sewer for them.
 - The future share rounds down, and counts the commitments of earlier rounds.
 - A future year's free permits include its unused reserves and the part that may not be committed.

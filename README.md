@@ -107,8 +107,8 @@ define.
 
 **Future years**
 - A round adds to a future year only if that leaves it within the allowed share of both limits.
-- It leaves room for that year's unused reserves. If promises have already cut into them, it doesn't
-  add to the shortfall.
+- A commitment leaves enough permits for the unused reserves of the other categories, even if
+  promises have already cut into them.
 - A project gets a commitment only if it starts this year, or already had a phase granted.
 - No phase of such a project waits, or is put off, if it's ready for an earlier future year that
   still has room for it on those terms.

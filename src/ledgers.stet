@@ -93,8 +93,11 @@ pub fn Ledger.has_room(self, phase: Phase) -> Bool {
 pub fn Ledger.spares_reserves(self, category: Category, phase: Phase) -> Bool {
   // Earlier promises may have cut into the reserves, which then exceed what's free.
   beyond_affordable = max(@free_permits() - @reserve_left(:affordable), 0)
-  unreserved = max(beyond_affordable - @reserve_left(:single_lot), 0)
-  phase.homes - @reserve_left(category) <= unreserved
+  phase.homes <= match category {
+    :general => beyond_affordable - @reserve_left(:single_lot)
+    :affordable => @free_permits() - @reserve_left(:single_lot)
+    :single_lot => beyond_affordable
+  }
 }
 
 // The permits that are used, or still held in a reserve.

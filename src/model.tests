@@ -51,10 +51,11 @@ fn attempt(edit round: Round, project: Size, at: Size, limits: Limits, rule: Rul
 
   permits = holders(round, limits.year).size
   sewer = flow(round, limits.year)
-  still_held = Category.all.sum(category => unused_reserve(round, limits, category))
-  spares_others = phase.homes <= own or permits + still_held <= limits.permits
+  others = Category.all.filter(category => category != application.category)
+  held_for_others = others.sum(category => unused_reserve(round, limits, category))
+  spares_others = permits + held_for_others <= limits.permits
   is_allowed = permits <= limits.permits and sewer <= limits.sewer and match rule {
-    :from_reserve => phase.homes <= 2 * own and spares_others
+    :from_reserve => phase.homes <= own or (phase.homes <= 2 * own and spares_others)
     :from_anything => true
     :from_future => spares_others
       and permits * 100 <= limits.permits * round.future_percent

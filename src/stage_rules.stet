@@ -47,9 +47,10 @@ pub spec fn allows(
   own = used.reserve_left(limits, category)
   total = used.plus(category, phase.homes, phase.sewer)
   still_held = total.reserve_left(limits, :affordable) + total.reserve_left(limits, :single_lot)
-  spares_others = phase.homes <= own or total.homes + still_held <= limits.permits
+  held_for_others = still_held - total.reserve_left(limits, category)
+  spares_others = total.homes + held_for_others <= limits.permits
   total.homes <= limits.permits and total.sewer <= limits.sewer and match stage {
-    :reserved => spares_others and phase.homes <= 2 * own
+    :reserved => phase.homes <= own or (spares_others and phase.homes <= 2 * own)
     :open => true
     :future(percent) => spares_others
       and total.homes * 100 <= limits.permits * percent

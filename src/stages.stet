@@ -20,9 +20,12 @@ fn fits(stage: Stage, ledger: Ledger, category: Category, phase: Phase) -> Bool 
   claim result == allows(stage, ledger.limits, ledger.used(), category, phase)
 
   ledger.has_room(phase) and match stage {
-    // A phase can't be split, so it may top up its reserve with as many permits as it finds there.
-    :reserved => phase.homes.ceil_div(2) <= ledger.reserve_left(category)
-      and ledger.spares_reserves(category, phase)
+    // Both reserves' applicants have a turn here, so if promises have left too little for the two,
+    // rank decides. A phase can't be split, so it may also top up its reserve with as many permits
+    // as it finds there.
+    :reserved => phase.homes <= ledger.reserve_left(category)
+      or (phase.homes.ceil_div(2) <= ledger.reserve_left(category)
+        and ledger.spares_reserves(category, phase))
     :open => true
     :future(percent) =>
       ledger.stays_within(percent, phase) and ledger.spares_reserves(category, phase)

@@ -6,21 +6,41 @@ SPEC.md is a short brief. Each of these is a matter of town policy, with the ans
 1. **May a phase that's larger than its reserve use it?** Yes, if what's left of the reserve covers
    at least half of the phase. Unreserved permits make up the rest. With no top-up, a phase of 12
    could never use a reserve of 10. With no limit on it, one leftover reserved permit would put a
-   large, low-scoring project ahead of everyone.
+   large, low-scoring project ahead of everyone. A top-up can't use the other reserve, even if
+   nobody applied for that. So with 15 permits left and a reserve of 10, an affordable phase of 12
+   beats a better general one of 15, but loses to it if 4 are reserved for lots that nobody wants.
+   The alternative is to offer an unused reserve for top-ups before it opens to everyone.
 2. **Who is eligible for a reserve?** The planner says so, for a whole application. A mixed-income
    project is either affordable or not, and nothing stops one builder from filing several lots.
 3. **Is sewer capacity yearly?** Yes. A year's figure is the new flow that its awards may add.
    Neither unused flow nor unused permits carry over.
 4. **Who may have a commitment?** Only a project that already has a phase granted. One that can't
    start this year gets waiting credit instead. Credit raises its rank but holds no room for it, so
-   a very large first phase can keep losing to commitments and reserves.
+   a large first phase can keep losing to commitments and reserves. With a cap of 20 and a share of
+   50%, a project that starts with one home can renew 10 permits a year for as long as it has
+   phases, and the best project's phase of 12 never fits. The alternative is to let a project that's
+   passed over have a commitment, or to stop committing while a better project waits.
 5. **What if a limit is lowered below what was already promised?** If the promises exceed a year's
    cap or sewer capacity, the round is refused, since only the town can choose whose to break. If
    they only exceed the future share, or cut into a reserve, they stand.
 6. **May a worse project win over a better one of the same category?** Only by way of a reserve. If
    the reserve can't serve the better one's phase, a smaller rival draws on it first, and that may
    leave too little for the better one. With a cap of 20, a phase of 15 beats a worse one of 6 if the
-   reserve is 0 or 8, but loses to it if the reserve is 7.
+   reserve is 0 or 8, but loses to it if the reserve is 7. The alternative is to let the better one
+   top up without a limit.
+7. **Should a reserve hold sewer too?** For now it holds only permits. With a share of 100%, a
+   general project can be promised all of next year's sewer, and then neither reserve can be used. A
+   lower share can still leave too little. Within a year, a better affordable project can take the
+   sewer that a single lot needs. The alternative is for the planner to enter sewer for each
+   reserve.
+8. **Should any permit wipe out waiting credit?** For now it does. A project with 30 points of
+   credit loses them all by getting a phase of one home, though its phase of 15 still waits. The
+   alternative is to keep credit until no phase is waiting.
+9. **Should the planner's slips in past years and in names be caught?** For now they aren't. Any
+   past year is believed, so a one-phase promise typed as 2017 for 2027 drops out of the plan, and
+   its permits are given out again. Names that differ by a doubled or non-breaking space inside, or
+   by an invisible mark, are two projects. The alternative is to list each project that's entered
+   already finished, and to refuse names that only look alike.
 
 ## Rules that must always hold
 1. No year's awards exceed its permit cap or its sewer capacity.
@@ -47,7 +67,6 @@ SPEC.md is a short brief. Each of these is a matter of town policy, with the ans
 - If promises leave a year too little for both reserves, their applicants share what's left by rank
   in that year's round. Until then, an affordable project's commitment has to spare all of the
   single lots' reserve.
-- Reserves hold permits and not sewer. In a future year, only `future_percent` keeps sewer for them.
 - The future share rounds down, and counts the commitments of earlier rounds.
 - A future year's free permits include its unused reserves and the part that may not be committed.
 - A waiting phase's reason is about this year, and is the first that applies: its dependency, its

@@ -103,12 +103,13 @@ define.
   than what would then be left of it (NOTES.md, question 6).
 - This year's reserves open only after every eligible phase that's ready has been tried against them.
   If a ready phase misses this year though its unused reserve would hold it, it wouldn't have fitted
-  even with this round's awards to general projects taken back.
+  even with this round's awards to general projects taken back. It can still lose to an earlier
+  promise, or to another eligible project.
 
 **Future years**
 - A round adds to a future year only if that leaves it within the allowed share of both limits.
 - A commitment leaves enough permits for the unused reserves of the other categories, even if
-  promises have already cut into them.
+  promises have already cut into them. It needn't leave them any sewer (NOTES.md, question 7).
 - A project gets a commitment only if it starts this year, or already had a phase granted.
 - No phase of such a project waits, or is put off, if it's ready for an earlier future year that
   still has room for it on those terms.
@@ -136,6 +137,8 @@ define.
 ## Where the proofs stop
 They're about calls that end with an answer or a refusal. That every call does so is only tested, and
 array indexes and arithmetic that the compiler can't show to be safe are checked at run time.
+`plan`, `next_round` and `award` check their input. The helpers beside them, such as `ranking`,
+don't, and can panic on a score and credit that are too large to add up.
 
 The claims compare names with `unicode.name_key`, as the code does, so which names count as blank or
 the same is only tested. So are which mistake a refusal names, its words, the tables, the JSON and
@@ -143,4 +146,5 @@ the command.
 
 A slow model also judges the awards, the whole plan and the next round, over years of generated
 rounds. Those lower caps, sewer capacity and the share, and raise reserves, after promises were made,
-and a test counts that they do. A script runs a round of 50,000 applications over 20 years.
+and a test counts that they do. It also judges a small future year under every split of its
+reserves. A script runs a round of 50,000 applications over 20 years.

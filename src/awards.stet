@@ -202,6 +202,7 @@ fn commit_future_years(round: Round, order: [Size], edit applications: List<Appl
   }
 
   for ahead in 1..round.limits.size {
+    // The prover can find some of these, but together they show how the claims grow year by year.
     invariant all_only_gain(entered, applications, round.year, round.year + ahead - 1)
     invariant all_only_gain(old applications, applications, round.year + 1, round.year + ahead - 1)
     invariant every application in applications { is_in_order(application) }

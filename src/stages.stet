@@ -51,6 +51,7 @@ proof fn settled_fills_share(
   require every application in after { is_settled(:future(percent), ledger, application) }
   claim fills_share(ledger.limits, percent, before, after)
 
+  // `is_settled` speaks of the ledger's totals, and `fills_share` of the applications'.
   prove usage(after, ledger.limits.year) == ledger.used()
 }
 

@@ -1,5 +1,5 @@
-import ./rounds { Homes, Phase }
-import ./samples { lot, phase, project, town }
+import ./rounds { Category, Homes, Phase }
+import ./samples { lot, phase, project, sized, town }
 
 // The year that each phase gets, application by application, or "-" if it waits.
 fn outcome(round: Round) -> Text {
@@ -149,6 +149,32 @@ test "a commitment doesn't take the other reserve, even if promises have cut int
     applications = [promised, affordable(1, [phase(20), phase(Homes(homes))])]
     round = town(applications, affordable: 10, single_lots: 4, years: 2)
     expect outcome(Round { ..round, future_percent: 100 }) == expected
+  }
+}
+
+test "a commitment leaves a future year's reserve its share of the sewer" {
+  for (sewer, expected) in [(4800, "2027 2028"), (4801, "2027 -")] {
+    big = project("Big", 1, [sized(16, 6000), sized(16, Count(sewer))])
+    round = town([big], sewer: 6000, single_lots: 4, years: 2, future_percent: 100)
+    expect outcome(round) == expected
+  }
+}
+
+test "the sewer that's held rounds up, and is only for the other categories" {
+  for (category, most) in [(Category.general, 533), (Category.affordable, 866)] {
+    for (sewer, expected) in [(most, "2027 2028"), (most + 1, "2027 -")] {
+      hill = project("Hill", 1, [sized(20, 6000), sized(10, Count(sewer))], category)
+      var round = town([hill], sewer: 6000, future_percent: 100)
+      round.limits.push(Limits {
+        year: 2028,
+        permits: 30,
+        sewer: 1000,
+        affordable_reserve: 10,
+        single_lot_reserve: 4,
+      })
+
+      expect outcome(round) == expected
+    }
   }
 }
 

@@ -1,5 +1,5 @@
 import ./rounds { Limits }
-import ./samples { lot, phase, project, town }
+import ./samples { lot, phase, project, sized, town }
 
 test "finished projects leave, promises stay, and a project that's passed over gains credit" {
   round = town(
@@ -52,6 +52,13 @@ test "a single lot finds its reserve still there when its year comes" {
   var next = next_round(Round { ..round, future_percent: 100 })
   next.applications.push(lot("Lot", 99))
   expect awards.award(next).applications[2].phases[0].granted == 2028
+}
+
+test "a single lot finds sewer for its reserve when its year comes" {
+  big = project("Big", 1, [sized(16, 6000), sized(16, 6000)])
+  var next = next_round(town([big], sewer: 6000, single_lots: 4, years: 2, future_percent: 100))
+  next.applications.push(project("Lot", 99, [sized(1, 300)], :single_lot))
+  expect awards.award(next).applications[1].phases[0].granted == 2028
 }
 
 test "the next year's limits are never made up" {

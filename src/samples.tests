@@ -1,9 +1,14 @@
 // Short ways to write rounds in tests.
-import ./rounds { Application, Category, Count, Homes, Limits, Phase, Round, Year }
+import ./rounds { Application, Category, Count, Homes, Limits, Percent, Phase, Round, Year }
 
 // A phase whose homes need 10 units of sewer each.
 pub fn phase(homes: Homes, after: Count? = none, granted: Year? = none) -> Phase {
   Phase { homes, sewer: homes * 10, after, granted }
+}
+
+// A phase with a sewer demand of its own.
+pub fn sized(homes: Homes, sewer: Count, granted: Year? = none) -> Phase {
+  Phase { homes, sewer, granted }
 }
 
 pub fn project(
@@ -25,6 +30,7 @@ pub fn town(
   affordable: Count = 0,
   single_lots: Count = 0,
   years: Size = 1,
+  future_percent: Percent = 50,
 ) -> Round {
   limits = List.filled_by(years, at => Limits {
     year: 2027 + at,
@@ -34,11 +40,5 @@ pub fn town(
     single_lot_reserve: single_lots,
   })
 
-  Round {
-    year: 2027,
-    future_percent: 50,
-    waiting_credit: 5,
-    limits,
-    applications: copy applications,
-  }
+  Round { year: 2027, future_percent, waiting_credit: 5, limits, applications: copy applications }
 }

@@ -4,7 +4,7 @@ import ./rank_lemmas { still_protects_better, turns_protect_better }
 import ./rounds { Application, Count, Limits, Problem, Round, Year }
 import ./rules {
   all_only_gain, has_sound_limits, is_in_order, is_sound, is_within, keeps_each_reserve,
-  keeps_reserves, keeps_share, protects_eligible, same_totals, wastes_no_room,
+  keeps_held_sewer, keeps_reserves, keeps_share, protects_eligible, same_totals, wastes_no_room,
 }
 import ./stage_lemmas { fills_share_from_start, still_fills_share, still_only_started }
 import ./stage_rules {
@@ -76,6 +76,13 @@ pub fn award(round: Round) -> Round fails Problem {
   claim if succeeds {
     every ahead in 1..round.limits.size {
       keeps_each_reserve(round.limits[ahead], round.applications, result.applications)
+    }
+  }
+
+  // No commitment takes sewer that a future year holds for another category's reserve.
+  claim if succeeds {
+    every ahead in 1..round.limits.size {
+      keeps_held_sewer(round.limits[ahead], round.applications, result.applications)
     }
   }
 

@@ -273,6 +273,25 @@ fn check_future_reserves(round: Round) {
   }
 }
 
+// If a round gives a future year's sewer to others, each permit that's still reserved has at least
+// the year's average left. That goes for either reserve, and for the two together.
+fn check_future_sewer(round: Round) {
+  decided = awards.award(round)
+  groups: List<List<Category>> = [[:affordable], [:single_lot], [:affordable, :single_lot]]
+  for eligible in groups {
+    var others = copy decided  // The result, less this round's grants to those who are eligible.
+    for at, application in round.applications {
+      if eligible.has(application.category) { others.applications[at] = application }
+    }
+
+    for limits in round.limits[1..] {
+      if flow(others, limits.year) == flow(round, limits.year) { continue }
+      reserved = eligible.sum(category => unused_reserve(decided, limits, category))
+      expect (limits.sewer - flow(others, limits.year)) * limits.permits >= reserved * limits.sewer
+    }
+  }
+}
+
 fn check_round(round: Round) {
   if overcommitted_year(round) is some(year) {
     expect awards.award(round) fails :overcommitted(year)
@@ -285,6 +304,7 @@ fn check_round(round: Round) {
   check_eligible_are_protected(round)
   check_strained_years(round)
   check_future_reserves(round)
+  check_future_sewer(round)
 }
 
 test "a sparse town's rounds match the model, and keep the rules" (town: Town) {

@@ -158,6 +158,32 @@ pub spec fn keeps_each_reserve(
     and keeps_reserve_of(:single_lot, limits, before, after)
 }
 
+// Whether `taken` more sewer leaves at least the share of a year's sewer that goes with `reserved`
+// of its permits. Promises may have left less, and then none can be taken.
+pub spec fn leaves_sewer_for(
+  reserved: Int,
+  taken: Int,
+  limits: Limits,
+  before: [Application],
+) -> Bool {
+  left = limits.sewer - total_sewer(before, limits.year) - taken
+  taken == 0 or left * limits.permits >= reserved * limits.sewer
+}
+
+// Whether the sewer that a change gives to other categories leaves each unused reserve its share,
+// and the sewer that it gives to general projects leaves both.
+pub spec fn keeps_held_sewer(limits: Limits, before: [Application], after: [Application]) -> Bool {
+  year = limits.year
+  gained = total_sewer(after, year) - total_sewer(before, year)
+  by_affordable = sewer_for(:affordable, after, year) - sewer_for(:affordable, before, year)
+  by_lots = sewer_for(:single_lot, after, year) - sewer_for(:single_lot, before, year)
+  affordable = unused_reserve(:affordable, limits, after)
+  lots = unused_reserve(:single_lot, limits, after)
+  leaves_sewer_for(affordable, gained - by_affordable, limits, before)
+    and leaves_sewer_for(lots, gained - by_lots, limits, before)
+    and leaves_sewer_for(affordable + lots, gained - by_affordable - by_lots, limits, before)
+}
+
 // Whether a change adds nothing to a year, or leaves it within `percent` of both its limits.
 pub spec fn keeps_share(
   limits: Limits,

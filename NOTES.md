@@ -28,11 +28,9 @@ SPEC.md is a short brief. Each of these is a matter of town policy, with the ans
    leave too little for the better one. With a cap of 20, a phase of 15 beats a worse one of 6 if the
    reserve is 0 or 8, but loses to it if the reserve is 7. The alternative is to let the better one
    top up without a limit.
-7. **Should a reserve hold sewer too?** For now it holds only permits. With a share of 100%, a
-   general project can be promised all of next year's sewer, and then neither reserve can be used. A
-   lower share can still leave too little. Within a year, a better affordable project can take the
-   sewer that a single lot needs. The alternative is for the planner to enter sewer for each
-   reserve.
+7. **Does a reserve hold sewer too?** In a future year, yes. A commitment that needs sewer must leave
+   free the other categories' unused reserves, times the year's sewer capacity, divided by its cap
+   and rounded up. Promises that have already cut into that sewer stand.
 8. **Should any permit wipe out waiting credit?** For now it does. A project with 30 points of
    credit loses them all by getting a phase of one home, though its phase of 15 still waits. The
    alternative is to keep credit until no phase is waiting.
@@ -56,6 +54,7 @@ SPEC.md is a short brief. Each of these is a matter of town policy, with the ans
 10. A plan shows each phase of this year or later, or still waiting, exactly once. The next round has
     each unfinished project exactly once, and no other.
 11. A round is refused only for a mistake in it, or for promises that exceed a limit.
+12. No commitment takes sewer that a future year holds for another category's reserve.
 
 ## Other rules
 - A project is passed over if it has a phase waiting and no permits for this year or a later one.

@@ -50,7 +50,13 @@ that doesn't fit is skipped, and a smaller one further down may take the room.
    permits may make up the rest.
 2. **Everyone.** What's left of this year, including unused reserves, is open to all.
 3. **Future years.** A project that has a phase granted gets its other phases committed, each to the
-   earliest year with room within `future_percent`. It can't use another category's reserve there.
+   earliest year with room within `future_percent`. It can't use another category's reserve there,
+   or the sewer that's held for it. Each year is offered twice, since an affordable project may need
+   less sewer than was held for it, which makes room for a project that was refused.
+
+A future year's unused reserves hold their share of its sewer: the reserved permits times the year's
+sewer capacity, divided by its cap and rounded up. This is an average share, which may be less than
+an applicant needs. The sewer that's held still shows as free.
 
 [NOTES.md](NOTES.md) has the policy questions that the brief left open, and the smaller rules.
 

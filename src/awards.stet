@@ -1,7 +1,7 @@
 // Decides which phases are granted, and for which year.
 import ./ledgers { Ledger }
 import ./rank_lemmas { still_protects_better, turns_protect_better }
-import ./rounds { Application, Count, Limits, Problem, Round, Year }
+import ./rounds { Application, Count, Limits, Percent, Problem, Round, Year }
 import ./rules {
   all_only_gain, has_sound_limits, is_in_order, is_sound, is_within, keeps_each_reserve,
   keeps_held_sewer, keeps_reserves, keeps_share, protects_eligible, same_totals, wastes_no_room,
@@ -234,8 +234,7 @@ fn commit_future_years(round: Round, order: [Size], edit applications: List<Appl
     }
 
     spec so_far = applications
-    var ledger = Ledger.of(round.limits[ahead], applications)
-    stages.run(:future(round.future_percent), order, edit applications, edit ledger)
+    commit_year(round.limits[ahead], round.future_percent, order, edit applications)
 
     prove every at in 0..ahead { same_totals(so_far, applications, round.limits[at].year) }
     proof still_only_started(round.year, entered, so_far, applications, round.year + ahead)
@@ -260,4 +259,18 @@ fn commit_future_years(round: Round, order: [Size], edit applications: List<Appl
       )
     }
   }
+}
+
+fn commit_year(
+  limits: Limits,
+  percent: Percent,
+  order: [Size],
+  edit applications: List<Application>,
+) fails Problem {
+  var ledger = Ledger.of(limits, applications)
+  stages.run(:future(percent), order, edit applications, edit ledger)
+
+  // An affordable project may have needed less sewer than was held for the permits that it took.
+  // That can make room for a general project whose turn had passed.
+  stages.run(:future(percent), order, edit applications, edit ledger)
 }

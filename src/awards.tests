@@ -178,9 +178,44 @@ test "the sewer that's held rounds up, and is only for the other categories" {
   }
 }
 
+test "a phase that would take held sewer gets a later year that has room" {
+  big = project("Big", 1, [sized(16, 6000), sized(16, 4801)])
+  var round = town([big], sewer: 6000, single_lots: 4, years: 3, future_percent: 100)
+  round.limits[2].single_lot_reserve = 3
+  expect outcome(round) == "2027 2029"
+}
+
+test "a promise that cuts into held sewer stands, and only a phase that needs none can join it" {
+  promised = project("Promised", 0, [sized(1, 5000, granted: 2028)])
+  for (sewer, expected) in [(0, "2028, 2027 2028"), (1, "2028, 2027 -")] {
+    big = project("Big", 1, [sized(20, 0), sized(1, Count(sewer))])
+    round = town([promised, big], sewer: 6000, single_lots: 4, years: 2, future_percent: 100)
+    expect outcome(round) == expected
+  }
+}
+
+test "held sewer that an affordable commitment doesn't need goes to a project that was refused it" {
+  // 2028 holds 3,000 at Big's first turn, and nothing once the affordable reserve is used up.
+  big = project("Big", 9, [sized(10, 0), sized(10, 3500)])
+  for (sewer, expected) in [(2500, "2027 2028, 2027 2028"), (2501, "2027 2029, 2027 2028")] {
+    depot = affordable(1, [sized(10, 0), sized(10, Count(sewer))])
+    var round = town([big, depot], sewer: 6000, affordable: 10, years: 3, future_percent: 100)
+    round.limits[2].affordable_reserve = 0
+    expect outcome(round) == expected
+  }
+}
+
 test "the largest numbers don't overflow" {
   huge = Int.max_value()
   phases = [huge, huge / 2, 1].map(homes => Phase { homes: Homes(homes), sewer: Count(homes) })
   round = town([affordable(huge - 5, phases)], huge, huge, affordable: huge, years: 2)
   expect outcome(round) == "2027 2028 -"
+}
+
+test "the largest reserves hold their sewer to the last unit" {
+  huge = Int.max_value()
+  for (sewer, expected) in [(1, "2027 2028"), (2, "2027 -")] {
+    big = project("Big", 1, [sized(huge, 0), sized(1, Count(sewer))])
+    expect outcome(town([big], huge, huge, huge - 2, single_lots: 1, years: 2)) == expected
+  }
 }

@@ -89,15 +89,21 @@ pub fn Ledger.has_room(self, phase: Phase) -> Bool {
   phase.homes <= @free_permits() and phase.sewer <= @free_sewer()
 }
 
+// Earlier promises may have cut into the reserves, so this can exceed the permits that are free.
+fn Ledger.reserved_for_others(self, category: Category) -> i128 {
+  i128(@reserve_left(:affordable)) + @reserve_left(:single_lot) - @reserve_left(category)
+}
+
 // Whether the phase can do without the permits that are reserved for others.
 pub fn Ledger.spares_reserves(self, category: Category, phase: Phase) -> Bool {
-  // Earlier promises may have cut into the reserves, which then exceed what's free.
-  beyond_affordable = max(@free_permits() - @reserve_left(:affordable), 0)
-  phase.homes <= match category {
-    :general => beyond_affordable - @reserve_left(:single_lot)
-    :affordable => @free_permits() - @reserve_left(:single_lot)
-    :single_lot => beyond_affordable
-  }
+  @free_permits() - phase.homes >= @reserved_for_others(category)
+}
+
+// Whether the phase can do without those permits' share of the sewer. Both sides are multiplied by
+// the cap, which has the effect of rounding that share up.
+pub fn Ledger.spares_sewer(self, category: Category, phase: Phase) -> Bool {
+  left = i128(@free_sewer() - phase.sewer)
+  phase.sewer == 0 or left * @limits.permits >= @reserved_for_others(category) * @limits.sewer
 }
 
 // The permits that are used, or still held in a reserve.

@@ -58,6 +58,8 @@ fn attempt(edit round: Round, project: Size, at: Size, limits: Limits, rule: Rul
     :from_reserve => phase.homes <= own or (phase.homes <= 2 * own and spares_others)
     :from_anything => true
     :from_future => spares_others
+      and (phase.sewer == 0
+        or limits.sewer - sewer >= (held_for_others * limits.sewer).ceil_div(limits.permits))
       and permits * 100 <= limits.permits * round.future_percent
       and sewer * 100 <= limits.sewer * round.future_percent
   }
@@ -75,20 +77,23 @@ fn best_first(round: Round) -> List<Size> {
     .reversed()
 }
 
-// Unlike the library, this takes the future project by project, and not year by year.
+fn offer(edit round: Round, limits: Limits, rule: Rule) {
+  for project in best_first(round) {
+    phases = copy round.applications[project].phases
+    if rule is :from_future and phases.all(phase => phase.granted is none) { continue }
+    for at in 0..phases.size { attempt(edit round, project, at, limits, rule) }
+  }
+}
+
+// Unlike the library, this offers a future year again and again, until nobody gains by it.
 fn model(entered: Round) -> Round {
   var round = entered
-  for rule in [Rule.from_reserve, Rule.from_anything, Rule.from_future] {
-    for project in best_first(entered) {
-      phases = copy round.applications[project].phases
-      if rule is :from_future and phases.all(phase => phase.granted is none) { continue }
-      for at in 0..phases.size {
-        for limits in entered.limits {
-          if (limits.year > entered.year) == (rule is :from_future) {
-            attempt(edit round, project, at, limits, rule)
-          }
-        }
-      }
+  for rule in [Rule.from_reserve, Rule.from_anything] { offer(edit round, entered.limits[0], rule) }
+  for limits in entered.limits[1..] {
+    loop {
+      before = round
+      offer(edit round, limits, :from_future)
+      if round == before { break }
     }
   }
 

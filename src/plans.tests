@@ -1,5 +1,5 @@
 import ./rounds { Phase }
-import ./samples { lot, phase, project, town }
+import ./samples { lot, phase, project, sized, town }
 
 test "the schedule lists each year's grants, best first, and what's still free" {
   round = town(
@@ -22,6 +22,12 @@ test "the schedule lists each year's grants, best first, and what's still free" 
     ],
     waiting: [],
   }
+}
+
+test "the sewer that a future year holds for a reserve shows as free" {
+  big = project("Big", 1, [sized(16, 6000), sized(16, 4800)])
+  later = plan(town([big], sewer: 6000, single_lots: 4, years: 2, future_percent: 100)).schedule[1]
+  expect (later.free_permits, later.free_sewer) == (4, 1200)
 }
 
 test "those who wait are listed best first, with their next credit" {

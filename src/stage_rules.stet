@@ -53,6 +53,8 @@ pub spec fn allows(
     :reserved => phase.homes <= own or (spares_others and phase.homes <= 2 * own)
     :open => true
     :future(percent) => spares_others
+      and (phase.sewer == 0
+        or (limits.sewer - total.sewer) * limits.permits >= held_for_others * limits.sewer)
       and total.homes * 100 <= limits.permits * percent
       and total.sewer * 100 <= limits.sewer * percent
   }

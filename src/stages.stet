@@ -27,8 +27,9 @@ fn fits(stage: Stage, ledger: Ledger, category: Category, phase: Phase) -> Bool 
       or (phase.homes.ceil_div(2) <= ledger.reserve_left(category)
         and ledger.spares_reserves(category, phase))
     :open => true
-    :future(percent) =>
-      ledger.stays_within(percent, phase) and ledger.spares_reserves(category, phase)
+    :future(percent) => ledger.stays_within(percent, phase)
+      and ledger.spares_reserves(category, phase)
+      and ledger.spares_sewer(category, phase)
   }
 }
 

@@ -62,3 +62,41 @@ test "each waiting phase has its reason" {
   expect plan(town([project("A", 1, phases)])).waiting[0].phases.map(it => it.reason)
     == [:over_cap, :dependency, :over_sewer, :permits, :sewer]
 }
+
+// Who gets this year's permits, why the rest wait, and how many permits are left.
+fn summary(round: Round) -> Text {
+  result = plan(round)
+  granted = result.schedule[0].grants.map(grant => grant.project).join(" ")
+  waiting = result.waiting.map(it => "{it.project} for {it.phases[0].reason.name}").join(", ")
+  "granted {granted}; waiting {waiting}; {result.schedule[0].free_permits} free"
+}
+
+fn depot(score: Count, homes: Homes) -> Application {
+  project("Depot", score, [sized(homes, homes * 300)], :affordable)
+}
+
+fn sewered_lot(name: Str, score: Count) -> Application {
+  project(name, score, [sized(1, 300)], :single_lot)
+}
+
+test "a single lot gets its sewer ahead of a better affordable project" {
+  round = town([depot(80, 12), sewered_lot("Elm", 50)], sewer: 3600, affordable: 12, single_lots: 4)
+  expect summary(round) == "granted Elm; waiting Depot for sewer; 19 free"
+  expect plan(round).waiting[0].next_credit == 5
+}
+
+test "a top-up may use what the single lots left of their reserve" {
+  applications = [project("Big", 90, [sized(15, 4500)]), depot(50, 12)]
+  var round = town(applications, permits: 15, sewer: 6000, affordable: 10, single_lots: 4)
+  expect summary(round) == "granted Depot; waiting Big for permits; 3 free"
+
+  for name in ["A", "B", "C", "D"] { round.applications.push(sewered_lot(name, 10)) }
+  expect summary(round) == "granted A B C D; waiting Big for permits, Depot for permits; 11 free"
+}
+
+test "single lots go first when promises have left too little for both reserves" {
+  mill = project("Mill", 0, [sized(10, 1000, granted: 2027)])
+  applications = [mill, depot(90, 10), sewered_lot("Elm", 10)]
+  expect summary(town(applications, sewer: 6000, affordable: 10, single_lots: 4))
+    == "granted Elm Mill; waiting Depot for permits; 9 free"
+}

@@ -4,7 +4,8 @@ import ./rank_lemmas { still_protects_better, turns_protect_better }
 import ./rounds { Application, Count, Limits, Percent, Problem, Round, Year }
 import ./rules {
   all_only_gain, has_sound_limits, is_in_order, is_sound, is_within, keeps_each_reserve,
-  keeps_held_sewer, keeps_reserves, keeps_share, protects_eligible, same_totals, wastes_no_room,
+  keeps_held_sewer, keeps_reserves, keeps_share, protects_eligible, protects_lots, same_totals,
+  wastes_no_room,
 }
 import ./stage_lemmas { fills_share_from_start, still_fills_share, still_only_started }
 import ./stage_rules {
@@ -91,9 +92,14 @@ pub fn award(round: Round) -> Round fails Problem {
     wastes_no_room(round.limits[0], round.applications, result.applications)
   }
 
-  // A general project never takes the permits or the sewer of a phase that its reserve would hold.
+  // A general project never takes the permits or the sewer of a phase that its reserve half covers.
   claim if succeeds {
     protects_eligible(round.limits[0], round.applications, result.applications)
+  }
+
+  // No other category takes the permit or the sewer of a single lot that its reserve would hold.
+  claim if succeeds {
+    protects_lots(round.limits[0], round.applications, result.applications)
   }
 
   // A project gets a commitment only if it starts this year, or already had a phase granted.
@@ -159,6 +165,7 @@ fn award_this_year(limits: Limits, order: [Size], edit applications: List<Applic
   claim if succeeds { is_within(limits, applications) }
   claim if succeeds { wastes_no_room(limits, old applications, applications) }
   claim if succeeds { protects_eligible(limits, old applications, applications) }
+  claim if succeeds { protects_lots(limits, old applications, applications) }
   claim if succeeds { protects_better(limits, old applications, applications) }
   claim commits_only_to_started(limits.year, old applications, applications)
   claim is_best_first(order, applications)

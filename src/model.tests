@@ -209,16 +209,17 @@ fn check_against_model(round: Round) {
     == expected.applications.sum(it => it.phases.count(phase => phase.granted is none))
 }
 
-// A general project never takes the room of an applicant who fits in a reserve. This looks only at
-// the result, and knows nothing of stages or top-ups.
-fn check_eligible_are_protected(round: Round) {
-  var undone = awards.award(round)  // The result, less this round's grants to general projects.
+// The rivals never take the room of an applicant whose reserve covers half of its phase. This looks
+// only at the result, and knows nothing of stages.
+fn check_protected_from(rivals: [Category], round: Round) {
+  var undone = awards.award(round)  // The result, less this round's grants to the rivals.
   for at, application in round.applications {
-    if application.category is :general { undone.applications[at] = application }
+    if rivals.has(application.category) { undone.applications[at] = application }
   }
 
   limits = round.limits[0]
   for application in undone.applications {
+    if rivals.has(application.category) { continue }
     for at, phase in application.phases {
       has_permits = phase.granted is some(year) and year <= round.year
       was_promised = round.applications.any(
@@ -228,7 +229,7 @@ fn check_eligible_are_protected(round: Round) {
         continue
       }
 
-      expect phase.homes > unused_reserve(undone, limits, application.category)
+      expect phase.homes > 2 * unused_reserve(undone, limits, application.category)
         or phase.homes > limits.permits - holders(undone, round.year).size
         or phase.sewer > limits.sewer - flow(undone, round.year)
     }
@@ -306,7 +307,8 @@ fn check_round(round: Round) {
   }
 
   check_against_model(round)
-  check_eligible_are_protected(round)
+  check_protected_from([:general], round)
+  check_protected_from([:general, :affordable], round)
   check_strained_years(round)
   check_future_reserves(round)
   check_future_sewer(round)

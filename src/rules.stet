@@ -233,8 +233,8 @@ pub spec fn sewer_for(category: Category, applications: [Application], year: Yea
   applications.sum(it => if it.category == category { sewer_granted(it, year) } else { 0 })
 }
 
-// Whether each phase that missed out, though its unused reserve would hold it, is too large for the
-// year even if every new award to a general project is taken back.
+// Whether each phase that missed out, though its unused reserve covers at least half of it, is too
+// large for the year even if every new award to a general project is taken back.
 pub spec fn protects_eligible(limits: Limits, before: [Application], after: [Application]) -> Bool {
   year = limits.year
   general_homes = homes_for(:general, after, year) - homes_for(:general, before, year)
@@ -242,9 +242,28 @@ pub spec fn protects_eligible(limits: Limits, before: [Application], after: [App
   after.size == before.size and every project in 0..before.size {
     reserve = unused_reserve(before[project].category, limits, after)
     every at, phase in before[project].phases {
-      if missed_out(before[project], after[project], at, year) and phase.homes <= reserve {
+      if missed_out(before[project], after[project], at, year) and phase.homes <= 2 * reserve {
         phase.homes > limits.permits - total_homes(after, year) + general_homes
           or phase.sewer > limits.sewer - total_sewer(after, year) + general_sewer
+      }
+    }
+  }
+}
+
+// Whether each single lot that missed out, though its reserve isn't used up, is too large for the
+// year even if every new award to the other categories is taken back.
+pub spec fn protects_lots(limits: Limits, before: [Application], after: [Application]) -> Bool {
+  year = limits.year
+  lots_homes = homes_for(:single_lot, after, year) - homes_for(:single_lot, before, year)
+  lots_sewer = sewer_for(:single_lot, after, year) - sewer_for(:single_lot, before, year)
+  reserve = unused_reserve(:single_lot, limits, after)
+  after.size == before.size and every project in 0..before.size {
+    every at, phase in before[project].phases {
+      if before[project].category is :single_lot
+          and missed_out(before[project], after[project], at, year)
+          and phase.homes <= reserve {
+        phase.homes > limits.permits - total_homes(before, year) - lots_homes
+          or phase.sewer > limits.sewer - total_sewer(before, year) - lots_sewer
       }
     }
   }

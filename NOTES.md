@@ -4,12 +4,8 @@
 SPEC.md is a short brief. Each of these is a matter of town policy, with the answer used for now.
 
 1. **May a phase that's larger than its reserve use it?** Yes, if what's left of the reserve covers
-   at least half of the phase. Unreserved permits make up the rest. With no top-up, a phase of 12
-   could never use a reserve of 10. With no limit on it, one leftover reserved permit would put a
-   large, low-scoring project ahead of everyone. A top-up can't use the other reserve, even if
-   nobody applied for that. So with 15 permits left and a reserve of 10, an affordable phase of 12
-   beats a better general one of 15, but loses to it if 4 are reserved for lots that nobody wants.
-   The alternative is to offer an unused reserve for top-ups before it opens to everyone.
+   at least half of the phase. The rest may come from any permits still free, including what the
+   single lots left of their reserve.
 2. **Who is eligible for a reserve?** The planner says so, for a whole application. A mixed-income
    project is either affordable or not, and nothing stops one builder from filing several lots.
 3. **Is sewer capacity yearly?** Yes. A year's figure is the new flow that its awards may add.
@@ -30,7 +26,8 @@ SPEC.md is a short brief. Each of these is a matter of town policy, with the ans
    top up without a limit.
 7. **Does a reserve hold sewer too?** In a future year, yes. A commitment that needs sewer must leave
    free the other categories' unused reserves, times the year's sewer capacity, divided by its cap
-   and rounded up. Promises that have already cut into that sewer stand.
+   and rounded up. Promises that have already cut into that sewer stand. In the round's own year,
+   single lots are served first, and then affordable projects.
 8. **Should any permit wipe out waiting credit?** For now it does. A project with 30 points of
    credit loses them all by getting a phase of one home, though its phase of 15 still waits. The
    alternative is to keep credit until no phase is waiting.
@@ -55,6 +52,8 @@ SPEC.md is a short brief. Each of these is a matter of town policy, with the ans
     each unfinished project exactly once, and no other.
 11. A round is refused only for a mistake in it, or for promises that exceed a limit.
 12. No commitment takes sewer that a future year holds for another category's reserve.
+13. If a ready phase misses this year though its unused reserve covers at least half of it, it
+    wouldn't have fitted even with this round's awards to general projects taken back.
 
 ## Other rules
 - A project is passed over if it has a phase waiting and no permits for this year or a later one.
@@ -63,9 +62,8 @@ SPEC.md is a short brief. Each of these is a matter of town policy, with the ans
 - A commitment is never moved up, even if an earlier year turns out to have room.
 - An eligible project's permits count against its reserve first, including those promised earlier.
 - An eligible phase that its reserve can't half cover competes by rank once the reserves are open.
-- If promises leave a year too little for both reserves, their applicants share what's left by rank
-  in that year's round. Until then, an affordable project's commitment has to spare all of the
-  single lots' reserve.
+- If promises leave a year too little for both reserves, single lots go first in that year's round.
+  Until then, an affordable project's commitment has to spare all of the single lots' reserve.
 - The future share rounds down, and counts the commitments of earlier rounds.
 - A future year's free permits include its unused reserves and the part that may not be committed.
 - A waiting phase's reason is about this year, and is the first that applies: its dependency, its

@@ -45,11 +45,11 @@ Earlier promises are counted first. Applications are ranked by score plus credit
 the one with more credit and then to the one filed first. Each stage goes down that ranking. A phase
 that doesn't fit is skipped, and a smaller one further down may take the room.
 
-1. **Reserves.** Affordable projects and single lots draw on their own reserves, and so have first
-   call on the sewer. If what's left of its reserve covers at least half of a phase, unreserved
-   permits may make up the rest.
-2. **Everyone.** What's left of this year, including unused reserves, is open to all.
-3. **Future years.** A project that has a phase granted gets its other phases committed, each to the
+1. **Single lots** draw on their reserve, and so have first call on the permits and the sewer.
+2. **Affordable projects** draw on theirs. What's left of it has to cover at least half of a phase.
+   Any permits still free may make up the rest, including what the single lots left of their reserve.
+3. **Everyone.** What's left of this year, including unused reserves, is open to all.
+4. **Future years.** A project that has a phase granted gets its other phases committed, each to the
    earliest year with room within `future_percent`. It can't use another category's reserve there,
    or the sewer that's held for it. Each year is offered twice, since an affordable project may need
    less sewer than was held for it, which makes room for a project that was refused.

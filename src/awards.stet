@@ -172,10 +172,12 @@ fn award_this_year(limits: Limits, order: [Size], edit applications: List<Applic
   claim if succeeds { is_this_year(limits, old applications, applications) }
 
   var ledger = Ledger.of(limits, applications)
-  stages.run(:reserved, order, edit applications, edit ledger)
+  stages.run(:reserved(:single_lot), order, edit applications, edit ledger)
+  spec lots = applications
+  stages.run(:reserved(:affordable), order, edit applications, edit ledger)
   spec reserved = applications
   stages.run(:open, order, edit applications, edit ledger)
-  proof turns_protect_better(limits, old applications, reserved, applications)
+  proof turns_protect_better(limits, old applications, lots, reserved, applications)
 }
 
 fn commit_future_years(round: Round, order: [Size], edit applications: List<Application>)

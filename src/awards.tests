@@ -89,7 +89,7 @@ test "a worse project may draw on a reserve that can't half cover a better one" 
   expect outcome(town(applications, affordable: each(0, 8))) == "2027, -"
 }
 
-test "a top-up never takes the other reserve" {
+test "a top-up never takes a reserved permit that a single lot can use" {
   applications = [affordable(99, [phase(20)]), lot("Lot", 0)]
   expect outcome(town(applications, affordable: 19, single_lots: 1)) == "-, 2027"
 }
@@ -99,12 +99,15 @@ test "promises that cut into the reserves don't open what's left of them early" 
   expect outcome(town([promised, lot("Lot", 0)], affordable: 5, single_lots: 5)) == "2027 -, 2027"
 }
 
-test "reserves that promises have cut into share what's left by rank" {
+test "reserves that promises have cut into go to single lots first, whatever their rank" {
   promised = project("Promised", 0, [phase(17, granted: 2027)])
-  for (score, expected) in [(1, "2027, 2027, -"), (9, "2027, -, 2027")] {
-    applications = [promised, affordable(5, [phase(3)]), lot("Lot", Count(score))]
-    expect outcome(town(applications, affordable: 5, single_lots: 5)) == expected
-  }
+  applications = [promised, affordable(5, [phase(3)]), lot("Lot", Count(each(1, 9)))]
+  expect outcome(town(applications, affordable: 5, single_lots: 5)) == "2027, -, 2027"
+}
+
+test "a lot beyond its reserve doesn't go ahead of an affordable top-up" {
+  applications = [lot("A", 9), lot("B", 8), affordable(1, [phase(19)])]
+  expect outcome(town(applications, affordable: 10, single_lots: 1)) == "2027, -, 2027"
 }
 
 test "later phases are committed to the earliest year whose share has room" {

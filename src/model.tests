@@ -38,7 +38,7 @@ fn may_follow(phases: [Phase], at: Size, year: Year) -> Bool {
   number == 0 or (phases[number - 1].granted else 9999) <= year
 }
 
-type Rule = from_reserve | from_anything | from_future
+type Rule = from_lot_reserve | from_affordable_reserve | from_anything | from_future
 
 // Grants the phase, and takes it back if that has broken a rule.
 fn attempt(edit round: Round, project: Size, at: Size, limits: Limits, rule: Rule) {
@@ -55,7 +55,8 @@ fn attempt(edit round: Round, project: Size, at: Size, limits: Limits, rule: Rul
   held_for_others = others.sum(category => unused_reserve(round, limits, category))
   spares_others = permits + held_for_others <= limits.permits
   is_allowed = permits <= limits.permits and sewer <= limits.sewer and match rule {
-    :from_reserve => phase.homes <= own or (phase.homes <= 2 * own and spares_others)
+    :from_lot_reserve => application.category is :single_lot and phase.homes <= own
+    :from_affordable_reserve => application.category is :affordable and phase.homes <= 2 * own
     :from_anything => true
     :from_future => spares_others
       and (phase.sewer == 0
@@ -88,7 +89,10 @@ fn offer(edit round: Round, limits: Limits, rule: Rule) {
 // Unlike the library, this offers a future year again and again, until nobody gains by it.
 fn model(entered: Round) -> Round {
   var round = entered
-  for rule in [Rule.from_reserve, Rule.from_anything] { offer(edit round, entered.limits[0], rule) }
+  for rule in [Rule.from_lot_reserve, Rule.from_affordable_reserve, Rule.from_anything] {
+    offer(edit round, entered.limits[0], rule)
+  }
+
   for limits in entered.limits[1..] {
     loop {
       before = round

@@ -59,30 +59,32 @@ proof fn turn_settles(
   project: Int,
   at: Int,
 ) {
-  require stage is not :future(_), is_stage(stage, limits, before, after)
+  require is_stage(stage, limits, before, after)
   require 0 <= project < before.size,
     after.size == before.size,
     0 <= at < after[project].phases.size
+  require stage is :open or stage == :reserved(before[project].category)
   require after[project].phases[at].granted is none,
     may_follow(after[project].phases, at, limits.year)
   claim lacks_room(limits, after_turn(project, before, after), after[project].phases[at])
-    or (stage is :reserved
+    or (stage is :reserved(_)
       and after[project].phases[at].homes
-        > unused_reserve(before[project].category, limits, after_turn(project, before, after)))
+        > 2 * unused_reserve(before[project].category, limits, after_turn(project, before, after)))
 
   gains_add_up(before[project], after[project], limits.year, at)
 }
 
-// The reserves' stage gives nothing to a project whose reserve was already empty.
+// A reserve's stage gives nothing to another category, or if the reserve was already empty.
 proof fn needs_a_reserve(
+  served: Category,
   limits: Limits,
   before: [Application],
   reserved: [Application],
   project: Int,
 ) {
-  require is_stage(:reserved, limits, before, reserved)
+  require is_stage(:reserved(served), limits, before, reserved)
   require 0 <= project < before.size, reserved.size == before.size
-  require unused_reserve(before[project].category, limits, before) == 0
+  require before[project].category != served or unused_reserve(served, limits, before) == 0
   claim reserved[project] == before[project]
 
   totals_grow(before, at_turn(project, before, reserved), limits.year, project)
@@ -93,43 +95,62 @@ proof fn needs_a_reserve(
   }
 }
 
+// Whether a round passes from `start` to `end` in the stage for this category's reserve, and has
+// given the category nothing before that.
+spec fn is_own_stage(
+  category: Category,
+  limits: Limits,
+  before: [Application],
+  start: [Application],
+  end: [Application],
+  after: [Application],
+) -> Bool {
+  all_only_gain(before, start, limits.year, limits.year)
+    and is_stage(:reserved(category), limits, start, end)
+    and all_only_gain(start, end, limits.year, limits.year)
+    and all_only_gain(end, after, limits.year, limits.year)
+    and every other in 0..before.size {
+      before[other].category != category or start[other] == before[other]
+    }
+}
+
 // If a project's reserve isn't used up without its rivals, the open stage gave it nothing. So a
-// phase that's ready in the end was ready for the reserves' stage.
+// phase that's ready in the end was ready for the reserve's stage.
 proof fn was_ready(
   limits: Limits,
   before: [Application],
-  reserved: [Application],
+  start: [Application],
+  end: [Application],
   after: [Application],
   project: Int,
   at: Int,
 ) {
   decreases at
-  require is_stage(:reserved, limits, before, reserved)
-  require all_only_gain(before, reserved, limits.year, limits.year)
-  require all_only_gain(reserved, after, limits.year, limits.year), is_within(limits, after)
   require 0 <= project < before.size, 0 <= at < before[project].phases.size
+  require is_own_stage(before[project].category, limits, before, start, end, after)
+  require is_within(limits, after)
   require is_in_order(after[project]), may_follow(after[project].phases, at, limits.year)
   require unused_reserve(before[project].category, limits, without_rivals(project, before, after))
     > 0
-  claim may_follow(reserved[project].phases, at, limits.year)
+  claim may_follow(end[project].phases, at, limits.year)
 
   year = limits.year
-  if not may_follow(reserved[project].phases, at, year) {
+  if not may_follow(end[project].phases, at, year) {
     needed = (before[project].phases[at].after else at) - 1
-    was_ready(limits, before, reserved, after, project, needed)
-    turn_settles(:reserved, limits, before, reserved, project, needed)
-    nobody_loses(before, reserved, year)
-    nobody_loses(reserved, after, year)
-    gains_add_up(reserved[project], after[project], year, needed)
-    gains_add_up(reserved[project], after[project], year, needed + 1)
+    was_ready(limits, before, start, end, after, project, needed)
+    turn_settles(:reserved(before[project].category), limits, start, end, project, needed)
+    nobody_loses(start, end, year)
+    nobody_loses(end, after, year)
+    gains_add_up(end[project], after[project], year, needed)
+    gains_add_up(end[project], after[project], year, needed + 1)
 
     // The open stage granted the phase that's needed, so the year had room for it. It was therefore
     // larger than its reserve, and has used that up.
     prove homes_granted(after[project], year)
-      >= homes_granted(reserved[project], year) + before[project].phases[needed].homes
-    totals_grow(after_turn(project, before, reserved), after, year, project)
+      >= homes_granted(end[project], year) + before[project].phases[needed].homes
+    totals_grow(after_turn(project, start, end), after, year, project)
     totals_grow(
-      after_turn(project, before, reserved),
+      after_turn(project, start, end),
       without_rivals(project, before, after),
       year,
       project,
@@ -137,56 +158,99 @@ proof fn was_ready(
   }
 }
 
+proof fn loses_fairly_with_reserve(
+  limits: Limits,
+  before: [Application],
+  start: [Application],
+  end: [Application],
+  after: [Application],
+  project: Int,
+  at: Int,
+) {
+  require 0 <= project < before.size
+  require is_own_stage(before[project].category, limits, before, start, end, after)
+  require is_within(limits, after), is_in_order(after[project])
+  require unused_reserve(before[project].category, limits, before) > 0
+  claim lost_fairly(limits, before, after, project, at)
+
+  year = limits.year
+  category = before[project].category
+  undone = without_rivals(project, before, after)
+  nobody_loses(start, end, year)
+  nobody_loses(end, after, year)
+  if missed_out(before[project], after[project], at, year)
+      and unused_reserve(category, limits, undone) > 0 {
+    was_ready(limits, before, start, end, after, project, at)
+    turn_settles(:reserved(category), limits, start, end, project, at)
+    totals_grow(after_turn(project, start, end), undone, year, project)
+  }
+}
+
 proof fn loses_fairly(
   limits: Limits,
   before: [Application],
+  lots: [Application],
   reserved: [Application],
   after: [Application],
   project: Int,
   at: Int,
 ) {
-  require is_stage(:reserved, limits, before, reserved), is_stage(:open, limits, reserved, after)
+  require is_stage(:reserved(:single_lot), limits, before, lots)
+  require is_stage(:reserved(:affordable), limits, lots, reserved)
+  require is_stage(:open, limits, reserved, after)
   require after.size == before.size, 0 <= project < before.size
   require is_within(limits, after), is_in_order(after[project])
   claim lost_fairly(limits, before, after, project, at)
 
   year = limits.year
   category = before[project].category
-  undone = without_rivals(project, before, after)
-  nobody_loses(before, reserved, year)
+  nobody_loses(before, lots, year)
+  nobody_loses(lots, reserved, year)
   nobody_loses(reserved, after, year)
-  if missed_out(before[project], after[project], at, year) {
-    if unused_reserve(category, limits, before) == 0 {
-      prove every other in 0..before.size {
-        if before[other].category == category { reserved[other] == before[other] }
-      } by {
-        needs_a_reserve(limits, before, reserved, other)
-      }
-
-      turn_settles(:open, limits, reserved, after, project, at)
-      totals_grow(after_turn(project, reserved, after), undone, year, project)
-    } else if unused_reserve(category, limits, undone) > 0 {
-      was_ready(limits, before, reserved, after, project, at)
-      turn_settles(:reserved, limits, before, reserved, project, at)
-      totals_grow(after_turn(project, before, reserved), undone, year, project)
+  if unused_reserve(category, limits, before) == 0 {
+    totals_grow(before, lots, year, project)
+    prove every other in 0..before.size {
+      if before[other].category == category { reserved[other] == before[other] }
+    } by {
+      needs_a_reserve(:single_lot, limits, before, lots, other)
+      needs_a_reserve(:affordable, limits, lots, reserved, other)
     }
+
+    if missed_out(before[project], after[project], at, year) {
+      turn_settles(:open, limits, reserved, after, project, at)
+      undone = without_rivals(project, before, after)
+      totals_grow(after_turn(project, reserved, after), undone, year, project)
+    }
+  } else if category is :single_lot {
+    loses_fairly_with_reserve(limits, before, before, lots, after, project, at)
+  } else {
+    prove every other in 0..before.size {
+      if before[other].category == category { lots[other] == before[other] }
+    } by {
+      needs_a_reserve(:single_lot, limits, before, lots, other)
+    }
+
+    loses_fairly_with_reserve(limits, before, lots, reserved, after, project, at)
   }
 }
 
 pub proof fn turns_protect_better(
   limits: Limits,
   before: [Application],
+  lots: [Application],
   reserved: [Application],
   after: [Application],
 ) {
-  require is_stage(:reserved, limits, before, reserved), is_stage(:open, limits, reserved, after)
+  require is_stage(:reserved(:single_lot), limits, before, lots)
+  require is_stage(:reserved(:affordable), limits, lots, reserved)
+  require is_stage(:open, limits, reserved, after)
   require is_within(limits, after), every application in after { is_in_order(application) }
   claim protects_better(limits, before, after)
 
   prove every project in 0..before.size {
     every at in 0..before[project].phases.size { lost_fairly(limits, before, after, project, at) }
   } by {
-    loses_fairly(limits, before, reserved, after, project, at)
+    loses_fairly(limits, before, lots, reserved, after, project, at)
   }
 }
 

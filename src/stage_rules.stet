@@ -50,7 +50,7 @@ pub spec fn allows(
   held_for_others = still_held - total.reserve_left(limits, category)
   spares_others = total.homes + held_for_others <= limits.permits
   total.homes <= limits.permits and total.sewer <= limits.sewer and match stage {
-    :reserved => phase.homes <= own or (spares_others and phase.homes <= 2 * own)
+    :reserved(served) => category == served and phase.homes <= 2 * own
     :open => true
     :future(percent) => spares_others
       and (phase.sewer == 0
@@ -184,8 +184,8 @@ pub spec fn is_stage(
   }
 }
 
-// Whether `after` is what comes of the reserves' stage, the open stage, and then a stage for each
-// of the next `ahead` years.
+// Whether `after` is what comes of this year's stages, and then those for each of the next `ahead`
+// years.
 pub spec fn follows_stages(round: Round, ahead: Int, after: [Application]) -> Bool {
   decreases ahead
 
@@ -198,8 +198,11 @@ pub spec fn follows_stages(round: Round, ahead: Int, after: [Application]) -> Bo
 }
 
 pub spec fn is_this_year(limits: Limits, before: [Application], after: [Application]) -> Bool {
-  any reserved: List<Application> {
-    is_stage(:reserved, limits, before, reserved) and is_stage(:open, limits, reserved, after)
+  any lots: List<Application> {
+    is_stage(:reserved(:single_lot), limits, before, lots) and any reserved: List<Application> {
+      is_stage(:reserved(:affordable), limits, lots, reserved)
+        and is_stage(:open, limits, reserved, after)
+    }
   }
 }
 

@@ -12,20 +12,16 @@ import ./stage_rules {
 }
 
 pub type Stage =
-  | reserved         // Eligible applicants use their reserves, with first call on the sewer.
-  | open             // Whatever is left, reserved or not, is open to everyone.
-  | future(Percent)  // Projects that have started share part of a later year.
+  | reserved(Category)  // One category uses its reserve, and may top it up from any free permits.
+  | open                // Whatever is left, reserved or not, is open to everyone.
+  | future(Percent)     // Projects that have started share part of a later year.
 
 fn fits(stage: Stage, ledger: Ledger, category: Category, phase: Phase) -> Bool {
   claim result == allows(stage, ledger.limits, ledger.used(), category, phase)
 
   ledger.has_room(phase) and match stage {
-    // Both reserves' applicants have a turn here, so if promises have left too little for the two,
-    // rank decides. A phase can't be split, so it may also top up its reserve with as many permits
-    // as it finds there.
-    :reserved => phase.homes <= ledger.reserve_left(category)
-      or (phase.homes.ceil_div(2) <= ledger.reserve_left(category)
-        and ledger.spares_reserves(category, phase))
+    :reserved(served) =>
+      category == served and phase.homes.ceil_div(2) <= ledger.reserve_left(category)
     :open => true
     :future(percent) => ledger.stays_within(percent, phase)
       and ledger.spares_reserves(category, phase)
@@ -63,9 +59,14 @@ pub fn run(stage: Stage, order: [Size], edit applications: List<Application>, ed
   proved require every at in 0..applications.size { order.has(at) }
   proved require is_best_first(order, applications)
 
-  // The reserves open only after every eligible phase has been tried against them.
+  // A reserve opens, to top-ups or to everyone, only after every eligible phase has been tried
+  // against it.
+  proved require if stage is :reserved(:affordable) | :open {
+    every application in applications { is_settled(:reserved(:single_lot), ledger, application) }
+  }
+
   proved require if stage is :open {
-    every application in applications { is_settled(:reserved, ledger, application) }
+    every application in applications { is_settled(:reserved(:affordable), ledger, application) }
   }
 
   proved require ledger.counts(applications)
@@ -80,10 +81,10 @@ pub fn run(stage: Stage, order: [Size], edit applications: List<Application>, ed
     other == year or same_totals(old applications, applications, other)
   }
 
-  // Only the open stage may give one category's reserve to another.
-  claim stage is :open or keeps_reserves(ledger.limits, old applications, applications)
+  // A future year's reserves never open.
   claim if stage is :future(percent) {
     keeps_share(ledger.limits, percent, old applications, applications)
+      and keeps_reserves(ledger.limits, old applications, applications)
       and keeps_each_reserve(ledger.limits, old applications, applications)
       and fills_share(ledger.limits, percent, old applications, applications)
   }
@@ -92,7 +93,7 @@ pub fn run(stage: Stage, order: [Size], edit applications: List<Application>, ed
   claim if stage is :future(_) { starts_nobody(old applications, applications) }
 
   // The rest shows that an eligible phase which missed its reserve didn't lose to a general one.
-  claim if stage is :reserved {
+  claim if stage is :reserved(_) {
     homes_for(:general, applications, year) == homes_for(:general, old applications, year)
       and sewer_for(:general, applications, year) == sewer_for(:general, old applications, year)
   }
@@ -111,7 +112,9 @@ pub fn run(stage: Stage, order: [Size], edit applications: List<Application>, ed
 
   for done, at in order {
     invariant if stage is :open {
-      every application in applications { is_settled(:reserved, ledger, application) }
+      every application in applications {
+        is_settled(:reserved(application.category), ledger, application)
+      }
     }
 
     invariant every earlier in order[..done] { is_settled(stage, ledger, applications[earlier]) }
@@ -144,8 +147,10 @@ fn consider(stage: Stage, edit application: Application, edit ledger: Ledger) {
     homes_granted(application, this_year) - homes_granted(old application, this_year),
     sewer_granted(application, this_year) - sewer_granted(old application, this_year),
   )
-  claim stage is :open
-    or ledger.spoken_for() <= max((old ledger).spoken_for(), ledger.limits.permits)
+  claim if stage is :future(_) {
+    ledger.spoken_for() <= max((old ledger).spoken_for(), ledger.limits.permits)
+  }
+
   claim if stage is :future(percent) {
     ledger == old ledger
       or (ledger.permits_used * 100 <= ledger.limits.permits * percent
@@ -166,11 +171,12 @@ fn consider(stage: Stage, edit application: Application, edit ledger: Ledger) {
     has_a_grant(old application) or application == old application
   }
 
-  claim if stage is :reserved and application.category is :general {
+  claim if stage is :reserved(served) and application.category != served {
     application == old application
   }
 
-  claim if stage is :open and is_settled(:reserved, old ledger, old application) {
+  claim if stage is :open
+      and is_settled(:reserved(application.category), old ledger, old application) {
     application == old application or ledger.reserve_left(application.category) == 0
   }
 

@@ -1,4 +1,5 @@
-import ./rounds { Limits }
+import ./plans
+import ./rounds { Limits, Phase }
 import ./samples { lot, phase, project, sized, town }
 
 test "finished projects leave, promises stay, and a project that's passed over gains credit" {
@@ -28,6 +29,22 @@ test "credit is spent by permits for this year or later, and is earned again aft
     round = town([Application { ..project("A", 1, phases), credit: 15 }], years: 2)
     expect next_round(round).applications[0].credit == credit
   }
+}
+
+test "a project keeps its credit until every phase has a year" {
+  hill = Application { ..project("Hill", 50, [sized(1, 300), sized(15, 4500)]), credit: 30 }
+  applications = [project("Top", 90, [sized(10, 3000)]), hill]
+
+  one_year = town(applications, sewer: 6000, future_percent: 100)
+  plan = plans.plan(one_year)
+  expect plan.schedule[0].grants.map(it => "{it.project} {it.phase}") == ["Top 1", "Hill 1"]
+  expect plan.waiting.map(it => "{it.project} {it.next_credit}") == ["Hill 30"]
+  expect next_round(one_year).applications
+    == [Application { ..hill, phases: [sized(1, 300, granted: 2027), sized(15, 4500)] }]
+
+  two_years = town(applications, sewer: 6000, years: 2, future_percent: 100)
+  phases: List<Phase> = [sized(1, 300, granted: 2027), sized(15, 4500, granted: 2028)]
+  expect next_round(two_years).applications == [Application { ..hill, credit: 0, phases }]
 }
 
 test "a project that keeps waiting overtakes better newcomers in the end" {

@@ -9,6 +9,7 @@ import ./rules {
 // project was passed over, and is spent when the project has permits for this year or a later one.
 pub fn credit_after(decided: Application, year: Year, waiting_credit: Count) -> Count {
   claim result == credit_due(decided, year, waiting_credit)
+  claim if rules.is_waiting(decided) { result >= decided.credit }
 
   is_waiting = decided.phases.any(phase => phase.granted is none)
   is_served = decided.phases.any(phase => phase.granted is some(granted) and granted >= year)
@@ -65,6 +66,19 @@ pub fn next_round(round: Round) -> Round fails Problem {
           any kept in result.applications {
             kept.name == application.name
               and kept.credit == application.credit + round.waiting_credit
+          }
+        }
+      }
+    }
+  }
+
+  // A project never loses credit while one of its phases has no year.
+  claim if succeeds {
+    if awards.award(round) returns awarded {
+      every application in awarded.applications {
+        if rules.is_waiting(application) {
+          any kept in result.applications {
+            kept.name == application.name and kept.credit >= application.credit
           }
         }
       }

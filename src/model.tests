@@ -302,6 +302,16 @@ fn check_future_sewer(round: Round) {
   }
 }
 
+// Nobody who's still waiting loses credit, and the plan shows what the next round gives them.
+fn check_credit_is_kept(round: Round) {
+  entered = Map.of(round.applications, it => (it.name, it.credit))
+  carried = Map.of(carryover.next_round(round).applications, it => (it.name, it.credit))
+  for waiting in plans.plan(round).waiting {
+    expect entered.get(waiting.project) is some(credit) and waiting.next_credit >= credit
+    expect carried.get(waiting.project) == waiting.next_credit
+  }
+}
+
 fn check_round(round: Round) {
   if overcommitted_year(round) is some(year) {
     expect awards.award(round) fails :overcommitted(year)
@@ -316,6 +326,7 @@ fn check_round(round: Round) {
   check_strained_years(round)
   check_future_reserves(round)
   check_future_sewer(round)
+  check_credit_is_kept(round)
 }
 
 test "a sparse town's rounds match the model, and keep the rules" (town: Town) {

@@ -28,9 +28,8 @@ SPEC.md is a short brief. Each of these is a matter of town policy, with the ans
    free the other categories' unused reserves, times the year's sewer capacity, divided by its cap
    and rounded up. Promises that have already cut into that sewer stand. In the round's own year,
    single lots are served first, and then affordable projects.
-8. **Should any permit wipe out waiting credit?** For now it does. A project with 30 points of
-   credit loses them all by getting a phase of one home, though its phase of 15 still waits. The
-   alternative is to keep credit until no phase is waiting.
+8. **When is waiting credit spent?** Once every phase of the project has a year. Until then the
+   project keeps it, and gains more only when it's passed over.
 9. **Should the planner's slips in past years and in names be caught?** For now they aren't. Any
    past year is believed, so a one-phase promise typed as 2017 for 2027 drops out of the plan, and
    its permits are given out again. Names that differ by a doubled or non-breaking space inside, or
@@ -54,10 +53,10 @@ SPEC.md is a short brief. Each of these is a matter of town policy, with the ans
 12. No commitment takes sewer that a future year holds for another category's reserve.
 13. If a ready phase misses this year though its unused reserve covers at least half of it, it
     wouldn't have fitted even with this round's awards to general projects taken back.
+14. A project never loses credit while one of its phases has no year.
 
 ## Other rules
 - A project is passed over if it has a phase waiting and no permits for this year or a later one.
-  Getting or holding any such permits resets its credit to 0.
 - A project may get several phases in one year, even one that depends on another of them.
 - A commitment is never moved up, even if an earlier year turns out to have room.
 - An eligible project's permits count against its reserve first, including those promised earlier.

@@ -129,8 +129,8 @@ define.
 **The next round**
 - It has just the projects with a phase that's waiting or still to come, each once and in the order
   they were filed. Each is as this round decided it, apart from its credit.
-- Every project that's passed over gains the waiting credit, whether or not it has started. Every
-  other project's credit is 0.
+- Every project that's passed over gains the waiting credit, whether or not it has started. Any other
+  project keeps its credit while one of its phases has no year, and has 0 once they all have one.
 - The year moves on by one, and the limits of the year that's over are dropped. The other limits,
   the share and the waiting credit stay, and each later year starts with just what's committed in it.
 

@@ -2,18 +2,19 @@
 import ./awards
 import ./rounds { Application, Count, Problem, Round, Year }
 import ./rules {
-  carries_over, credit_due, has_own_names, is_passed_over, is_unfinished, total_homes, total_sewer,
+  carries_over, credit_due, has_own_names, is_passed_over, is_unfinished, is_waiting, total_homes,
+  total_sewer,
 }
 
 // Returns an application's credit once the round for `year` has been decided. It grows if the
-// project was passed over, and is spent when the project has permits for this year or a later one.
+// project was passed over, and is spent once every phase has a year.
 pub fn credit_after(decided: Application, year: Year, waiting_credit: Count) -> Count {
   claim result == credit_due(decided, year, waiting_credit)
-  claim if rules.is_waiting(decided) { result >= decided.credit }
+  claim if is_waiting(decided) { result >= decided.credit }
 
-  is_waiting = decided.phases.any(phase => phase.granted is none)
+  if decided.phases.all(phase => phase.granted is not none) { return 0 }
   is_served = decided.phases.any(phase => phase.granted is some(granted) and granted >= year)
-  if is_waiting and not is_served { decided.credit + waiting_credit } else { 0 }
+  if is_served { decided.credit } else { decided.credit + waiting_credit }
 }
 
 fn is_finished(decided: Application, year: Year) -> Bool {
@@ -76,7 +77,7 @@ pub fn next_round(round: Round) -> Round fails Problem {
   claim if succeeds {
     if awards.award(round) returns awarded {
       every application in awarded.applications {
-        if rules.is_waiting(application) {
+        if is_waiting(application) {
           any kept in result.applications {
             kept.name == application.name and kept.credit >= application.credit
           }

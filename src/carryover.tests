@@ -23,8 +23,8 @@ test "finished projects leave, promises stay, and a project that's passed over g
   }
 }
 
-test "credit is spent by permits for this year or later, and is earned again after that" {
-  for (year, credit) in [(2026, 20), (2027, 0), (2028, 0)] {
+test "a project with permits for this year or later gains no credit, and earns it again after that" {
+  for (year, credit) in [(2026, 20), (2027, 15), (2028, 15)] {
     phases = [phase(1, granted: Year(year)), phase(99)]
     round = town([Application { ..project("A", 1, phases), credit: 15 }], years: 2)
     expect next_round(round).applications[0].credit == credit

@@ -112,6 +112,8 @@ fn last_year(application: Application) -> Int {
 fn model_credit(decided: Round, application: Application) -> Int {
   if last_year(application) < decided.year {
     application.credit + decided.waiting_credit
+  } else if application.phases.any(phase => phase.granted is none) {
+    application.credit
   } else {
     0
   }

@@ -297,7 +297,8 @@ pub spec fn is_passed_over(decided: Application, year: Int) -> Bool {
 }
 
 pub spec fn credit_due(decided: Application, year: Int, waiting_credit: Int) -> Int {
-  if is_passed_over(decided, year) { decided.credit + waiting_credit } else { 0 }
+  kept = if is_waiting(decided) { decided.credit } else { 0 }
+  kept + if is_passed_over(decided, year) { waiting_credit } else { 0 }
 }
 
 // Whether `carried` is the unfinished projects, in the order they were filed, with no change but

@@ -1,5 +1,7 @@
 // These tests run the real main on a simulated machine.
 import server/scenarios { CommandResult, run_command }
+import ./rounds { Phase }
+import ./samples { project, sized, town }
 
 const demo: [u8] = embed "../demo/2027.json"
 const demo_report: [u8] = embed "../test/2027.out"
@@ -95,6 +97,32 @@ test "a mistake in the round is named, and nothing is awarded" with scenarios {
         expect run_command(command, input: demo_text().replace(from, to)) == refusal(message)
       }
     }
+  })
+}
+
+fn mill(phases: [Phase]) -> Text {
+  json.encode(town([project("Mill", 1, phases)], sewer: 6000, future_percent: 100))
+}
+
+test "a project whose only promise is mistyped as a past year is refused" with scenarios {
+  with_tool(() => {
+    for command in ["plan -", "next -"] {
+      expect run_command(command, input: mill([sized(15, 4500, granted: 2017)])) == refusal(
+        `application "Mill": it's already finished, since all its phases are granted for past years`
+      )
+    }
+  })
+}
+
+test "a promise for this year is accepted, and so is a past one with a phase to come"
+    with scenarios {
+  with_tool(() => {
+    run = run_command("plan - --json", input: mill([sized(15, 4500, granted: 2027)]))
+    expect json.decode<plans.Plan>(run.stdout).schedule[0].free_permits == 5
+
+    unfinished = mill([sized(15, 4500, granted: 2017), sized(5, 1500)])
+    plan = json.decode<plans.Plan>(run_command("plan - --json", input: unfinished).stdout)
+    expect plan.schedule[0].grants.map(grant => grant.phase) == [2]
   })
 }
 

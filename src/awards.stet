@@ -56,6 +56,15 @@ pub fn award(round: Round) -> Round fails Problem {
       )
   }
 
+  // No application vanishes. Each has a phase that a plan shows, as waiting or in a listed year.
+  claim if succeeds {
+    every application in result.applications {
+      any phase in application.phases {
+        round.year <= (phase.granted else round.year) < round.year + round.limits.size
+      }
+    }
+  }
+
   // No phase is ahead of the phase it depends on.
   claim if succeeds {
     every application in result.applications { is_in_order(application) }

@@ -380,3 +380,34 @@ test "a crowded future year matches the model, and keeps the rules" {
     }
   }
 }
+
+fn is_in_plan(plan: Plan, name: Str) -> Bool {
+  plan.waiting.any(it => it.project == name)
+    or plan.schedule.any(year => year.grants.any(grant => grant.project == name))
+}
+
+// Moves all of one project's years by the same amount, as a slip of the planner's might.
+test "a project with mistyped years is in the plan, or is named in a refusal" (seed: u64) {
+  busy_town(seed).each_round(round => {
+    for at, application in round.applications {
+      for slip in [-10, -2, -1, 1] {
+        var mistyped = copy round
+        for edit phase in mistyped.applications[at].phases {
+          phase.granted = phase.granted.map(year => Year(year + slip))
+        }
+
+        plan = plans.plan(mistyped) catch problem {
+          match problem {
+            :application(name, _) => expect name == application.name
+            else =>
+              expect overcommitted_year(mistyped) is some(year) and problem == :overcommitted(year)
+          }
+
+          continue
+        }
+
+        expect is_in_plan(plan, application.name)
+      }
+    }
+  })
+}

@@ -30,11 +30,9 @@ SPEC.md is a short brief. Each of these is a matter of town policy, with the ans
    single lots are served first, and then affordable projects.
 8. **When is waiting credit spent?** Once every phase of the project has a year. Until then the
    project keeps it, and gains more only when it's passed over.
-9. **Should the planner's slips in past years and in names be caught?** For now they aren't. Any
-   past year is believed, so a one-phase promise typed as 2017 for 2027 drops out of the plan, and
-   its permits are given out again. Names that differ by a doubled or non-breaking space inside, or
-   by an invisible mark, are two projects. The alternative is to list each project that's entered
-   already finished, and to refuse names that only look alike.
+9. **Are the planner's slips in past years and in names caught?** An application whose phases are
+   all granted for years before the round's is refused as already finished. Other past years are
+   believed, and names that only look alike are different projects.
 
 ## Rules that must always hold
 1. No year's awards exceed its permit cap or its sewer capacity.

@@ -40,6 +40,10 @@ may be in any one unit, such as gallons a day. An unknown field is refused.
 | | `after` | The earlier phase it depends on, or 0 for none. By default, the one before it |
 | | `granted` | The year that an earlier round gave it, if any |
 
+An application whose phases are all granted for years before the round's is refused, since it's
+already finished. Other past years are believed, so check them. Names that only look alike, such as
+two that differ by a doubled space inside or by an invisible mark, are different projects.
+
 ## How permits are awarded
 Earlier promises are counted first. Applications are ranked by score plus credit, and a tie goes to
 the one with more credit and then to the one filed first. Each stage goes down that ranking. A phase

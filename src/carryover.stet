@@ -2,8 +2,7 @@
 import ./awards
 import ./rounds { Application, Count, Problem, Round, Year }
 import ./rules {
-  carries_over, credit_due, has_own_names, is_passed_over, is_unfinished, is_waiting, total_homes,
-  total_sewer,
+  carries_over, credit_due, has_own_names, is_passed_over, is_waiting, total_homes, total_sewer,
 }
 
 // Returns an application's credit once the round for `year` has been decided. It grows if the
@@ -15,12 +14,6 @@ pub fn credit_after(decided: Application, year: Year, waiting_credit: Count) -> 
   if decided.phases.all(phase => phase.granted is not none) { return 0 }
   is_served = decided.phases.any(phase => phase.granted is some(granted) and granted >= year)
   if is_served { decided.credit } else { decided.credit + waiting_credit }
-}
-
-fn is_finished(decided: Application, year: Year) -> Bool {
-  claim result == not is_unfinished(decided, year)
-
-  decided.phases.all(phase => phase.granted is some(granted) and granted <= year)
 }
 
 // Decides this round, and returns the start of the next one. The planner then adds the new
@@ -117,7 +110,7 @@ fn carry(take decided: Round) -> List<Application> {
 
   var applications = List<Application>()
   for application in decided.applications {
-    if is_finished(application, decided.year) { continue }
+    if application.is_finished_by(decided.year) { continue }
     credit = credit_after(application, decided.year, decided.waiting_credit)
     applications.push(Application { ..application, credit })
   }

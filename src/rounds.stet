@@ -63,6 +63,7 @@ pub type Flaw =
   | bad_dependency(phase: Int)
   | granted_early(phase: Int)
   | granted_beyond_limits(phase: Int)
+  | already_finished
 
 Problem is Shown {
   fn text(self) -> Text {
@@ -88,6 +89,7 @@ fn describe(flaw: Flaw) -> Text {
     :bad_dependency(phase) => "phase {phase} can only depend on a phase that's listed before it"
     :granted_early(phase) => "phase {phase} is granted ahead of the phase it depends on"
     :granted_beyond_limits(phase) => "phase {phase} is granted for a year that has no limits"
+    :already_finished => "it's already finished, since all its phases are granted for past years"
   }
 }
 
@@ -108,6 +110,13 @@ pub fn is_ready(phases: [Phase], at: Size, year: Year) -> Bool {
 }
 
 pub fn Application.has_started(self) -> Bool { @phases.any(phase => phase.granted is not none) }
+
+// Whether every phase has been granted for `year` or earlier.
+pub fn Application.is_finished_by(self, year: Int) -> Bool {
+  claim result == not rules.is_unfinished(self, year)
+
+  @phases.all(phase => phase.granted is some(granted) and granted <= year)
+}
 
 // Fails with the first mistake in the round.
 pub fn Round.validate(self) fails Problem {
@@ -142,12 +151,14 @@ pub fn Round.validate(self) fails Problem {
     key = unicode.name_key(name)
     if key.is_empty() { fail :application(name, :blank_name) }
     if not names.add(key) { fail :application(name, :repeated_name) }
-    if application.flaw(@waiting_credit, last_year) is some(flaw) { fail :application(name, flaw) }
+    if application.flaw(@waiting_credit, @year, last_year) is some(flaw) {
+      fail :application(name, flaw)
+    }
   }
 }
 
-fn Application.flaw(self, waiting_credit: Count, last_year: Year) -> Flaw? {
-  claim (result is none) == rules.is_sound_application(self, waiting_credit, last_year)
+fn Application.flaw(self, waiting_credit: Count, this_year: Year, last_year: Year) -> Flaw? {
+  claim (result is none) == rules.is_sound_application(self, waiting_credit, this_year, last_year)
 
   if @phases.is_empty() { return :no_phases }
   if @category is :single_lot and (@phases.size > 1 or @phases[0].homes > 1) {
@@ -163,5 +174,6 @@ fn Application.flaw(self, waiting_credit: Count, last_year: Year) -> Flaw? {
     if not is_ready(@phases, at, year) { return :granted_early(at + 1) }
   }
 
+  if @is_finished_by(this_year - 1) { return :already_finished }
   none
 }

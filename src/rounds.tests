@@ -58,3 +58,12 @@ test "earlier grants have to be in order, and in years that have limits" {
   expect flaw_in(project("A", 1, [phase(1), phase(1, after: 0, granted: 2028)])) is none
   expect flaw_in(project("A", 1, [phase(1, granted: 2029)])) == :granted_beyond_limits(1)
 }
+
+test "an application needs a phase that's waiting, or granted for this year or later" {
+  past = phase(1, granted: each(1, 2026))
+  expect flaw_in(project("A", 1, [past])) == :already_finished
+  expect flaw_in(project("A", 1, [past], :single_lot)) == :already_finished
+  expect flaw_in(project("A", 1, [past, past])) == :already_finished
+  expect flaw_in(project("A", 1, [past, phase(1, granted: each(none, 2027, 2028))])) is none
+  expect flaw_in(project("A", 1, [phase(1), Phase { ..past, after: 0 }])) is none
+}

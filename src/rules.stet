@@ -51,7 +51,12 @@ pub spec fn is_sound(round: Round) -> Bool {
   has_sound_limits(round)
     and has_own_names(round.applications)
     and every application in round.applications {
-      is_sound_application(application, round.waiting_credit, round.year + round.limits.size - 1)
+      is_sound_application(
+        application,
+        round.waiting_credit,
+        round.year,
+        round.year + round.limits.size - 1,
+      )
     }
 }
 
@@ -72,6 +77,7 @@ pub spec fn has_own_names(applications: [Application]) -> Bool {
 pub spec fn is_sound_application(
   application: Application,
   waiting_credit: Int,
+  this_year: Int,
   last_year: Int,
 ) -> Bool {
   phases = application.phases
@@ -79,6 +85,7 @@ pub spec fn is_sound_application(
     and (application.category is not :single_lot or (phases.size == 1 and phases[0].homes == 1))
     and application.score + application.credit + waiting_credit <= Int.max_value()
     and is_in_order(application)
+    and is_unfinished(application, this_year - 1)
     and every at, phase in phases {
       (phase.after else 0) <= at and (phase.granted else 0) <= last_year
     }

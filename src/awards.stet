@@ -4,13 +4,15 @@ import ./rank_lemmas { still_protects_better, turns_protect_better }
 import ./rounds { Application, Count, Limits, Percent, Problem, Round, Year }
 import ./rules {
   all_only_gain, has_sound_limits, is_in_order, is_sound, is_within, keeps_each_reserve,
-  keeps_held_sewer, keeps_reserves, keeps_share, protects_eligible, protects_lots, same_totals,
-  wastes_no_room,
+  keeps_held_sewer, keeps_reserves, keeps_share, lots_have_one_phase, protects_eligible,
+  protects_lots, same_totals, wastes_no_room,
 }
-import ./stage_lemmas { fills_share_from_start, still_fills_share, still_only_started }
+import ./stage_lemmas {
+  fills_share_from_start, still_fills_share, still_keeps_held_sewer, still_only_started,
+}
 import ./stage_rules {
-  commits_only_to_started, fills_share, follows_stages, is_best_first, is_this_year,
-  protects_better,
+  commits_only_to_started, fills_share, follows_stages, is_best_first, is_future_year, is_this_year,
+  starts_nobody, protects_better,
 }
 import ./stages
 
@@ -183,8 +185,11 @@ fn award_this_year(limits: Limits, order: [Size], edit applications: List<Applic
   var ledger = Ledger.of(limits, applications)
   stages.run(:reserved(:single_lot), order, edit applications, edit ledger)
   spec lots = applications
+  prove protects_lots(limits, old applications, lots)
   stages.run(:reserved(:affordable), order, edit applications, edit ledger)
   spec reserved = applications
+  prove protects_lots(limits, old applications, reserved)
+  prove protects_eligible(limits, old applications, reserved)
   stages.run(:open, order, edit applications, edit ledger)
   proof turns_protect_better(limits, old applications, lots, reserved, applications)
 }
@@ -202,6 +207,7 @@ fn commit_future_years(round: Round, order: [Size], edit applications: List<Appl
     other == round.year or same_totals(entered, applications, other)
   }
 
+  proved require lots_have_one_phase(entered)
   proved require commits_only_to_started(round.year, entered, applications)
   proved require follows_stages(round, 0, applications)
 
@@ -222,6 +228,7 @@ fn commit_future_years(round: Round, order: [Size], edit applications: List<Appl
         and keeps_share(round.limits[at], percent, entered, applications)
         and keeps_reserves(round.limits[at], entered, applications)
         and keeps_each_reserve(round.limits[at], entered, applications)
+        and keeps_held_sewer(round.limits[at], entered, applications)
         and fills_share(round.limits[at], percent, entered, applications)
     }
   }
@@ -241,6 +248,7 @@ fn commit_future_years(round: Round, order: [Size], edit applications: List<Appl
       keeps_share(round.limits[at], percent, entered, applications)
         and keeps_reserves(round.limits[at], entered, applications)
         and keeps_each_reserve(round.limits[at], entered, applications)
+        and keeps_held_sewer(round.limits[at], entered, applications)
     }
 
     invariant every at in 1..ahead {
@@ -285,10 +293,38 @@ fn commit_year(
   order: [Size],
   edit applications: List<Application>,
 ) fails Problem {
+  proved require is_permutation(order, range_list(0, applications.size))
+  proved require is_best_first(order, applications), lots_have_one_phase(applications)
+  proved require every application in applications { is_in_order(application) }
+
+  claim succeeds == is_within(limits, old applications)
+  claim all_only_gain(old applications, applications, limits.year, limits.year)
+  claim every application in applications { is_in_order(application) }
+  claim every other: Year {
+    other == limits.year or same_totals(old applications, applications, other)
+  }
+
+  claim starts_nobody(old applications, applications)
+  claim is_best_first(order, applications)
+  claim if succeeds {
+    is_future_year(limits, percent, old applications, applications)
+  }
+
+  claim if succeeds {
+    is_within(limits, applications)
+      and keeps_share(limits, percent, old applications, applications)
+      and keeps_reserves(limits, old applications, applications)
+      and keeps_each_reserve(limits, old applications, applications)
+      and keeps_held_sewer(limits, old applications, applications)
+      and fills_share(limits, percent, old applications, applications)
+  }
+
   var ledger = Ledger.of(limits, applications)
   stages.run(:future(percent), order, edit applications, edit ledger)
+  spec middle = applications
 
   // An affordable project may have needed less sewer than was held for the permits that it took.
   // That can make room for a general project whose turn had passed.
   stages.run(:future(percent), order, edit applications, edit ledger)
+  proof still_keeps_held_sewer(limits, old applications, middle, applications)
 }

@@ -90,7 +90,7 @@ pub fn Ledger.has_room(self, phase: Phase) -> Bool {
 }
 
 // Earlier promises may have cut into the reserves, so this can exceed the permits that are free.
-fn Ledger.reserved_for_others(self, category: Category) -> i128 {
+pub fn Ledger.reserved_for_others(self, category: Category) -> i128 {
   i128(@reserve_left(:affordable)) + @reserve_left(:single_lot) - @reserve_left(category)
 }
 

@@ -211,7 +211,17 @@ pub spec fn same_totals(before: [Application], after: [Application], year: Year)
     and homes_for(:affordable, after, year) == homes_for(:affordable, before, year)
     and homes_for(:single_lot, after, year) == homes_for(:single_lot, before, year)
     and homes_for(:general, after, year) == homes_for(:general, before, year)
+    and sewer_for(:affordable, after, year) == sewer_for(:affordable, before, year)
+    and sewer_for(:single_lot, after, year) == sewer_for(:single_lot, before, year)
     and sewer_for(:general, after, year) == sewer_for(:general, before, year)
+}
+
+// Whether neither reserve's applicants have less of a year than they had.
+pub spec fn eligible_only_gain(before: [Application], after: [Application], year: Year) -> Bool {
+  homes_for(:affordable, after, year) >= homes_for(:affordable, before, year)
+    and homes_for(:single_lot, after, year) >= homes_for(:single_lot, before, year)
+    and sewer_for(:affordable, after, year) >= sewer_for(:affordable, before, year)
+    and sewer_for(:single_lot, after, year) >= sewer_for(:single_lot, before, year)
 }
 
 // Whether a phase had no year, was free to go ahead in `year`, and didn't get that year.
@@ -283,6 +293,13 @@ pub spec fn eligible_homes(applications: [Application], year: Year) -> Int {
 
 pub spec fn eligible_sewer(applications: [Application], year: Year) -> Int {
   total_sewer(applications, year) - sewer_for(:general, applications, year)
+}
+
+// A single lot that has started has nothing left to commit.
+pub spec fn lots_have_one_phase(applications: [Application]) -> Bool {
+  every application in applications {
+    application.category is not :single_lot or application.phases.size == 1
+  }
 }
 
 pub spec fn has_a_grant(application: Application) -> Bool {

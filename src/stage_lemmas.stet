@@ -1,6 +1,6 @@
 // Steps that lead from one turn to a whole stage, and from one stage to a whole round.
 import ./rounds { Application, Limits, Percent, Year }
-import ./rules { all_only_gain, same_totals }
+import ./rules { all_only_gain, eligible_only_gain, keeps_held_sewer, same_totals }
 import ./stage_rules {
   at_turn, commits_only_to_started, fills_share, is_best_first, is_turn, starts_nobody, usage,
 }
@@ -46,6 +46,18 @@ pub proof fn still_fills_share(
   require later > limits.year, all_only_gain(middle, after, later, later)
   require starts_nobody(middle, after), same_totals(middle, after, limits.year)
   claim fills_share(limits, percent, before, after)
+}
+
+// Two changes that each leave the held sewer also leave it together.
+pub proof fn still_keeps_held_sewer(
+  limits: Limits,
+  before: [Application],
+  middle: [Application],
+  after: [Application],
+) {
+  require keeps_held_sewer(limits, before, middle), eligible_only_gain(before, middle, limits.year)
+  require keeps_held_sewer(limits, middle, after), eligible_only_gain(middle, after, limits.year)
+  claim keeps_held_sewer(limits, before, after)
 }
 
 // Whether the first `done` projects in the order have had their turns, and the rest are untouched.

@@ -193,7 +193,7 @@ pub spec fn follows_stages(round: Round, ahead: Int, after: [Application]) -> Bo
   if ahead == 0 { return is_this_year(limits, round.applications, after) }
   any before: List<Application> {
     follows_stages(round, ahead - 1, before)
-      and is_stage(:future(round.future_percent), limits, before, after)
+      and is_future_year(limits, round.future_percent, before, after)
   }
 }
 
@@ -203,6 +203,18 @@ pub spec fn is_this_year(limits: Limits, before: [Application], after: [Applicat
       is_stage(:reserved(:affordable), limits, lots, reserved)
         and is_stage(:open, limits, reserved, after)
     }
+  }
+}
+
+pub spec fn is_future_year(
+  limits: Limits,
+  percent: Percent,
+  before: [Application],
+  after: [Application],
+) -> Bool {
+  any middle: List<Application> {
+    is_stage(:future(percent), limits, before, middle)
+      and is_stage(:future(percent), limits, middle, after)
   }
 }
 
@@ -234,8 +246,7 @@ pub spec fn lacks_room(limits: Limits, applications: [Application], phase: Phase
 }
 
 // Whether a phase that missed out is too large for the year even without its rivals. This leaves
-// out one that's larger than what there is of its reserve, since a smaller rival may draw on that
-// first.
+// out one that its reserve can't half cover, since a smaller rival may draw on that first.
 pub spec fn lost_fairly(
   limits: Limits,
   before: [Application],
@@ -252,7 +263,7 @@ pub spec fn lost_fairly(
   phase = before[project].phases[at]
   undone = without_rivals(project, before, after)
   exceeds_reserve = unused_reserve(category, limits, before) > 0
-    and phase.homes > unused_reserve(category, limits, undone)
+    and phase.homes > 2 * unused_reserve(category, limits, undone)
   exceeds_reserve or lacks_room(limits, undone, phase)
 }
 

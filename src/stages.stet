@@ -2,11 +2,12 @@
 import ./ledgers { Ledger }
 import ./rounds { Application, Category, Percent, Phase, Year, is_ready }
 import ./rules {
-  all_only_gain, eligible_homes, eligible_sewer, has_a_grant, homes_for, homes_granted, homes_in,
-  is_in_order, keeps_each_reserve, keeps_reserves, keeps_share, only_gains, same_totals, sewer_for,
-  sewer_granted, sewer_in,
+  all_only_gain, eligible_homes, eligible_only_gain, eligible_sewer, has_a_grant, homes_for,
+  homes_granted, homes_in, is_in_order, keeps_each_reserve, keeps_held_sewer, keeps_reserves,
+  keeps_share, lots_have_one_phase, only_gains, same_totals, sewer_for, sewer_granted, sewer_in,
+  total_homes, total_sewer,
 }
-import ./stage_lemmas { has_had_turns, one_more_turn }
+import ./stage_lemmas { has_had_turns, one_more_turn, still_keeps_held_sewer }
 import ./stage_rules {
   allows, fills_share, is_best_first, is_due, is_stage, is_turn, starts_nobody, usage,
 }
@@ -38,6 +39,12 @@ spec fn is_settled(stage: Stage, ledger: Ledger, application: Application) -> Bo
   }
 }
 
+spec fn are_eligible_settled(stage: Stage, ledger: Ledger, applications: [Application]) -> Bool {
+  every application in applications {
+    application.category is :general or is_settled(stage, ledger, application)
+  }
+}
+
 proof fn settled_fills_share(
   percent: Percent,
   ledger: Ledger,
@@ -55,6 +62,10 @@ proof fn settled_fills_share(
 // Goes through all the applications in this order, and grants what fits in the ledger's year.
 pub fn run(stage: Stage, order: [Size], edit applications: List<Application>, edit ledger: Ledger) {
   spec year = old ledger.limits.year
+
+  // An eligible project's commitment may free held sewer for a general one that has had its turn.
+  spec is_final =
+    stage is not :future(_) or are_eligible_settled(stage, old ledger, old applications)
   proved require every at in order { at < applications.size }
   proved require every at in 0..applications.size { order.has(at) }
   proved require is_best_first(order, applications)
@@ -69,6 +80,7 @@ pub fn run(stage: Stage, order: [Size], edit applications: List<Application>, ed
     every application in applications { is_settled(:reserved(:affordable), ledger, application) }
   }
 
+  proved require if stage is :future(_) { lots_have_one_phase(applications) }
   proved require ledger.counts(applications)
   proved require every application in applications { is_in_order(application) }
 
@@ -86,10 +98,18 @@ pub fn run(stage: Stage, order: [Size], edit applications: List<Application>, ed
     keeps_share(ledger.limits, percent, old applications, applications)
       and keeps_reserves(ledger.limits, old applications, applications)
       and keeps_each_reserve(ledger.limits, old applications, applications)
-      and fills_share(ledger.limits, percent, old applications, applications)
+      and keeps_held_sewer(ledger.limits, old applications, applications)
   }
 
-  claim every application in applications { is_settled(stage, ledger, application) }
+  claim are_eligible_settled(stage, ledger, applications)
+  claim if is_final {
+    every application in applications { is_settled(stage, ledger, application) }
+  }
+
+  claim if is_final and stage is :future(percent) {
+    fills_share(ledger.limits, percent, old applications, applications)
+  }
+
   claim if stage is :future(_) { starts_nobody(old applications, applications) }
 
   // The rest shows that an eligible phase which missed its reserve didn't lose to a general one.
@@ -100,8 +120,21 @@ pub fn run(stage: Stage, order: [Size], edit applications: List<Application>, ed
 
   claim eligible_homes(applications, year) >= eligible_homes(old applications, year)
     and eligible_sewer(applications, year) >= eligible_sewer(old applications, year)
-  claim ledger.affordable_homes >= old ledger.affordable_homes
-    and ledger.single_lots >= old ledger.single_lots
+  claim eligible_only_gain(old applications, applications, year)
+
+  // And that a single lot didn't lose to another category.
+  claim if stage is :reserved(:single_lot) {
+    total_homes(applications, year) - homes_for(:single_lot, applications, year)
+        == total_homes(old applications, year) - homes_for(:single_lot, old applications, year)
+      and total_sewer(applications, year) - sewer_for(:single_lot, applications, year)
+        == total_sewer(old applications, year) - sewer_for(:single_lot, old applications, year)
+  }
+
+  claim if stage is :reserved(served) {
+    every at, application in applications {
+      application.category == served or application == (old applications)[at]
+    }
+  }
 
   // An eligible project that had to wait for the open stage was larger than its reserve.
   claim if stage is :open {
@@ -117,15 +150,35 @@ pub fn run(stage: Stage, order: [Size], edit applications: List<Application>, ed
       }
     }
 
-    invariant every earlier in order[..done] { is_settled(stage, ledger, applications[earlier]) }
+    invariant if stage is :future(_) { lots_have_one_phase(applications) }
+    invariant if stage is :future(_) and is_final {
+      are_eligible_settled(stage, ledger, applications)
+    }
+
+    invariant every earlier in order[..done] {
+      if is_final or applications[earlier].category is not :general {
+        is_settled(stage, ledger, applications[earlier])
+      }
+    }
+
+    invariant eligible_only_gain(old applications, applications, year)
+    invariant if stage is :future(_) {
+      keeps_held_sewer(ledger.limits, old applications, applications)
+    }
+
     invariant has_had_turns(done, order, stage, old ledger.limits, old applications, applications)
 
     spec so_far = applications
     consider(stage, edit applications[at], edit ledger)
     proof one_more_turn(done, order, stage, ledger.limits, old applications, so_far, applications)
+    prove if stage is :future(_) {
+      keeps_held_sewer(ledger.limits, old applications, applications)
+    } by {
+      still_keeps_held_sewer(ledger.limits, old applications, so_far, applications)
+    }
   }
 
-  prove if stage is :future(percent) {
+  prove if is_final and stage is :future(percent) {
     fills_share(ledger.limits, percent, old applications, applications)
   } by {
     if stage is :future(percent) {
@@ -163,6 +216,12 @@ fn consider(stage: Stage, edit application: Application, edit ledger: Ledger) {
     }
   }
 
+  claim if stage is :future(_) and ledger.sewer_used != old ledger.sewer_used {
+    ledger.free_sewer() * ledger.limits.permits
+      >= ledger.reserved_for_others(application.category) * ledger.limits.sewer
+  }
+
+  claim if is_settled(stage, old ledger, old application) { application == old application }
   claim only_gains(old application, application, this_year, this_year)
   claim is_turn(stage, old ledger.limits, (old ledger).used(), old application, application)
   claim is_in_order(application)

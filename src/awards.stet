@@ -159,7 +159,7 @@ pub fn award(round: Round) -> Round fails Problem {
   Round { ..round, applications }
 }
 
-// The claims of this function and the next are their parts of `award`'s.
+// The claims of this function and those below are their parts of `award`'s.
 fn award_this_year(limits: Limits, order: [Size], edit applications: List<Application>)
     fails Problem {
   proved require is_permutation(order, range_list(0, applications.size))
@@ -251,6 +251,7 @@ fn commit_future_years(round: Round, order: [Size], edit applications: List<Appl
         and keeps_held_sewer(round.limits[at], entered, applications)
     }
 
+    // The years that are done stay full.
     invariant every at in 1..ahead {
       fills_share(round.limits[at], percent, entered, applications)
     }
@@ -263,6 +264,8 @@ fn commit_future_years(round: Round, order: [Size], edit applications: List<Appl
     commit_year(round.limits[ahead], round.future_percent, order, edit applications)
 
     prove every at in 0..ahead { same_totals(so_far, applications, round.limits[at].year) }
+
+    // A future year starts no project, so each commitment is still to one that had started.
     proof still_only_started(round.year, entered, so_far, applications, round.year + ahead)
     proof fills_share_from_start(
       round.limits[ahead],

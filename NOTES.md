@@ -1,7 +1,16 @@
 # Notes
 
 ## Open questions about the spec
-SPEC.md is a short brief. Each of these is a matter of town policy, with the answer used for now.
+**Who gets held sewer that an affordable commitment turns out not to need?** For now, the projects
+below it in that pass, and then those that were refused, in a second pass by rank. Say that 2028 has
+20 permits, 6,000 of sewer and an affordable reserve of 10. Big's phase of 10 homes and 3,500 is
+refused, since 3,000 is held. A worse affordable project then takes its reserve with only 2,000, so
+nothing is held, and Big gets 2028 on the second pass. Without that it would wait for a year that
+has room, against rule 9. But a general project that ranks below both could take the room first. The
+alternative is to go back to the top of the ranking after each affordable commitment.
+
+## Decided questions
+SPEC.md is a short brief. The owner has decided these nine matters of town policy.
 
 1. **May a phase that's larger than its reserve use it?** Yes, if what's left of the reserve covers
    at least half of the phase. The rest may come from any permits still free, including what the
@@ -14,20 +23,18 @@ SPEC.md is a short brief. Each of these is a matter of town policy, with the ans
    start this year gets waiting credit instead. Credit raises its rank but holds no room for it, so
    a large first phase can keep losing to commitments and reserves. With a cap of 20 and a share of
    50%, a project that starts with one home can renew 10 permits a year for as long as it has
-   phases, and the best project's phase of 12 never fits. The alternative is to let a project that's
-   passed over have a commitment, or to stop committing while a better project waits.
+   phases, and the best project's phase of 12 never fits.
 5. **What if a limit is lowered below what was already promised?** If the promises exceed a year's
    cap or sewer capacity, the round is refused, since only the town can choose whose to break. If
    they only exceed the future share, or cut into a reserve, they stand.
 6. **May a worse project win over a better one of the same category?** Only by way of a reserve. If
    the reserve can't serve the better one's phase, a smaller rival draws on it first, and that may
-   leave too little for the better one. With a cap of 20, a phase of 15 beats a worse one of 6 if the
-   reserve is 0 or 8, but loses to it if the reserve is 7. The alternative is to let the better one
-   top up without a limit.
-7. **Does a reserve hold sewer too?** In a future year, yes. A commitment that needs sewer must leave
-   free the other categories' unused reserves, times the year's sewer capacity, divided by its cap
-   and rounded up. Promises that have already cut into that sewer stand. In the round's own year,
-   single lots are served first, and then affordable projects.
+   leave too little for the better one. With a cap of 20, a phase of 15 beats a worse one of 6 if
+   the reserve is 0 or 8, but loses to it if the reserve is 7.
+7. **Does a reserve hold sewer too?** In a future year, yes. A commitment that needs sewer must
+   leave free the other categories' unused reserves, times the year's sewer capacity, divided by its
+   cap and rounded up. Promises that have already cut into that sewer stand. In the round's own
+   year, single lots are served first, and then affordable projects.
 8. **When is waiting credit spent?** Once every phase of the project has a year. Until then the
    project keeps it, and gains more only when it's passed over.
 9. **Are the planner's slips in past years and in names caught?** An application whose phases are
@@ -44,9 +51,10 @@ SPEC.md is a short brief. Each of these is a matter of town policy, with the ans
 6. Nobody is left waiting while this year still has room for their next phase.
 7. A project that's passed over keeps its application and gains waiting credit.
 8. Each stage serves the projects in the order of their rank.
-9. A project that has started gets the earliest future year with room, and no other project gets one.
-10. A plan shows each phase of this year or later, or still waiting, exactly once. The next round has
-    each unfinished project exactly once, and no other.
+9. A project that has started gets the earliest future year with room, and no other project gets
+   one.
+10. A plan shows each phase of this year or later, or still waiting, exactly once. The next round
+    has each unfinished project exactly once, and no other.
 11. A round is refused only for a mistake in it, or for promises that exceed a limit.
 12. No commitment takes sewer that a future year holds for another category's reserve.
 13. If a ready phase misses this year though its unused reserve covers at least half of it, it

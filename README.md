@@ -51,7 +51,8 @@ that doesn't fit is skipped, and a smaller one further down may take the room.
 
 1. **Single lots** draw on their reserve, and so have first call on the permits and the sewer.
 2. **Affordable projects** draw on theirs. What's left of it has to cover at least half of a phase.
-   Any permits still free may make up the rest, including what the single lots left of their reserve.
+   Any permits still free may make up the rest, including what the single lots left of their
+   reserve.
 3. **Everyone.** What's left of this year, including unused reserves, is open to all.
 4. **Future years.** A project that has a phase granted gets its other phases committed, each to the
    earliest year with room within `future_percent`. It can't use another category's reserve there,
@@ -62,13 +63,13 @@ A future year's unused reserves hold their share of its sewer: the reserved perm
 sewer capacity, divided by its cap and rounded up. This is an average share, which may be less than
 an applicant needs. The sewer that's held still shows as free.
 
-[NOTES.md](NOTES.md) has the policy questions that the brief left open, and the smaller rules.
+[NOTES.md](NOTES.md) has the town's decisions on what the brief left open, and the smaller rules.
 
 ## The library
-It's in src/, and does no input or output. `plans.plan` returns the awards, the schedule and the free
-capacity, `carryover.next_round` returns the next round, and `awards.award` returns just the year of
-each phase. Each takes a `Round`, and fails with a `Problem` if that has a mistake. From a file
-beside them:
+It's in src/, and does no input or output. `plans.plan` returns the awards, the schedule and the
+free capacity, `carryover.next_round` returns the next round, and `awards.award` returns just the
+year of each phase. Each takes a `Round`, and fails with a `Problem` if that has a mistake. From a
+file beside them:
 
 ```stet
 import ./plans
@@ -103,28 +104,33 @@ define.
 
 **Who gets this year's room**
 - The ranking lists each application once, in the order described above.
-- The awards are just those of the stages above. In each, a project gets every phase that's ready and
-  fits on that stage's terms in what the better projects have left, and no other. That includes the
-  limit on topping up a reserve, and the stage for each future year.
+- The awards are just those of the stages above. In each, a project gets every phase that's ready
+  and fits on that stage's terms in what the better projects have left, and no other. That includes
+  the limit on topping up a reserve, the sewer that's held, and both passes over each future year.
 - A ready phase misses this year only if it's larger than the permits or the sewer left over. Here
   and below, that's a phase with no earlier promise, since a promise is never moved up.
 - It wouldn't have fitted even with this round's awards to the worse projects of its category taken
-  back. The exception is a category that began with some reserve unused, where the phase is larger
-  than what would then be left of it (NOTES.md, question 6).
-- This year's reserves open only after every eligible phase that's ready has been tried against them.
-  If a ready phase misses this year though its unused reserve would hold it, it wouldn't have fitted
-  even with this round's awards to general projects taken back. It can still lose to an earlier
-  promise, or to another eligible project.
+  back. The exception is a category that began with some reserve unused, where what would then be
+  left of it covers less than half of the phase (NOTES.md, question 6).
+- This year's reserves open only after every eligible phase that's ready has been tried against
+  them. If a ready phase misses this year though its unused reserve covers at least half of it, it
+  wouldn't have fitted even with this round's awards to general projects taken back. It can still
+  lose to an earlier promise, or to another eligible project.
+- If a single lot misses this year though its reserve isn't used up, it wouldn't have fitted even
+  with this round's awards to both other categories taken back.
 
 **Future years**
 - A round adds to a future year only if that leaves it within the allowed share of both limits.
 - A commitment leaves enough permits for the unused reserves of the other categories, even if
-  promises have already cut into them. It needn't leave them any sewer (NOTES.md, question 7).
+  promises have already cut into them.
+- No commitment takes sewer that a future year holds for another category's reserve. Earlier
+  promises may have, and a phase that needs no sewer may still join them.
 - A project gets a commitment only if it starts this year, or already had a phase granted.
 - No phase of such a project waits, or is put off, if it's ready for an earlier future year that
   still has room for it on those terms.
 
 **The plan**
+- Every application has a phase that the plan shows, as waiting or in one of its years.
 - Each year lists just the phases that have its permits, best project first, with the right project,
   category, number, homes and sewer, and whether this round granted them. The rest is shown as free.
 - The waiting list has just the phases with no year, best project first. Each has the first reason
@@ -133,10 +139,12 @@ define.
 **The next round**
 - It has just the projects with a phase that's waiting or still to come, each once and in the order
   they were filed. Each is as this round decided it, apart from its credit.
-- Every project that's passed over gains the waiting credit, whether or not it has started. Any other
-  project keeps its credit while one of its phases has no year, and has 0 once they all have one.
+- Every project that's passed over gains the waiting credit, whether or not it has started. No other
+  project gains any, and a project's credit is 0 once every phase has a year.
+- A project never loses credit while one of its phases has no year.
 - The year moves on by one, and the limits of the year that's over are dropped. The other limits,
-  the share and the waiting credit stay, and each later year starts with just what's committed in it.
+  the share and the waiting credit stay, and each later year starts with just what's committed in
+  it.
 
 **Refusals**
 - Every sound round passes the input checks, and no other. `is_sound` in src/rules.stet says what
@@ -145,8 +153,8 @@ define.
   `next_round`, which also refuses the year 9999.
 
 ## Where the proofs stop
-They're about calls that end with an answer or a refusal. That every call does so is only tested, and
-array indexes and arithmetic that the compiler can't show to be safe are checked at run time.
+They're about calls that end with an answer or a refusal. That every call does so is only tested,
+and array indexes and arithmetic that the compiler can't show to be safe are checked at run time.
 `plan`, `next_round` and `award` check their input. The helpers beside them, such as `ranking`,
 don't, and can panic on a score and credit that are too large to add up.
 
@@ -155,6 +163,7 @@ the same is only tested. So are which mistake a refusal names, its words, the ta
 the command.
 
 A slow model also judges the awards, the whole plan and the next round, over years of generated
-rounds. Those lower caps, sewer capacity and the share, and raise reserves, after promises were made,
-and a test counts that they do. It also judges a small future year under every split of its
-reserves. A script runs a round of 50,000 applications over 20 years.
+rounds. Those lower caps, sewer capacity and the share, and raise reserves, after promises were
+made, and a test counts that they do. It also judges a small future year under every split of its
+reserves. Another test moves each project's years, and looks for it in the plan or the refusal. A
+script runs a round of 50,000 applications over 20 years.

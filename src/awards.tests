@@ -208,6 +208,15 @@ test "held sewer that an affordable commitment doesn't need goes to a project th
   }
 }
 
+test "sewer that's freed partway through a pass goes to the next project in that pass" {
+  big = project("Big", 9, [sized(18, 0), sized(10, 3500)])
+  depot = affordable(5, [sized(1, 0), sized(10, 2000)])
+  low = project("Low", 1, [sized(1, 0), sized(10, 3500)])
+  var round = town([big, depot, low], sewer: 6000, years: 2, future_percent: 100)
+  round.limits[1].affordable_reserve = 10
+  expect outcome(round) == "2027 -, 2027 2028, 2027 2028"
+}
+
 test "the largest numbers don't overflow" {
   huge = Int.max_value()
   phases = [huge, huge / 2, 1].map(homes => Phase { homes: Homes(homes), sewer: Count(homes) })

@@ -23,7 +23,7 @@ test "finished projects leave, promises stay, and a project that's passed over g
   }
 }
 
-test "a project with permits for this year or later gains no credit, and earns it again after that" {
+test "permits for this year or later stop credit from growing, and it grows again after that" {
   for (year, credit) in [(2026, 20), (2027, 15), (2028, 15)] {
     phases = [phase(1, granted: Year(year)), phase(99)]
     round = town([Application { ..project("A", 1, phases), credit: 15 }], years: 2)

@@ -1,7 +1,7 @@
 // These tests run the real main on a simulated machine.
 import server/scenarios { CommandResult, run_command }
 import ./rounds { Phase }
-import ./samples { project, sized, town }
+import ./samples { built_by, project, sized, town }
 
 const demo: [u8] = embed "../demo/2027.json"
 const demo_report: [u8] = embed "../test/2027.out"
@@ -39,6 +39,20 @@ test "what next prints can be read as the following round" with scenarios {
   })
 }
 
+test "next carries over builders and their limits as entered, and adds none" with scenarios {
+  with_tool(() => {
+    south = built_by(" ACME", project("South", 80, [sized(21, 0)]))
+    input = json.encode(town([south], years: 2, builder_limit: 0))
+    next = run_command("next -", input: input).stdout
+    expect next.contains(`"builder": " ACME"`) and next.contains(`"builder_limit": 0`)
+
+    plan = json.parse(run_command("plan - --json", input: next).stdout)
+    expect plan.at("schedule").item(0).at("limits").at("builder_limit").int() == 0
+
+    expect not run_command("next -", input: demo_text()).stdout.contains("builder")
+  })
+}
+
 test "a mistake in the round is named, and nothing is awarded" with scenarios {
   with_tool(() => {
     for (from, to, message) in [
@@ -66,6 +80,16 @@ test "a mistake in the round is named, and nothing is awarded" with scenarios {
       ),
       (`"permits": 30`, `"permits": 11`, "the reserves for 2029 add up to more than its permits"),
       (`Quarry Ridge`, ` `, `application " ": its name is blank`),
+      (
+        `"score": 71`,
+        `"builder": "  ", "score": 71`,
+        `application "Mill Pond": its builder's name is blank`,
+      ),
+      (
+        `"permits": 30`,
+        `"builder_limit": -1, "permits": 30`,
+        `"limits[2].builder_limit": can't be negative`,
+      ),
       (`{"homes": 18, "sewer": 5400}`, "", `application "Quarry Ridge": it has no phases`),
       (
         `"homes": 1,`,

@@ -21,6 +21,7 @@ pub data Phase {
 
 pub data Application {
   name: Text,
+  builder: Text? = none,  // without one, the application is a builder of its own
   category: Category = :general,
   score: Count,
   credit: Count = 0,  // points earned by being passed over
@@ -34,6 +35,7 @@ pub data Limits {
   sewer: Count,
   affordable_reserve: Count = 0,
   single_lot_reserve: Count = 0,
+  builder_limit: Count? = none,  // one builder's share, in general permits
 }
 
 pub data Round {
@@ -57,6 +59,7 @@ pub type Problem =
 pub type Flaw =
   | blank_name
   | repeated_name
+  | blank_builder
   | no_phases
   | not_one_home
   | too_many_points
@@ -83,6 +86,7 @@ fn describe(flaw: Flaw) -> Text {
   match flaw {
     :blank_name => "its name is blank"
     :repeated_name => "another application has the same name"
+    :blank_builder => "its builder's name is blank"
     :no_phases => "it has no phases"
     :not_one_home => "a single lot must be one phase of one home"
     :too_many_points => "its score and credit are too large to add up"
@@ -160,6 +164,7 @@ pub fn Round.validate(self) fails Problem {
 fn Application.flaw(self, waiting_credit: Count, this_year: Year, last_year: Year) -> Flaw? {
   claim (result is none) == rules.is_sound_application(self, waiting_credit, this_year, last_year)
 
+  if @builder is some(builder) and unicode.name_key(builder).is_empty() { return :blank_builder }
   if @phases.is_empty() { return :no_phases }
   if @category is :single_lot and (@phases.size > 1 or @phases[0].homes > 1) {
     return :not_one_home

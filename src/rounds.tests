@@ -1,4 +1,4 @@
-import ./samples { lot, phase, project, town }
+import ./samples { built_by, lot, phase, project, town }
 
 fn flaw_in(application: Application) -> Flaw? {
   town([application], years: 2).validate() catch problem {
@@ -30,6 +30,11 @@ test "the reserves may take the whole cap, but no more" {
 test "each application has a name of its own" {
   expect flaw_in(lot(" ", 1)) == :blank_name
   expect town([lot("Oak", 1), lot("oak ", 2)]).validate() fails :application("oak ", :repeated_name)
+}
+
+test "a builder's name isn't blank, but may be shared, or be a project's" {
+  expect flaw_in(built_by(each("", "  ", "\t\u{a0}"), lot("A", 1))) == :blank_builder
+  town([built_by("Acme", lot("Acme", 1)), built_by("Acme", lot("B", 1))]).validate()
 }
 
 test "a project has phases, and a single lot has just one home" {

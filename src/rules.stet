@@ -82,6 +82,7 @@ pub spec fn is_sound_application(
 ) -> Bool {
   phases = application.phases
   phases.size > 0
+    and (if application.builder is some(builder) { unicode.name_key(builder).size > 0 })
     and (application.category is not :single_lot or (phases.size == 1 and phases[0].homes == 1))
     and application.score + application.credit + waiting_credit <= Int.max_value()
     and is_in_order(application)

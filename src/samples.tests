@@ -22,6 +22,10 @@ pub fn project(
 
 pub fn lot(name: Str, score: Count) -> Application { project(name, score, [phase(1)], :single_lot) }
 
+pub fn built_by(builder: Str, application: Application) -> Application {
+  Application { ..application, builder }
+}
+
 // A round for 2027, in which every year has the same limits.
 pub fn town(
   applications: [Application],
@@ -31,6 +35,7 @@ pub fn town(
   single_lots: Count = 0,
   years: Size = 1,
   future_percent: Percent = 50,
+  builder_limit: Count? = none,
 ) -> Round {
   limits = List.filled_by(years, at => Limits {
     year: 2027 + at,
@@ -38,6 +43,7 @@ pub fn town(
     sewer,
     affordable_reserve: affordable,
     single_lot_reserve: single_lots,
+    builder_limit,
   })
 
   Round { year: 2027, future_percent, waiting_credit: 5, limits, applications: copy applications }

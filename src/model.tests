@@ -2,7 +2,7 @@
 import json
 import ./awards
 import ./carryover
-import ./plans { Grant, Plan, Reason, Waiting, WaitingPhase, YearPlan }
+import ./plans { BuilderPermits, Grant, Plan, Reason, Waiting, WaitingPhase, YearPlan }
 import ./rounds { Application, Category, Homes, Limits, Percent, Phase, Round, Year }
 import ./samples
 import ./towns { Town, busy_town, each_busy_round, overcommitted_year }
@@ -31,6 +31,28 @@ fn unused_reserve(round: Round, limits: Limits, category: Category) -> Int {
   }
 
   max(0, size - holders(round, limits.year).count(holder => holder == category))
+}
+
+// The applications of this one's builder. The towns spell their builders in ASCII.
+fn portfolio(round: Round, application: Application) -> List<Application> {
+  builder =
+    application.builder else return round.applications.filter(it => it.name == application.name)
+  round.applications.filter(
+    it => it.builder is some(other) and other.trim().equals_no_case_ascii(builder.trim())
+  )
+}
+
+// The phases of one category that this application's builder has for a year.
+fn phases_held(
+  round: Round,
+  application: Application,
+  category: Category,
+  year: Year,
+) -> List<Phase> {
+  portfolio(round, application)
+    .filter(it => it.category == category)
+    .flat_map(it => it.phases)
+    .filter(phase => phase.granted == year)
 }
 
 fn may_follow(phases: [Phase], at: Size, year: Year) -> Bool {
@@ -145,6 +167,25 @@ fn model_reason(decided: Round, phases: [Phase], at: Size) -> Reason {
   }) else panic("the model left a phase waiting for no reason")
 }
 
+fn model_builders(decided: Round, year: Year) -> List<BuilderPermits> {
+  var rows = List<BuilderPermits>()
+  for application in decided.applications {
+    builder = application.builder else continue
+    if portfolio(decided, application)[0] != application { continue }
+    homes =
+      Category.all.map(it => phases_held(decided, application, it, year).sum(phase => phase.homes))
+    if homes.sum() == 0 { continue }
+    rows.push(BuilderPermits {
+      builder,
+      general: homes[0],
+      affordable: homes[1],
+      single_lot: homes[2],
+    })
+  }
+
+  rows
+}
+
 // Unlike the library, this starts from empty years, and files each phase where it belongs.
 fn model_plan(entered: Round, decided: Round) -> Plan {
   var schedule = entered.limits.map(limits => YearPlan {
@@ -152,6 +193,7 @@ fn model_plan(entered: Round, decided: Round) -> Plan {
     grants: [],
     free_permits: limits.permits,
     free_sewer: limits.sewer,
+    builders: model_builders(decided, limits.year),
   })
 
   var waiting = List<Waiting>()

@@ -1,6 +1,7 @@
 // Lays out a round's result: its awards, the schedule, the capacity still free and who is waiting.
 import json { Json }
 import ./awards
+import ./builders { Holdings, identify }
 import ./carryover
 import ./ledgers { Ledger }
 import ./plan_rules {
@@ -21,6 +22,15 @@ pub data YearPlan {
   grants: List<Grant>,  // best first
   free_permits: Count,
   free_sewer: Count,
+  builders: List<BuilderPermits>,  // in the order that the round first names them
+}
+
+// What a named builder has in one year, promises included.
+pub data BuilderPermits {
+  builder: Text,  // as the first application that names it spells it
+  general: Count,
+  affordable: Count,
+  single_lot: Count,
 }
 
 pub data Grant {
@@ -94,8 +104,10 @@ pub fn plan(round: Round) -> Plan fails Problem {
 
   decided = awards.award(round).applications
   order = awards.ranking(decided)
+  builders = identify(decided)
 
-  schedule = round.limits.map(limits => plan_year(limits, round.applications, decided, order))
+  schedule =
+    round.limits.map(limits => plan_year(limits, round.applications, decided, order, builders))
   waiting = order.filter_map(at => waiting_for(decided[at], schedule[0], round.waiting_credit))
   Plan { year: round.year, schedule, waiting }
 }
@@ -105,6 +117,7 @@ fn plan_year(
   entered: [Application],
   decided: [Application],
   order: [Size],
+  builders: [Size],
 ) -> YearPlan fails Problem {
   proved require is_permutation(order, range_list(0, decided.size))
   proved require entered.size == decided.size
@@ -125,7 +138,30 @@ fn plan_year(
   }
 
   ledger = Ledger.of(limits, decided)
-  YearPlan { limits, grants, free_permits: ledger.free_permits(), free_sewer: ledger.free_sewer() }
+  YearPlan {
+    limits,
+    grants,
+    free_permits: ledger.free_permits(),
+    free_sewer: ledger.free_sewer(),
+    builders: builders_for(limits.year, builders, decided),
+  }
+}
+
+fn builders_for(year: Year, builders: [Size], decided: [Application]) -> List<BuilderPermits> {
+  holdings = Holdings.of(year, builders, decided)
+  var rows = List<BuilderPermits>()
+  for at, application in decided {
+    builder = application.builder else continue
+    if builders[at] != at { continue }
+    general = holdings.held(at, :general)
+    affordable = holdings.held(at, :affordable)
+    single_lot = holdings.held(at, :single_lot)
+    if general > 0 or affordable > 0 or single_lot > 0 {
+      rows.push(BuilderPermits { builder, general, affordable, single_lot })
+    }
+  }
+
+  rows
 }
 
 fn grants_for(year: Year, entered: Application, decided: Application) -> List<Grant> {

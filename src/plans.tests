@@ -1,5 +1,5 @@
 import ./rounds { Phase }
-import ./samples { lot, phase, project, sized, town }
+import ./samples { built_by, lot, phase, project, sized, town }
 
 test "the schedule lists each year's grants, best first, and what's still free" {
   round = town(
@@ -16,12 +16,49 @@ test "the schedule lists each year's grants, best first, and what's still free" 
   expect plan(round) == Plan {
     year: 2027,
     schedule: [
-      YearPlan { limits: round.limits[0], grants: [oak, one], free_permits: 7, free_sewer: 870 },
-      YearPlan { limits: round.limits[1], grants: [later], free_permits: 11, free_sewer: 910 },
-      YearPlan { limits: round.limits[2], grants: [], free_permits: 20, free_sewer: 1000 },
+      YearPlan {
+        limits: round.limits[0],
+        grants: [oak, one],
+        free_permits: 7,
+        free_sewer: 870,
+        builders: [],
+      },
+      YearPlan {
+        limits: round.limits[1],
+        grants: [later],
+        free_permits: 11,
+        free_sewer: 910,
+        builders: [],
+      },
+      YearPlan {
+        limits: round.limits[2],
+        grants: [],
+        free_permits: 20,
+        free_sewer: 1000,
+        builders: [],
+      },
     ],
     waiting: [],
   }
+}
+
+test "each year lists its named builders, as the round first orders and spells them" {
+  applications = [
+    built_by("zenith ", project("Too large", 1, [phase(21)])),
+    built_by("Idle", project("Stalled", 1, [phase(1, granted: 2026), phase(21)])),
+    built_by("Acme", project("Mill", 9, [phase(3, granted: 2027), phase(4, granted: 2028)])),
+    built_by(" ACME", project("Depot", 8, [phase(5)], :affordable)),
+    built_by("Zenith", lot("Elm", 2)),
+    built_by("acme", project("North", 7, [phase(2)])),
+    project("Acme", 3, [phase(6)]),
+  ]
+
+  acme = BuilderPermits { builder: "Acme", general: 5, affordable: 5, single_lot: 0 }
+  zenith = BuilderPermits { builder: "zenith ", general: 0, affordable: 0, single_lot: 1 }
+  schedule = plan(town(applications, years: 3)).schedule
+  expect schedule[0].builders == [zenith, acme]
+  expect schedule[1].builders == [BuilderPermits { ..acme, general: 4, affordable: 0 }]
+  expect schedule[2].builders.is_empty()
 }
 
 test "the sewer that a future year holds for a reserve shows as free" {

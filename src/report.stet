@@ -16,6 +16,10 @@ pub fn text(plan: Plan) -> Text {
   })
 
   sections.push("Capacity\n{capacity_table(plan.schedule)}")
+  if plan.schedule.any(year => not year.builders.is_empty()) {
+    sections.push("Builders\n{builders_table(plan.schedule)}")
+  }
+
   sections.push("Waiting\n{waiting_table(plan.waiting)}")
   sections.join("\n\n")
 }
@@ -49,6 +53,27 @@ fn capacity_table(schedule: [YearPlan]) -> Text {
   indented_table(
     ["Year", "Permits", "Free", "Sewer", "Free"],
     [:left, :right, :right, :right, :right],
+    rows,
+  )
+}
+
+fn builders_table(schedule: [YearPlan]) -> Text {
+  var rows = List<List<Text>>()
+  for year in schedule {
+    for permits in year.builders {
+      rows.push([
+        "{year.limits.year}",
+        permits.builder,
+        permits.general.with_commas(),
+        permits.affordable.with_commas(),
+        permits.single_lot.with_commas(),
+      ])
+    }
+  }
+
+  indented_table(
+    ["Year", "Builder", "General", "Affordable", "Single lots"],
+    [:left, :left, :right, :right, :right],
     rows,
   )
 }

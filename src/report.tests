@@ -1,5 +1,5 @@
 import ./rounds { Application, Phase }
-import ./samples { lot, phase, project, town }
+import ./samples { built_by, lot, phase, project, town }
 
 test "an empty round still shows its capacity" {
   expect text(plans.plan(town([]))) == """
@@ -12,6 +12,24 @@ test "an empty round still shows its capacity" {
 
     Waiting
       none
+    """
+}
+
+test "the builders follow the capacity, year by year" {
+  applications = [
+    built_by("Oak & Sons", lot("Elm", 1)),
+    built_by("Acme", project("Mill", 9, [phase(1200), phase(4, after: 0, granted: 2028)])),
+    built_by("Acme", project("Depot", 8, [phase(5)], :affordable)),
+  ]
+
+  sections = text(plans.plan(town(applications, 2000, 20_000, years: 2))).split_text("\n\n").list()
+  expect sections[2].starts_with("Capacity\n") and sections[4].starts_with("Waiting\n")
+  expect sections[3] == """
+    Builders
+      Year  Builder     General  Affordable  Single lots
+      2027  Oak & Sons        0           0            1
+      2027  Acme          1,200           5            0
+      2028  Acme              4           0            0
     """
 }
 
@@ -34,7 +52,8 @@ test "each waiting phase has a row, with its reason in words" {
 }
 
 test "a name can't forge a row, or control the terminal" {
-  forged = text(plans.plan(town([lot("A\n  B\u{1b}[2J", 1)])))
-  expect forged.lines().size == text(plans.plan(town([lot("A", 1)]))).lines().size
+  name = "A\n  B\u{1b}[2J"
+  forged = text(plans.plan(town([built_by(name, lot(name, 1))])))
+  expect forged.lines().size == text(plans.plan(town([built_by("A", lot("A", 1))]))).lines().size
   expect not forged.contains("\u{1b}")
 }

@@ -8,7 +8,19 @@ type Small = Int where 0 <= it <= 7
 type Few<T> = List<T> where it.size <= 6
 
 data DrawnPhase { extra_homes: Small, sewer: Small, after: Small? }
-data DrawnProject { category: Category, score: Small, first: DrawnPhase, rest: Few<DrawnPhase> }
+
+data DrawnProject {
+  builder: Small?,
+  category: Category,
+  score: Small,
+  first: DrawnPhase,
+  rest: Few<DrawnPhase>,
+}
+
+// Three builders, with several spellings. The last is also the name of a project.
+const builder_names: List<Text> = [
+  "Acme", " ACME", "acme ", "Acme", "Birch", "BIRCH", "Birch", "2027/0",
+]
 
 // A change that the town makes after it has made promises. `ahead` picks one of the years left.
 // A limit goes to near what's promised: one less for a `margin` of 0, and exactly that for 1.
@@ -47,6 +59,10 @@ pub fn busy_town(seed: u64) -> Town {
 
 fn small(edit rng: random.Rng) -> Small { rng.below(8) }
 
+fn maybe_small(edit rng: random.Rng) -> Small? {
+  if rng.below(3) == 0 { none } else { small(edit rng) }
+}
+
 fn any_phase(edit rng: random.Rng) -> DrawnPhase {
   after: Small? = if rng.below(3) == 0 { small(edit rng) } else { none }
   DrawnPhase { extra_homes: small(edit rng), sewer: small(edit rng), after }
@@ -54,6 +70,7 @@ fn any_phase(edit rng: random.Rng) -> DrawnPhase {
 
 fn any_project(edit rng: random.Rng) -> DrawnProject {
   DrawnProject {
+    builder: maybe_small(edit rng),
     category: Category.all[rng.below(Category.all.size)],
     score: small(edit rng),
     first: any_phase(edit rng),
@@ -90,7 +107,8 @@ fn application_of(drawn: DrawnProject, name: Str) -> Application {
     }
   }
 
-  Application { name, category: drawn.category, score: drawn.score, phases }
+  builder = drawn.builder.map(at => builder_names[at])
+  Application { name, builder, category: drawn.category, score: drawn.score, phases }
 }
 
 fn promised(round: Round, year: Year) -> List<Phase> {

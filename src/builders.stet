@@ -1,0 +1,56 @@
+// Finds who is behind each application, and counts the permits that each builder has in one year.
+import unicode
+import ./rounds { Application, Category, Count, Year }
+
+// Returns each application's builder, as the position of the first application that names it. One
+// that names none is a builder of its own.
+pub fn identify(applications: [Application]) -> List<Size> {
+  var firsts = Map<Text, Size>(), builders = List<Size>()
+  for at, application in applications {
+    if application.builder is some(name) {
+      builders.push(firsts.get_or_insert(unicode.name_key(name), at))
+    } else {
+      builders.push(at)
+    }
+  }
+
+  builders
+}
+
+data Holding { general: Count = 0, affordable: Count = 0, single_lot: Count = 0 }
+
+// What each builder has of one year's permits.
+pub type Holdings {
+  builders: [Size],  // from `identify`
+  by_builder: List<Holding>,
+}
+
+// Adds up the phases that are granted for `year`, which have to be within its cap.
+pub fn Holdings.of(year: Year, builders: [Size], applications: [Application]) -> Holdings {
+  var holdings = Holdings { builders, by_builder: List.filled(builders.size, Holding {}) }
+  for at, application in applications {
+    homes = application.phases.sum(phase => if phase.granted == year { phase.homes } else { 0 })
+    if homes > 0 { holdings.add(at, application.category, homes) }
+  }
+
+  holdings
+}
+
+// The permits of one category that belong to the builder of the application at `project`.
+pub fn Holdings.held(self, project: Size, category: Category) -> Count {
+  holding = @by_builder[@builders[project]]
+  match category {
+    :general => holding.general
+    :affordable => holding.affordable
+    :single_lot => holding.single_lot
+  }
+}
+
+pub fn Holdings.add(edit self, project: Size, category: Category, homes: Count) {
+  edit holding = @by_builder[@builders[project]]
+  match category {
+    :general => holding.general += homes
+    :affordable => holding.affordable += homes
+    :single_lot => holding.single_lot += homes
+  }
+}

@@ -1,4 +1,5 @@
 // Decides which phases are granted, and for which year.
+import ./builders { Holdings, identify }
 import ./ledgers { Ledger }
 import ./rank_lemmas { still_protects_better, turns_protect_better }
 import ./rounds { Application, Count, Limits, Percent, Problem, Round, Year }
@@ -146,9 +147,10 @@ pub fn award(round: Round) -> Round fails Problem {
 
   var applications = round.applications
   order = ranking(applications)
-  award_this_year(round.limits[0], order, edit applications)
+  builders = identify(applications)
+  award_this_year(round.limits[0], order, builders, edit applications)
   spec this_year = applications
-  commit_future_years(round, order, edit applications)
+  commit_future_years(round, order, builders, edit applications)
   proof still_protects_better(
     round.limits[0],
     round.applications,
@@ -160,8 +162,12 @@ pub fn award(round: Round) -> Round fails Problem {
 }
 
 // The claims of this function and those below are their parts of `award`'s.
-fn award_this_year(limits: Limits, order: [Size], edit applications: List<Application>)
-    fails Problem {
+fn award_this_year(
+  limits: Limits,
+  order: [Size],
+  builders: [Size],
+  edit applications: List<Application>,
+) fails Problem {
   proved require is_permutation(order, range_list(0, applications.size))
   proved require is_best_first(order, applications)
   proved require every application in applications { is_in_order(application) }
@@ -183,19 +189,25 @@ fn award_this_year(limits: Limits, order: [Size], edit applications: List<Applic
   claim if succeeds { is_this_year(limits, old applications, applications) }
 
   var ledger = Ledger.of(limits, applications)
-  stages.run(:reserved(:single_lot), order, edit applications, edit ledger)
+  var holdings = Holdings.of(limits.year, builders, applications)
+  stages.run(:reserved(:single_lot), order, edit applications, edit ledger, edit holdings)
   spec lots = applications
   prove protects_lots(limits, old applications, lots)
-  stages.run(:reserved(:affordable), order, edit applications, edit ledger)
+  stages.run(:reserved(:affordable), order, edit applications, edit ledger, edit holdings)
   spec reserved = applications
   prove protects_lots(limits, old applications, reserved)
   prove protects_eligible(limits, old applications, reserved)
-  stages.run(:open, order, edit applications, edit ledger)
+  stages.run(:open, order, edit applications, edit ledger, edit holdings)
+  stages.run(:leftovers, order, edit applications, edit ledger, edit holdings)
   proof turns_protect_better(limits, old applications, lots, reserved, applications)
 }
 
-fn commit_future_years(round: Round, order: [Size], edit applications: List<Application>)
-    fails Problem {
+fn commit_future_years(
+  round: Round,
+  order: [Size],
+  builders: [Size],
+  edit applications: List<Application>,
+) fails Problem {
   spec entered = round.applications
   spec percent = round.future_percent
   proved require has_sound_limits(round)
@@ -261,7 +273,7 @@ fn commit_future_years(round: Round, order: [Size], edit applications: List<Appl
     }
 
     spec so_far = applications
-    commit_year(round.limits[ahead], round.future_percent, order, edit applications)
+    commit_year(round.limits[ahead], round.future_percent, order, builders, edit applications)
 
     prove every at in 0..ahead { same_totals(so_far, applications, round.limits[at].year) }
 
@@ -294,6 +306,7 @@ fn commit_year(
   limits: Limits,
   percent: Percent,
   order: [Size],
+  builders: [Size],
   edit applications: List<Application>,
 ) fails Problem {
   proved require is_permutation(order, range_list(0, applications.size))
@@ -323,11 +336,12 @@ fn commit_year(
   }
 
   var ledger = Ledger.of(limits, applications)
-  stages.run(:future(percent), order, edit applications, edit ledger)
+  var holdings = Holdings.of(limits.year, builders, applications)
+  stages.run(:future(percent), order, edit applications, edit ledger, edit holdings)
   spec middle = applications
 
   // An affordable project may have needed less sewer than was held for the permits that it took.
   // That can make room for a general project whose turn had passed.
-  stages.run(:future(percent), order, edit applications, edit ledger)
+  stages.run(:future(percent), order, edit applications, edit ledger, edit holdings)
   proof still_keeps_held_sewer(limits, old applications, middle, applications)
 }

@@ -1,6 +1,6 @@
-// Finds who is behind each application, and counts the permits that each builder has in one year.
+// Finds who is behind each application, and what each builder may still have of one year.
 import unicode
-import ./rounds { Application, Category, Count, Year }
+import ./rounds { Application, Category, Count, Limits, Phase, Year }
 
 // Returns each application's builder, as the position of the first application that names it. One
 // that names none is a builder of its own.
@@ -17,6 +17,14 @@ pub fn identify(applications: [Application]) -> List<Size> {
   builders
 }
 
+// Whether a phase is within the limit, if its builder has `held` of the year's permits in the same
+// category. Phases can't be split, so a builder's first may be of any size.
+pub fn is_within_limit(limits: Limits, category: Category, held: Count, phase: Phase) -> Bool {
+  if category is not :general { return true }
+  limit = limits.builder_limit else return true
+  held == 0 or phase.homes <= limit - held
+}
+
 data Holding { general: Count = 0, affordable: Count = 0, single_lot: Count = 0 }
 
 // What each builder has of one year's permits.
@@ -27,6 +35,8 @@ pub type Holdings {
 
 // Adds up the phases that are granted for `year`, which have to be within its cap.
 pub fn Holdings.of(year: Year, builders: [Size], applications: [Application]) -> Holdings {
+  from builders
+
   var holdings = Holdings { builders, by_builder: List.filled(builders.size, Holding {}) }
   for at, application in applications {
     homes = application.phases.sum(phase => if phase.granted == year { phase.homes } else { 0 })

@@ -60,7 +60,23 @@ fn may_follow(phases: [Phase], at: Size, year: Year) -> Bool {
   number == 0 or (phases[number - 1].granted else 9999) <= year
 }
 
-type Rule = from_lot_reserve | from_affordable_reserve | from_anything | from_future
+// Whether a phase that has no permits for this year would be within its builder's limit there.
+fn is_within_limit(round: Round, limits: Limits, application: Application, phase: Phase) -> Bool {
+  held = phases_held(round, application, application.category, limits.year)
+  match application.category {
+    :general => held.is_empty()
+      or limits.builder_limit is none
+      or (limits.builder_limit is some(limit) and held.sum(it => it.homes) + phase.homes <= limit)
+    :single_lot | :affordable => true
+  }
+}
+
+type Rule =
+  | from_lot_reserve
+  | from_affordable_reserve
+  | from_anything
+  | from_leftovers
+  | from_future
 
 // Grants the phase, and takes it back if that has broken a rule.
 fn attempt(edit round: Round, project: Size, at: Size, limits: Limits, rule: Rule) {
@@ -69,6 +85,7 @@ fn attempt(edit round: Round, project: Size, at: Size, limits: Limits, rule: Rul
   if phase.granted is not none or not may_follow(application.phases, at, limits.year) { return }
 
   own = unused_reserve(round, limits, application.category)
+  is_within = is_within_limit(round, limits, application, phase)
   round.applications[project].phases[at].granted = limits.year
 
   permits = holders(round, limits.year).size
@@ -79,8 +96,10 @@ fn attempt(edit round: Round, project: Size, at: Size, limits: Limits, rule: Rul
   is_allowed = permits <= limits.permits and sewer <= limits.sewer and match rule {
     :from_lot_reserve => application.category is :single_lot and phase.homes <= own
     :from_affordable_reserve => application.category is :affordable and phase.homes <= 2 * own
-    :from_anything => true
-    :from_future => spares_others
+    :from_anything => is_within
+    :from_leftovers => true
+    :from_future => is_within
+      and spares_others
       and (phase.sewer == 0
         or limits.sewer - sewer >= (held_for_others * limits.sewer).ceil_div(limits.permits))
       and permits * 100 <= limits.permits * round.future_percent
@@ -111,8 +130,8 @@ fn offer(edit round: Round, limits: Limits, rule: Rule) {
 // Unlike the library, this offers a future year again and again, until nobody gains by it.
 fn model(entered: Round) -> Round {
   var round = entered
-  for rule in [Rule.from_lot_reserve, Rule.from_affordable_reserve, Rule.from_anything] {
-    offer(edit round, entered.limits[0], rule)
+  for rule in Rule.all {
+    if rule is not :from_future { offer(edit round, entered.limits[0], rule) }
   }
 
   for limits in entered.limits[1..] {
@@ -155,13 +174,14 @@ fn model_next_round(decided: Round) -> Round {
   next
 }
 
-fn model_reason(decided: Round, phases: [Phase], at: Size) -> Reason {
+fn model_reason(decided: Round, application: Application, at: Size) -> Reason {
   limits = decided.limits[0]
-  phase = phases[at]
+  phase = application.phases[at]
   Reason.all.first_where(reason => match reason {
-    :dependency => not may_follow(phases, at, decided.year)
+    :dependency => not may_follow(application.phases, at, decided.year)
     :over_cap => phase.homes > limits.permits
     :over_sewer => phase.sewer > limits.sewer
+    :builder_limit => not is_within_limit(decided, limits, application, phase)
     :permits => holders(decided, decided.year).size + phase.homes > limits.permits
     :sewer => flow(decided, decided.year) + phase.sewer > limits.sewer
   }) else panic("the model left a phase waiting for no reason")
@@ -203,7 +223,7 @@ fn model_plan(entered: Round, decided: Round) -> Plan {
     for at, phase in application.phases {
       (homes, sewer) = (phase.homes, phase.sewer)
       year = phase.granted else {
-        reason = model_reason(decided, application.phases, at)
+        reason = model_reason(decided, application, at)
         phases.push(WaitingPhase { phase: at + 1, homes, sewer, reason })
         continue
       }

@@ -56,6 +56,7 @@ pub spec fn applies(reason: Reason, phases: [Phase], at: Int, this_year: YearPla
     :dependency => not may_follow(phases, at, this_year.limits.year)
     :over_cap => phases[at].homes > this_year.limits.permits
     :over_sewer => phases[at].sewer > this_year.limits.sewer
+    :builder_limit => false
     :permits => phases[at].homes > this_year.free_permits
     :sewer => phases[at].sewer > this_year.free_sewer
   }

@@ -1,7 +1,7 @@
 // Lays out a round's result: its awards, the schedule, the capacity still free and who is waiting.
 import json { Json }
 import ./awards
-import ./builders { Holdings, identify }
+import ./builders { Holdings, identify, is_within_limit }
 import ./carryover
 import ./ledgers { Ledger }
 import ./plan_rules {
@@ -57,6 +57,7 @@ pub table Reason | text: Str {
   dependency     | "needs an earlier phase"
   over_cap       | "larger than the year's cap"
   over_sewer     | "larger than the year's sewer capacity"
+  builder_limit  | "builder has its share"
   permits        | "too few permits left"
   sewer          | "too little sewer left"
 }
@@ -108,7 +109,12 @@ pub fn plan(round: Round) -> Plan fails Problem {
 
   schedule =
     round.limits.map(limits => plan_year(limits, round.applications, decided, order, builders))
-  waiting = order.filter_map(at => waiting_for(decided[at], schedule[0], round.waiting_credit))
+  holdings = Holdings.of(round.year, builders, decided)
+  waiting = order.filter_map(at => {
+    held = holdings.held(at, decided[at].category)
+    waiting_for(decided[at], held, schedule[0], round.waiting_credit)
+  })
+
   Plan { year: round.year, schedule, waiting }
 }
 
@@ -187,7 +193,13 @@ fn grants_for(year: Year, entered: Application, decided: Application) -> List<Gr
   grants
 }
 
-fn waiting_for(decided: Application, this_year: YearPlan, waiting_credit: Count) -> Waiting? {
+// `held` is what the project's builder has of this year's permits, in the project's category.
+fn waiting_for(
+  decided: Application,
+  held: Count,
+  this_year: YearPlan,
+  waiting_credit: Count,
+) -> Waiting? {
   proved require every at, phase in decided.phases {
     if phase.granted is none { has_reason(decided.phases, at, this_year) }
   }
@@ -198,7 +210,7 @@ fn waiting_for(decided: Application, this_year: YearPlan, waiting_credit: Count)
   var phases = List<WaitingPhase>()
   for at, phase in decided.phases {
     if phase.granted is not none { continue }
-    reason = reason_for(decided, at, this_year)
+    reason = reason_for(decided, at, held, this_year)
     phases.push(WaitingPhase { phase: at + 1, homes: phase.homes, sewer: phase.sewer, reason })
   }
 
@@ -211,7 +223,7 @@ fn waiting_for(decided: Application, this_year: YearPlan, waiting_credit: Count)
   }
 }
 
-fn reason_for(decided: Application, at: Size, this_year: YearPlan) -> Reason {
+fn reason_for(decided: Application, at: Size, held: Count, this_year: YearPlan) -> Reason {
   require at < decided.phases.size
 
   // This rules out the panic below.
@@ -222,6 +234,7 @@ fn reason_for(decided: Application, at: Size, this_year: YearPlan) -> Reason {
   if not rounds.is_ready(decided.phases, at, this_year.limits.year) { return :dependency }
   if phase.homes > this_year.limits.permits { return :over_cap }
   if phase.sewer > this_year.limits.sewer { return :over_sewer }
+  if not is_within_limit(this_year.limits, decided.category, held, phase) { return :builder_limit }
   if phase.homes > this_year.free_permits { return :permits }
   if phase.sewer > this_year.free_sewer { return :sewer }
   panic("a phase that's ready and fits is never left waiting")

@@ -51,7 +51,7 @@ pub spec fn allows(
   spares_others = total.homes + held_for_others <= limits.permits
   total.homes <= limits.permits and total.sewer <= limits.sewer and match stage {
     :reserved(served) => category == served and phase.homes <= 2 * own
-    :open => true
+    :open | :leftovers => true
     :future(percent) => spares_others
       and (phase.sewer == 0
         or (limits.sewer - total.sewer) * limits.permits >= held_for_others * limits.sewer)

@@ -1,6 +1,7 @@
 // Offers one year's capacity to the applications, under one set of terms.
+import ./builders { Holdings, is_within_limit }
 import ./ledgers { Ledger }
-import ./rounds { Application, Category, Percent, Phase, Year, is_ready }
+import ./rounds { Application, Category, Count, Percent, Phase, Year, is_ready }
 import ./rules {
   all_only_gain, eligible_homes, eligible_only_gain, eligible_sewer, has_a_grant, homes_for,
   homes_granted, homes_in, is_in_order, keeps_each_reserve, keeps_held_sewer, keeps_reserves,
@@ -14,17 +15,21 @@ import ./stage_rules {
 
 pub type Stage =
   | reserved(Category)  // One category uses its reserve, and may top it up from any free permits.
-  | open                // Whatever is left, reserved or not, is open to everyone.
-  | future(Percent)     // Projects that have started share part of a later year.
+  | open                // What's left, reserved or not, is open to all phases within the limit.
+  | leftovers           // What's still left is open to all phases, whatever the limit.
+  | future(Percent)     // Projects that have started share part of a later year, within its limit.
 
-fn fits(stage: Stage, ledger: Ledger, category: Category, phase: Phase) -> Bool {
+// `held` is what the phase's builder already has of the year's permits, in this category.
+fn fits(stage: Stage, ledger: Ledger, category: Category, held: Count, phase: Phase) -> Bool {
   claim result == allows(stage, ledger.limits, ledger.used(), category, phase)
 
   ledger.has_room(phase) and match stage {
     :reserved(served) =>
       category == served and phase.homes.ceil_div(2) <= ledger.reserve_left(category)
-    :open => true
-    :future(percent) => ledger.stays_within(percent, phase)
+    :open => is_within_limit(ledger.limits, category, held, phase)
+    :leftovers => true
+    :future(percent) => is_within_limit(ledger.limits, category, held, phase)
+      and ledger.stays_within(percent, phase)
       and ledger.spares_reserves(category, phase)
       and ledger.spares_sewer(category, phase)
   }
@@ -34,7 +39,7 @@ fn fits(stage: Stage, ledger: Ledger, category: Category, phase: Phase) -> Bool 
 spec fn is_settled(stage: Stage, ledger: Ledger, application: Application) -> Bool {
   (stage is :future(_) and not has_a_grant(application)) or every at, phase in application.phases {
     if phase.granted is none and rules.may_follow(application.phases, at, ledger.limits.year) {
-      not fits(stage, ledger, application.category, phase)
+      not allows(stage, ledger.limits, ledger.used(), application.category, phase)
     }
   }
 }
@@ -60,7 +65,13 @@ proof fn settled_fills_share(
 }
 
 // Goes through all the applications in this order, and grants what fits in the ledger's year.
-pub fn run(stage: Stage, order: [Size], edit applications: List<Application>, edit ledger: Ledger) {
+pub fn run(
+  stage: Stage,
+  order: [Size],
+  edit applications: List<Application>,
+  edit ledger: Ledger,
+  edit holdings: Holdings,
+) {
   spec year = old ledger.limits.year
 
   // An eligible project's commitment may free held sewer for a general one that has had its turn.
@@ -169,7 +180,9 @@ pub fn run(stage: Stage, order: [Size], edit applications: List<Application>, ed
     invariant has_had_turns(done, order, stage, old ledger.limits, old applications, applications)
 
     spec so_far = applications
-    consider(stage, edit applications[at], edit ledger)
+    category = applications[at].category
+    granted = consider(stage, holdings.held(at, category), edit applications[at], edit ledger)
+    holdings.add(at, category, granted)
     proof one_more_turn(done, order, stage, ledger.limits, old applications, so_far, applications)
     prove if stage is :future(_) {
       keeps_held_sewer(ledger.limits, old applications, applications)
@@ -187,9 +200,14 @@ pub fn run(stage: Stage, order: [Size], edit applications: List<Application>, ed
   }
 }
 
-// Grants each waiting phase that's ready and fits. One pass is enough, because a phase is listed
-// after the one it depends on.
-fn consider(stage: Stage, edit application: Application, edit ledger: Ledger) {
+// Grants each waiting phase that's ready and fits, and returns their homes. One pass is enough,
+// because a phase is listed after the one it depends on.
+fn consider(
+  stage: Stage,
+  held: Count,
+  edit application: Application,
+  edit ledger: Ledger,
+) -> Count {
   spec this_year = old ledger.limits.year
   proved require is_in_order(application)
 
@@ -247,9 +265,10 @@ fn consider(stage: Stage, edit application: Application, edit ledger: Ledger) {
         and sewer_granted(application, other) == sewer_granted(old application, other))
   }
 
-  if stage is :future(_) and not application.has_started() { return }
+  if stage is :future(_) and not application.has_started() { return 0 }
 
   year = ledger.limits.year
+  var granted: Count = 0
   for at in 0..application.phases.size {
     invariant only_gains(old application, application, year, year)
     invariant every rest in at..application.phases.size {
@@ -277,9 +296,12 @@ fn consider(stage: Stage, edit application: Application, edit ledger: Ledger) {
 
     phase = application.phases[at]
     is_candidate = phase.granted is none and is_ready(application.phases, at, year)
-    if is_candidate and fits(stage, ledger, application.category, phase) {
+    if is_candidate and fits(stage, ledger, application.category, held + granted, phase) {
       ledger.record(application.category, phase)
       application.phases[at].granted = year
+      granted += phase.homes
     }
   }
+
+  granted
 }

@@ -29,12 +29,14 @@ type Revision =
   | sewer(ahead: Small, margin: Small)
   | reserve_everything(ahead: Small, single_lots: Small)
   | share(Percent)
+  | builder_limit(ahead: Small, limit: Small)
 
 data DrawnYear {
   unreserved: Small,
   affordable: Small,
   single_lots: Small,
   sewer: Small,
+  builder_limit: Small?,
   filed: Few<DrawnProject>,
   revisions: Few<Revision>,
 }
@@ -50,6 +52,7 @@ pub fn busy_town(seed: u64) -> Town {
     affordable: small(edit rng),
     single_lots: small(edit rng),
     sewer: small(edit rng),
+    builder_limit: maybe_small(edit rng),
     filed: List.filled_by(2 + rng.below(3), _ => any_project(edit rng)),
     revisions: List.filled_by(rng.below(3), _ => any_revision(edit rng)),
   })
@@ -79,10 +82,11 @@ fn any_project(edit rng: random.Rng) -> DrawnProject {
 }
 
 fn any_revision(edit rng: random.Rng) -> Revision {
-  match rng.below(4) {
+  match rng.below(5) {
     0 => :permits(small(edit rng), small(edit rng))
     1 => :sewer(small(edit rng), small(edit rng))
     2 => :reserve_everything(small(edit rng), small(edit rng))
+    3 => :builder_limit(small(edit rng), small(edit rng))
     else => :share(rng.below(101))
   }
 }
@@ -94,6 +98,7 @@ fn limits_of(drawn: DrawnYear, year: Year) -> Limits {
     sewer: drawn.sewer * 5,
     affordable_reserve: drawn.affordable,
     single_lot_reserve: drawn.single_lots,
+    builder_limit: drawn.builder_limit.map(limit => rounds.Count(limit * 2)),
   }
 }
 
@@ -149,6 +154,7 @@ fn revise(edit round: Round, revision: Revision) {
       limits.affordable_reserve = limits.permits - limits.single_lot_reserve
     }
     :share(percent) => round.future_percent = percent
+    :builder_limit(ahead, limit) => round.limits[ahead % round.limits.size].builder_limit = limit
   }
 }
 

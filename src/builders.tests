@@ -1,0 +1,138 @@
+// How the permits are shared among builders.
+import ./carryover
+import ./plans { BuilderPermits, plan }
+import ./report
+import ./rounds { Homes, Round }
+import ./samples { built_by, project, sized, town }
+
+fn homes(count: Homes, granted: Year? = none) -> Phase { sized(count, count * 100, granted) }
+
+fn asking(name: Str, score: Count, count: Homes) -> Application {
+  project(name, score, [homes(count)])
+}
+
+fn acme(application: Application) -> Application { built_by("Acme", application) }
+
+fn acme_has(general: Count, affordable: Count = 0, single_lot: Count = 0) -> List<BuilderPermits> {
+  [BuilderPermits { builder: "Acme", general, affordable, single_lot }]
+}
+
+fn round_of(
+  applications: [Application],
+  permits: Count = 20,
+  affordable: Count = 0,
+  single_lots: Count = 0,
+  years: Size = 1,
+  builder_limit: Count? = 8,
+) -> Round {
+  town(applications, permits, 6000, affordable, single_lots, years, 100, builder_limit)
+}
+
+// Who gets each year's permits, and why the rest wait.
+fn summary(round: Round) -> Text {
+  result = plan(round)
+  years = result.schedule.map(year => year.grants.map(grant => grant.project).join(" "))
+  waiting = result.waiting.map(it => "; {it.project} for {it.phases[0].reason.name}")
+  years.join(", ") + waiting.join("")
+}
+
+fn north_south_birch() -> List<Application> {
+  [acme(asking("North", 90, 8)), built_by(" ACME", asking("South", 80, 8)), asking("Birch", 50, 6)]
+}
+
+test "a builder's second project gives way to a worse one, once it would pass the limit" {
+  round = round_of(north_south_birch(), builder_limit: each(8, 15))
+  expect summary(round) == "North Birch; South for builder_limit"
+
+  result = plan(round)
+  expect result.schedule[0].free_permits == 6
+  expect result.schedule[0].builders == acme_has(8)
+  expect result.waiting[0].next_credit == 5
+  expect report.text(result).ends_with("builder has its share")
+  expect carryover.next_round(round).applications
+    == [Application { ..north_south_birch()[1], credit: 5 }]
+}
+
+test "a builder may reach the limit exactly, and needn't have one" {
+  expect summary(round_of(north_south_birch(), builder_limit: each(16, none)))
+    == "North South; Birch for permits"
+}
+
+test "leftovers are open whatever the limit" {
+  round = round_of(north_south_birch(), permits: 22)
+  expect summary(round) == "North South Birch"
+  expect plan(round).schedule[0].builders == acme_has(16)
+}
+
+test "a builder's first phase may be of any size" {
+  applications = [
+    acme(asking("Tower", 90, 14)),
+    acme(asking("Annex", 80, 1)),
+    asking("Birch", 50, 6),
+  ]
+  expect summary(round_of(applications, builder_limit: each(0, 8)))
+    == "Tower Birch; Annex for builder_limit"
+}
+
+test "a project with no builder is one of its own, in future years too" {
+  hill = project("Hill", 1, [homes(8), homes(5), homes(4), homes(10)])
+  var round = round_of([hill], years: 4)
+  round.limits[0].permits = 8
+
+  result = plan(round)
+  expect result.schedule.map(year => year.grants.map(grant => grant.phase)) == [[1], [2], [3], [4]]
+  expect result.schedule.all(year => year.builders.is_empty())
+  expect not report.text(result).contains("Builders")
+}
+
+test "a future year has its own limit, counts its own promises, and gives out no leftovers" {
+  mill = acme(project("Mill", 1, [homes(5, granted: 2028)]))
+  hill = acme(project("Hill", 2, [homes(20), homes(4)]))
+  for (limit, expected) in [(9, "Hill, Hill Mill"), (8, "Hill, Mill; Hill for builder_limit")] {
+    var round = round_of([mill, hill], years: 2)
+    round.limits[1].builder_limit = Count(limit)
+    expect summary(round) == expected
+  }
+}
+
+test "affordable phases are always within the limit, and don't count toward it" {
+  depot = acme(project("Depot", 40, [homes(6), homes(6)], :affordable))
+  round = round_of([depot, acme(asking("North", 30, 8)), asking("Birch", 10, 8)], affordable: 6)
+  expect summary(round) == "Depot Depot North; Birch for permits"
+  expect plan(round).schedule[0].builders == acme_has(8, affordable: 12)
+}
+
+test "promises count and may exceed the limit, and a project's name isn't a builder's" {
+  mill = acme(project("Mill", 20, [homes(6, granted: 2027), homes(6, granted: 2027)]))
+  round = round_of([mill, acme(asking("North", 90, 2)), asking("Acme", 50, 8)])
+  expect summary(round) == "Acme Mill Mill; North for builder_limit"
+  expect plan(round).schedule[0].builders == acme_has(12)
+}
+
+test "the builder's limit is a reason after the dependency and the size, and before what's left" {
+  phases: List<Phase> = [
+    homes(15),
+    homes(21),
+    homes(1),
+    Phase { homes: 1, sewer: 6001, after: 0 },
+    Phase { homes: 6, sewer: 0, after: 0 },
+    Phase { homes: 1, sewer: 6000, after: 0 },
+  ]
+
+  expect plan(round_of([project("A", 1, phases)])).waiting[0].phases.map(it => it.reason)
+    == [:over_cap, :dependency, :over_sewer, :builder_limit, :builder_limit]
+}
+
+test "the reason counts the leftovers that came after the phase's own turn" {
+  // Wide is within the limit at its turn, and lacks sewer. Late then passes the limit.
+  wide = acme(project("Wide", 80, [sized(1, 6000)]))
+  applications = [acme(asking("North", 90, 4)), wide, acme(asking("Late", 70, 5))]
+  expect summary(round_of(applications[..2])) == "North; Wide for sewer"
+  expect summary(round_of(applications)) == "North Late; Wide for builder_limit"
+}
+
+test "the largest limit doesn't overflow" {
+  huge = Int.max_value()
+  applications = ["A", "B"].map(name => acme(project(name, 1, [sized(huge, 0)])))
+  expect summary(round_of(applications, huge, builder_limit: huge)) == "A; B for builder_limit"
+}

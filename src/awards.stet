@@ -190,6 +190,7 @@ fn award_this_year(
 
   var ledger = Ledger.of(limits, applications)
   var holdings = Holdings.of(limits.year, builders, applications)
+  stages.run(:first_lots, order, edit applications, edit ledger, edit holdings)
   stages.run(:reserved(:single_lot), order, edit applications, edit ledger, edit holdings)
   spec lots = applications
   prove protects_lots(limits, old applications, lots)

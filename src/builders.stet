@@ -20,9 +20,14 @@ pub fn identify(applications: [Application]) -> List<Size> {
 // Whether a phase is within the limit, if its builder has `held` of the year's permits in the same
 // category. Phases can't be split, so a builder's first may be of any size.
 pub fn is_within_limit(limits: Limits, category: Category, held: Count, phase: Phase) -> Bool {
-  if category is not :general { return true }
-  limit = limits.builder_limit else return true
-  held == 0 or phase.homes <= limit - held
+  match category {
+    :general => {
+      limit = limits.builder_limit else return true
+      held == 0 or phase.homes <= limit - held
+    }
+    :affordable => true
+    :single_lot => held == 0
+  }
 }
 
 data Holding { general: Count = 0, affordable: Count = 0, single_lot: Count = 0 }

@@ -95,6 +95,52 @@ test "a future year has its own limit, counts its own promises, and gives out no
   }
 }
 
+fn lot(name: Str, score: Count, sewer: Count = 100, granted: Year? = none) -> Application {
+  project(name, score, [sized(1, sewer, granted)], :single_lot)
+}
+
+fn acme_lots() -> List<Application> { [lot("A1", 90), lot("A2", 80), lot("A3", 70)].map(acme) }
+
+test "every builder's first single lot goes ahead of a second, even with no builder limit" {
+  applications = acme_lots() + [lot("Elm", 10), asking("Birch", 5, 2)]
+  expect summary(round_of(applications, permits: 4, single_lots: 2, builder_limit: none))
+    == "A1 Elm Birch; A2 for builder_limit; A3 for builder_limit"
+}
+
+test "a second single lot may use what's left of the reserve, before that opens" {
+  applications = acme_lots() + [lot("Elm", 10), asking("Birch", 5, 1)]
+  expect summary(round_of(applications, permits: 4, single_lots: 3, builder_limit: none))
+    == "A1 A2 Elm Birch; A3 for builder_limit"
+}
+
+test "with no reserve, a second single lot gets only leftovers" {
+  round = round_of(acme_lots() + [lot("Elm", 10), asking("Birch", 5, 1)], permits: 4)
+  expect summary(round) == "A1 A2 Elm Birch; A3 for builder_limit"
+  expect plan(round).schedule[0].builders == acme_has(0, single_lot: 2)
+}
+
+test "a promised single lot is its builder's first, but only in its own year" {
+  for (year, expected) in [(2027, "Elm Old, ; New for builder_limit"), (2028, "New Elm, Old")] {
+    applications = [acme(lot("Old", 1, granted: Year(year))), acme(lot("New", 90)), lot("Elm", 10)]
+    expect summary(round_of(applications, permits: 2, single_lots: 2, years: 2)) == expected
+  }
+}
+
+test "a single lot that doesn't fit leaves its builder's next one as the first" {
+  applications = [acme(lot("Wet", 90, 6001)), acme(lot("Dry", 80)), lot("Elm", 10)]
+  expect summary(round_of(applications, permits: 1, single_lots: 1))
+    == "Dry; Wet for over_sewer; Elm for permits"
+}
+
+test "single lots and general permits don't count against each other" {
+  applications = [acme(lot("A1", 90)), acme(asking("North", 80, 4)), acme(asking("South", 70, 4))]
+  expect summary(round_of(applications + [asking("Birch", 5, 1)], permits: 9))
+    == "A1 North South; Birch for permits"
+
+  late_lot = [acme(asking("North", 80, 9)), acme(lot("A1", 70)), asking("Birch", 5, 1)]
+  expect summary(round_of(late_lot, permits: 10)) == "North A1; Birch for permits"
+}
+
 test "affordable phases are always within the limit, and don't count toward it" {
   depot = acme(project("Depot", 40, [homes(6), homes(6)], :affordable))
   round = round_of([depot, acme(asking("North", 30, 8)), asking("Birch", 10, 8)], affordable: 6)

@@ -67,11 +67,13 @@ fn is_within_limit(round: Round, limits: Limits, application: Application, phase
     :general => held.is_empty()
       or limits.builder_limit is none
       or (limits.builder_limit is some(limit) and held.sum(it => it.homes) + phase.homes <= limit)
-    :single_lot | :affordable => true
+    :single_lot => held.is_empty()
+    :affordable => true
   }
 }
 
 type Rule =
+  | first_from_lot_reserve
   | from_lot_reserve
   | from_affordable_reserve
   | from_anything
@@ -94,6 +96,8 @@ fn attempt(edit round: Round, project: Size, at: Size, limits: Limits, rule: Rul
   held_for_others = others.sum(category => unused_reserve(round, limits, category))
   spares_others = permits + held_for_others <= limits.permits
   is_allowed = permits <= limits.permits and sewer <= limits.sewer and match rule {
+    :first_from_lot_reserve =>
+      application.category is :single_lot and phase.homes <= own and is_within
     :from_lot_reserve => application.category is :single_lot and phase.homes <= own
     :from_affordable_reserve => application.category is :affordable and phase.homes <= 2 * own
     :from_anything => is_within

@@ -50,6 +50,7 @@ pub spec fn allows(
   held_for_others = still_held - total.reserve_left(limits, category)
   spares_others = total.homes + held_for_others <= limits.permits
   total.homes <= limits.permits and total.sewer <= limits.sewer and match stage {
+    :first_lots => category is :single_lot and own > 0
     :reserved(served) => category == served and phase.homes <= 2 * own
     :open | :leftovers => true
     :future(percent) => spares_others

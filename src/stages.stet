@@ -14,6 +14,7 @@ import ./stage_rules {
 }
 
 pub type Stage =
+  | first_lots          // Single lots within the limit use their reserve.
   | reserved(Category)  // One category uses its reserve, and may top it up from any free permits.
   | open                // What's left, reserved or not, is open to all phases within the limit.
   | leftovers           // What's still left is open to all phases, whatever the limit.
@@ -24,6 +25,9 @@ fn fits(stage: Stage, ledger: Ledger, category: Category, held: Count, phase: Ph
   claim result == allows(stage, ledger.limits, ledger.used(), category, phase)
 
   ledger.has_room(phase) and match stage {
+    :first_lots => category is :single_lot
+      and is_within_limit(ledger.limits, category, held, phase)
+      and ledger.reserve_left(category) > 0
     :reserved(served) =>
       category == served and phase.homes.ceil_div(2) <= ledger.reserve_left(category)
     :open => is_within_limit(ledger.limits, category, held, phase)

@@ -131,12 +131,19 @@ fn offer(edit round: Round, limits: Limits, rule: Rule) {
   }
 }
 
+fn before_leftovers(entered: Round) -> Round {
+  var round = entered
+  offer(edit round, entered.limits[0], :first_from_lot_reserve)
+  offer(edit round, entered.limits[0], :from_lot_reserve)
+  offer(edit round, entered.limits[0], :from_affordable_reserve)
+  offer(edit round, entered.limits[0], :from_anything)
+  round
+}
+
 // Unlike the library, this offers a future year again and again, until nobody gains by it.
 fn model(entered: Round) -> Round {
-  var round = entered
-  for rule in Rule.all {
-    if rule is not :from_future { offer(edit round, entered.limits[0], rule) }
-  }
+  var round = before_leftovers(entered)
+  offer(edit round, entered.limits[0], :from_leftovers)
 
   for limits in entered.limits[1..] {
     loop {
@@ -380,6 +387,73 @@ fn check_credit_is_kept(round: Round) {
   }
 }
 
+// A builder that gains general permits in a future year is within its limit, or has just one phase.
+fn check_commitments_are_shared(round: Round) {
+  decided = awards.award(round)
+  for limits in round.limits[1..] {
+    limit = limits.builder_limit else continue
+    for application in round.applications {
+      held = phases_held(decided, application, :general, limits.year)
+      if held == phases_held(round, application, :general, limits.year) { continue }
+      expect held.size == 1 or held.sum(phase => phase.homes) <= limit
+    }
+  }
+}
+
+fn has_room(round: Round, phase: Phase) -> Bool {
+  holders(round, round.year).size + phase.homes <= round.limits[0].permits
+    and flow(round, round.year) + phase.sewer <= round.limits[0].sewer
+}
+
+// A project's phases that were ready for this year and within the limit, but didn't get it.
+fn missed_within_limit(entered: Round, decided: Round, project: Size) -> List<Phase> {
+  application = decided.applications[project]
+  var missed = List<Phase>()
+  for at, phase in application.phases {
+    if entered.applications[project].phases[at].granted is none
+        and phase.granted != entered.year
+        and may_follow(application.phases, at, entered.year)
+        and is_within_limit(decided, entered.limits[0], application, phase) {
+      missed.push(phase)
+    }
+  }
+
+  missed
+}
+
+// No phase that's within the limit loses its room to the leftovers.
+fn check_leftovers_come_last(round: Round) {
+  decided = awards.award(round)
+  undone = before_leftovers(round)
+  for project in 0..round.applications.size {
+    for phase in missed_within_limit(round, decided, project) { expect not has_room(undone, phase) }
+  }
+}
+
+// The single lots that this round awards to a builder with a promised or a better one.
+fn second_lots(entered: Round, decided: Round) -> List<Size> {
+  var so_far = entered, seconds = List<Size>()
+  for project in best_first(entered) {
+    lot = decided.applications[project]
+    if lot.category is not :single_lot or lot == entered.applications[project] { continue }
+    if not phases_held(so_far, lot, :single_lot, entered.year).is_empty() { seconds.push(project) }
+    so_far.applications[project] = lot
+  }
+
+  seconds
+}
+
+// A first lot that waits wouldn't have fitted in the place of all the second ones together.
+fn check_first_lots_come_first(round: Round) {
+  decided = awards.award(round)
+  var undone = copy decided
+  for at in second_lots(round, decided) { undone.applications[at] = round.applications[at] }
+  for project, application in round.applications {
+    if application.category is not :single_lot { continue }
+    for phase in missed_within_limit(round, decided, project) { expect not has_room(undone, phase) }
+  }
+}
+
 fn check_round(round: Round) {
   if overcommitted_year(round) is some(year) {
     expect awards.award(round) fails :overcommitted(year)
@@ -395,6 +469,9 @@ fn check_round(round: Round) {
   check_future_reserves(round)
   check_future_sewer(round)
   check_credit_is_kept(round)
+  check_commitments_are_shared(round)
+  check_leftovers_come_last(round)
+  check_first_lots_come_first(round)
 }
 
 test "a sparse town's rounds match the model, and keep the rules" (town: Town) {
@@ -420,6 +497,27 @@ test "busy towns often lower a limit after promises were made" {
   })
 
   for count in [refused, over_share, cut_this_year, cut_later] { expect count >= 50 }
+}
+
+test "busy towns often meet the builder limit" {
+  var held_back = 0, leftovers = 0, seconds = 0, fewer_commitments = 0
+  each_busy_round(round => {
+    if overcommitted_year(round) is not none { return }
+    decided = awards.award(round)
+    reasons = plans.plan(round).waiting.flat_map(it => it.phases).map(phase => phase.reason)
+    if reasons.has(:builder_limit) { held_back += 1 }
+    if holders(before_leftovers(round), round.year) != holders(decided, round.year) {
+      leftovers += 1
+    }
+
+    if not second_lots(round, decided).is_empty() { seconds += 1 }
+
+    var unlimited = copy round
+    for edit limits in unlimited.limits[1..] { limits.builder_limit = none }
+    if awards.award(unlimited).applications != decided.applications { fewer_commitments += 1 }
+  })
+
+  for count in [held_back, leftovers, seconds, fewer_commitments] { expect count >= 50 }
 }
 
 // Busy towns seldom have a phase waiting for a future year whose reserves are cut, so this tries

@@ -1,5 +1,6 @@
 #!/usr/bin/env python3
 # Runs a round far larger than any town's through the built program, and adds up its answer again.
+import collections
 import json
 import os
 import random
@@ -11,14 +12,18 @@ limits = [
          single_lot_reserve=5_000)
     for year in range(2027, 2047)
 ]
+for every_other_year in limits[::2]:
+    every_other_year["builder_limit"] = 40
 
 
 def application(number):
     category = rng.choice(["general", "general", "affordable", "single_lot"])
     sizes = [1] if category == "single_lot" else [rng.randint(1, 40) for _ in range(4)]
     phases = [dict(homes=homes, sewer=homes * rng.randint(200, 350)) for homes in sizes]
-    return dict(name=f"Project {number}", category=category, score=rng.randint(0, 100),
-                phases=phases)
+    # One builder is behind a tenth of the projects, and some name none.
+    builder = rng.choices([None, "Acme", f"Builder {rng.randrange(40_000)}"], [1, 1, 8])[0]
+    return dict(name=f"Project {number}", builder=builder, category=category,
+                score=rng.randint(0, 100), phases=phases)
 
 
 applications = [application(number) for number in range(50_000)]
@@ -44,6 +49,21 @@ for year in plan["schedule"]:
     assert 0 < sewer * 100 <= year["limits"]["sewer"] * percent
     assert year["free_permits"] == year["limits"]["permits"] - homes
     assert year["free_sewer"] == year["limits"]["sewer"] - sewer
+
+# Each year's builders add up to its grants, and no commitment takes one past the limit.
+builder_of = {it["name"]: it.get("builder") for it in applications}
+builders = [builder for builder in dict.fromkeys(builder_of.values()) if builder]
+for year in plan["schedule"]:
+    held = collections.defaultdict(lambda: dict(general=[], affordable=[], single_lot=[]))
+    for grant in year["grants"]:
+        builder = builder_of[grant["project"]] or grant["project"]
+        held[builder][grant["category"]].append(grant["homes"])
+    assert year["builders"] == [
+        dict(builder=builder, **{category: sum(homes) for category, homes in held[builder].items()})
+        for builder in builders if builder in held
+    ]
+    if year["limits"]["year"] > 2027 and "builder_limit" in year["limits"]:
+        assert all(len(it["general"]) == 1 or sum(it["general"]) <= 40 for it in held.values())
 
 # Every phase is in the plan exactly once.
 listed = [(it["project"], it["phase"]) for year in plan["schedule"] for it in year["grants"]]

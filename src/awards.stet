@@ -1,5 +1,5 @@
 // Decides which phases are granted, and for which year.
-import ./builders { Holdings, identify }
+import ./builders { identify }
 import ./ledgers { Ledger }
 import ./rank_lemmas { still_protects_better, turns_protect_better }
 import ./rounds { Application, Count, Limits, Percent, Problem, Round, Year }
@@ -188,18 +188,17 @@ fn award_this_year(
   claim is_best_first(order, applications)
   claim if succeeds { is_this_year(limits, old applications, applications) }
 
-  var ledger = Ledger.of(limits, applications)
-  var holdings = Holdings.of(limits.year, builders, applications)
-  stages.run(:first_lots, order, edit applications, edit ledger, edit holdings)
-  stages.run(:reserved(:single_lot), order, edit applications, edit ledger, edit holdings)
+  var ledger = Ledger.of(limits, builders, applications)
+  stages.run(:first_lots, order, edit applications, edit ledger)
+  stages.run(:reserved(:single_lot), order, edit applications, edit ledger)
   spec lots = applications
   prove protects_lots(limits, old applications, lots)
-  stages.run(:reserved(:affordable), order, edit applications, edit ledger, edit holdings)
+  stages.run(:reserved(:affordable), order, edit applications, edit ledger)
   spec reserved = applications
   prove protects_lots(limits, old applications, reserved)
   prove protects_eligible(limits, old applications, reserved)
-  stages.run(:open, order, edit applications, edit ledger, edit holdings)
-  stages.run(:leftovers, order, edit applications, edit ledger, edit holdings)
+  stages.run(:open, order, edit applications, edit ledger)
+  stages.run(:leftovers, order, edit applications, edit ledger)
   proof turns_protect_better(limits, old applications, lots, reserved, applications)
 }
 
@@ -336,13 +335,12 @@ fn commit_year(
       and fills_share(limits, percent, old applications, applications)
   }
 
-  var ledger = Ledger.of(limits, applications)
-  var holdings = Holdings.of(limits.year, builders, applications)
-  stages.run(:future(percent), order, edit applications, edit ledger, edit holdings)
+  var ledger = Ledger.of(limits, builders, applications)
+  stages.run(:future(percent), order, edit applications, edit ledger)
   spec middle = applications
 
   // An affordable project may have needed less sewer than was held for the permits that it took.
   // That can make room for a general project whose turn had passed.
-  stages.run(:future(percent), order, edit applications, edit ledger, edit holdings)
+  stages.run(:future(percent), order, edit applications, edit ledger)
   proof still_keeps_held_sewer(limits, old applications, middle, applications)
 }

@@ -1,6 +1,6 @@
 // Finds who is behind each application, and what each builder may still have of one year.
 import unicode
-import ./rounds { Application, Category, Count, Limits, Phase, Year }
+import ./rounds { Application, Category, Count, Limits, Phase }
 
 // Returns each application's builder, as the position of the first application that names it. One
 // that names none is a builder of its own.
@@ -38,17 +38,8 @@ pub type Holdings {
   by_builder: List<Holding>,
 }
 
-// Adds up the phases that are granted for `year`, which have to be within its cap.
-pub fn Holdings.of(year: Year, builders: [Size], applications: [Application]) -> Holdings {
-  from builders
-
-  var holdings = Holdings { builders, by_builder: List.filled(builders.size, Holding {}) }
-  for at, application in applications {
-    homes = application.phases.sum(phase => if phase.granted == year { phase.homes } else { 0 })
-    if homes > 0 { holdings.add(at, application.category, homes) }
-  }
-
-  holdings
+pub fn Holdings.new(builders: [Size]) -> Holdings {
+  Holdings { builders, by_builder: List.filled(builders.size, Holding {}) }
 }
 
 // The permits of one category that belong to the builder of the application at `project`.

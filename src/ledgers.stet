@@ -1,4 +1,5 @@
 // Counts what one year has given out.
+import ./builders { Holdings, is_within_limit }
 import ./rounds { Application, Category, Count, Limits, Percent, Phase, Problem }
 import ./rules { homes_for, homes_granted, is_within, sewer_granted, total_homes, total_sewer }
 import ./stage_rules { Usage }
@@ -9,6 +10,7 @@ pub type Ledger {
   pub readonly sewer_used: Count = 0,
   pub readonly affordable_homes: Count = 0,
   pub readonly single_lots: Count = 0,
+  pub readonly holdings: Holdings,
 }
   claim @permits_used <= @limits.permits and @sewer_used <= @limits.sewer
 
@@ -46,21 +48,23 @@ pub spec fn Ledger.has_added(
 }
 
 // Adds up the phases that are granted for the year of these limits.
-pub fn Ledger.of(limits: Limits, applications: [Application]) -> Ledger fails Problem {
+pub fn Ledger.of(limits: Limits, builders: [Size], applications: [Application]) -> Ledger
+    fails Problem {
+  from builders
   claim succeeds == is_within(limits, applications)
   claim if succeeds { result.limits == limits and result.counts(applications) }
 
-  var ledger = Ledger { limits }
+  var ledger = Ledger { limits, holdings: Holdings.new(builders) }
   for at, application in applications {
     invariant ledger.limits == limits and ledger.counts(applications[..at])
 
-    ledger.record_promises(application)
+    ledger.record_promises(at, application)
   }
 
   ledger
 }
 
-fn Ledger.record_promises(edit self, application: Application) fails Problem {
+fn Ledger.record_promises(edit self, project: Size, application: Application) fails Problem {
   spec homes = homes_granted(application, old @limits.year)
   spec sewer = sewer_granted(application, old @limits.year)
   claim fails == (homes > (old self).free_permits() or sewer > (old self).free_sewer())
@@ -69,7 +73,7 @@ fn Ledger.record_promises(edit self, application: Application) fails Problem {
   for phase in application.phases {
     if phase.granted != @limits.year { continue }
     if not @has_room(phase) { fail :overcommitted(@limits.year) }
-    @record(application.category, phase)
+    @record(project, application.category, phase)
   }
 }
 
@@ -87,6 +91,11 @@ pub fn Ledger.reserve_left(self, category: Category) -> Count {
 
 pub fn Ledger.has_room(self, phase: Phase) -> Bool {
   phase.homes <= @free_permits() and phase.sewer <= @free_sewer()
+}
+
+// Whether the builder of the application at `project` is within the limit with this phase.
+pub fn Ledger.builder_may_have(self, project: Size, category: Category, phase: Phase) -> Bool {
+  is_within_limit(@limits, category, @holdings.held(project, category), phase)
 }
 
 // Earlier promises may have cut into the reserves, so this can exceed the permits that are free.
@@ -120,11 +129,12 @@ pub fn Ledger.stays_within(self, percent: Percent, phase: Phase) -> Bool {
 // Rounds down.
 fn share(whole: Count, percent: Percent) -> Count { Count(i128(whole) * percent / 100) }
 
-pub fn Ledger.record(edit self, category: Category, phase: Phase) {
+pub fn Ledger.record(edit self, project: Size, category: Category, phase: Phase) {
   require @has_room(phase)
 
   @permits_used += phase.homes
   @sewer_used += phase.sewer
+  @holdings.add(project, category, phase.homes)
   match category {
     :general => {}
     :affordable => @affordable_homes += phase.homes

@@ -109,7 +109,7 @@ pub fn plan(round: Round) -> Plan fails Problem {
 
   schedule =
     round.limits.map(limits => plan_year(limits, round.applications, decided, order, builders))
-  holdings = Holdings.of(round.year, builders, decided)
+  holdings = Ledger.of(round.limits[0], builders, decided).holdings
   waiting = order.filter_map(at => {
     held = holdings.held(at, decided[at].category)
     waiting_for(decided[at], held, schedule[0], round.waiting_credit)
@@ -143,18 +143,21 @@ fn plan_year(
     grants.append(grants_for(limits.year, entered[at], decided[at]))
   }
 
-  ledger = Ledger.of(limits, decided)
+  ledger = Ledger.of(limits, builders, decided)
   YearPlan {
     limits,
     grants,
     free_permits: ledger.free_permits(),
     free_sewer: ledger.free_sewer(),
-    builders: builders_for(limits.year, builders, decided),
+    builders: builders_for(ledger.holdings, builders, decided),
   }
 }
 
-fn builders_for(year: Year, builders: [Size], decided: [Application]) -> List<BuilderPermits> {
-  holdings = Holdings.of(year, builders, decided)
+fn builders_for(
+  holdings: Holdings,
+  builders: [Size],
+  decided: [Application],
+) -> List<BuilderPermits> {
   var rows = List<BuilderPermits>()
   for at, application in decided {
     builder = application.builder else continue

@@ -1,7 +1,6 @@
 // Offers one year's capacity to the applications, under one set of terms.
-import ./builders { Holdings, is_within_limit }
 import ./ledgers { Ledger }
-import ./rounds { Application, Category, Count, Percent, Phase, Year, is_ready }
+import ./rounds { Application, Category, Percent, Phase, Year, is_ready }
 import ./rules {
   all_only_gain, eligible_homes, eligible_only_gain, eligible_sewer, has_a_grant, homes_for,
   homes_granted, homes_in, is_in_order, keeps_each_reserve, keeps_held_sewer, keeps_reserves,
@@ -20,22 +19,21 @@ pub type Stage =
   | leftovers           // What's still left is open to all phases, whatever the limit.
   | future(Percent)     // Projects that have started share part of a later year, within its limit.
 
-// `held` is what the phase's builder already has of the year's permits, in this category.
-fn fits(stage: Stage, ledger: Ledger, category: Category, held: Count, phase: Phase) -> Bool {
+fn fits(stage: Stage, ledger: Ledger, project: Size, category: Category, phase: Phase) -> Bool {
   claim result == allows(stage, ledger.limits, ledger.used(), category, phase)
 
   ledger.has_room(phase) and match stage {
     :first_lots => category is :single_lot
-      and is_within_limit(ledger.limits, category, held, phase)
       and ledger.reserve_left(category) > 0
+      and ledger.builder_may_have(project, category, phase)
     :reserved(served) =>
       category == served and phase.homes.ceil_div(2) <= ledger.reserve_left(category)
-    :open => is_within_limit(ledger.limits, category, held, phase)
+    :open => ledger.builder_may_have(project, category, phase)
     :leftovers => true
-    :future(percent) => is_within_limit(ledger.limits, category, held, phase)
-      and ledger.stays_within(percent, phase)
+    :future(percent) => ledger.stays_within(percent, phase)
       and ledger.spares_reserves(category, phase)
       and ledger.spares_sewer(category, phase)
+      and ledger.builder_may_have(project, category, phase)
   }
 }
 
@@ -69,13 +67,7 @@ proof fn settled_fills_share(
 }
 
 // Goes through all the applications in this order, and grants what fits in the ledger's year.
-pub fn run(
-  stage: Stage,
-  order: [Size],
-  edit applications: List<Application>,
-  edit ledger: Ledger,
-  edit holdings: Holdings,
-) {
+pub fn run(stage: Stage, order: [Size], edit applications: List<Application>, edit ledger: Ledger) {
   spec year = old ledger.limits.year
 
   // An eligible project's commitment may free held sewer for a general one that has had its turn.
@@ -184,9 +176,7 @@ pub fn run(
     invariant has_had_turns(done, order, stage, old ledger.limits, old applications, applications)
 
     spec so_far = applications
-    category = applications[at].category
-    granted = consider(stage, holdings.held(at, category), edit applications[at], edit ledger)
-    holdings.add(at, category, granted)
+    consider(stage, at, edit applications[at], edit ledger)
     proof one_more_turn(done, order, stage, ledger.limits, old applications, so_far, applications)
     prove if stage is :future(_) {
       keeps_held_sewer(ledger.limits, old applications, applications)
@@ -204,14 +194,9 @@ pub fn run(
   }
 }
 
-// Grants each waiting phase that's ready and fits, and returns their homes. One pass is enough,
-// because a phase is listed after the one it depends on.
-fn consider(
-  stage: Stage,
-  held: Count,
-  edit application: Application,
-  edit ledger: Ledger,
-) -> Count {
+// Grants each waiting phase that's ready and fits. One pass is enough, because a phase is listed
+// after the one it depends on.
+fn consider(stage: Stage, project: Size, edit application: Application, edit ledger: Ledger) {
   spec this_year = old ledger.limits.year
   proved require is_in_order(application)
 
@@ -269,10 +254,9 @@ fn consider(
         and sewer_granted(application, other) == sewer_granted(old application, other))
   }
 
-  if stage is :future(_) and not application.has_started() { return 0 }
+  if stage is :future(_) and not application.has_started() { return }
 
   year = ledger.limits.year
-  var granted: Count = 0
   for at in 0..application.phases.size {
     invariant only_gains(old application, application, year, year)
     invariant every rest in at..application.phases.size {
@@ -300,12 +284,9 @@ fn consider(
 
     phase = application.phases[at]
     is_candidate = phase.granted is none and is_ready(application.phases, at, year)
-    if is_candidate and fits(stage, ledger, application.category, held + granted, phase) {
-      ledger.record(application.category, phase)
+    if is_candidate and fits(stage, ledger, project, application.category, phase) {
+      ledger.record(project, application.category, phase)
       application.phases[at].granted = year
-      granted += phase.homes
     }
   }
-
-  granted
 }

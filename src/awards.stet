@@ -1,4 +1,6 @@
 // Decides which phases are granted, and for which year.
+import ./builder_lemmas { still_builders }
+import ./builder_rules { are_builders }
 import ./builders { identify }
 import ./ledgers { Ledger }
 import ./rank_lemmas { still_protects_better, turns_protect_better }
@@ -13,9 +15,9 @@ import ./stage_lemmas {
 }
 import ./stage_rules {
   commits_only_to_started, fills_share, follows_stages, is_best_first, is_future_year, is_this_year,
-  starts_nobody, protects_better,
+  precedes_leftovers, serves_reserves, starts_nobody, protects_better,
 }
-import ./stages
+import ./stages { is_settled }
 
 pub fn points(application: Application) -> Count { application.score + application.credit }
 
@@ -119,7 +121,8 @@ pub fn award(round: Round) -> Round fails Problem {
     commits_only_to_started(round.year, round.applications, result.applications)
   }
 
-  // No phase of a started project waits, or is put off, if a future year's share has room for it.
+  // No phase of a started project waits, or is put off, if a future year's share has room for it
+  // within its builder's limit.
   claim if succeeds {
     every ahead in 1..round.limits.size {
       fills_share(
@@ -138,7 +141,8 @@ pub fn award(round: Round) -> Round fails Problem {
   }
 
   // A worse project never takes this year's room from a better one of the same category, unless it
-  // has a reserve that's too small for the better one's phase.
+  // has a reserve that's too small for the better one's phase, or that's beyond its builder's
+  // limit.
   claim if succeeds {
     protects_better(round.limits[0], round.applications, result.applications)
   }
@@ -150,6 +154,7 @@ pub fn award(round: Round) -> Round fails Problem {
   builders = identify(applications)
   award_this_year(round.limits[0], order, builders, edit applications)
   spec this_year = applications
+  proof still_builders(builders, round.applications, this_year)
   commit_future_years(round, order, builders, edit applications)
   proof still_protects_better(
     round.limits[0],
@@ -169,6 +174,7 @@ fn award_this_year(
   edit applications: List<Application>,
 ) fails Problem {
   proved require is_permutation(order, range_list(0, applications.size))
+  proved require builders.size == applications.size, are_builders(builders, applications)
   proved require is_best_first(order, applications)
   proved require every application in applications { is_in_order(application) }
 
@@ -189,17 +195,54 @@ fn award_this_year(
   claim if succeeds { is_this_year(limits, old applications, applications) }
 
   var ledger = Ledger.of(limits, builders, applications)
+  serve_reserves(order, edit applications, edit ledger)
+  stages.run(:open, order, edit applications, edit ledger)
+  spec opened = applications
+  prove all_only_gain(old applications, opened, limits.year, limits.year)
+  prove protects_lots(limits, old applications, opened)
+  prove protects_eligible(limits, old applications, opened)
+  prove precedes_leftovers(limits, old applications, opened)
+  stages.run(:leftovers, order, edit applications, edit ledger)
+  prove all_only_gain(old applications, applications, limits.year, limits.year)
+  prove is_within(limits, applications)
+  proof turns_protect_better(limits, old applications, opened, applications)
+}
+
+fn serve_reserves(order: [Size], edit applications: List<Application>, edit ledger: Ledger) {
+  spec limits = old ledger.limits
+  proved require is_permutation(order, range_list(0, applications.size))
+  proved require is_best_first(order, applications)
+  proved require ledger.counts(applications),
+    ledger.holdings.counts(applications, ledger.limits.year)
+  proved require every application in applications { is_in_order(application) }
+
+  claim ledger.limits == limits and ledger.counts(applications)
+  claim ledger.holdings.counts(applications, limits.year)
+  claim all_only_gain(old applications, applications, limits.year, limits.year)
+  claim every application in applications { is_in_order(application) }
+  claim every other: Year {
+    other == limits.year or same_totals(old applications, applications, other)
+  }
+
+  claim every project, application in applications {
+    is_settled(:reserved(application.category), ledger, project, application)
+  }
+
+  claim protects_eligible(limits, old applications, applications)
+  claim protects_lots(limits, old applications, applications)
+  claim is_best_first(order, applications)
+  claim serves_reserves(limits, old applications, applications)
+
   stages.run(:first_lots, order, edit applications, edit ledger)
   stages.run(:reserved(:single_lot), order, edit applications, edit ledger)
   spec lots = applications
+  prove all_only_gain(old applications, lots, limits.year, limits.year)
   prove protects_lots(limits, old applications, lots)
   stages.run(:reserved(:affordable), order, edit applications, edit ledger)
-  spec reserved = applications
-  prove protects_lots(limits, old applications, reserved)
-  prove protects_eligible(limits, old applications, reserved)
-  stages.run(:open, order, edit applications, edit ledger)
-  stages.run(:leftovers, order, edit applications, edit ledger)
-  proof turns_protect_better(limits, old applications, lots, reserved, applications)
+  prove all_only_gain(old applications, applications, limits.year, limits.year)
+  prove every project, application in applications {
+    is_settled(:reserved(application.category), ledger, project, application)
+  }
 }
 
 fn commit_future_years(
@@ -212,6 +255,7 @@ fn commit_future_years(
   spec percent = round.future_percent
   proved require has_sound_limits(round)
   proved require is_permutation(order, range_list(0, applications.size))
+  proved require builders.size == applications.size, are_builders(builders, applications)
   proved require is_best_first(order, applications)
   proved require every application in applications { is_in_order(application) }
   proved require all_only_gain(entered, applications, round.year, round.year)
@@ -253,6 +297,7 @@ fn commit_future_years(
     invariant same_totals(old applications, applications, round.year)
     invariant commits_only_to_started(round.year, entered, applications)
     invariant is_best_first(order, applications)
+    invariant are_builders(builders, applications)
     invariant follows_stages(round, ahead - 1, applications)
     invariant every at in 1..ahead { is_within(round.limits[at], entered) }
     invariant every at in 1..ahead { is_within(round.limits[at], applications) }
@@ -275,6 +320,7 @@ fn commit_future_years(
     spec so_far = applications
     commit_year(round.limits[ahead], round.future_percent, order, builders, edit applications)
 
+    proof still_builders(builders, so_far, applications)
     prove every at in 0..ahead { same_totals(so_far, applications, round.limits[at].year) }
 
     // A future year starts no project, so each commitment is still to one that had started.
@@ -310,6 +356,7 @@ fn commit_year(
   edit applications: List<Application>,
 ) fails Problem {
   proved require is_permutation(order, range_list(0, applications.size))
+  proved require builders.size == applications.size, are_builders(builders, applications)
   proved require is_best_first(order, applications), lots_have_one_phase(applications)
   proved require every application in applications { is_in_order(application) }
 

@@ -1,12 +1,29 @@
 // Finds who is behind each application, and what each builder may still have of one year.
 import unicode
-import ./rounds { Application, Category, Count, Limits, Phase }
+import ./builder_rules { are_builders, builder_homes, is_in_limit, same_builder }
+import ./rounds { Application, Category, Count, Limits, Phase, Year }
 
 // Returns each application's builder, as the position of the first application that names it. One
 // that names none is a builder of its own.
 pub fn identify(applications: [Application]) -> List<Size> {
+  claim result.size == applications.size and are_builders(result, applications)
+
   var firsts = Map<Text, Size>(), builders = List<Size>()
   for at, application in applications {
+    invariant builders.size == at
+    invariant every key, first in firsts {
+      first < at and applications[first].builder is some(name) and unicode.name_key(name) == key
+    }
+
+    invariant every done in 0..at {
+      builders[done] <= done
+        and if applications[done].builder is some(name) {
+          firsts.get(unicode.name_key(name)) == builders[done]
+        } else {
+          builders[done] == done
+        }
+    }
+
     if application.builder is some(name) {
       builders.push(firsts.get_or_insert(unicode.name_key(name), at))
     } else {
@@ -20,6 +37,8 @@ pub fn identify(applications: [Application]) -> List<Size> {
 // Whether a phase is within the limit, if its builder has `held` of the year's permits in the same
 // category. Phases can't be split, so a builder's first may be of any size.
 pub fn is_within_limit(limits: Limits, category: Category, held: Count, phase: Phase) -> Bool {
+  claim result == is_in_limit(limits, category, held, phase)
+
   match category {
     :general => {
       limit = limits.builder_limit else return true
@@ -34,16 +53,64 @@ data Holding { general: Count = 0, affordable: Count = 0, single_lot: Count = 0 
 
 // What each builder has of one year's permits.
 pub type Holdings {
-  builders: [Size],  // from `identify`
+  pub readonly builders: [Size],  // from `identify`
   by_builder: List<Holding>,
 }
 
+pub spec fn Holdings.homes(self, project: Int, category: Category) -> Int {
+  opaque
+
+  claim result >= 0
+
+  builder = @builders.get(project) else return 0
+  holding = @by_builder.get(builder) else return 0
+  match category {
+    :general => holding.general
+    :affordable => holding.affordable
+    :single_lot => holding.single_lot
+  }
+}
+
+// Whether these are the applications' builders, and what each has in `year`.
+pub spec fn Holdings.counts(self, applications: [Application], year: Year) -> Bool {
+  @builders.size == applications.size
+    and are_builders(@builders, applications)
+    and every project in 0..applications.size {
+      every category: Category {
+        @homes(project, category) == builder_homes(project, category, applications, year)
+      }
+    }
+}
+
+// Whether this is `before`, with just these homes added for the builder of `project`.
+pub spec fn Holdings.has_added(
+  self,
+  before: Holdings,
+  project: Int,
+  category: Category,
+  homes: Int,
+) -> Bool {
+  @builders == before.builders and every other in 0..@builders.size {
+    every kind: Category {
+      is_theirs = kind == category and @builders.get(project) == @builders[other]
+      @homes(other, kind) == before.homes(other, kind) + if is_theirs { homes } else { 0 }
+    }
+  }
+}
+
 pub fn Holdings.new(builders: [Size]) -> Holdings {
+  claim result.builders == builders
+  claim every project in 0..builders.size {
+    every category: Category { result.homes(project, category) == 0 }
+  }
+
   Holdings { builders, by_builder: List.filled(builders.size, Holding {}) }
 }
 
 // The permits of one category that belong to the builder of the application at `project`.
 pub fn Holdings.held(self, project: Size, category: Category) -> Count {
+  claim result == @homes(project, category)
+
   holding = @by_builder[@builders[project]]
   match category {
     :general => holding.general
@@ -53,6 +120,8 @@ pub fn Holdings.held(self, project: Size, category: Category) -> Count {
 }
 
 pub fn Holdings.add(edit self, project: Size, category: Category, homes: Count) {
+  claim @has_added(old self, project, category, homes)
+
   edit holding = @by_builder[@builders[project]]
   match category {
     :general => holding.general += homes

@@ -2,7 +2,7 @@
 import ./carryover
 import ./plans { BuilderPermits, plan }
 import ./report
-import ./rounds { Homes, Round, Year }
+import ./rounds { Homes, Round }
 import ./samples { built_by, project, sized, town }
 
 fn homes(count: Homes, granted: Year? = none) -> Phase { sized(count, count * 100, granted) }

@@ -1,4 +1,5 @@
 // Counts what one year has given out.
+import ./builder_rules { are_builders, builder_homes_among, is_in_limit }
 import ./builders { Holdings, is_within_limit }
 import ./rounds { Application, Category, Count, Limits, Percent, Phase, Problem }
 import ./rules { homes_for, homes_granted, is_within, sewer_granted, total_homes, total_sewer }
@@ -51,12 +52,21 @@ pub spec fn Ledger.has_added(
 pub fn Ledger.of(limits: Limits, builders: [Size], applications: [Application]) -> Ledger
     fails Problem {
   from builders
+  proved require builders.size == applications.size, are_builders(builders, applications)
   claim succeeds == is_within(limits, applications)
   claim if succeeds { result.limits == limits and result.counts(applications) }
+  claim if succeeds { result.holdings.counts(applications, limits.year) }
 
   var ledger = Ledger { limits, holdings: Holdings.new(builders) }
   for at, application in applications {
     invariant ledger.limits == limits and ledger.counts(applications[..at])
+    invariant ledger.holdings.builders == builders
+    invariant every project in 0..applications.size {
+      every category: Category {
+        ledger.holdings.homes(project, category)
+          == builder_homes_among(at, project, category, applications, limits.year)
+      }
+    }
 
     ledger.record_promises(at, application)
   }
@@ -69,6 +79,9 @@ fn Ledger.record_promises(edit self, project: Size, application: Application) fa
   spec sewer = sewer_granted(application, old @limits.year)
   claim fails == (homes > (old self).free_permits() or sewer > (old self).free_sewer())
   claim if succeeds { @has_added(old self, application.category, homes, sewer) }
+  claim if succeeds {
+    @holdings.has_added(old @holdings, project, application.category, homes)
+  }
 
   for phase in application.phases {
     if phase.granted != @limits.year { continue }
@@ -95,6 +108,8 @@ pub fn Ledger.has_room(self, phase: Phase) -> Bool {
 
 // Whether the builder of the application at `project` is within the limit with this phase.
 pub fn Ledger.builder_may_have(self, project: Size, category: Category, phase: Phase) -> Bool {
+  claim result == is_in_limit(@limits, category, @holdings.homes(project, category), phase)
+
   is_within_limit(@limits, category, @holdings.held(project, category), phase)
 }
 

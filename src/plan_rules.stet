@@ -1,7 +1,8 @@
 // The terms of the claims about a plan. Like those in rules.stet, they call none of the code that
 // they judge.
+import ./builder_rules { held_for, is_in_limit }
 import ./plans { Grant, Reason, Waiting, WaitingPhase, YearPlan }
-import ./rounds { Application, Limits, Phase, Year }
+import ./rounds { Application, Limits, Year }
 import ./rules { credit_due, is_waiting, may_follow, total_homes, total_sewer }
 
 pub spec fn adds_up(year: YearPlan, limits: Limits, decided: [Application]) -> Bool {
@@ -49,32 +50,46 @@ pub spec fn lists_grants(
     and listed == order.flat_map(at => grants_due(year, entered[at], decided[at]))
 }
 
-pub spec fn applies(reason: Reason, phases: [Phase], at: Int, this_year: YearPlan) -> Bool {
-  require 0 <= at < phases.size
+// `held` is how many of this year's permits count toward the project's builder's limit.
+pub spec fn applies(
+  reason: Reason,
+  decided: Application,
+  at: Int,
+  held: Int,
+  this_year: YearPlan,
+) -> Bool {
+  require 0 <= at < decided.phases.size
 
+  phases = decided.phases
   match reason {
     :dependency => not may_follow(phases, at, this_year.limits.year)
     :over_cap => phases[at].homes > this_year.limits.permits
     :over_sewer => phases[at].sewer > this_year.limits.sewer
-    :builder_limit => false
+    :builder_limit => not is_in_limit(this_year.limits, decided.category, held, phases[at])
     :permits => phases[at].homes > this_year.free_permits
     :sewer => phases[at].sewer > this_year.free_sewer
   }
 }
 
-pub spec fn has_reason(phases: [Phase], at: Int, this_year: YearPlan) -> Bool {
-  require 0 <= at < phases.size
+pub spec fn has_reason(decided: Application, at: Int, held: Int, this_year: YearPlan) -> Bool {
+  require 0 <= at < decided.phases.size
 
-  applies(:dependency, phases, at, this_year)
-    or applies(:permits, phases, at, this_year)
-    or applies(:sewer, phases, at, this_year)
+  applies(:dependency, decided, at, held, this_year)
+    or applies(:permits, decided, at, held, this_year)
+    or applies(:sewer, decided, at, held, this_year)
 }
 
-pub spec fn is_first_reason(reason: Reason, phases: [Phase], at: Int, this_year: YearPlan) -> Bool {
-  require 0 <= at < phases.size
+pub spec fn is_first_reason(
+  reason: Reason,
+  decided: Application,
+  at: Int,
+  held: Int,
+  this_year: YearPlan,
+) -> Bool {
+  require 0 <= at < decided.phases.size
 
-  applies(reason, phases, at, this_year) and every other: Reason {
-    if Int(other) < Int(reason) { not applies(other, phases, at, this_year) }
+  applies(reason, decided, at, held, this_year) and every other: Reason {
+    if Int(other) < Int(reason) { not applies(other, decided, at, held, this_year) }
   }
 }
 
@@ -82,9 +97,11 @@ pub spec fn is_first_reason(reason: Reason, phases: [Phase], at: Int, this_year:
 pub spec fn lists_phases(
   listed: [WaitingPhase],
   count: Int,
-  phases: [Phase],
+  decided: Application,
+  held: Int,
   this_year: YearPlan,
 ) -> Bool {
+  phases = decided.phases
   positions = range_list(0, count).filter(at => phases.get(at)?.granted is none)
   listed.size == positions.size and every row, it in listed {
     at = positions[row]
@@ -92,20 +109,21 @@ pub spec fn lists_phases(
       and it.phase == at + 1
       and it.homes == phases[at].homes
       and it.sewer == phases[at].sewer
-      and is_first_reason(it.reason, phases, at, this_year)
+      and is_first_reason(it.reason, decided, at, held, this_year)
   }
 }
 
 pub spec fn describes(
   waiting: Waiting,
   decided: Application,
+  held: Int,
   this_year: YearPlan,
   waiting_credit: Int,
 ) -> Bool {
   waiting.project == decided.name
     and waiting.points == decided.score + decided.credit
     and waiting.next_credit == credit_due(decided, this_year.limits.year, waiting_credit)
-    and lists_phases(waiting.phases, decided.phases.size, decided.phases, this_year)
+    and lists_phases(waiting.phases, decided.phases.size, decided, held, this_year)
 }
 
 // Whether `listed` is just the projects that have a phase waiting, in this order.
@@ -119,6 +137,12 @@ pub spec fn lists_waiting(
   projects = order.filter(at => at < decided.size and is_waiting(decided[at]))
   listed.size == projects.size and every row, waiting in listed {
     projects[row] < decided.size
-      and describes(waiting, decided[projects[row]], this_year, waiting_credit)
+      and describes(
+        waiting,
+        decided[projects[row]],
+        held_for(projects[row], decided, this_year.limits.year),
+        this_year,
+        waiting_credit,
+      )
   }
 }

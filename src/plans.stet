@@ -1,6 +1,7 @@
 // Lays out a round's result: its awards, the schedule, the capacity still free and who is waiting.
 import json { Json }
 import ./awards
+import ./builder_rules { are_builders, held_for }
 import ./builders { Holdings, identify, is_within_limit }
 import ./carryover
 import ./ledgers { Ledger }
@@ -110,11 +111,7 @@ pub fn plan(round: Round) -> Plan fails Problem {
   schedule =
     round.limits.map(limits => plan_year(limits, round.applications, decided, order, builders))
   holdings = Ledger.of(round.limits[0], builders, decided).holdings
-  waiting = order.filter_map(at => {
-    held = holdings.held(at, decided[at].category)
-    waiting_for(decided[at], held, schedule[0], round.waiting_credit)
-  })
-
+  waiting = waiting_list(decided, order, holdings, schedule[0], round.waiting_credit)
   Plan { year: round.year, schedule, waiting }
 }
 
@@ -127,6 +124,7 @@ fn plan_year(
 ) -> YearPlan fails Problem {
   proved require is_permutation(order, range_list(0, decided.size))
   proved require entered.size == decided.size
+  proved require builders.size == decided.size, are_builders(builders, decided)
   claim succeeds == is_within(limits, decided)
   claim if succeeds { adds_up(result, limits, decided) }
   claim if succeeds {
@@ -196,6 +194,35 @@ fn grants_for(year: Year, entered: Application, decided: Application) -> List<Gr
   grants
 }
 
+fn waiting_list(
+  decided: [Application],
+  order: [Size],
+  holdings: Holdings,
+  this_year: YearPlan,
+  waiting_credit: Count,
+) -> List<Waiting> {
+  proved require every at in order { at < decided.size }
+  proved require holdings.counts(decided, this_year.limits.year)
+  proved require every application in decided {
+    every at, phase in application.phases {
+      if phase.granted is none { has_reason(application, at, 0, this_year) }
+    }
+  }
+
+  claim lists_waiting(result, order, decided, this_year, waiting_credit)
+
+  var waiting = List<Waiting>()
+  for done, at in order {
+    invariant lists_waiting(waiting, order[..done], decided, this_year, waiting_credit)
+
+    held = holdings.held(at, decided[at].category)
+    prove held == held_for(at, decided, this_year.limits.year)
+    if waiting_for(decided[at], held, this_year, waiting_credit) is some(row) { waiting.push(row) }
+  }
+
+  waiting
+}
+
 // `held` is what the project's builder has of this year's permits, in the project's category.
 fn waiting_for(
   decided: Application,
@@ -204,11 +231,11 @@ fn waiting_for(
   waiting_credit: Count,
 ) -> Waiting? {
   proved require every at, phase in decided.phases {
-    if phase.granted is none { has_reason(decided.phases, at, this_year) }
+    if phase.granted is none { has_reason(decided, at, held, this_year) }
   }
 
   claim (result is not none) == is_waiting(decided)
-  claim if result is some(waiting) { describes(waiting, decided, this_year, waiting_credit) }
+  claim if result is some(waiting) { describes(waiting, decided, held, this_year, waiting_credit) }
 
   var phases = List<WaitingPhase>()
   for at, phase in decided.phases {
@@ -230,8 +257,8 @@ fn reason_for(decided: Application, at: Size, held: Count, this_year: YearPlan) 
   require at < decided.phases.size
 
   // This rules out the panic below.
-  proved require has_reason(decided.phases, at, this_year)
-  claim is_first_reason(result, decided.phases, at, this_year)
+  proved require has_reason(decided, at, held, this_year)
+  claim is_first_reason(result, decided, at, held, this_year)
 
   phase = decided.phases[at]
   if not rounds.is_ready(decided.phases, at, this_year.limits.year) { return :dependency }

@@ -1,16 +1,22 @@
 // Shows that taking turns by rank keeps a worse project from taking a better one's room. The idea
 // is that all that had been given out by the end of a project's turn is still there without its
 // rivals.
-import ./rounds { Application, Category, Limits, Year }
+import ./builder_lemmas { builder_gains, only_one_gains, same_homes }
+import ./builder_rules { held_for, is_in_limit }
+import ./rounds { Application, Limits, Phase, Year }
 import ./rules {
   all_only_gain, homes_for, homes_granted, homes_in, is_in_order, is_within, may_follow, missed_out,
   only_gains, sewer_granted, sewer_in, total_homes, total_sewer, unused_reserve,
 }
-import ./stage_rules { at_turn, is_stage, lacks_room, lost_fairly, protects_better, without_rivals }
+import ./stage_rules {
+  at_turn, is_stage, lacks_room, lost_fairly, precedes_leftovers, protects_better, reserve_of,
+  without_rivals,
+}
 import ./stages { Stage }
 
 spec fn has_no_more(less: Application, more: Application, year: Year) -> Bool {
   less.category == more.category
+    and less.builder == more.builder
     and homes_granted(less, year) <= homes_granted(more, year)
     and sewer_granted(less, year) <= sewer_granted(more, year)
 }
@@ -48,6 +54,10 @@ proof fn totals_grow(less: [Application], more: [Application], year: Year, proje
   claim homes_for(less[project].category, more, year)
       - homes_for(less[project].category, less, year)
     >= homes_granted(more[project], year) - homes_granted(less[project], year)
+  claim held_for(project, more, year) - held_for(project, less, year)
+    >= homes_granted(more[project], year) - homes_granted(less[project], year)
+
+  builder_gains(project, project, less[project].category, less, more, year)
 }
 
 // A ready phase that's left waiting doesn't fit when its project's turn ends.
@@ -63,28 +73,41 @@ proof fn turn_settles(
   require 0 <= project < before.size,
     after.size == before.size,
     0 <= at < after[project].phases.size
-  require stage is :open or stage == :reserved(before[project].category)
+  require stage is :open or reserve_of(stage) == before[project].category
   require after[project].phases[at].granted is none,
     may_follow(after[project].phases, at, limits.year)
   claim lacks_room(limits, after_turn(project, before, after), after[project].phases[at])
-    or (stage is :reserved(_)
+    or not is_in_limit(
+      limits,
+      before[project].category,
+      held_for(project, after_turn(project, before, after), limits.year),
+      after[project].phases[at],
+    )
+    or (stage is not :open
       and after[project].phases[at].homes
         > 2 * unused_reserve(before[project].category, limits, after_turn(project, before, after)))
 
   gains_add_up(before[project], after[project], limits.year, at)
+  only_one_gains(
+    project,
+    at_turn(project, before, after),
+    after_turn(project, before, after),
+    limits.year,
+  )
 }
 
 // A reserve's stage gives nothing to another category, or if the reserve was already empty.
 proof fn needs_a_reserve(
-  served: Category,
+  stage: Stage,
   limits: Limits,
   before: [Application],
   reserved: [Application],
   project: Int,
 ) {
-  require is_stage(:reserved(served), limits, before, reserved)
+  require is_stage(stage, limits, before, reserved), stage is :first_lots | :reserved(_)
   require 0 <= project < before.size, reserved.size == before.size
-  require before[project].category != served or unused_reserve(served, limits, before) == 0
+  require reserve_of(stage) != before[project].category
+    or unused_reserve(before[project].category, limits, before) == 0
   claim reserved[project] == before[project]
 
   totals_grow(before, at_turn(project, before, reserved), limits.year, project)
@@ -95,70 +118,72 @@ proof fn needs_a_reserve(
   }
 }
 
-// Whether a round passes from `start` to `end` in the stage for this category's reserve, and has
-// given the category nothing before that.
-spec fn is_own_stage(
-  category: Category,
+// Whether a round passes from `start` to `end` in a stage that serves this project, and `view` has
+// the project's own result and all that had been given out by the end of its turn.
+pub spec fn shows_turn(
+  stage: Stage,
   limits: Limits,
-  before: [Application],
   start: [Application],
   end: [Application],
   after: [Application],
+  view: [Application],
+  project: Int,
 ) -> Bool {
-  all_only_gain(before, start, limits.year, limits.year)
-    and is_stage(:reserved(category), limits, start, end)
+  0 <= project < start.size
+    and (stage is :open or reserve_of(stage) == start[project].category)
+    and is_stage(stage, limits, start, end)
     and all_only_gain(start, end, limits.year, limits.year)
     and all_only_gain(end, after, limits.year, limits.year)
-    and every other in 0..before.size {
-      before[other].category != category or start[other] == before[other]
+    and view.size == start.size
+    and view[project] == after[project]
+    and every other in 0..start.size {
+      has_no_more(after_turn(project, start, end)[other], view[other], limits.year)
     }
 }
 
-// If a project's reserve isn't used up without its rivals, the open stage gave it nothing. So a
-// phase that's ready in the end was ready for the reserve's stage.
-proof fn was_ready(
+// If a project hasn't used up its reserve or its builder's limit, the later stages gave it nothing.
+// So a phase that's ready in the end was ready for this stage.
+pub proof fn was_ready(
+  stage: Stage,
   limits: Limits,
-  before: [Application],
   start: [Application],
   end: [Application],
   after: [Application],
+  view: [Application],
   project: Int,
   at: Int,
+  missed: Phase,
 ) {
   decreases at
-  require 0 <= project < before.size, 0 <= at < before[project].phases.size
-  require is_own_stage(before[project].category, limits, before, start, end, after)
-  require is_within(limits, after)
+  require shows_turn(stage, limits, start, end, after, view, project)
+  require 0 <= at < start[project].phases.size, is_within(limits, after)
   require is_in_order(after[project]), may_follow(after[project].phases, at, limits.year)
-  require unused_reserve(before[project].category, limits, without_rivals(project, before, after))
-    > 0
+  require stage is :open or unused_reserve(start[project].category, limits, view) > 0
+  require is_in_limit(limits, start[project].category, held_for(project, view, limits.year), missed)
   claim may_follow(end[project].phases, at, limits.year)
 
   year = limits.year
   if not may_follow(end[project].phases, at, year) {
-    needed = (before[project].phases[at].after else at) - 1
-    was_ready(limits, before, start, end, after, project, needed)
-    turn_settles(:reserved(before[project].category), limits, start, end, project, needed)
+    needed = (start[project].phases[at].after else at) - 1
+    was_ready(stage, limits, start, end, after, view, project, needed, missed)
+    turn_settles(stage, limits, start, end, project, needed)
     nobody_loses(start, end, year)
     nobody_loses(end, after, year)
     gains_add_up(end[project], after[project], year, needed)
     gains_add_up(end[project], after[project], year, needed + 1)
 
-    // The open stage granted the phase that's needed, so the year had room for it. It was therefore
-    // larger than its reserve, and has used that up.
+    // A later stage granted the phase that's needed, so the year had room for it. It was therefore
+    // too large for its reserve or its builder's limit, and has used that up.
     prove homes_granted(after[project], year)
-      >= homes_granted(end[project], year) + before[project].phases[needed].homes
+      >= homes_granted(end[project], year) + start[project].phases[needed].homes
     totals_grow(after_turn(project, start, end), after, year, project)
-    totals_grow(
-      after_turn(project, start, end),
-      without_rivals(project, before, after),
-      year,
-      project,
-    )
+    totals_grow(after_turn(project, start, end), view, year, project)
   }
 }
 
-proof fn loses_fairly_with_reserve(
+// A project loses fairly if it had a turn in the first stage that gave its category anything.
+proof fn loses_fairly_in(
+  stage: Stage,
   limits: Limits,
   before: [Application],
   start: [Application],
@@ -167,10 +192,16 @@ proof fn loses_fairly_with_reserve(
   project: Int,
   at: Int,
 ) {
-  require 0 <= project < before.size
-  require is_own_stage(before[project].category, limits, before, start, end, after)
-  require is_within(limits, after), is_in_order(after[project])
-  require unused_reserve(before[project].category, limits, before) > 0
+  require 0 <= project < before.size, all_only_gain(before, start, limits.year, limits.year)
+  require every other in 0..before.size {
+    before[other].category != before[project].category or start[other] == before[other]
+  }
+
+  require is_stage(stage, limits, start, end), all_only_gain(end, after, limits.year, limits.year)
+  require is_within(limits, after), after.size == before.size, is_in_order(after[project])
+  require stage is :open
+    or (reserve_of(stage) == before[project].category
+      and unused_reserve(before[project].category, limits, before) > 0)
   claim lost_fairly(limits, before, after, project, at)
 
   year = limits.year
@@ -178,79 +209,130 @@ proof fn loses_fairly_with_reserve(
   undone = without_rivals(project, before, after)
   nobody_loses(start, end, year)
   nobody_loses(end, after, year)
-  if missed_out(before[project], after[project], at, year)
-      and unused_reserve(category, limits, undone) > 0 {
-    was_ready(limits, before, start, end, after, project, at)
-    turn_settles(:reserved(category), limits, start, end, project, at)
-    totals_grow(after_turn(project, start, end), undone, year, project)
+  prove shows_turn(stage, limits, start, end, after, undone, project)
+  if missed_out(before[project], after[project], at, year) {
+    phase = before[project].phases[at]
+    if (stage is :open or unused_reserve(category, limits, undone) > 0)
+        and is_in_limit(limits, category, held_for(project, undone, year), phase) {
+      was_ready(stage, limits, start, end, after, undone, project, at, phase)
+      turn_settles(stage, limits, start, end, project, at)
+      totals_grow(after_turn(project, start, end), undone, year, project)
+    }
   }
+}
+
+// Whether these are the applications before this year's stages, and after each.
+pub spec fn are_stages(
+  limits: Limits,
+  before: [Application],
+  firsts: [Application],
+  lots: [Application],
+  reserved: [Application],
+  opened: [Application],
+  after: [Application],
+) -> Bool {
+  is_stage(:first_lots, limits, before, firsts)
+    and is_stage(:reserved(:single_lot), limits, firsts, lots)
+    and is_stage(:reserved(:affordable), limits, lots, reserved)
+    and is_stage(:open, limits, reserved, opened)
+    and is_stage(:leftovers, limits, opened, after)
+    and is_within(limits, after)
+    and every application in after { is_in_order(application) }
+}
+
+// What a round has at any stage, it keeps.
+pub proof fn stages_only_gain(
+  limits: Limits,
+  before: [Application],
+  firsts: [Application],
+  lots: [Application],
+  reserved: [Application],
+  opened: [Application],
+  after: [Application],
+) {
+  spec year = limits.year
+
+  require are_stages(limits, before, firsts, lots, reserved, opened, after)
+
+  claim all_only_gain(before, firsts, year, year) and all_only_gain(firsts, lots, year, year)
+  claim all_only_gain(lots, reserved, year, year) and all_only_gain(reserved, opened, year, year)
+  claim all_only_gain(opened, after, year, year)
+  claim all_only_gain(before, lots, year, year) and all_only_gain(before, reserved, year, year)
+  claim all_only_gain(reserved, after, year, year) and all_only_gain(firsts, after, year, year)
+  claim all_only_gain(before, after, year, year)
 }
 
 proof fn loses_fairly(
   limits: Limits,
   before: [Application],
+  firsts: [Application],
   lots: [Application],
   reserved: [Application],
+  opened: [Application],
   after: [Application],
   project: Int,
   at: Int,
 ) {
-  require is_stage(:reserved(:single_lot), limits, before, lots)
-  require is_stage(:reserved(:affordable), limits, lots, reserved)
-  require is_stage(:open, limits, reserved, after)
+  require are_stages(limits, before, firsts, lots, reserved, opened, after)
   require after.size == before.size, 0 <= project < before.size
-  require is_within(limits, after), is_in_order(after[project])
   claim lost_fairly(limits, before, after, project, at)
 
   year = limits.year
   category = before[project].category
-  nobody_loses(before, lots, year)
-  nobody_loses(lots, reserved, year)
-  nobody_loses(reserved, after, year)
+  stages_only_gain(limits, before, firsts, lots, reserved, opened, after)
   if unused_reserve(category, limits, before) == 0 {
+    nobody_loses(before, firsts, year)
+    nobody_loses(before, lots, year)
+    totals_grow(before, firsts, year, project)
     totals_grow(before, lots, year, project)
     prove every other in 0..before.size {
       if before[other].category == category { reserved[other] == before[other] }
     } by {
-      needs_a_reserve(:single_lot, limits, before, lots, other)
-      needs_a_reserve(:affordable, limits, lots, reserved, other)
+      needs_a_reserve(:first_lots, limits, before, firsts, other)
+      needs_a_reserve(:reserved(:single_lot), limits, firsts, lots, other)
+      needs_a_reserve(:reserved(:affordable), limits, lots, reserved, other)
     }
 
-    if missed_out(before[project], after[project], at, year) {
-      turn_settles(:open, limits, reserved, after, project, at)
-      undone = without_rivals(project, before, after)
-      totals_grow(after_turn(project, reserved, after), undone, year, project)
-    }
+    loses_fairly_in(:open, limits, before, reserved, opened, after, project, at)
   } else if category is :single_lot {
-    loses_fairly_with_reserve(limits, before, before, lots, after, project, at)
+    loses_fairly_in(:first_lots, limits, before, before, firsts, after, project, at)
   } else {
     prove every other in 0..before.size {
       if before[other].category == category { lots[other] == before[other] }
     } by {
-      needs_a_reserve(:single_lot, limits, before, lots, other)
+      needs_a_reserve(:first_lots, limits, before, firsts, other)
+      needs_a_reserve(:reserved(:single_lot), limits, firsts, lots, other)
     }
 
-    loses_fairly_with_reserve(limits, before, lots, reserved, after, project, at)
+    loses_fairly_in(:reserved(:affordable), limits, before, lots, reserved, after, project, at)
   }
 }
 
 pub proof fn turns_protect_better(
   limits: Limits,
   before: [Application],
-  lots: [Application],
-  reserved: [Application],
+  opened: [Application],
   after: [Application],
 ) {
-  require is_stage(:reserved(:single_lot), limits, before, lots)
-  require is_stage(:reserved(:affordable), limits, lots, reserved)
-  require is_stage(:open, limits, reserved, after)
+  require precedes_leftovers(limits, before, opened), is_stage(:leftovers, limits, opened, after)
   require is_within(limits, after), every application in after { is_in_order(application) }
   claim protects_better(limits, before, after)
 
-  prove every project in 0..before.size {
-    every at in 0..before[project].phases.size { lost_fairly(limits, before, after, project, at) }
+  prove every reserved: List<Application> {
+    every firsts: List<Application> {
+      every lots: List<Application> {
+        if are_stages(limits, before, firsts, lots, reserved, opened, after) {
+          protects_better(limits, before, after)
+        }
+      }
+    }
   } by {
-    loses_fairly(limits, before, lots, reserved, after, project, at)
+    stages_only_gain(limits, before, firsts, lots, reserved, opened, after)
+    prove every project in 0..before.size {
+      every at in 0..before[project].phases.size { lost_fairly(limits, before, after, project, at) }
+    } by {
+      loses_fairly(limits, before, firsts, lots, reserved, opened, after, project, at)
+    }
   }
 }
 
@@ -275,6 +357,11 @@ pub proof fn still_protects_better(
     every at in 0..before[project].phases.size { lost_fairly(limits, before, after, project, at) }
   } by {
     prove rules.same_totals(
+      without_rivals(project, before, middle),
+      without_rivals(project, before, after),
+      year,
+    )
+    same_homes(
       without_rivals(project, before, middle),
       without_rivals(project, before, after),
       year,

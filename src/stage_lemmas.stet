@@ -1,4 +1,6 @@
 // Steps that lead from one turn to a whole stage, and from one stage to a whole round.
+import ./builder_lemmas { same_homes }
+import ./builder_rules { held_for }
 import ./rounds { Application, Limits, Percent, Year }
 import ./rules { all_only_gain, eligible_only_gain, keeps_held_sewer, same_totals }
 import ./stage_rules {
@@ -46,6 +48,8 @@ pub proof fn still_fills_share(
   require later > limits.year, all_only_gain(middle, after, later, later)
   require starts_nobody(middle, after), same_totals(middle, after, limits.year)
   claim fills_share(limits, percent, before, after)
+
+  same_homes(middle, after, limits.year)
 }
 
 // Two changes that each leave the held sewer also leave it together.
@@ -77,6 +81,7 @@ pub spec fn has_had_turns(
           stage,
           limits,
           usage(at_turn(project, before, now), limits.year),
+          held_for(project, at_turn(project, before, now), limits.year),
           before[project],
           now[project],
         )
@@ -104,6 +109,7 @@ pub proof fn one_more_turn(
     stage,
     limits,
     usage(middle, limits.year),
+    held_for(order[done], middle, limits.year),
     middle[order[done]],
     after[order[done]],
   )

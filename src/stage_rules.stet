@@ -1,5 +1,6 @@
 // The terms of the claims about who gets a year's room. Like those in rules.stet, they call none of
 // the code that they judge.
+import ./builder_rules { held_for, is_in_limit }
 import ./rounds { Application, Category, Limits, Percent, Phase, Round, Year }
 import ./rules {
   all_only_gain, has_a_grant, homes_for, homes_in, may_follow, missed_out, sewer_in, total_homes,
@@ -36,11 +37,22 @@ pub spec fn Usage.reserve_left(self, limits: Limits, category: Category) -> Int 
   }
 }
 
-// Whether a stage's terms leave room for this phase, once `used` has been given out.
+// The category whose reserve a stage gives out, if any.
+pub spec fn reserve_of(stage: Stage) -> Category? {
+  match stage {
+    :first_lots => :single_lot
+    :reserved(served) => served
+    :open | :leftovers | :future(_) => none
+  }
+}
+
+// Whether a stage's terms leave room for this phase, once `used` has been given out, and `held` of
+// that counts toward its builder's limit.
 pub spec fn allows(
   stage: Stage,
   limits: Limits,
   used: Usage,
+  held: Int,
   category: Category,
   phase: Phase,
 ) -> Bool {
@@ -49,11 +61,14 @@ pub spec fn allows(
   still_held = total.reserve_left(limits, :affordable) + total.reserve_left(limits, :single_lot)
   held_for_others = still_held - total.reserve_left(limits, category)
   spares_others = total.homes + held_for_others <= limits.permits
+  is_in_share = is_in_limit(limits, category, held, phase)
   total.homes <= limits.permits and total.sewer <= limits.sewer and match stage {
-    :first_lots => category is :single_lot and own > 0
+    :first_lots => category is :single_lot and own > 0 and is_in_share
     :reserved(served) => category == served and phase.homes <= 2 * own
-    :open | :leftovers => true
-    :future(percent) => spares_others
+    :open => is_in_share
+    :leftovers => true
+    :future(percent) => is_in_share
+      and spares_others
       and (phase.sewer == 0
         or (limits.sewer - total.sewer) * limits.permits >= held_for_others * limits.sewer)
       and total.homes * 100 <= limits.permits * percent
@@ -80,8 +95,8 @@ pub spec fn commits_only_to_started(
   }
 }
 
-// Whether a future year has no room for any phase of a started project that's ready by then, and
-// is left waiting or put off to a later year.
+// Whether a future year has no room for any phase of a started project that's ready by then, is
+// within its limit, and is left waiting or put off to a later year.
 pub spec fn fills_share(
   limits: Limits,
   percent: Percent,
@@ -94,7 +109,14 @@ pub spec fn fills_share(
           and before[project].phases.get(at)?.granted is none
           and (phase.granted else 10_000) > limits.year
           and may_follow(application.phases, at, limits.year) {
-        not allows(:future(percent), limits, usage(after, limits.year), application.category, phase)
+        not allows(
+          :future(percent),
+          limits,
+          usage(after, limits.year),
+          held_for(project, after, limits.year),
+          application.category,
+          phase,
+        )
       }
     }
   }
@@ -130,12 +152,13 @@ pub spec fn at_turn(
     .map(other => if outranks(before, other, project) { after[other] } else { before[other] })
 }
 
-// Whether the phase at `at` is due its permits in a turn that begins with `used` given out: it's
-// ready, and fits beside what the project's earlier phases got.
+// Whether the phase at `at` is due its permits in a turn that begins with `used` and `held` given
+// out: it's ready, and fits beside what the project's earlier phases got.
 pub spec fn is_due(
   stage: Stage,
   limits: Limits,
   used: Usage,
+  held: Int,
   before: Application,
   after: Application,
   at: Int,
@@ -151,6 +174,7 @@ pub spec fn is_due(
       stage,
       limits,
       used.plus(before.category, homes, sewer),
+      held + homes,
       before.category,
       before.phases[at],
     )
@@ -161,12 +185,13 @@ pub spec fn is_turn(
   stage: Stage,
   limits: Limits,
   used: Usage,
+  held: Int,
   before: Application,
   after: Application,
 ) -> Bool {
   after.phases.size == before.phases.size and every at in 0..before.phases.size {
     if before.phases[at].granted is none {
-      (after.phases[at].granted is not none) == is_due(stage, limits, used, before, after, at)
+      (after.phases[at].granted is not none) == is_due(stage, limits, used, held, before, after, at)
     }
   }
 }
@@ -181,7 +206,8 @@ pub spec fn is_stage(
   opaque
   all_only_gain(before, after, limits.year, limits.year) and every project in 0..before.size {
     used = usage(at_turn(project, before, after), limits.year)
-    is_turn(stage, limits, used, before[project], after[project])
+    held = held_for(project, at_turn(project, before, after), limits.year)
+    is_turn(stage, limits, used, held, before[project], after[project])
   }
 }
 
@@ -199,10 +225,31 @@ pub spec fn follows_stages(round: Round, ahead: Int, after: [Application]) -> Bo
 }
 
 pub spec fn is_this_year(limits: Limits, before: [Application], after: [Application]) -> Bool {
-  any lots: List<Application> {
-    is_stage(:reserved(:single_lot), limits, before, lots) and any reserved: List<Application> {
-      is_stage(:reserved(:affordable), limits, lots, reserved)
-        and is_stage(:open, limits, reserved, after)
+  any opened: List<Application> {
+    precedes_leftovers(limits, before, opened) and is_stage(:leftovers, limits, opened, after)
+  }
+}
+
+// Whether `opened` is what comes of this year's first four stages.
+pub spec fn precedes_leftovers(
+  limits: Limits,
+  before: [Application],
+  opened: [Application],
+) -> Bool {
+  any reserved: List<Application> {
+    serves_reserves(limits, before, reserved) and is_stage(:open, limits, reserved, opened)
+  }
+}
+
+pub spec fn serves_reserves(
+  limits: Limits,
+  before: [Application],
+  reserved: [Application],
+) -> Bool {
+  any firsts: List<Application> {
+    is_stage(:first_lots, limits, before, firsts) and any lots: List<Application> {
+      is_stage(:reserved(:single_lot), limits, firsts, lots)
+        and is_stage(:reserved(:affordable), limits, lots, reserved)
     }
   }
 }
@@ -247,7 +294,8 @@ pub spec fn lacks_room(limits: Limits, applications: [Application], phase: Phase
 }
 
 // Whether a phase that missed out is too large for the year even without its rivals. This leaves
-// out one that its reserve can't half cover, since a smaller rival may draw on that first.
+// out one that its reserve can't half cover, since a smaller rival may draw on that first, and
+// one that's beyond its builder's limit even without them.
 pub spec fn lost_fairly(
   limits: Limits,
   before: [Application],
@@ -265,7 +313,8 @@ pub spec fn lost_fairly(
   undone = without_rivals(project, before, after)
   exceeds_reserve = unused_reserve(category, limits, before) > 0
     and phase.homes > 2 * unused_reserve(category, limits, undone)
-  exceeds_reserve or lacks_room(limits, undone, phase)
+  exceeds_limit = not is_in_limit(limits, category, held_for(project, undone, limits.year), phase)
+  exceeds_reserve or exceeds_limit or lacks_room(limits, undone, phase)
 }
 
 pub spec fn protects_better(limits: Limits, before: [Application], after: [Application]) -> Bool {

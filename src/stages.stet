@@ -1,4 +1,5 @@
 // Offers one year's capacity to the applications, under one set of terms.
+import ./builder_lemmas { only_one_gains, still_builders }
 import ./ledgers { Ledger }
 import ./rounds { Application, Category, Percent, Phase, Year, is_ready }
 import ./rules {
@@ -9,7 +10,7 @@ import ./rules {
 }
 import ./stage_lemmas { has_had_turns, one_more_turn, still_keeps_held_sewer }
 import ./stage_rules {
-  allows, fills_share, is_best_first, is_due, is_stage, is_turn, starts_nobody, usage,
+  allows, fills_share, is_best_first, is_due, is_stage, is_turn, reserve_of, starts_nobody, usage,
 }
 
 pub type Stage =
@@ -20,7 +21,8 @@ pub type Stage =
   | future(Percent)     // Projects that have started share part of a later year, within its limit.
 
 fn fits(stage: Stage, ledger: Ledger, project: Size, category: Category, phase: Phase) -> Bool {
-  claim result == allows(stage, ledger.limits, ledger.used(), category, phase)
+  spec held = ledger.holdings.homes(project, category)
+  claim result == allows(stage, ledger.limits, ledger.used(), held, category, phase)
 
   ledger.has_room(phase) and match stage {
     :first_lots => category is :single_lot
@@ -38,17 +40,23 @@ fn fits(stage: Stage, ledger: Ledger, project: Size, category: Category, phase: 
 }
 
 // Whether the stage has nothing more to give to this application.
-spec fn is_settled(stage: Stage, ledger: Ledger, application: Application) -> Bool {
+pub spec fn is_settled(
+  stage: Stage,
+  ledger: Ledger,
+  project: Int,
+  application: Application,
+) -> Bool {
+  held = ledger.holdings.homes(project, application.category)
   (stage is :future(_) and not has_a_grant(application)) or every at, phase in application.phases {
     if phase.granted is none and rules.may_follow(application.phases, at, ledger.limits.year) {
-      not allows(stage, ledger.limits, ledger.used(), application.category, phase)
+      not allows(stage, ledger.limits, ledger.used(), held, application.category, phase)
     }
   }
 }
 
 spec fn are_eligible_settled(stage: Stage, ledger: Ledger, applications: [Application]) -> Bool {
-  every application in applications {
-    application.category is :general or is_settled(stage, ledger, application)
+  every project, application in applications {
+    application.category is :general or is_settled(stage, ledger, project, application)
   }
 }
 
@@ -58,8 +66,12 @@ proof fn settled_fills_share(
   before: [Application],
   after: [Application],
 ) {
-  require ledger.counts(after), all_only_gain(before, after, ledger.limits.year, ledger.limits.year)
-  require every application in after { is_settled(:future(percent), ledger, application) }
+  require ledger.counts(after), ledger.holdings.counts(after, ledger.limits.year)
+  require all_only_gain(before, after, ledger.limits.year, ledger.limits.year)
+  require every project, application in after {
+    is_settled(:future(percent), ledger, project, application)
+  }
+
   claim fills_share(ledger.limits, percent, before, after)
 
   // `is_settled` speaks of the ledger's totals, and `fills_share` of the applications'.
@@ -79,19 +91,25 @@ pub fn run(stage: Stage, order: [Size], edit applications: List<Application>, ed
 
   // A reserve opens, to top-ups or to everyone, only after every eligible phase has been tried
   // against it.
-  proved require if stage is :reserved(:affordable) | :open {
-    every application in applications { is_settled(:reserved(:single_lot), ledger, application) }
+  proved require if stage is :reserved(:affordable) | :open | :leftovers {
+    every project, application in applications {
+      is_settled(:reserved(:single_lot), ledger, project, application)
+    }
   }
 
-  proved require if stage is :open {
-    every application in applications { is_settled(:reserved(:affordable), ledger, application) }
+  proved require if stage is :open | :leftovers {
+    every project, application in applications {
+      is_settled(:reserved(:affordable), ledger, project, application)
+    }
   }
 
   proved require if stage is :future(_) { lots_have_one_phase(applications) }
-  proved require ledger.counts(applications)
+  proved require ledger.counts(applications),
+    ledger.holdings.counts(applications, ledger.limits.year)
   proved require every application in applications { is_in_order(application) }
 
   claim ledger.limits == old ledger.limits and ledger.counts(applications)
+  claim ledger.holdings.counts(applications, ledger.limits.year)
   claim all_only_gain(old applications, applications, year, year)
   claim is_best_first(order, applications)
   claim is_stage(stage, ledger.limits, old applications, applications)
@@ -110,7 +128,7 @@ pub fn run(stage: Stage, order: [Size], edit applications: List<Application>, ed
 
   claim are_eligible_settled(stage, ledger, applications)
   claim if is_final {
-    every application in applications { is_settled(stage, ledger, application) }
+    every project, application in applications { is_settled(stage, ledger, project, application) }
   }
 
   claim if is_final and stage is :future(percent) {
@@ -120,7 +138,7 @@ pub fn run(stage: Stage, order: [Size], edit applications: List<Application>, ed
   claim if stage is :future(_) { starts_nobody(old applications, applications) }
 
   // The rest shows that an eligible phase which missed its reserve didn't lose to a general one.
-  claim if stage is :reserved(_) {
+  claim if stage is :first_lots | :reserved(_) {
     homes_for(:general, applications, year) == homes_for(:general, old applications, year)
       and sewer_for(:general, applications, year) == sewer_for(:general, old applications, year)
   }
@@ -130,30 +148,38 @@ pub fn run(stage: Stage, order: [Size], edit applications: List<Application>, ed
   claim eligible_only_gain(old applications, applications, year)
 
   // And that a single lot didn't lose to another category.
-  claim if stage is :reserved(:single_lot) {
+  claim if reserve_of(stage) is some(:single_lot) {
     total_homes(applications, year) - homes_for(:single_lot, applications, year)
         == total_homes(old applications, year) - homes_for(:single_lot, old applications, year)
       and total_sewer(applications, year) - sewer_for(:single_lot, applications, year)
         == total_sewer(old applications, year) - sewer_for(:single_lot, old applications, year)
   }
 
-  claim if stage is :reserved(served) {
+  claim if reserve_of(stage) is some(served) {
     every at, application in applications {
       application.category == served or application == (old applications)[at]
     }
   }
 
-  // An eligible project that had to wait for the open stage was larger than its reserve.
-  claim if stage is :open {
+  // An eligible project that had to wait for an open stage was larger than its reserve.
+  claim if stage is :open | :leftovers {
     every at, application in applications {
       application == (old applications)[at] or ledger.reserve_left(application.category) == 0
     }
   }
 
+  // The reserves have nothing more to give once they're open.
+  claim if stage is :open | :leftovers {
+    every project, application in applications {
+      is_settled(:reserved(application.category), ledger, project, application)
+    }
+  }
+
   for done, at in order {
-    invariant if stage is :open {
-      every application in applications {
-        is_settled(:reserved(application.category), ledger, application)
+    invariant ledger.holdings.counts(applications, ledger.limits.year)
+    invariant if stage is :open | :leftovers {
+      every project, application in applications {
+        is_settled(:reserved(application.category), ledger, project, application)
       }
     }
 
@@ -164,7 +190,7 @@ pub fn run(stage: Stage, order: [Size], edit applications: List<Application>, ed
 
     invariant every earlier in order[..done] {
       if is_final or applications[earlier].category is not :general {
-        is_settled(stage, ledger, applications[earlier])
+        is_settled(stage, ledger, earlier, applications[earlier])
       }
     }
 
@@ -177,6 +203,8 @@ pub fn run(stage: Stage, order: [Size], edit applications: List<Application>, ed
 
     spec so_far = applications
     consider(stage, at, edit applications[at], edit ledger)
+    proof only_one_gains(at, so_far, applications, year)
+    proof still_builders(ledger.holdings.builders, so_far, applications)
     proof one_more_turn(done, order, stage, ledger.limits, old applications, so_far, applications)
     prove if stage is :future(_) {
       keeps_held_sewer(ledger.limits, old applications, applications)
@@ -198,7 +226,8 @@ pub fn run(stage: Stage, order: [Size], edit applications: List<Application>, ed
 // after the one it depends on.
 fn consider(stage: Stage, project: Size, edit application: Application, edit ledger: Ledger) {
   spec this_year = old ledger.limits.year
-  proved require is_in_order(application)
+  spec held = (old ledger).holdings.homes(project, (old application).category)
+  proved require is_in_order(application), project < ledger.holdings.builders.size
 
   // These are `run`'s claims, for one application.
   claim ledger.has_added(
@@ -207,17 +236,23 @@ fn consider(stage: Stage, project: Size, edit application: Application, edit led
     homes_granted(application, this_year) - homes_granted(old application, this_year),
     sewer_granted(application, this_year) - sewer_granted(old application, this_year),
   )
+  claim ledger.holdings.has_added(
+    old ledger.holdings,
+    project,
+    application.category,
+    homes_granted(application, this_year) - homes_granted(old application, this_year),
+  )
   claim if stage is :future(_) {
     ledger.spoken_for() <= max((old ledger).spoken_for(), ledger.limits.permits)
   }
 
   claim if stage is :future(percent) {
-    ledger == old ledger
+    application == old application
       or (ledger.permits_used * 100 <= ledger.limits.permits * percent
         and ledger.sewer_used * 100 <= ledger.limits.sewer * percent)
   }
 
-  claim if stage is :future(_) and ledger != old ledger {
+  claim if stage is :future(_) and application != old application {
     every other: Category {
       other == application.category or ledger.reserve_left(other) <= ledger.free_permits()
     }
@@ -228,21 +263,24 @@ fn consider(stage: Stage, project: Size, edit application: Application, edit led
       >= ledger.reserved_for_others(application.category) * ledger.limits.sewer
   }
 
-  claim if is_settled(stage, old ledger, old application) { application == old application }
+  claim if is_settled(stage, old ledger, project, old application) {
+    application == old application
+  }
+
   claim only_gains(old application, application, this_year, this_year)
-  claim is_turn(stage, old ledger.limits, (old ledger).used(), old application, application)
+  claim is_turn(stage, old ledger.limits, (old ledger).used(), held, old application, application)
   claim is_in_order(application)
-  claim is_settled(stage, ledger, application)
+  claim is_settled(stage, ledger, project, application)
   claim if stage is :future(_) {
     has_a_grant(old application) or application == old application
   }
 
-  claim if stage is :reserved(served) and application.category != served {
+  claim if reserve_of(stage) is some(served) and application.category != served {
     application == old application
   }
 
-  claim if stage is :open
-      and is_settled(:reserved(application.category), old ledger, old application) {
+  claim if stage is :open | :leftovers
+      and is_settled(:reserved(application.category), old ledger, project, old application) {
     application == old application or ledger.reserve_left(application.category) == 0
   }
 
@@ -269,12 +307,19 @@ fn consider(stage: Stage, project: Size, edit application: Application, edit led
       homes_in(application.phases[..at], year) - homes_in((old application).phases[..at], year),
       sewer_in(application.phases[..at], year) - sewer_in((old application).phases[..at], year),
     )
+    invariant ledger.holdings.has_added(
+      old ledger.holdings,
+      project,
+      application.category,
+      ledger.permits_used - old ledger.permits_used,
+    )
     invariant every done in 0..at {
       if (old application).phases[done].granted is none {
         (application.phases[done].granted is not none) == is_due(
           stage,
           old ledger.limits,
           (old ledger).used(),
+          held,
           old application,
           application,
           done,

@@ -1,8 +1,9 @@
 // Decides which phases are granted, and for which year.
 import ./builder_lemmas { still_builders }
-import ./builder_rules { are_builders }
+import ./builder_rules { are_builders, keeps_builder_limit }
 import ./builders { identify }
 import ./ledgers { Ledger }
+import ./limit_lemmas { keeps_limit_from_start, keeps_limit_to_end, still_keeps_limit }
 import ./rank_lemmas { still_protects_better, turns_protect_better }
 import ./rounds { Application, Count, Limits, Percent, Problem, Round, Year }
 import ./rules {
@@ -98,6 +99,13 @@ pub fn award(round: Round) -> Round fails Problem {
   claim if succeeds {
     every ahead in 1..round.limits.size {
       keeps_held_sewer(round.limits[ahead], round.applications, result.applications)
+    }
+  }
+
+  // No commitment takes a builder past that year's limit, unless it's its only general phase there.
+  claim if succeeds {
+    every ahead in 1..round.limits.size {
+      keeps_builder_limit(round.limits[ahead], round.applications, result.applications)
     }
   }
 
@@ -285,6 +293,7 @@ fn commit_future_years(
         and keeps_reserves(round.limits[at], entered, applications)
         and keeps_each_reserve(round.limits[at], entered, applications)
         and keeps_held_sewer(round.limits[at], entered, applications)
+        and keeps_builder_limit(round.limits[at], entered, applications)
         and fills_share(round.limits[at], percent, entered, applications)
     }
   }
@@ -308,6 +317,8 @@ fn commit_future_years(
         and keeps_held_sewer(round.limits[at], entered, applications)
     }
 
+    invariant every at in 1..ahead { keeps_builder_limit(round.limits[at], entered, applications) }
+
     // The years that are done stay full.
     invariant every at in 1..ahead {
       fills_share(round.limits[at], percent, entered, applications)
@@ -322,6 +333,11 @@ fn commit_future_years(
 
     proof still_builders(builders, so_far, applications)
     prove every at in 0..ahead { same_totals(so_far, applications, round.limits[at].year) }
+
+    proof keeps_limit_from_start(round.limits[ahead], entered, so_far, applications, round.year)
+    prove every at in 1..ahead { keeps_builder_limit(round.limits[at], entered, applications) } by {
+      keeps_limit_to_end(round.limits[at], entered, so_far, applications, round.year + ahead)
+    }
 
     // A future year starts no project, so each commitment is still to one that had started.
     proof still_only_started(round.year, entered, so_far, applications, round.year + ahead)
@@ -379,6 +395,7 @@ fn commit_year(
       and keeps_reserves(limits, old applications, applications)
       and keeps_each_reserve(limits, old applications, applications)
       and keeps_held_sewer(limits, old applications, applications)
+      and keeps_builder_limit(limits, old applications, applications)
       and fills_share(limits, percent, old applications, applications)
   }
 
@@ -390,4 +407,5 @@ fn commit_year(
   // That can make room for a general project whose turn had passed.
   stages.run(:future(percent), order, edit applications, edit ledger)
   proof still_keeps_held_sewer(limits, old applications, middle, applications)
+  proof still_keeps_limit(limits, old applications, middle, applications)
 }

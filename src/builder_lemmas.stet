@@ -107,3 +107,21 @@ pub proof fn same_homes(before: [Application], after: [Application], year: Year)
     builder_gains(project, project, category, after, before, year)
   }
 }
+
+// A builder has the same permits, whichever of its projects is asked.
+pub proof fn share_homes(
+  one: Int,
+  other: Int,
+  category: Category,
+  applications: [Application],
+  year: Year,
+) {
+  require same_builder(applications, one, other)
+  claim builder_homes(one, category, applications, year)
+    == builder_homes(other, category, applications, year)
+
+  prove every count in 0..=applications.size {
+    builder_homes_among(count, one, category, applications, year)
+      == builder_homes_among(count, other, category, applications, year)
+  }
+}

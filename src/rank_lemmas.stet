@@ -38,7 +38,7 @@ proof fn gains_add_up(before: Application, after: Application, year: Year, count
     <= sewer_granted(after, year) - sewer_granted(before, year)
 }
 
-proof fn nobody_loses(before: [Application], after: [Application], year: Year) {
+pub proof fn nobody_loses(before: [Application], after: [Application], year: Year) {
   require all_only_gain(before, after, year, year)
   claim every at in 0..before.size { has_no_more(before[at], after[at], year) }
 }

@@ -1,6 +1,8 @@
 // Offers one year's capacity to the applications, under one set of terms.
 import ./builder_lemmas { only_one_gains, still_builders }
+import ./builder_rules { keeps_builder_limit }
 import ./ledgers { Ledger }
+import ./limit_lemmas { still_keeps_limit, turn_keeps_limit }
 import ./rounds { Application, Category, Percent, Phase, Year, is_ready }
 import ./rules {
   all_only_gain, eligible_homes, eligible_only_gain, eligible_sewer, has_a_grant, homes_for,
@@ -126,6 +128,10 @@ pub fn run(stage: Stage, order: [Size], edit applications: List<Application>, ed
       and keeps_held_sewer(ledger.limits, old applications, applications)
   }
 
+  claim if stage is :future(_) {
+    keeps_builder_limit(ledger.limits, old applications, applications)
+  }
+
   claim are_eligible_settled(stage, ledger, applications)
   claim if is_final {
     every project, application in applications { is_settled(stage, ledger, project, application) }
@@ -199,6 +205,10 @@ pub fn run(stage: Stage, order: [Size], edit applications: List<Application>, ed
       keeps_held_sewer(ledger.limits, old applications, applications)
     }
 
+    invariant if stage is :future(_) {
+      keeps_builder_limit(ledger.limits, old applications, applications)
+    }
+
     invariant has_had_turns(done, order, stage, old ledger.limits, old applications, applications)
 
     spec so_far = applications
@@ -210,6 +220,15 @@ pub fn run(stage: Stage, order: [Size], edit applications: List<Application>, ed
       keeps_held_sewer(ledger.limits, old applications, applications)
     } by {
       still_keeps_held_sewer(ledger.limits, old applications, so_far, applications)
+    }
+
+    prove if stage is :future(_) {
+      keeps_builder_limit(ledger.limits, old applications, applications)
+    } by {
+      if stage is :future(percent) {
+        turn_keeps_limit(at, percent, ledger.limits, usage(so_far, year), so_far, applications)
+        still_keeps_limit(ledger.limits, old applications, so_far, applications)
+      }
     }
   }
 

@@ -1,0 +1,142 @@
+// Shows that commitments keep every builder within its limit, first for one turn and then for many.
+import ./builder_lemmas { builder_gains, only_one_gains, same_homes, share_homes }
+import ./builder_rules {
+  builder_homes, has_phase_of, held_for, keeps_builder_limit, keeps_limit_of, same_builder,
+}
+import ./rank_lemmas { nobody_loses }
+import ./rounds { Application, Limits, Percent }
+import ./rules { all_only_gain, homes_in, only_gains }
+import ./stage_rules { Usage, is_turn }
+
+// What a turn gives to a project's first `count` phases is nothing, within the limit, or one phase.
+proof fn phases_keep_limit(
+  count: Int,
+  percent: Percent,
+  limits: Limits,
+  used: Usage,
+  held: Int,
+  before: Application,
+  after: Application,
+) {
+  decreases count
+  require only_gains(before, after, limits.year, limits.year), 0 <= count <= before.phases.size
+  require is_turn(:future(percent), limits, used, held, before, after)
+  require before.category is :general, held >= 0
+
+  spec gain =
+    homes_in(after.phases[..count], limits.year) - homes_in(before.phases[..count], limits.year)
+  claim gain >= 0
+  claim if gain > 0 and limits.builder_limit is some(limit) and held + gain > limit {
+    held == 0 and any phase in after.phases { phase.granted == limits.year and phase.homes == gain }
+  }
+
+  if count > 0 {
+    phases_keep_limit(count - 1, percent, limits, used, held, before, after)
+  }
+}
+
+pub proof fn turn_keeps_limit(
+  project: Int,
+  percent: Percent,
+  limits: Limits,
+  used: Usage,
+  before: [Application],
+  after: [Application],
+) {
+  require 0 <= project < before.size, after.size == before.size
+  require every other in 0..before.size { other == project or after[other] == before[other] }
+  require only_gains(before[project], after[project], limits.year, limits.year)
+  require is_turn(
+    :future(percent),
+    limits,
+    used,
+    held_for(project, before, limits.year),
+    before[project],
+    after[project],
+  )
+  claim keeps_builder_limit(limits, before, after)
+
+  only_one_gains(project, before, after, limits.year)
+  if before[project].category is :general {
+    held = held_for(project, before, limits.year)
+    phases_keep_limit(
+      before[project].phases.size,
+      percent,
+      limits,
+      used,
+      held,
+      before[project],
+      after[project],
+    )
+  }
+
+  prove every other in 0..before.size { keeps_limit_of(other, limits, before, after) } by {
+    if same_builder(before, other, project) {
+      share_homes(other, project, :general, before, limits.year)
+      prove same_builder(after, other, project)
+    }
+  }
+}
+
+// Two changes that each keep the limit also keep it together.
+pub proof fn still_keeps_limit(
+  limits: Limits,
+  before: [Application],
+  middle: [Application],
+  after: [Application],
+) {
+  require keeps_builder_limit(limits, before, middle), keeps_builder_limit(limits, middle, after)
+  require all_only_gain(before, middle, limits.year, limits.year)
+  require all_only_gain(middle, after, limits.year, limits.year)
+  claim keeps_builder_limit(limits, before, after)
+
+  nobody_loses(before, middle, limits.year)
+  prove every project in 0..before.size { keeps_limit_of(project, limits, before, after) } by {
+    builder_gains(project, project, :general, before, middle, limits.year)
+    had = builder_homes(project, :general, middle, limits.year)
+    prove if has_phase_of(had, project, middle, limits.year) {
+      has_phase_of(had, project, after, limits.year)
+    }
+
+    prove keeps_limit_of(project, limits, before, middle)
+    prove keeps_limit_of(project, limits, middle, after)
+  }
+}
+
+// The awards for earlier years make no difference to it.
+pub proof fn keeps_limit_from_start(
+  limits: Limits,
+  before: [Application],
+  middle: [Application],
+  after: [Application],
+  first: Int,
+) {
+  require all_only_gain(before, middle, first, limits.year - 1)
+  require keeps_builder_limit(limits, middle, after)
+  claim keeps_builder_limit(limits, before, after)
+
+  same_homes(before, middle, limits.year)
+}
+
+// Nor do those for later ones.
+pub proof fn keeps_limit_to_end(
+  limits: Limits,
+  before: [Application],
+  middle: [Application],
+  after: [Application],
+  later: Int,
+) {
+  require keeps_builder_limit(limits, before, middle), middle.size == before.size
+  require later > limits.year, all_only_gain(middle, after, later, later)
+  claim keeps_builder_limit(limits, before, after)
+
+  same_homes(middle, after, limits.year)
+  prove every project in 0..before.size { keeps_limit_of(project, limits, before, after) } by {
+    had = builder_homes(project, :general, middle, limits.year)
+    prove if has_phase_of(had, project, middle, limits.year) {
+      has_phase_of(had, project, after, limits.year)
+    }
+
+    prove keeps_limit_of(project, limits, before, middle)
+  }
+}

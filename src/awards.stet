@@ -3,6 +3,7 @@ import ./builder_lemmas { still_builders }
 import ./builder_rules { are_builders, keeps_builder_limit }
 import ./builders { identify }
 import ./ledgers { Ledger }
+import ./leftover_lemmas { leftovers_come_last, still_protects_from_leftovers }
 import ./limit_lemmas { keeps_limit_from_start, keeps_limit_to_end, still_keeps_limit }
 import ./rank_lemmas { still_protects_better, turns_protect_better }
 import ./rounds { Application, Count, Limits, Percent, Problem, Round, Year }
@@ -16,7 +17,7 @@ import ./stage_lemmas {
 }
 import ./stage_rules {
   commits_only_to_started, fills_share, follows_stages, is_best_first, is_future_year, is_this_year,
-  precedes_leftovers, serves_reserves, starts_nobody, protects_better,
+  precedes_leftovers, protects_from_leftovers, serves_reserves, starts_nobody, protects_better,
 }
 import ./stages { is_settled }
 
@@ -124,6 +125,11 @@ pub fn award(round: Round) -> Round fails Problem {
     protects_lots(round.limits[0], round.applications, result.applications)
   }
 
+  // A ready phase that's within the limit never loses this year's room to the leftover awards.
+  claim if succeeds {
+    protects_from_leftovers(round.limits[0], round.applications, result.applications)
+  }
+
   // A project gets a commitment only if it starts this year, or already had a phase granted.
   claim if succeeds {
     commits_only_to_started(round.year, round.applications, result.applications)
@@ -171,6 +177,13 @@ pub fn award(round: Round) -> Round fails Problem {
     applications,
     round.year + round.limits.size - 1,
   )
+  proof still_protects_from_leftovers(
+    round.limits[0],
+    round.applications,
+    this_year,
+    applications,
+    round.year + round.limits.size - 1,
+  )
   Round { ..round, applications }
 }
 
@@ -198,12 +211,17 @@ fn award_this_year(
   claim if succeeds { protects_eligible(limits, old applications, applications) }
   claim if succeeds { protects_lots(limits, old applications, applications) }
   claim if succeeds { protects_better(limits, old applications, applications) }
+  claim if succeeds {
+    protects_from_leftovers(limits, old applications, applications)
+  }
+
   claim commits_only_to_started(limits.year, old applications, applications)
   claim is_best_first(order, applications)
   claim if succeeds { is_this_year(limits, old applications, applications) }
 
   var ledger = Ledger.of(limits, builders, applications)
   serve_reserves(order, edit applications, edit ledger)
+  spec reserved = applications
   stages.run(:open, order, edit applications, edit ledger)
   spec opened = applications
   prove all_only_gain(old applications, opened, limits.year, limits.year)
@@ -213,6 +231,7 @@ fn award_this_year(
   stages.run(:leftovers, order, edit applications, edit ledger)
   prove all_only_gain(old applications, applications, limits.year, limits.year)
   prove is_within(limits, applications)
+  proof leftovers_come_last(limits, old applications, reserved, opened, applications)
   proof turns_protect_better(limits, old applications, opened, applications)
 }
 

@@ -21,7 +21,11 @@ spec fn has_no_more(less: Application, more: Application, year: Year) -> Bool {
     and sewer_granted(less, year) <= sewer_granted(more, year)
 }
 
-spec fn after_turn(project: Int, before: [Application], after: [Application]) -> List<Application> {
+pub spec fn after_turn(
+  project: Int,
+  before: [Application],
+  after: [Application],
+) -> List<Application> {
   require 0 <= project < before.size, after.size == before.size
 
   at_turn(project, before, after).with_item_at(project, after[project])
@@ -44,7 +48,7 @@ pub proof fn nobody_loses(before: [Application], after: [Application], year: Yea
 }
 
 // If nobody has less, the totals grow by at least what one project gains.
-proof fn totals_grow(less: [Application], more: [Application], year: Year, project: Int) {
+pub proof fn totals_grow(less: [Application], more: [Application], year: Year, project: Int) {
   require 0 <= project < less.size, more.size == less.size
   require every at in 0..less.size { has_no_more(less[at], more[at], year) }
   claim total_homes(more, year) - total_homes(less, year)
@@ -61,7 +65,7 @@ proof fn totals_grow(less: [Application], more: [Application], year: Year, proje
 }
 
 // A ready phase that's left waiting doesn't fit when its project's turn ends.
-proof fn turn_settles(
+pub proof fn turn_settles(
   stage: Stage,
   limits: Limits,
   before: [Application],

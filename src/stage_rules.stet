@@ -322,3 +322,39 @@ pub spec fn protects_better(limits: Limits, before: [Application], after: [Appli
     every at in 0..before[project].phases.size { lost_fairly(limits, before, after, project, at) }
   }
 }
+
+// Whether each phase that missed out, though it's within the limit, is too large for what the year
+// had left at `opened`.
+pub spec fn spares_within_limit(
+  limits: Limits,
+  before: [Application],
+  opened: [Application],
+  after: [Application],
+) -> Bool {
+  opaque
+  after.size == before.size and every project in 0..before.size {
+    every at, phase in before[project].phases {
+      if missed_out(before[project], after[project], at, limits.year)
+          and is_in_limit(
+            limits,
+            before[project].category,
+            held_for(project, after, limits.year),
+            phase,
+          ) {
+        lacks_room(limits, opened, phase)
+      }
+    }
+  }
+}
+
+// Whether that's so with the leftover awards taken back.
+pub spec fn protects_from_leftovers(
+  limits: Limits,
+  before: [Application],
+  after: [Application],
+) -> Bool {
+  any opened: List<Application> {
+    precedes_leftovers(limits, before, opened)
+      and spares_within_limit(limits, before, opened, after)
+  }
+}

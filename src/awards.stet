@@ -5,19 +5,21 @@ import ./builders { identify }
 import ./ledgers { Ledger }
 import ./leftover_lemmas { leftovers_come_last, still_protects_from_leftovers }
 import ./limit_lemmas { keeps_limit_from_start, keeps_limit_to_end, still_keeps_limit }
+import ./lot_lemmas { first_lots_come_first, still_protects_first_lots }
 import ./rank_lemmas { still_protects_better, turns_protect_better }
 import ./rounds { Application, Count, Limits, Percent, Problem, Round, Year }
 import ./rules {
   all_only_gain, has_sound_limits, is_in_order, is_sound, is_within, keeps_each_reserve,
-  keeps_held_sewer, keeps_reserves, keeps_share, lots_have_one_phase, protects_eligible,
-  protects_lots, same_totals, wastes_no_room,
+  keeps_held_sewer, keeps_reserves, keeps_share, lots_have_one_home, lots_have_one_phase,
+  protects_eligible, protects_lots, same_totals, wastes_no_room,
 }
 import ./stage_lemmas {
   fills_share_from_start, still_fills_share, still_keeps_held_sewer, still_only_started,
 }
 import ./stage_rules {
   commits_only_to_started, fills_share, follows_stages, is_best_first, is_future_year, is_this_year,
-  precedes_leftovers, protects_from_leftovers, serves_reserves, starts_nobody, protects_better,
+  precedes_leftovers, protects_first_lots, protects_from_leftovers, serves_reserves, starts_nobody,
+  protects_better,
 }
 import ./stages { is_settled }
 
@@ -130,6 +132,11 @@ pub fn award(round: Round) -> Round fails Problem {
     protects_from_leftovers(round.limits[0], round.applications, result.applications)
   }
 
+  // No builder's second single lot takes the room of another builder's first.
+  claim if succeeds {
+    protects_first_lots(round.limits[0], round.applications, result.applications)
+  }
+
   // A project gets a commitment only if it starts this year, or already had a phase granted.
   claim if succeeds {
     commits_only_to_started(round.year, round.applications, result.applications)
@@ -184,6 +191,13 @@ pub fn award(round: Round) -> Round fails Problem {
     applications,
     round.year + round.limits.size - 1,
   )
+  proof still_protects_first_lots(
+    round.limits[0],
+    round.applications,
+    this_year,
+    applications,
+    round.year + round.limits.size - 1,
+  )
   Round { ..round, applications }
 }
 
@@ -198,6 +212,7 @@ fn award_this_year(
   proved require builders.size == applications.size, are_builders(builders, applications)
   proved require is_best_first(order, applications)
   proved require every application in applications { is_in_order(application) }
+  proved require lots_have_one_home(applications)
 
   claim succeeds == is_within(limits, old applications)
   claim all_only_gain(old applications, applications, limits.year, limits.year)
@@ -211,6 +226,7 @@ fn award_this_year(
   claim if succeeds { protects_eligible(limits, old applications, applications) }
   claim if succeeds { protects_lots(limits, old applications, applications) }
   claim if succeeds { protects_better(limits, old applications, applications) }
+  claim if succeeds { protects_first_lots(limits, old applications, applications) }
   claim if succeeds {
     protects_from_leftovers(limits, old applications, applications)
   }
@@ -232,6 +248,7 @@ fn award_this_year(
   prove all_only_gain(old applications, applications, limits.year, limits.year)
   prove is_within(limits, applications)
   proof leftovers_come_last(limits, old applications, reserved, opened, applications)
+  proof first_lots_come_first(limits, old applications, opened, applications)
   proof turns_protect_better(limits, old applications, opened, applications)
 }
 

@@ -14,7 +14,7 @@ import ./stage_rules {
 }
 import ./stages { Stage }
 
-spec fn has_no_more(less: Application, more: Application, year: Year) -> Bool {
+pub spec fn has_no_more(less: Application, more: Application, year: Year) -> Bool {
   less.category == more.category
     and less.builder == more.builder
     and homes_granted(less, year) <= homes_granted(more, year)
@@ -101,7 +101,7 @@ pub proof fn turn_settles(
 }
 
 // A reserve's stage gives nothing to another category, or if the reserve was already empty.
-proof fn needs_a_reserve(
+pub proof fn needs_a_reserve(
   stage: Stage,
   limits: Limits,
   before: [Application],

@@ -303,6 +303,13 @@ pub spec fn lots_have_one_phase(applications: [Application]) -> Bool {
   }
 }
 
+pub spec fn lots_have_one_home(applications: [Application]) -> Bool {
+  every application in applications {
+    application.category is not :single_lot
+      or (application.phases.size == 1 and application.phases[0].homes == 1)
+  }
+}
+
 pub spec fn has_a_grant(application: Application) -> Bool {
   any phase in application.phases { phase.granted is not none }
 }

@@ -358,3 +358,61 @@ pub spec fn protects_from_leftovers(
       and spares_within_limit(limits, before, opened, after)
   }
 }
+
+// Whether this is a single lot whose builder has a promised or a better one for the year.
+pub spec fn is_second_lot(
+  lot: Int,
+  year: Year,
+  before: [Application],
+  after: [Application],
+) -> Bool {
+  require after.size == before.size
+
+  before.get(lot)?.category == :single_lot and held_for(lot, at_turn(lot, before, after), year) > 0
+}
+
+// The result of a round, with every new award to a second single lot taken back.
+pub spec fn without_second_lots(
+  year: Year,
+  before: [Application],
+  after: [Application],
+) -> List<Application> {
+  opaque
+
+  require after.size == before.size
+  claim result.size == before.size
+  claim every lot in 0..before.size {
+    result[lot] == if is_second_lot(lot, year, before, after) { before[lot] } else { after[lot] }
+  }
+
+  range_list(0, before.size)
+    .map(lot => if is_second_lot(lot, year, before, after) { before[lot] } else { after[lot] })
+}
+
+// Whether a single lot missed out, and its builder has none for the year.
+pub spec fn is_unserved_lot(
+  lot: Int,
+  year: Year,
+  before: [Application],
+  after: [Application],
+) -> Bool {
+  require 0 <= lot < before.size, after.size == before.size
+
+  before[lot].category is :single_lot
+    and missed_out(before[lot], after[lot], 0, year)
+    and held_for(lot, after, year) == 0
+}
+
+// Whether each such lot is too large for the year, even with all the second lots taken back.
+pub spec fn protects_first_lots(
+  limits: Limits,
+  before: [Application],
+  after: [Application],
+) -> Bool {
+  opaque
+  after.size == before.size and every lot in 0..before.size {
+    if is_unserved_lot(lot, limits.year, before, after) {
+      lacks_room(limits, without_second_lots(limits.year, before, after), before[lot].phases[0])
+    }
+  }
+}

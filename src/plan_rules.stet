@@ -1,7 +1,7 @@
 // The terms of the claims about a plan. Like those in rules.stet, they call none of the code that
 // they judge.
-import ./builder_rules { held_for, is_in_limit }
-import ./plans { Grant, Reason, Waiting, WaitingPhase, YearPlan }
+import ./builder_rules { builder_homes, held_for, is_in_limit, same_builder }
+import ./plans { BuilderPermits, Grant, Reason, Waiting, WaitingPhase, YearPlan }
 import ./rounds { Application, Limits, Year }
 import ./rules { credit_due, is_waiting, may_follow, total_homes, total_sewer }
 
@@ -48,6 +48,34 @@ pub spec fn lists_grants(
 ) -> Bool {
   (every at in order { at < entered.size and at < decided.size })
     and listed == order.flat_map(at => grants_due(year, entered[at], decided[at]))
+}
+
+// Whether an application is the first to name its builder, and that has permits for `year`.
+pub spec fn has_row(project: Int, decided: [Application], year: Year) -> Bool {
+  decided.get(project)?.builder is not none
+    and (every earlier in 0..project { not same_builder(decided, project, earlier) })
+    and builder_homes(project, :general, decided, year)
+        + builder_homes(project, :affordable, decided, year)
+        + builder_homes(project, :single_lot, decided, year)
+      > 0
+}
+
+// Whether `listed` is just the builders with permits for `year` that the first `count` applications
+// name.
+pub spec fn lists_builders(
+  listed: [BuilderPermits],
+  count: Int,
+  decided: [Application],
+  year: Year,
+) -> Bool {
+  opaque
+  projects = range_list(0, count).filter(project => has_row(project, decided, year))
+  listed.size == projects.size and every row, permits in listed {
+    decided.get(projects[row])?.builder == permits.builder
+      and permits.general == builder_homes(projects[row], :general, decided, year)
+      and permits.affordable == builder_homes(projects[row], :affordable, decided, year)
+      and permits.single_lot == builder_homes(projects[row], :single_lot, decided, year)
+  }
 }
 
 // `held` is how many of this year's permits count toward the project's builder's limit.

@@ -1,13 +1,13 @@
 // Lays out a round's result: its awards, the schedule, the capacity still free and who is waiting.
 import json { Json }
 import ./awards
-import ./builder_rules { are_builders, held_for }
+import ./builder_rules { are_builders, held_for, same_builder }
 import ./builders { Holdings, identify, is_within_limit }
 import ./carryover
 import ./ledgers { Ledger }
 import ./plan_rules {
-  adds_up, describes, grants_among, grants_due, has_reason, is_first_reason, lists_grants,
-  lists_phases, lists_waiting,
+  adds_up, describes, grants_among, grants_due, has_reason, is_first_reason, has_row,
+  lists_builders, lists_grants, lists_phases, lists_waiting,
 }
 import ./rounds { Application, Category, Count, Homes, Limits, Problem, Round, Year }
 import ./rules { homes_granted, is_waiting, is_within, sewer_granted }
@@ -89,6 +89,17 @@ pub fn plan(round: Round) -> Plan fails Problem {
     }
   }
 
+  // Each year lists just the named builders that have its permits, as the round first names them.
+  claim if succeeds {
+    if awards.award(round) returns awarded {
+      every year in result.schedule {
+        lists_builders(
+          year.builders, awarded.applications.size, awarded.applications, year.limits.year,
+        )
+      }
+    }
+  }
+
   // The waiting list has just the phases with no year, best project first. Each has the first
   // reason that applies, and each project has the credit that it takes into the next round.
   claim if succeeds {
@@ -131,6 +142,10 @@ fn plan_year(
     lists_grants(result.grants, limits.year, order, entered, decided)
   }
 
+  claim if succeeds {
+    lists_builders(result.builders, decided.size, decided, limits.year)
+  }
+
   var grants = List<Grant>()
   for done, at in order {
     invariant grants.sum(grant => grant.homes)
@@ -147,19 +162,22 @@ fn plan_year(
     grants,
     free_permits: ledger.free_permits(),
     free_sewer: ledger.free_sewer(),
-    builders: builders_for(ledger.holdings, builders, decided),
+    builders: builders_for(ledger, decided),
   }
 }
 
-fn builders_for(
-  holdings: Holdings,
-  builders: [Size],
-  decided: [Application],
-) -> List<BuilderPermits> {
+fn builders_for(ledger: Ledger, decided: [Application]) -> List<BuilderPermits> {
+  spec year = ledger.limits.year
+  proved require ledger.holdings.counts(decided, year)
+  claim lists_builders(result, decided.size, decided, year)
+
+  holdings = ledger.holdings
   var rows = List<BuilderPermits>()
   for at, application in decided {
+    invariant lists_builders(rows, at, decided, year)
+
     builder = application.builder else continue
-    if builders[at] != at { continue }
+    if holdings.builders[at] != at { continue }
     general = holdings.held(at, :general)
     affordable = holdings.held(at, :affordable)
     single_lot = holdings.held(at, :single_lot)

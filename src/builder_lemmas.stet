@@ -102,9 +102,6 @@ pub proof fn same_homes(before: [Application], after: [Application], year: Year)
       builder_homes(project, category, after, year)
         == builder_homes(project, category, before, year)
     }
-  } by {
-    builder_gains(project, project, category, before, after, year)
-    builder_gains(project, project, category, after, before, year)
   }
 }
 
@@ -119,9 +116,4 @@ pub proof fn share_homes(
   require same_builder(applications, one, other)
   claim builder_homes(one, category, applications, year)
     == builder_homes(other, category, applications, year)
-
-  prove every count in 0..=applications.size {
-    builder_homes_among(count, one, category, applications, year)
-      == builder_homes_among(count, other, category, applications, year)
-  }
 }

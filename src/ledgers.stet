@@ -60,7 +60,6 @@ pub fn Ledger.of(limits: Limits, builders: [Size], applications: [Application]) 
   var ledger = Ledger { limits, holdings: Holdings.new(builders) }
   for at, application in applications {
     invariant ledger.limits == limits and ledger.counts(applications[..at])
-    invariant ledger.holdings.builders == builders
     invariant every project in 0..applications.size {
       every category: Category {
         ledger.holdings.homes(project, category)

@@ -38,7 +38,6 @@ proof fn lacked_room_when_open(
   year = limits.year
   nobody_loses(reserved, opened, year)
   nobody_loses(opened, after, year)
-  prove shows_turn(:open, limits, reserved, opened, after, after, project)
   was_ready(:open, limits, reserved, opened, after, after, project, at, phase)
   turn_settles(:open, limits, reserved, opened, project, at)
   totals_grow(after_turn(project, reserved, opened), opened, year, project)
@@ -75,9 +74,6 @@ pub proof fn leftovers_come_last(
   } by {
     lacked_room_when_open(limits, reserved, opened, after, project, at)
   }
-
-  prove precedes_leftovers(limits, before, opened)
-  prove spares_within_limit(limits, before, opened, after)
 }
 
 // Commitments for later years change none of that.

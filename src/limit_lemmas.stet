@@ -70,6 +70,7 @@ pub proof fn turn_keeps_limit(
     )
   }
 
+  // The builder's other projects see the same permits, and other builders see no change.
   prove every other in 0..before.size { keeps_limit_of(other, limits, before, after) } by {
     if same_builder(before, other, project) {
       share_homes(other, project, :general, before, limits.year)

@@ -94,7 +94,6 @@ proof fn grants_no_second_lot(
   year = limits.year
   if start[lot].category is :single_lot and end[lot] != start[lot] {
     was_first_at_turn(stage, limits, start, end, after, lot)
-    nobody_loses(before, start, year)
     in_the_end = at_turn(lot, before, after)
     in_its_turn = at_turn(lot, start, end)
     prove are_alike(in_the_end, in_its_turn) and are_alike(in_the_end, start)
@@ -105,7 +104,6 @@ proof fn grants_no_second_lot(
           and same_builder(in_the_end, lot, other)
           and outranks(start, other, lot) {
         better_lot_lacks_room(stage, limits, start, end, after, lot, other)
-        prove after[other].phases == end[other].phases
       }
     }
 
@@ -173,7 +171,6 @@ proof fn first_lot_lacks_room(
       if before[other].category is :single_lot {
         grants_no_second_lot(:first_lots, limits, before, before, firsts, after, other)
         needs_a_reserve(:reserved(:single_lot), limits, firsts, lots, other)
-        needs_a_reserve(:reserved(:affordable), limits, lots, reserved, other)
       }
     }
 
@@ -224,10 +221,6 @@ pub proof fn still_protects_first_lots(
   claim protects_first_lots(limits, before, after)
 
   year = limits.year
-  prove every at in 0..before.size {
-    has_no_more(middle[at], after[at], year) and has_no_more(after[at], middle[at], year)
-  }
-
   same_homes(middle, after, year)
   prove every lot in 0..before.size {
     is_second_lot(lot, year, before, after) == is_second_lot(lot, year, before, middle)

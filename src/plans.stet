@@ -230,11 +230,8 @@ fn waiting_list(
   claim lists_waiting(result, order, decided, this_year, waiting_credit)
 
   var waiting = List<Waiting>()
-  for done, at in order {
-    invariant lists_waiting(waiting, order[..done], decided, this_year, waiting_credit)
-
+  for at in order {
     held = holdings.held(at, decided[at].category)
-    prove held == held_for(at, decided, this_year.limits.year)
     if waiting_for(decided[at], held, this_year, waiting_credit) is some(row) { waiting.push(row) }
   }
 

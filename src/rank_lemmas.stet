@@ -213,7 +213,6 @@ proof fn loses_fairly_in(
   undone = without_rivals(project, before, after)
   nobody_loses(start, end, year)
   nobody_loses(end, after, year)
-  prove shows_turn(stage, limits, start, end, after, undone, project)
   if missed_out(before[project], after[project], at, year) {
     phase = before[project].phases[at]
     if (stage is :open or unused_reserve(category, limits, undone) > 0)
@@ -285,6 +284,7 @@ proof fn loses_fairly(
   category = before[project].category
   stages_only_gain(limits, before, firsts, lots, reserved, opened, after)
   if unused_reserve(category, limits, before) == 0 {
+    // With no reserve left, the category gets nothing before the open stage.
     nobody_loses(before, firsts, year)
     nobody_loses(before, lots, year)
     totals_grow(before, firsts, year, project)
@@ -301,6 +301,7 @@ proof fn loses_fairly(
   } else if category is :single_lot {
     loses_fairly_in(:first_lots, limits, before, before, firsts, after, project, at)
   } else {
+    // The single lots' two stages give nothing to an affordable project.
     prove every other in 0..before.size {
       if before[other].category == category { lots[other] == before[other] }
     } by {
@@ -365,11 +366,17 @@ pub proof fn still_protects_better(
       without_rivals(project, before, after),
       year,
     )
+
+    // The prover can find the rest, but only by a long search.
     same_homes(
       without_rivals(project, before, middle),
       without_rivals(project, before, after),
       year,
     )
+    prove missed_out(before[project], after[project], at, year)
+      == missed_out(before[project], middle[project], at, year)
+    prove held_for(project, without_rivals(project, before, after), year)
+      == held_for(project, without_rivals(project, before, middle), year)
     prove lost_fairly(limits, before, middle, project, at)
   }
 }

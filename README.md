@@ -1,8 +1,9 @@
 # Yearly housing permit cap
 
 A library, with a small command, that awards a town's limited yearly housing permits among scored
-projects. It grants whole phases, serves reserves for affordable homes and single lots, commits a
-limited part of future years, and adds waiting credit to projects that are passed over.
+projects. It grants whole phases, serves reserves for affordable homes and single lots, shares the
+permits among builders, commits a limited part of future years, and adds waiting credit to projects
+that are passed over.
 
 ## Running it
 
@@ -15,6 +16,10 @@ limited part of future years, and adds waiting credit to projects that are passe
 [test/2027.out](test/2027.out) shows what the first `plan` prints. `next` carries over promises and
 credit, and drops finished projects and the year that's over. Add the new applications and another
 year's limits to what it prints.
+
+A plan also shows each named builder's permits, year by year, promises included. In JSON that's each
+year's `builders`. In the text it's a table after Capacity, which is left out if it has no rows. The
+order and the spelling follow the first application that names each builder.
 
 The command changes no file. It exits with 1 for a mistake in the round, with 2 for a wrong command
 line or a file that can't be read, and with 3 if output was lost.
@@ -32,7 +37,9 @@ may be in any one unit, such as gallons a day. An unknown field is refused.
 | | `applications` | In the order they were filed |
 | limits | `year`, `permits`, `sewer` | The year's cap, and the new flow that it may add |
 | | `affordable_reserve`, `single_lot_reserve` | Permits reserved within the cap. 0 by default |
+| | `builder_limit` | One builder's share of the year, in general permits. None by default |
 | an application | `name`, `score` | Each needs a name of its own |
+| | `builder` | Who is behind it. Without one, it's a builder of its own |
 | | `category` | `general` (the default), `affordable` or `single_lot` |
 | | `credit` | Waiting credit from earlier rounds. 0 by default |
 | | `phases` | Its smallest workable phases, numbered from 1 |
@@ -44,20 +51,38 @@ An application whose phases are all granted for years before the round's is refu
 already finished. Other past years are believed, so check them. Names that only look alike, such as
 two that differ by a doubled space inside or by an invisible mark, are different projects.
 
+The planner decides which firms are one builder, by giving their applications the same `builder`.
+The program only compares those names, as it does projects' names, and refuses a blank one.
+
 ## How permits are awarded
 Earlier promises are counted first. Applications are ranked by score plus credit, and a tie goes to
 the one with more credit and then to the one filed first. Each stage goes down that ranking. A phase
 that doesn't fit is skipped, and a smaller one further down may take the room.
 
-1. **Single lots** draw on their reserve, and so have first call on the permits and the sewer.
-2. **Affordable projects** draw on theirs. What's left of it has to cover at least half of a phase.
+1. **Single lots within the limit** draw on their reserve, and so have first call on the permits and
+   the sewer.
+2. **The other single lots** draw on what's left of it.
+3. **Affordable projects** draw on theirs. What's left of it has to cover at least half of a phase.
    Any permits still free may make up the rest, including what the single lots left of their
    reserve.
-3. **Everyone.** What's left of this year, including unused reserves, is open to all.
-4. **Future years.** A project that has a phase granted gets its other phases committed, each to the
-   earliest year with room within `future_percent`. It can't use another category's reserve there,
-   or the sewer that's held for it. Each year is offered twice, since an affordable project may need
-   less sewer than was held for it, which makes room for a project that was refused.
+4. **Everyone within the limit.** What's left of this year, including unused reserves, is open to
+   all phases within the limit.
+5. **Leftovers.** What's still left is open to all phases, whatever the limit.
+6. **Future years.** A project that has a phase granted gets its other phases committed, each to the
+   earliest year where it's within the limit and has room within `future_percent`. It can't use
+   another category's reserve there, or the sewer that's held for it. Each year is offered twice,
+   since an affordable project may need less sewer than was held for it, which makes room for a
+   project that was refused.
+
+Whether a phase is **within the limit** is judged year by year, and promises count. They stand even
+if they exceed it.
+- A general phase is, if its builder's general permits come to no more than `builder_limit` with it,
+  or its builder has none yet, or the year has no `builder_limit`.
+- A single lot is, if its builder has no single lot yet, with or without a `builder_limit`.
+- An affordable phase always is, and counts toward neither.
+
+A waiting phase that isn't within this year's limit, given all of the year's awards, has the reason
+`builder_limit`, or "builder has its share", unless its dependency or its size already rules it out.
 
 A future year's unused reserves hold their share of its sewer: the reserved permits times the year's
 sewer capacity, divided by its cap and rounded up. This is an average share, which may be less than
@@ -94,8 +119,8 @@ fn main() {
 
 ## What's proved
 These hold for every round that the library answers. The claims are on `award`, `plan`, `next_round`
-and `Round.validate`, in terms that src/rules.stet, src/stage_rules.stet and src/plan_rules.stet
-define.
+and `Round.validate`, in terms that src/rules.stet, src/builder_rules.stet, src/stage_rules.stet and
+src/plan_rules.stet define.
 
 **Limits and promises**
 - No listed year's awards, with its earlier promises, exceed its permit cap or its sewer capacity.
@@ -106,18 +131,29 @@ define.
 - The ranking lists each application once, in the order described above.
 - The awards are just those of the stages above. In each, a project gets every phase that's ready
   and fits on that stage's terms in what the better projects have left, and no other. That includes
-  the limit on topping up a reserve, the sewer that's held, and both passes over each future year.
+  the builder limit, the limit on topping up a reserve, the sewer that's held, and both passes over
+  each future year.
 - A ready phase misses this year only if it's larger than the permits or the sewer left over. Here
   and below, that's a phase with no earlier promise, since a promise is never moved up.
 - It wouldn't have fitted even with this round's awards to the worse projects of its category taken
-  back. The exception is a category that began with some reserve unused, where what would then be
-  left of it covers less than half of the phase (NOTES.md, question 6).
+  back. One exception is a phase that even then wouldn't be within the limit. The other is a
+  category that began with some reserve unused, where what would then be left of it covers less than
+  half of the phase (NOTES.md, question 6).
 - This year's reserves open only after every eligible phase that's ready has been tried against
   them. If a ready phase misses this year though its unused reserve covers at least half of it, it
   wouldn't have fitted even with this round's awards to general projects taken back. It can still
   lose to an earlier promise, or to another eligible project.
 - If a single lot misses this year though its reserve isn't used up, it wouldn't have fitted even
   with this round's awards to both other categories taken back.
+
+**Builders**
+- No commitment takes a builder's general permits past that year's limit, unless it's the builder's
+  only general phase there.
+- If a ready phase misses this year though it's within the limit, given all of the year's awards, it
+  wouldn't have fitted even with the leftover awards taken back.
+- If a single lot misses this year and its builder has none there, it wouldn't have fitted even with
+  all of this round's second lots taken back. Those are the lots whose builder has a promised or a
+  better one for the year.
 
 **Future years**
 - A round adds to a future year only if that leaves it within the allowed share of both limits.
@@ -127,12 +163,14 @@ define.
   promises may have, and a phase that needs no sewer may still join them.
 - A project gets a commitment only if it starts this year, or already had a phase granted.
 - No phase of such a project waits, or is put off, if it's ready for an earlier future year that
-  still has room for it on those terms.
+  still has room for it on those terms, and it's within the limit there.
 
 **The plan**
 - Every application has a phase that the plan shows, as waiting or in one of its years.
 - Each year lists just the phases that have its permits, best project first, with the right project,
   category, number, homes and sewer, and whether this round granted them. The rest is shown as free.
+- Each year lists just the named builders that have its permits, with the right count for each
+  category, as the round first orders and spells them.
 - The waiting list has just the phases with no year, best project first. Each has the first reason
   that applies, and each project has its points and the credit that it takes into the next round.
 
@@ -159,11 +197,12 @@ and array indexes and arithmetic that the compiler can't show to be safe are che
 don't, and can panic on a score and credit that are too large to add up.
 
 The claims compare names with `unicode.name_key`, as the code does, so which names count as blank or
-the same is only tested. So are which mistake a refusal names, its words, the tables, the JSON and
-the command.
+the same is only tested, for projects and for builders. So are which mistake a refusal names, its
+words, the tables, the JSON and the command.
 
 A slow model also judges the awards, the whole plan and the next round, over years of generated
 rounds. Those lower caps, sewer capacity and the share, and raise reserves, after promises were
-made, and a test counts that they do. It also judges a small future year under every split of its
+made, and a test counts that they do. They have builders and builder limits too, and another counts
+that those make a difference. The model also judges a small future year under every split of its
 reserves. Another test moves each project's years, and looks for it in the plan or the refusal. A
-script runs a round of 50,000 applications over 20 years.
+script runs a round of 50,000 applications and some 25,000 builders over 20 years.

@@ -221,6 +221,8 @@ fn waiting_list(
 ) -> List<Waiting> {
   proved require every at in order { at < decided.size }
   proved require holdings.counts(decided, this_year.limits.year)
+
+  // Each waiting phase has a reason besides its builder's limit, so `held` makes no difference.
   proved require every application in decided {
     every at, phase in application.phases {
       if phase.granted is none { has_reason(application, at, 0, this_year) }

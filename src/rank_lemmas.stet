@@ -361,22 +361,18 @@ pub proof fn still_protects_better(
   prove every project in 0..before.size {
     every at in 0..before[project].phases.size { lost_fairly(limits, before, after, project, at) }
   } by {
-    prove rules.same_totals(
-      without_rivals(project, before, middle),
-      without_rivals(project, before, after),
-      year,
-    )
+    then = without_rivals(project, before, middle)
+    now = without_rivals(project, before, after)
+    prove lost_fairly(limits, before, middle, project, at)
 
-    // The prover can find the rest, but only by a long search.
-    same_homes(
-      without_rivals(project, before, middle),
-      without_rivals(project, before, after),
-      year,
-    )
+    // The prover can find these, but only by a long search.
+    prove every other in 0..before.size {
+      has_no_more(then[other], now[other], year) and has_no_more(now[other], then[other], year)
+    }
+
+    totals_grow(then, now, year, project)
+    totals_grow(now, then, year, project)
     prove missed_out(before[project], after[project], at, year)
       == missed_out(before[project], middle[project], at, year)
-    prove held_for(project, without_rivals(project, before, after), year)
-      == held_for(project, without_rivals(project, before, middle), year)
-    prove lost_fairly(limits, before, middle, project, at)
   }
 }

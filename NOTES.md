@@ -1,7 +1,14 @@
 # Notes
 
 ## Open questions about the spec
-None.
+- **May a postponed phase have room that no other commitment could?** The ticket doesn't say, and
+  rules 3, 4, 12 and 15 cover every commitment. So for now it may not: a move is refused if it goes
+  beyond the new year's share or its builder's limit, or takes the permits or the sewer that are
+  held for another category. `plan` would let such a promise stand, but question 5 allows that for
+  limits that were lowered afterward.
+- **May a single lot be postponed to a year in which its builder already has one?** For now it may
+  not. That year's other builders may not have applied yet, so it could take the room of their first
+  lots (rule 17). So a builder can't move two lots to the same year.
 
 ## Decided questions
 SPEC.md is a short brief. The owner has decided these ten matters of town policy.
@@ -45,13 +52,13 @@ SPEC.md is a short brief. The owner has decided these ten matters of town policy
 2. A phase is granted whole, and never for an earlier year than the phase it depends on.
 3. Reserved permits open to other projects only after every eligible applicant has been considered.
    So a future year's reserves never open.
-4. A round never commits a future year beyond the share that the town allows.
-5. A promise is kept: a phase that has been granted keeps its year.
+4. Neither a round nor a postponement commits a future year beyond the share that the town allows.
+5. A promise is kept: a phase that has been granted keeps its year, unless the planner postpones it.
 6. Nobody is left waiting while this year still has room for their next phase.
 7. A project that's passed over keeps its application and gains waiting credit.
 8. Each stage serves the projects in the order of their rank.
 9. A project that has started gets the earliest future year that has room, and in which the phase is
-   within its builder's limit. No other project gets one.
+   within its builder's limit. No other project gets one. Only postponing chooses a later year.
 10. A plan shows each phase of this year or later, or still waiting, exactly once. The next round
     has each unfinished project exactly once, and no other.
 11. A round is refused only for a mistake in it, or for promises that exceed a limit.
@@ -65,6 +72,8 @@ SPEC.md is a short brief. The owner has decided these ten matters of town policy
     with the leftover awards taken back.
 17. No builder is awarded a second single lot while another builder's first, which would have fitted
     in its place, waits.
+18. Postponing changes that one phase's year, and nothing else in the round.
+19. A refused move prints no round.
 
 ## Other rules
 - A project is passed over if it has a phase waiting and no permits for this year or a later one.
@@ -88,3 +97,9 @@ SPEC.md is a short brief. The owner has decided these ten matters of town policy
 - A round is refused if a year's reserves exceed its cap, or if a promise is ahead of its dependency
   or beyond the last year that has limits. Years run from 1 to 9999.
 - Limits are never made up, so the next round can't be planned until its year has some.
+- Only a promise that's entered in the round, for its year or a later one, can be postponed. The new
+  year must be later than the promise, and have limits.
+- A phase can't be postponed past the promise of one that depends on it. Postpone that one first.
+- A postponed phase needs room in its new year on the same terms as any commitment, beside the
+  promises that are entered. It goes ahead of the commitments that `plan` has yet to make.
+- A round that's refused can't be mended by postponing, even out of an overcommitted year.

@@ -48,3 +48,16 @@ pub fn town(
 
   Round { year: 2027, future_percent, waiting_credit: 5, limits, applications: copy applications }
 }
+
+// Four years, all of which may be committed.
+pub fn roomy_town(applications: [Application]) -> Round {
+  town(applications, sewer: 6000, years: 4, future_percent: 100)
+}
+
+// Mill's promise for this year leaves too few permits for Birch.
+pub fn mill_and_birch() -> Round {
+  roomy_town([
+    project("Mill", 20, [sized(8, 800, granted: 2026), sized(12, 1200, granted: 2027)]),
+    project("Birch", 50, [sized(10, 1000)]),
+  ])
+}

@@ -1,0 +1,72 @@
+// Moves a promised phase to a later year, and changes nothing else in the round.
+import unicode
+import ./awards
+import ./rounds { Phase, Problem, Round, Year, dependency }
+
+// A move that can't be made. The project is spelled as the round has it, if it's there.
+pub data Refusal { project: Text, phase: Int, year: Int, reason: Reason }
+
+// If several apply, it's the first.
+pub type Reason =
+  | no_such_project
+  | no_such_phase
+  | not_promised
+  | already_past(granted: Year)
+  | not_later(promised: Year)
+  | no_limits
+  | needed_by(phase: Int)
+
+Refusal is Shown {
+  fn text(self) -> Text {
+    "can't postpone phase {@phase} of \"{@project}\" to {@year}: {describe(@reason)}"
+  }
+}
+
+fn describe(reason: Reason) -> Text {
+  match reason {
+    :no_such_project => "the round has no such project"
+    :no_such_phase => "the project has no such phase"
+    :not_promised => "the round has no promise for that phase"
+    :already_past(granted) => "it was granted for {granted}, which is over"
+    :not_later(promised) => "it's promised for {promised}, and the new year must be later"
+    :no_limits => "the round has no limits for that year"
+    :needed_by(phase) => "phase {phase} depends on it, and is promised for an earlier year"
+  }
+}
+
+// Returns the same round, with this phase promised for `year`. Phases are numbered from 1. It fails
+// with a Problem if the round can't be planned, and otherwise with a Refusal if the move can't be
+// made.
+pub fn postpone(round: Round, project: Str, phase: Int, year: Int) -> Round
+    fails Problem | Refusal {
+  _ = awards.award(round)  // This refuses just what `plan` does.
+
+  key = unicode.name_key(project)
+  at = round.applications.find_where(it => unicode.name_key(it.name) == key)
+    else fail Refusal { project, phase, year, reason: :no_such_project }
+  if obstacle(round, at, phase, year) is some(reason) {
+    fail Refusal { project: round.applications[at].name, phase, year, reason }
+  }
+
+  var moved = round
+  moved.applications[at].phases[phase - 1].granted = Year(year)
+  moved
+}
+
+// Why the application at `project` can't have its phase `number` moved to `year`.
+fn obstacle(round: Round, project: Size, number: Int, year: Int) -> Reason? {
+  phases = round.applications[project].phases
+  if number < 1 or number > phases.size { return :no_such_phase }
+  promised = phases[number - 1].granted else return :not_promised
+  if promised < round.year { return :already_past(promised) }
+  if year <= promised { return :not_later(promised) }
+  if year - round.year >= round.limits.size { return :no_limits }
+
+  for at, phase in phases {
+    if dependency(phases, at) == number and phase.granted is some(granted) and granted < year {
+      return :needed_by(at + 1)
+    }
+  }
+
+  none
+}

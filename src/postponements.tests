@@ -1,0 +1,95 @@
+import ./carryover
+import ./plans { BuilderPermits }
+import ./rounds { Application }
+import ./samples { built_by, mill_and_birch, phase, project, roomy_town, sized }
+
+// Why the move is refused, or none if it's made.
+fn refused(round: Round, name: Str, number: Int, year: Int) -> Reason? {
+  _ = postpone(round, name, number, year) catch Refusal(refusal) { return refusal.reason }
+  none
+}
+
+test "a postponed phase is an earlier promise for its new year, and frees its old one" {
+  round = mill_and_birch()
+  expect plans.plan(round).waiting.map(it => (it.project, it.phases[0].reason))
+    == [("Birch", plans.Reason.permits)]
+
+  moved = postpone(round, "Mill", 2, 2028)
+  expect moved == roomy_town([
+    project("Mill", 20, [sized(8, 800, granted: 2026), sized(12, 1200, granted: 2028)]),
+    project("Birch", 50, [sized(10, 1000)]),
+  ])
+
+  schedule = plans.plan(moved).schedule
+  expect schedule[0].grants.map(it => "{it.project} {it.phase} {it.is_new}") == ["Birch 1 true"]
+  expect schedule[1].grants.map(it => "{it.project} {it.phase} {it.is_new}") == ["Mill 2 false"]
+  expect schedule.map(year => year.free_permits) == [10, 8, 20, 20]
+}
+
+test "a project is found as names are compared, and a phase may be postponed twice" {
+  moved = postpone(mill_and_birch(), " MILL ", 2, 2030)
+  expect moved.applications[0].name == "Mill"
+  expect postpone(postpone(mill_and_birch(), "Mill", 2, 2028), "Mill", 2, 2030) == moved
+
+  accented = roomy_town([project("\u{c9}cole ", 1, [phase(1, granted: 2027)])])
+  expect postpone(accented, "e\u{301}cole", 1, 2028).applications[0].name == "\u{c9}cole "
+  expect refused(accented, each("ecole", ""), 1, 2028) == :no_such_project
+}
+
+test "a project keeps its builder, its credit and its waiting phase" {
+  phases = [sized(6, 600, granted: 2028), sized(30, 3000)]
+  pond = Application { ..built_by("Acme", project("Pond", 30, phases)), credit: 10 }
+  moved = postpone(roomy_town([pond]), "Pond", 1, 2029)
+  expect moved.applications
+    == [Application { ..pond, phases: [sized(6, 600, granted: 2029), sized(30, 3000)] }]
+
+  schedule = plans.plan(moved).schedule
+  expect schedule[1].builders.is_empty()
+  expect schedule[2].builders
+    == [BuilderPermits { builder: "Acme", general: 6, affordable: 0, single_lot: 0 }]
+  expect refused(roomy_town([pond]), "Pond", 1, 2027) == :not_later(2028)
+}
+
+test "a postponed single lot is carried into the next round" {
+  elm = project("Elm", 10, [sized(1, 100, granted: 2027)], :single_lot)
+  expect carryover.next_round(roomy_town([elm])).applications.is_empty()
+  expect carryover.next_round(postpone(roomy_town([elm]), "Elm", 1, 2028)).applications
+    == [Application { ..elm, phases: [sized(1, 100, granted: 2028)] }]
+}
+
+test "only a promise that's still to come moves, and only to a later year that has limits" {
+  round = mill_and_birch()
+  expect refused(round, "Oak", 1, 2028) == :no_such_project
+  expect refused(round, "Mill", each(Int.min_value(), 0, 3, Int.max_value()), 2028)
+    == :no_such_phase
+  expect refused(round, "Birch", 1, 2028) == :not_promised
+  expect refused(round, "Mill", 1, 2028) == :already_past(2026)
+  expect refused(round, "Mill", 2, each(Int.min_value(), 2026, 2027)) == :not_later(2027)
+  expect refused(round, "Mill", 2, each(2031, 10_000, Int.max_value())) == :no_limits
+}
+
+test "a phase that this round would award isn't a promise yet" {
+  round = roomy_town([project("New", 1, [phase(20), phase(20)])])
+  expect refused(round, "New", each(1, 2), 2030) == :not_promised
+}
+
+test "a phase may join one that depends on it, but not pass it" {
+  phases = [phase(1, granted: 2027), phase(1, granted: 2028), phase(1, after: 1, granted: 2029)]
+  round = roomy_town([project("Chain", 1, phases)])
+  expect refused(round, "Chain", 1, 2028) is none
+  expect refused(round, "Chain", 1, 2029) == :needed_by(2)
+
+  // The third phase depends on the first, so the second may pass it.
+  moved = postpone(round, "Chain", 2, 2030)
+  expect refused(moved, "Chain", 1, 2029) is none
+  expect refused(moved, "Chain", 1, 2030) == :needed_by(3)
+}
+
+test "a round that can't be planned is refused first, even if the move would mend it" {
+  var round = mill_and_birch()
+  round.limits[0].permits = 11
+  expect postpone(round, each("Mill", "Oak"), 2, 2028) fails Problem.overcommitted(2027)
+
+  round.applications[1].builder = "  "
+  expect postpone(round, "Mill", 2, 2028) fails Problem.application("Birch", :blank_builder)
+}

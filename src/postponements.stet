@@ -1,7 +1,9 @@
 // Moves a promised phase to a later year, and changes nothing else in the round.
 import unicode
 import ./awards
-import ./rounds { Phase, Problem, Round, Year, dependency }
+import ./builders { identify }
+import ./ledgers { Ledger }
+import ./rounds { Category, Percent, Phase, Problem, Round, Year, dependency }
 
 // A move that can't be made. The project is spelled as the round has it, if it's there.
 pub data Refusal { project: Text, phase: Int, year: Int, reason: Reason }
@@ -15,6 +17,12 @@ pub type Reason =
   | not_later(promised: Year)
   | no_limits
   | needed_by(phase: Int)
+  | permits
+  | sewer
+  | future_share
+  | reserved_permits
+  | held_sewer
+  | builder_limit
 
 Refusal is Shown {
   fn text(self) -> Text {
@@ -31,6 +39,12 @@ fn describe(reason: Reason) -> Text {
     :not_later(promised) => "it's promised for {promised}, and the new year must be later"
     :no_limits => "the round has no limits for that year"
     :needed_by(phase) => "phase {phase} depends on it, and is promised for an earlier year"
+    :permits => "that year has too few permits left"
+    :sewer => "that year has too little sewer left"
+    :future_share => "that year would be committed beyond the future share"
+    :reserved_permits => "it would take permits that are reserved for another category"
+    :held_sewer => "it would take sewer that's held for another category's reserve"
+    :builder_limit => "it wouldn't be within its builder's limit for that year"
   }
 }
 
@@ -55,7 +69,8 @@ pub fn postpone(round: Round, project: Str, phase: Int, year: Int) -> Round
 
 // Why the application at `project` can't have its phase `number` moved to `year`.
 fn obstacle(round: Round, project: Size, number: Int, year: Int) -> Reason? {
-  phases = round.applications[project].phases
+  application = round.applications[project]
+  phases = application.phases
   if number < 1 or number > phases.size { return :no_such_phase }
   promised = phases[number - 1].granted else return :not_promised
   if promised < round.year { return :already_past(promised) }
@@ -68,5 +83,25 @@ fn obstacle(round: Round, project: Size, number: Int, year: Int) -> Reason? {
     }
   }
 
+  // Only the promises that are entered count, since `plan` makes its commitments around them.
+  builders = identify(round.applications)
+  ledger = Ledger.of(round.limits[year - round.year], builders, round.applications)
+  shortage(ledger, round.future_percent, project, application.category, phases[number - 1])
+}
+
+// A postponed phase is a new commitment of its year, so it needs room on the same terms as one.
+fn shortage(
+  ledger: Ledger,
+  percent: Percent,
+  project: Size,
+  category: Category,
+  phase: Phase,
+) -> Reason? {
+  if phase.homes > ledger.free_permits() { return :permits }
+  if phase.sewer > ledger.free_sewer() { return :sewer }
+  if not ledger.stays_within(percent, phase) { return :future_share }
+  if not ledger.spares_reserves(category, phase) { return :reserved_permits }
+  if not ledger.spares_sewer(category, phase) { return :held_sewer }
+  if not ledger.builder_may_have(project, category, phase) { return :builder_limit }
   none
 }

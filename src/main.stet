@@ -5,6 +5,7 @@ import json
 import system
 import ./carryover
 import ./plans
+import ./postponements
 import ./report
 import ./rounds { Round }
 
@@ -14,6 +15,8 @@ data Options { command: Command }
 type Command =
   | plan(file: cli.FileOrDash, Style)  // print the awards, the schedule and the free capacity
   | next(file: cli.FileOrDash)  // print next year's round, with promises and credit carried over
+  // print the same round, with a promised phase moved to a later year
+  | postpone(file: cli.FileOrDash, project: Text, phase: Int, year: Int)
 
 data Style {
   json: Bool,  // print JSON in place of tables
@@ -34,6 +37,8 @@ fn run(command: Command) -> Text {
       if style.json { json.pretty(json.encode(plan)) } else { report.text(plan) }
     }
     :next(file) => json.pretty(json.encode(carryover.next_round(read_round(file))))
+    :postpone(file, project, phase, year) =>
+      json.pretty(json.encode(postponements.postpone(read_round(file), project, phase, year)))
   }
 }
 
@@ -46,6 +51,7 @@ fn main() -> u8 {
   output = run(options.command) catch e {
     return match e {
       rounds.Problem(problem) => report_error(1, problem.text())
+      postponements.Refusal(refusal) => report_error(1, refusal.text())
       json.Error(malformed) => report_error(1, "{malformed}")
       io.Error(unreadable) => report_error(2, "{unreadable}")
     }

@@ -1,7 +1,7 @@
 // These tests run the real main on a simulated machine.
 import server/scenarios { CommandResult, run_command }
-import ./rounds { Phase }
-import ./samples { built_by, project, sized, town }
+import ./rounds { Limits, Phase }
+import ./samples { built_by, mill_and_birch, project, sized, town }
 
 const demo: [u8] = embed "../demo/2027.json"
 const demo_report: [u8] = embed "../test/2027.out"
@@ -117,15 +117,15 @@ test "a mistake in the round is named, and nothing is awarded" with scenarios {
         `application "Mill Pond": phase 2 is granted for a year that has no limits`,
       ),
     ] {
-      for command in ["plan -", "next -"] {
+      for command in ["plan -", "next -", "postpone - 'Mill Pond' 2 2029"] {
         expect run_command(command, input: demo_text().replace(from, to)) == refusal(message)
       }
     }
   })
 }
 
-fn mill(phases: [Phase]) -> Text {
-  json.encode(town([project("Mill", 1, phases)], sewer: 6000, future_percent: 100))
+fn mill(phases: [Phase], years: Size = 1) -> Text {
+  json.encode(town([project("Mill", 1, phases)], sewer: 6000, years: years, future_percent: 100))
 }
 
 test "a project whose only promise is mistyped as a past year is refused" with scenarios {
@@ -147,6 +147,110 @@ test "a promise for this year is accepted, and so is a past one with a phase to 
     unfinished = mill([sized(15, 4500, granted: 2017), sized(5, 1500)])
     plan = json.decode<plans.Plan>(run_command("plan - --json", input: unfinished).stdout)
     expect plan.schedule[0].grants.map(grant => grant.phase) == [2]
+  })
+}
+
+test "postpone prints the same round in next's form, with just that year changed" with scenarios {
+  with_tool(() => {
+    entered = json.pretty(json.encode(mill_and_birch())) + "\n"
+    moved = run_command("postpone - Mill 2 2028", input: entered)
+    expect moved == CommandResult { stdout: entered.replace(`"granted": 2027`, `"granted": 2028`) }
+
+    again = run_command("postpone - Mill 2 2030", input: moved.stdout)
+    expect again == CommandResult { stdout: entered.replace(`"granted": 2027`, `"granted": 2030`) }
+    expect run_command("postpone - ' MILL ' 2 2030", input: entered) == again
+  })
+}
+
+test "a refused move names the project and the reason, and prints no round" with scenarios {
+  with_tool(() => {
+    for (move, message) in [
+      ("Oak 1 2028", `1 of "Oak" to 2028: the round has no such project`),
+      ("Mill 3 2028", `3 of "Mill" to 2028: the project has no such phase`),
+      ("mill 0 2028", `0 of "Mill" to 2028: the project has no such phase`),
+      ("Mill -1 2028", `-1 of "Mill" to 2028: the project has no such phase`),
+      ("Birch 1 2028", `1 of "Birch" to 2028: the round has no promise for that phase`),
+      ("Mill 1 2028", `1 of "Mill" to 2028: it was granted for 2026, which is over`),
+      (
+        "Mill 2 2027",
+        `2 of "Mill" to 2027: it's promised for 2027, and the new year must be later`,
+      ),
+      ("Mill 2 2031", `2 of "Mill" to 2031: the round has no limits for that year`),
+      ("Mill 2 10000", `2 of "Mill" to 10000: the round has no limits for that year`),
+    ] {
+      expect run_command("postpone - {move}", input: json.encode(mill_and_birch()))
+        == refusal("can't postpone phase {message}")
+    }
+  })
+}
+
+test "a move that would break one of the town's rules says which" with scenarios {
+  with_tool(() => {
+    entered = mill([sized(6, 3000, granted: 2027), sized(4, 1000, granted: 2028)], years: 3)
+    expect run_command("postpone - Mill 1 2029", input: entered) == refusal(
+      `can't postpone phase 1 of "Mill" to 2029: `
+        + "phase 2 depends on it, and is promised for an earlier year"
+    )
+
+    round = json.decode<Round>(entered)
+    next = round.limits[1]
+    for (limits, reason) in [
+      (Limits { ..next, permits: 9 }, "that year has too few permits left"),
+      (Limits { ..next, sewer: 3999 }, "that year has too little sewer left"),
+      (
+        Limits { ..next, affordable_reserve: 11 },
+        "it would take permits that are reserved for another category",
+      ),
+      (
+        Limits { ..next, affordable_reserve: 7 },
+        "it would take sewer that's held for another category's reserve",
+      ),
+      (
+        Limits { ..next, builder_limit: 9 },
+        "it wouldn't be within its builder's limit for that year",
+      ),
+    ] {
+      input = json.encode(Round { ..round, limits: [round.limits[0], limits] })
+      expect run_command("postpone - Mill 1 2028", input: input)
+        == refusal(`can't postpone phase 1 of "Mill" to 2028: ` + reason)
+    }
+
+    halved = json.encode(Round { ..round, future_percent: 50 })
+    expect run_command("postpone - Mill 1 2028", input: halved) == refusal(
+      `can't postpone phase 1 of "Mill" to 2028: `
+        + "that year would be committed beyond the future share"
+    )
+  })
+}
+
+test "postpone refuses another project's mistake as plan does" with scenarios {
+  with_tool(() => {
+    var round = mill_and_birch()
+    round.applications[1].builder = "  "
+    for command in ["plan -", "postpone - Mill 2 2028"] {
+      expect run_command(command, input: json.encode(round))
+        == refusal(`application "Birch": its builder's name is blank`)
+    }
+  })
+}
+
+test "postpone needs a project and two numbers" with scenarios {
+  with_tool(() => {
+    for move in ["Mill two 2028", "Mill 2 soon", "Mill 1.5 2028", "Mill 2", "Mill", ""] {
+      run = run_command("postpone - {move}", input: json.encode(mill_and_birch()))
+      expect run.exit_code == 2 and run.stdout == ""
+    }
+  })
+}
+
+test "any name can be postponed, though one that looks like an option follows --" with scenarios {
+  with_tool(() => {
+    for name in ["14", "help", `A\B "C"`, "\u{c9}cole", "-North"] {
+      entered = json.encode(town([project(name, 1, [sized(1, 0, granted: 2027)])], years: 2))
+      run = run_command("postpone - -- '{name}' 1 2028", input: entered)
+      expect json.decode<Round>(run.stdout).applications
+        == [project(name, 1, [sized(1, 0, granted: 2028)])]
+    }
   })
 }
 

@@ -27,6 +27,14 @@ mv out 2028.json
 expect_exit 0 "$PROGRAM" plan - < 2028.json
 expect_text out 'Quarry Ridge'
 
+# README.md's example of postponing, which leaves its input alone.
+expect_exit 0 "$PROGRAM" postpone 2027.json 'Mill Pond' 2 2029
+cmp 2027.json "$(dirname "$0")/../demo/2027.json"
+mv out postponed.json
+expect_exit 0 "$PROGRAM" plan postponed.json
+sed -n '/Commitments for 2029/,/^$/p' out > commitments
+expect_text commitments 'Mill Pond'
+
 echo '{' > damaged.json
 expect_exit 1 "$PROGRAM" plan damaged.json
 

@@ -3,6 +3,7 @@ import json
 import ./awards
 import ./carryover
 import ./plans { BuilderPermits, Grant, Plan, Reason, Waiting, WaitingPhase, YearPlan }
+import ./postponements { Refusal, postpone }
 import ./rounds { Application, Category, Homes, Limits, Percent, Phase, Round, Year }
 import ./samples
 import ./towns { Town, busy_town, each_busy_round, overcommitted_year }
@@ -574,4 +575,106 @@ test "a project with mistyped years is in the plan, or is named in a refusal" (s
       }
     }
   })
+}
+
+// Takes the promise back, and asks for the new year as a commitment would. Returns none if the move
+// can't be made.
+fn model_postponed(entered: Round, project: Size, at: Size, year: Int) -> Round? {
+  promised = try entered.applications[project].phases[at].granted
+  limits = try entered.limits.first_where(it => it.year == year)
+  if promised < entered.year or year <= promised { return none }
+
+  var round = entered
+  round.applications[project].phases[at].granted = none
+  attempt(edit round, project, at, limits, :from_future)
+  phases = round.applications[project].phases
+  if phases[at].granted is none { return none }
+  for other, phase in phases {
+    if phase.granted is some(granted) and not may_follow(phases, other, granted) { return none }
+  }
+
+  round
+}
+
+// The round can still be planned, and no future year is strained that wasn't before.
+fn check_move_is_harmless(entered: Round, moved: Round) {
+  _ = plans.plan(moved)
+  for limits in entered.limits[1..] {
+    expect is_over_share(entered, limits) or not is_over_share(moved, limits)
+    expect cuts_into_reserves(entered, limits) or not cuts_into_reserves(moved, limits)
+    for category in [Category.affordable, Category.single_lot] {
+      size = if category is :affordable {
+        limits.affordable_reserve
+      } else {
+        limits.single_lot_reserve
+      }
+
+      expect within_reach(moved, limits, category)
+        >= min(within_reach(entered, limits, category), size)
+    }
+  }
+}
+
+// Tries one move, and returns why it was refused.
+fn check_move(round: Round, project: Size, at: Size, year: Int) -> postponements.Reason? {
+  name = round.applications[project].name
+  expected = model_postponed(round, project, at, year)
+  moved = postpone(round, " {name}", at + 1, year) catch Refusal(refusal) {
+    expect expected is none and refusal.project == name
+    return refusal.reason
+  }
+
+  expect expected == moved
+  check_move_is_harmless(round, moved)
+  none
+}
+
+// Tries every phase in every year, and in one more at each end. Returns how each move ended.
+fn check_moves(round: Round) -> List<postponements.Reason?> {
+  if overcommitted_year(round) is some(year) {
+    expect postpone(
+      round,
+      round.applications[0].name,
+      1,
+      year + 1,
+    ) fails rounds.Problem.overcommitted(year)
+    return []
+  }
+
+  // Once it's awarded, the round has promises for its own year too, in every category.
+  var outcomes = List<postponements.Reason?>()
+  for entered in [round, awards.award(round)] {
+    for project, application in entered.applications {
+      for at in 0..application.phases.size {
+        for year in round.year - 1..=round.year + round.limits.size {
+          outcomes.push(check_move(entered, project, at, year))
+        }
+      }
+    }
+  }
+
+  outcomes
+}
+
+test "a sparse town's moves match the model, and do no harm" (town: Town) {
+  town.each_round(round => { _ = check_moves(round) })
+}
+
+test "busy towns' moves match the model, do no harm, and often meet each rule" {
+  var outcomes = List<postponements.Reason?>()
+  for seed in 0..200 {
+    busy_town(u64(seed)).each_round(round => outcomes.append(check_moves(round)))
+  }
+
+  expect outcomes.count(it => it is none) >= 50
+  expect outcomes.count(it => it is some(:needed_by(_))) >= 50
+  shortages: List<postponements.Reason> = [
+    :permits,
+    :sewer,
+    :future_share,
+    :reserved_permits,
+    :held_sewer,
+    :builder_limit,
+  ]
+  for reason in shortages { expect outcomes.count(it => it == reason) >= 50 }
 }

@@ -34,8 +34,8 @@ with open("round.json", "w") as file:
                    applications=applications), file)
 
 
-def run(*arguments):
-    command = [os.environ["PROGRAM"], *arguments, "round.json"]
+def run(name, *arguments, file="round.json"):
+    command = [os.environ["PROGRAM"], name, file, *arguments]
     return subprocess.run(command, check=True, stdout=subprocess.PIPE, timeout=60).stdout
 
 
@@ -72,5 +72,15 @@ entered = [(it["name"], at + 1) for it in applications for at in range(len(it["p
 assert sorted(listed) == sorted(entered)
 
 assert run("plan").count(b"\n") > len(entered)
-credits = {it["name"]: it["credit"] for it in json.loads(run("next"))["applications"]}
+next_round = json.loads(run("next"))
+credits = {it["name"]: it["credit"] for it in next_round["applications"]}
 assert all(credits[it["project"]] == it["next_credit"] for it in plan["waiting"])
+
+# The chain's last promise moves to a year that's added for it, and nothing else changes.
+next_round["limits"].append(dict(limits[-1], year=2047))
+with open("next.json", "w") as file:
+    json.dump(next_round, file)
+promised = [phase for phase in next_round["applications"][-1]["phases"] if "granted" in phase]
+promised[-1]["granted"] = 2047
+moved = run("postpone", "chain", str(len(promised)), "2047", file="next.json")
+assert json.loads(moved) == next_round

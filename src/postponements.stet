@@ -3,6 +3,9 @@ import unicode
 import ./awards
 import ./builders { identify }
 import ./ledgers { Ledger }
+import ./postponement_rules { is_named, may_postpone, only_moves }
+import ./rules { has_sound_limits, is_within }
+import ./stage_rules { allows }
 import ./rounds { Category, Percent, Phase, Problem, Round, Year, dependency }
 
 // A move that can't be made. The project is spelled as the round has it, if it's there.
@@ -53,6 +56,19 @@ fn describe(reason: Reason) -> Text {
 // made.
 pub fn postpone(round: Round, project: Str, phase: Int, year: Int) -> Round
     fails Problem | Refusal {
+  // A move is made just when the round can be planned, and the named project's phase may move.
+  claim succeeds
+    == (awards.award(round) succeeds and any at in 0..round.applications.size {
+      is_named(round, at, project) and may_postpone(round, at, phase, year)
+    })
+
+  // It changes that one phase's year, and nothing else in the round.
+  claim if succeeds {
+    any at in 0..round.applications.size {
+      is_named(round, at, project) and only_moves(round, result, at, phase, year)
+    }
+  }
+
   _ = awards.award(round)  // This refuses just what `plan` does.
 
   key = unicode.name_key(project)
@@ -68,7 +84,11 @@ pub fn postpone(round: Round, project: Str, phase: Int, year: Int) -> Round
 }
 
 // Why the application at `project` can't have its phase `number` moved to `year`.
-fn obstacle(round: Round, project: Size, number: Int, year: Int) -> Reason? {
+fn obstacle(round: Round, project: Size, number: Int, year: Int) -> Reason? fails Problem {
+  proved require project < round.applications.size, has_sound_limits(round)
+  proved require every limits in round.limits { is_within(limits, round.applications) }
+  claim succeeds and (result is none) == may_postpone(round, project, number, year)
+
   application = round.applications[project]
   phases = application.phases
   if number < 1 or number > phases.size { return :no_such_phase }
@@ -97,6 +117,10 @@ fn shortage(
   category: Category,
   phase: Phase,
 ) -> Reason? {
+  spec held = ledger.holdings.homes(project, category)
+  claim (result is none)
+    == allows(:future(percent), ledger.limits, ledger.used(), held, category, phase)
+
   if phase.homes > ledger.free_permits() { return :permits }
   if phase.sewer > ledger.free_sewer() { return :sewer }
   if not ledger.stays_within(percent, phase) { return :future_share }

@@ -1,12 +1,19 @@
 // Moves a promised phase to a later year, and changes nothing else in the round.
 import unicode
 import ./awards
+import ./builder_rules { keeps_builder_limit }
 import ./builders { identify }
 import ./ledgers { Ledger }
+import ./postponement_lemmas {
+  move_keeps_limit, move_keeps_terms, move_stays_sound, move_stays_within,
+}
 import ./postponement_rules { is_named, may_postpone, only_moves }
-import ./rules { has_sound_limits, is_within }
-import ./stage_rules { allows }
 import ./rounds { Category, Percent, Phase, Problem, Round, Year, dependency }
+import ./rules {
+  has_sound_limits, is_in_order, is_sound, is_within, keeps_each_reserve, keeps_held_sewer,
+  keeps_reserves, keeps_share,
+}
+import ./stage_rules { allows }
 
 // A move that can't be made. The project is spelled as the round has it, if it's there.
 pub data Refusal { project: Text, phase: Int, year: Int, reason: Reason }
@@ -69,6 +76,33 @@ pub fn postpone(round: Round, project: Str, phase: Int, year: Int) -> Round
     }
   }
 
+  // A round that can't be planned fails as a Problem, whatever the move, and no other does.
+  claim (fails Problem) == (awards.award(round) fails)
+
+  // `plan` won't refuse what it returns: the round is sound, and no year is over its limits.
+  claim if succeeds {
+    is_sound(result) and every limits in result.limits { is_within(limits, result.applications) }
+  }
+
+  // No phase is ahead of the phase it depends on.
+  claim if succeeds {
+    every application in result.applications { is_in_order(application) }
+  }
+
+  // The new year stays within its share, and keeps what it holds for the other categories.
+  claim if succeeds {
+    limits = round.limits[year - round.year]
+    keeps_share(limits, round.future_percent, round.applications, result.applications)
+      and keeps_reserves(limits, round.applications, result.applications)
+      and keeps_each_reserve(limits, round.applications, result.applications)
+      and keeps_held_sewer(limits, round.applications, result.applications)
+  }
+
+  // No builder goes past that year's limit, unless this is its only general phase there.
+  claim if succeeds {
+    keeps_builder_limit(round.limits[year - round.year], round.applications, result.applications)
+  }
+
   _ = awards.award(round)  // This refuses just what `plan` does.
 
   key = unicode.name_key(project)
@@ -80,6 +114,10 @@ pub fn postpone(round: Round, project: Str, phase: Int, year: Int) -> Round
 
   var moved = round
   moved.applications[at].phases[phase - 1].granted = Year(year)
+  proof move_stays_sound(round, moved, at, phase, year)
+  proof move_stays_within(round, moved, at, phase, year)
+  proof move_keeps_terms(round, moved, at, phase, year)
+  proof move_keeps_limit(round, moved, at, phase, year)
   moved
 }
 

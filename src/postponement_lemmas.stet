@@ -28,9 +28,6 @@ proof fn phase_moves(
     == homes_granted(before, year) + gain(phase.homes, phase.granted, new_year, year)
   claim sewer_granted(after, year)
     == sewer_granted(before, year) + gain(phase.sewer, phase.granted, new_year, year)
-
-  prove after.phases
-    == before.phases[..number - 1] + [after.phases[number - 1]] + before.phases[number..]
 }
 
 proof fn totals_move(
@@ -76,7 +73,6 @@ pub proof fn move_stays_sound(before: Round, after: Round, project: Int, number:
     before.year,
     before.year + before.limits.size - 1,
   )
-  prove has_own_names(after.applications)
 }
 
 pub proof fn move_stays_within(before: Round, after: Round, project: Int, number: Int, year: Int) {

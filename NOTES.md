@@ -97,9 +97,6 @@ SPEC.md is a short brief. The owner has decided these ten matters of town policy
 - A round is refused if a year's reserves exceed its cap, or if a promise is ahead of its dependency
   or beyond the last year that has limits. Years run from 1 to 9999.
 - Limits are never made up, so the next round can't be planned until its year has some.
-- Only a promise that's entered in the round, for its year or a later one, can be postponed. The new
-  year must be later than the promise, and have limits.
-- A phase can't be postponed past the promise of one that depends on it. Postpone that one first.
-- A postponed phase needs room in its new year on the same terms as any commitment, beside the
-  promises that are entered. It goes ahead of the commitments that `plan` has yet to make.
 - A round that's refused can't be mended by postponing, even out of an overcommitted year.
+- A PHASE or YEAR that isn't a whole number, or doesn't fit in 64 bits, is a wrong command line.
+  Any other, such as 0 or 10000, is a refused move.

@@ -3,7 +3,7 @@
 A library, with a small command, that awards a town's limited yearly housing permits among scored
 projects. It grants whole phases, serves reserves for affordable homes and single lots, shares the
 permits among builders, commits a limited part of future years, and adds waiting credit to projects
-that are passed over.
+that are passed over. A promised phase can be postponed to a later year.
 
 ## Running it
 
@@ -21,8 +21,33 @@ A plan also shows each named builder's permits, year by year, promises included.
 year's `builders`. In the text it's a table after Capacity, which is left out if it has no rows. The
 order and the spelling follow the first application that names each builder.
 
-The command changes no file. It exits with 1 for a mistake in the round, with 2 for a wrong command
-line or a file that can't be read, and with 3 if output was lost.
+The command changes no file. It exits with 1 for a mistake in the round or a refused move, with 2
+for a wrong command line or a file that can't be read, and with 3 if output was lost.
+
+## Postponing a phase
+`postpone FILE PROJECT PHASE YEAR` prints the same round, with that phase promised for YEAR. Nothing
+is awarded, no credit changes and no project is dropped. `plan` then treats the phase as an earlier
+promise for its new year, and offers its old permits to others.
+
+    tmp/main postpone demo/2027.json "Mill Pond" 2 2029 > tmp/postponed.json
+    tmp/main plan tmp/postponed.json
+
+Send the output to a new file, since the shell would empty FILE before it's read. PROJECT is matched
+as projects' names are compared, and if it starts with a dash, put `--` before it. Phases are
+numbered from 1. A phase of any category may be postponed, and more than once.
+
+A round that `plan` refuses is refused here in the same way. Otherwise a move is refused, with the
+project and the reason, unless all of these hold:
+- The round has the project and the phase, with a promise entered for its year or a later one.
+- YEAR is later than that promise, and has limits.
+- No phase that depends on it is promised for a year before YEAR. Postpone that one first.
+- YEAR has room for it on the same terms as any commitment (stage 6 below): within the cap, the
+  sewer capacity, `future_percent` and its builder's limit, and without another category's reserve
+  or the sewer that's held for it. So a single lot can't join another of its builder's.
+
+Only the promises that are entered count against that room. So the phase may take room that `plan`
+would otherwise have committed to another project in this round, as Mill Pond does to Orchard Hill's
+third phase above.
 
 ## A round
 [demo/2027.json](demo/2027.json) is a whole one. Numbers are whole and never negative. Sewer figures
@@ -93,8 +118,9 @@ an applicant needs. The sewer that's held still shows as free.
 ## The library
 It's in src/, and does no input or output. `plans.plan` returns the awards, the schedule and the
 free capacity, `carryover.next_round` returns the next round, and `awards.award` returns just the
-year of each phase. Each takes a `Round`, and fails with a `Problem` if that has a mistake. From a
-file beside them:
+year of each phase. `postponements.postpone(round, "Mill Pond", 2, 2029)` returns the round with
+that move made, or fails with a `Refusal`, which has the project and the reason. Each takes a
+`Round`, and fails with a `Problem` if that has a mistake. From a file beside them:
 
 ```stet
 import ./plans
@@ -118,14 +144,14 @@ fn main() {
 ```
 
 ## What's proved
-These hold for every round that the library answers. The claims are on `award`, `plan`, `next_round`
-and `Round.validate`, in terms that src/rules.stet, src/builder_rules.stet, src/stage_rules.stet and
-src/plan_rules.stet define.
+These hold for every round that the library answers. The claims are on `award`, `plan`,
+`next_round`, `postpone` and `Round.validate`, in terms that src/rules.stet and the files
+src/*_rules.stet define.
 
 **Limits and promises**
 - No listed year's awards, with its earlier promises, exceed its permit cap or its sewer capacity.
-- A phase is granted whole, and never for an earlier year than the phase it depends on. A promise
-  keeps its year.
+- A phase is granted whole, and never for an earlier year than the phase it depends on. Awarding a
+  round never changes a promise's year.
 
 **Who gets this year's room**
 - The ranking lists each application once, in the order described above.
@@ -184,6 +210,17 @@ src/plan_rules.stet define.
   the share and the waiting credit stay, and each later year starts with just what's committed in
   it.
 
+**Postponing**
+- A move is made just when `plan` accepts the round, and the four conditions above hold. It fails
+  with a `Problem` just when `plan` does.
+- It changes that one phase's year, and nothing else in the round.
+- `plan` doesn't refuse the round that it returns. No year there exceeds its cap or its sewer
+  capacity, and no phase is ahead of the phase it depends on.
+- The new year stays within the allowed share of both limits. The move takes none of the permits or
+  the sewer that it holds for another category's reserve.
+- The move takes no builder's general permits past the new year's limit, unless it's the builder's
+  only general phase there.
+
 **Refusals**
 - Every sound round passes the input checks, and no other. `is_sound` in src/rules.stet says what
   that means.
@@ -193,16 +230,19 @@ src/plan_rules.stet define.
 ## Where the proofs stop
 They're about calls that end with an answer or a refusal. That every call does so is only tested,
 and array indexes and arithmetic that the compiler can't show to be safe are checked at run time.
-`plan`, `next_round` and `award` check their input. The helpers beside them, such as `ranking`,
-don't, and can panic on a score and credit that are too large to add up.
+`plan`, `next_round`, `postpone` and `award` check their input. The helpers beside them, such as
+`ranking`, don't, and can panic on a score and credit that are too large to add up.
 
 The claims compare names with `unicode.name_key`, as the code does, so which names count as blank or
-the same is only tested, for projects and for builders. So are which mistake a refusal names, its
-words, the tables, the JSON and the command.
+the same is only tested, for projects and for builders. So are which mistake or reason a refusal
+names, its words, the tables, the JSON and the command, including that a refused move prints no
+round.
 
 A slow model also judges the awards, the whole plan and the next round, over years of generated
 rounds. Those lower caps, sewer capacity and the share, and raise reserves, after promises were
 made, and a test counts that they do. They have builders and builder limits too, and another counts
 that those make a difference. The model also judges a small future year under every split of its
-reserves. Another test moves each project's years, and looks for it in the plan or the refusal. A
-script runs a round of 50,000 applications and some 25,000 builders over 20 years.
+reserves. It judges the postponing of every phase of generated rounds to every year, and a test
+counts that each limit refuses some. Another test moves each project's years, and looks for it in
+the plan or the refusal. A script runs a round of 50,000 applications and some 25,000 builders over
+20 years through each command.

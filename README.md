@@ -148,51 +148,52 @@ These hold for every round that the library answers. The claims are on `award`, 
 `next_round`, `postpone` and `Round.validate`, in terms that src/rules.stet and the files
 src/*_rules.stet define.
 
-**Limits and promises**
-- No listed year's awards, with its earlier promises, exceed its permit cap or its sewer capacity.
-- A phase is granted whole, and never for an earlier year than the phase it depends on. Awarding a
-  round never changes a promise's year.
+Here a **promise** is a year that's already entered for a phase, and a **commitment** is a future
+year that this round gives it. A phase is **ready** for a year if it has no promise, and the phase
+it depends on, if any, is granted for that year or earlier. **Room** means both permits and sewer.
+A phase **loses its room** to some awards if it misses this year, but would have fitted without
+them.
+
+**Caps and promises**
+- No year in `limits` gives out more than its permit cap or its sewer capacity, promises included.
+- A phase is granted whole, and never for an earlier year than the phase it depends on.
+- Awarding a round never changes a promise's year.
 
 **Who gets this year's room**
 - The ranking lists each application once, in the order described above.
-- The awards are just those of the stages above. In each, a project gets every phase that's ready
-  and fits on that stage's terms in what the better projects have left, and no other. That includes
-  the builder limit, the limit on topping up a reserve, the sewer that's held, and both passes over
-  each future year.
-- A ready phase misses this year only if it's larger than the permits or the sewer left over. Here
-  and below, that's a phase with no earlier promise, since a promise is never moved up.
-- It wouldn't have fitted even with this round's awards to the worse projects of its category taken
-  back. One exception is a phase that even then wouldn't be within the limit. The other is a
-  category that began with some reserve unused, where what would then be left of it covers less than
-  half of the phase (NOTES.md, question 6).
-- This year's reserves open only after every eligible phase that's ready has been tried against
-  them. If a ready phase misses this year though its unused reserve covers at least half of it, it
-  wouldn't have fitted even with this round's awards to general projects taken back. It can still
-  lose to an earlier promise, or to another eligible project.
-- If a single lot misses this year though its reserve isn't used up, it wouldn't have fitted even
-  with this round's awards to both other categories taken back.
+- The awards follow the six stages above exactly. In each, a project gets every ready phase that
+  fits on that stage's terms in what the better projects have left, and no other.
+- A ready phase misses this year only if the year ends up with too little room for it.
+- A ready phase never loses its room to this round's awards to worse projects of its category. There
+  are two exceptions, both judged without those awards: the phase isn't within its builder's limit,
+  or its category began the round with some reserve, and what's left covers less than half of the
+  phase (NOTES.md, question 6).
+- A reserve opens to others only after every ready phase that's eligible has been tried against it.
+- If a reserve ends the round with enough unused to cover half of a ready, eligible phase, that
+  phase didn't lose its room to this round's awards to general projects. It may have lost to a
+  promise, or to an affordable project or a single lot.
+- If the single lots' reserve isn't used up, no lot lost its room to this round's awards to the
+  other two categories.
 
 **Builders**
 - No commitment takes a builder's general permits past that year's limit, unless it's the builder's
-  only general phase there.
-- If a ready phase misses this year though it's within the limit, given all of the year's awards, it
-  wouldn't have fitted even with the leftover awards taken back.
-- If a single lot misses this year and its builder has none there, it wouldn't have fitted even with
-  all of this round's second lots taken back. Those are the lots whose builder has a promised or a
-  better one for the year.
+  only general phase there. This year's awards can go past it, as leftovers (stage 5).
+- A ready phase never loses its room to the leftovers, if it's still within its builder's limit once
+  all of this year's awards are counted.
+- A builder with no single lot this year never loses a lot's room to the second lots that this round
+  awards. A second lot is one whose builder has a promised or a better one for the year.
 
 **Future years**
-- A round adds to a future year only if that leaves it within the allowed share of both limits.
-- A commitment leaves enough permits for the unused reserves of the other categories, even if
-  promises have already cut into them.
-- No commitment takes sewer that a future year holds for another category's reserve. Earlier
-  promises may have, and a phase that needs no sewer may still join them.
+- A commitment leaves its year within `future_percent` of both its cap and its sewer capacity.
+- A commitment takes neither the permits nor the sewer that its year holds for another category's
+  reserve. Promises may already have taken some. A phase that needs no sewer is never refused for
+  the sewer that's held.
 - A project gets a commitment only if it starts this year, or already had a phase granted.
-- No phase of such a project waits, or is put off, if it's ready for an earlier future year that
-  still has room for it on those terms, and it's within the limit there.
+- Such a project's phase is never left waiting, or given a later year, if it's ready for a future
+  year that still has room on those terms, within its builder's limit.
 
 **The plan**
-- Every application has a phase that the plan shows, as waiting or in one of its years.
+- Every application is in the plan, as waiting or in one of its years.
 - Each year lists just the phases that have its permits, best project first, with the right project,
   category, number, homes and sewer, and whether this round granted them. The rest is shown as free.
 - Each year lists just the named builders that have its permits, with the right count for each
@@ -203,40 +204,43 @@ src/*_rules.stet define.
 **The next round**
 - It has just the projects with a phase that's waiting or still to come, each once and in the order
   they were filed. Each is as this round decided it, apart from its credit.
-- Every project that's passed over gains the waiting credit, whether or not it has started. No other
-  project gains any, and a project's credit is 0 once every phase has a year.
-- A project never loses credit while one of its phases has no year.
+- A project gains the waiting credit if it's passed over: it has a phase waiting, and no permits for
+  this year or a later one. No other project gains any.
+- A project keeps its credit until every phase has a year. Then its credit is 0.
 - The year moves on by one, and the limits of the year that's over are dropped. The other limits,
-  the share and the waiting credit stay, and each later year starts with just what's committed in
-  it.
+  `future_percent` and `waiting_credit` stay. Each later year starts with just its promises and this
+  round's commitments.
 
 **Postponing**
-- A move is made just when `plan` accepts the round, and the four conditions above hold. It fails
-  with a `Problem` just when `plan` does.
-- It changes that one phase's year, and nothing else in the round.
-- `plan` doesn't refuse the round that it returns. No year there exceeds its cap or its sewer
-  capacity, and no phase is ahead of the phase it depends on.
-- The new year stays within the allowed share of both limits. The move takes none of the permits or
-  the sewer that it holds for another category's reserve.
-- The move takes no builder's general permits past the new year's limit, unless it's the builder's
-  only general phase there.
+- A move is made if `plan` accepts the round and the four conditions under "Postponing a phase"
+  hold, and never otherwise. It fails with a `Problem` only for a round that `plan` refuses, and
+  always for one.
+- A move changes that one phase's year, and nothing else in the round. The round's *plan* can still
+  change for others: a project can lose an award for this year, or a commitment, that isn't entered
+  as a promise.
+- `plan` accepts the round that comes of a move. So no year exceeds its cap or its sewer capacity,
+  and no phase is ahead of the phase it depends on.
+- The moved phase keeps to `future_percent`, the other categories' reserves, the sewer that's held
+  for them and its builder's limit, just as a commitment does.
 
 **Refusals**
-- Every sound round passes the input checks, and no other. `is_sound` in src/rules.stet says what
-  that means.
-- `award` and `plan` refuse a sound round just when its promises already exceed a limit. So does
-  `next_round`, which also refuses the year 9999.
+- The input checks refuse a round for just the mistakes that `is_sound` in src/rules.stet lists,
+  such as a repeated name or a promise that's ahead of its dependency. They can't catch every typo.
+- `award` and `plan` refuse any other round if its promises already exceed a year's cap or sewer
+  capacity, and never otherwise. So does `next_round`, which also refuses the year 9999.
 
 ## Where the proofs stop
-They're about calls that end with an answer or a refusal. That every call does so is only tested,
-and array indexes and arithmetic that the compiler can't show to be safe are checked at run time.
-`plan`, `next_round`, `postpone` and `award` check their input. The helpers beside them, such as
-`ranking`, don't, and can panic on a score and credit that are too large to add up.
+The proofs are about calls that end with an answer or a refusal. That every call does so is only
+tested. Array indexes and arithmetic that the compiler can't show to be safe are checked at run
+time. `plan`, `next_round`, `postpone` and `award` check their input. The helpers beside them, such
+as `ranking`, don't, and can panic on a score and credit that are too large to add up.
 
-The claims compare names with `unicode.name_key`, as the code does, so which names count as blank or
-the same is only tested, for projects and for builders. So are which mistake or reason a refusal
-names, its words, the tables, the JSON and the command, including that a refused move prints no
-round.
+These are only tested too:
+- Which names count as blank or the same, for projects and for builders. The claims compare names
+  with `unicode.name_key`, as the code does.
+- Which project, mistake or reason a refusal names, and its words.
+- The command: its arguments, reading and writing JSON, the tables, the exit codes, and that a
+  refused move prints no round.
 
 A slow model also judges the awards, the whole plan and the next round, over years of generated
 rounds. Those lower caps, sewer capacity and the share, and raise reserves, after promises were

@@ -124,6 +124,18 @@ test "a mistake in the round is named, and nothing is awarded" with scenarios {
   })
 }
 
+test "a project that's entered in two spellings is refused" with scenarios {
+  with_tool(() => {
+    for (first, second) in [("Mill Pond", "Mill  Pond")] {
+      applications = [project(first, 1, [sized(5, 500)]), project(second, 1, [sized(5, 500)])]
+      for command in ["plan -", "next -"] {
+        expect run_command(command, input: json.encode(town(applications, years: 2)))
+          == refusal("application \"{second}\": another application has the same name")
+      }
+    }
+  })
+}
+
 fn mill(phases: [Phase], years: Size = 1) -> Text {
   json.encode(town([project("Mill", 1, phases)], sewer: 6000, years: years, future_percent: 100))
 }

@@ -175,6 +175,15 @@ test "a move keeps its builder within the limit, unless it's its only general ph
   expect refused_beside([], project("No builder", 1, phases), builder_limit: 10) == :builder_limit
 }
 
+test "a move counts its builder's promises however the name is spaced" {
+  applications = [
+    built_by("Acme Homes", promised("North", 6, 600, 2027)),
+    built_by("Acme  Homes", promised("South", 6, 600, 2028)),
+  ]
+  round = town(applications, sewer: 6000, years: 2, future_percent: 100, builder_limit: 10)
+  expect refused(round, "North", 1, 2028) == :builder_limit
+}
+
 test "a single lot can't join another of its builder's" {
   others = [built_by("Acme", promised("Other", 1, 0, 2028, :single_lot))]
   lot = promised("Lot", 1, 0, 2027, :single_lot)

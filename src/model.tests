@@ -34,12 +34,17 @@ fn unused_reserve(round: Round, limits: Limits, category: Category) -> Int {
   max(0, size - holders(round, limits.year).count(holder => holder == category))
 }
 
-// The applications of this one's builder. The towns spell their builders in ASCII.
+// The towns spell their builders in ASCII, apart from what's replaced here.
+fn plain_words(name: Str) -> List<Text> {
+  name.replace("\u{a0}", " ").words().map(word => word.lower_ascii())
+}
+
+// The applications of this one's builder.
 fn portfolio(round: Round, application: Application) -> List<Application> {
   builder =
     application.builder else return round.applications.filter(it => it.name == application.name)
   round.applications.filter(
-    it => it.builder is some(other) and other.trim().equals_no_case_ascii(builder.trim())
+    it => it.builder is some(other) and plain_words(other) == plain_words(builder)
   )
 }
 

@@ -19,7 +19,14 @@ data DrawnProject {
 
 // Three builders, with several spellings. The last is also the name of a project.
 const builder_names: List<Text> = [
-  "Acme", " ACME", "acme ", "Acme", "Birch", "BIRCH", "Birch", "2027/0",
+  "Acme Homes",
+  " ACME  HOMES",
+  "acme\thomes ",
+  "Acme \u{a0}Homes",
+  "Birch",
+  "BIRCH",
+  "Birch",
+  "2027/0",
 ]
 
 // A change that the town makes after it has made promises. `ahead` picks one of the years left.

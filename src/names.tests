@@ -1,0 +1,109 @@
+// Which names are the same. These tests draw what a name says, and then type it in different ways,
+// so they know the answer without comparing any text.
+import random
+import ./carryover { next_round }
+import ./plans { plan }
+import ./postponements { Refusal, postpone }
+import ./rounds { Application, Category, Round, Year }
+import ./samples { built_by, phase, project, town }
+
+// No symbol is the same as another, or as several others together.
+type Symbol = gap | e | e_acute | e_dot | double_s | sigma | hyphen | invisible
+
+type Symbols = List<Symbol> where it.size <= 5
+
+const white_space = "\t\n\u{b}\u{c}\r \u{85}\u{a0}\u{1680}\u{2000}\u{2001}\u{2002}\u{2003}\u{2004}"
+  + "\u{2005}\u{2006}\u{2007}\u{2008}\u{2009}\u{200a}\u{2028}\u{2029}\u{202f}\u{205f}\u{3000}"
+
+fn spellings(symbol: Symbol) -> List<Text> {
+  match symbol {
+    :gap => white_space.char_list().map(space => "{space}")
+    :e => ["e", "E"]
+    :e_acute => ["é", "É", "e\u{301}", "E\u{301}"]
+    :e_dot => ["ė", "Ė", "e\u{307}", "E\u{307}"]
+    :double_s => ["ss", "SS", "ß", "ẞ"]
+    :sigma => ["σ", "ς", "Σ"]
+    :hyphen => ["-"]
+    :invisible => ["\u{200b}"]
+  }
+}
+
+fn typed(symbols: [Symbol], edit rng: random.Rng) -> Text {
+  var name = ""
+  for symbol in symbols {
+    choices = spellings(symbol)
+    name.add(choices[rng.below(choices.size)])
+  }
+
+  name
+}
+
+// What a name says: its words, whatever the gaps around them.
+fn words(symbols: [Symbol]) -> List<List<Symbol>> {
+  symbols.split_where(it => it is :gap).filter(word => not word.is_empty()).map(word => copy word)
+}
+
+fn one_home(name: Str, granted: Year? = none, category: Category = :general) -> Application {
+  project(name, 1, [phase(1, granted: granted)], category)
+}
+
+// Each year has two permits, and a builder's share is one.
+fn round_of(applications: [Application]) -> Round {
+  town(applications, permits: 2, years: 2, future_percent: 100, builder_limit: 1)
+}
+
+fn check_as_builders(one: Str, other: Str, is_same: Bool) {
+  for category in [Category.general, Category.single_lot] {
+    applications = [
+      built_by(one, one_home("North", category: category)),
+      built_by(other, one_home("South", category: category)),
+      one_home("Birch", category: category),
+    ]
+    year = plan(round_of(applications)).schedule[0]
+    expect year.grants.map(it => it.project) == ["North", if is_same { "Birch" } else { "South" }]
+    listed: List<Text> = if is_same { [one] } else { [one, other] }
+    expect year.builders.map(it => it.builder) == listed
+  }
+
+  south = built_by(other, one_home("South", 2028))
+  round = round_of([built_by(one, one_home("North", 2027)), south])
+  expect next_round(round).applications == [south]
+  if is_same {
+    expect postpone(round, "North", 1, 2028) fails Refusal { reason: :builder_limit, .. }
+  } else {
+    expect postpone(round, "North", 1, 2028)
+      == round_of([built_by(one, one_home("North", 2028)), south])
+  }
+}
+
+fn check_as_projects(one: Str, other: Str, is_same: Bool) {
+  alone = round_of([one_home(one, 2027)])
+  both = round_of([one_home(one, 2028), one_home(other, 2028)])
+  if is_same {
+    expect postpone(alone, other, 1, 2028) == round_of([one_home(one, 2028)])
+    expect plan(both) fails :application(_, :repeated_name)
+    expect next_round(both) fails :application(_, :repeated_name)
+  } else {
+    expect postpone(alone, other, 1, 2028) fails Refusal { reason: :no_such_project, .. }
+    expect plan(both).schedule[1].grants.map(it => it.project) == [one, other]
+    expect next_round(both).applications == both.applications
+  }
+}
+
+// The two names differ in at most one symbol, which may be missing from either.
+test "names are the same just when they say the same, wherever they're compared" (
+  before: Symbols,
+  after: Symbols,
+  seed: u64,
+) {
+  var rng = random.new(seed)
+  names = Symbol.all.map(symbol => before + [symbol] + after) + [before + after]
+  for one in names {
+    for other in names {
+      if words(one).is_empty() or words(other).is_empty() { continue }
+      (first, second) = (typed(one, edit rng), typed(other, edit rng))
+      check_as_builders(first, second, words(one) == words(other))
+      check_as_projects(first, second, words(one) == words(other))
+    }
+  }
+}

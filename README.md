@@ -33,8 +33,8 @@ promise for its new year, and offers its old permits to others.
     tmp/main plan tmp/postponed.json
 
 Send the output to a new file, since the shell would empty FILE before it's read. PROJECT is matched
-as projects' names are compared, and if it starts with a dash, put `--` before it. Phases are
-numbered from 1. A phase of any category may be postponed, and more than once.
+as "Names" below says, and if it starts with a dash, put `--` before it. Phases are numbered from 1.
+A phase of any category may be postponed, and more than once.
 
 A round that `plan` refuses is refused here in the same way. Otherwise a move is refused, with the
 project and the reason, unless all of these hold:
@@ -73,11 +73,23 @@ may be in any one unit, such as gallons a day. An unknown field is refused.
 | | `granted` | The year that an earlier round gave it, if any |
 
 An application whose phases are all granted for years before the round's is refused, since it's
-already finished. Other past years are believed, so check them. Names that only look alike, such as
-two that differ by a doubled space inside or by an invisible mark, are different projects.
+already finished. Other past years are believed, so check them.
 
+## Names
 The planner decides which firms are one builder, by giving their applications the same `builder`.
-The program only compares those names, as it does projects' names, and refuses a blank one.
+The program only compares those names, and refuses a blank one. One rule serves for builders, for
+repeated projects and for the project that `postpone` is given. Two names are the same if they
+differ only in:
+- Case, so "Großmann" is "GROSSMANN".
+- White space at either end, or the length and kind of a run of it inside. That includes tabs, line
+  breaks and no-break spaces. A space still differs from no space.
+- Whether an accented letter is typed as one character or two.
+
+Nothing else is guessed, so check the plan's builders for one that's listed twice. Accents,
+punctuation and invisible marks, such as a zero-width space, make names different. So do Greek
+capitals that drop an accent: "Οδός" isn't "ΟΔΟΣ".
+
+`next` and `postpone` keep every name exactly as it was entered.
 
 ## How permits are awarded
 Earlier promises are counted first. Applications are ranked by score plus credit, and a tie goes to
@@ -237,7 +249,8 @@ as `ranking`, don't, and can panic on a score and credit that are too large to a
 
 These are only tested too:
 - Which names count as blank or the same, for projects and for builders. The claims compare names
-  with `unicode.name_key`, as the code does.
+  with `name_key` in src/names.stet, as the code does. A test types generated names in different
+  ways, and tries them wherever names are compared. Another tries every character as white space.
 - Which project, mistake or reason a refusal names, and its words.
 - The command: its arguments, reading and writing JSON, the tables, the exit codes, and that a
   refused move prints no round.

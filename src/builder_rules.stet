@@ -1,6 +1,6 @@
 // The terms of the claims about builders. Like those in rules.stet, they call none of the code that
 // they judge.
-import unicode
+import ./names { name_key }
 import ./rounds { Application, Category, Limits, Phase, Year }
 import ./rules { homes_granted }
 
@@ -8,7 +8,7 @@ import ./rules { homes_granted }
 pub spec fn same_builder(applications: [Application], one: Int, other: Int) -> Bool {
   first = applications.get(one)?.builder else return one == other
   second = applications.get(other)?.builder else return false
-  unicode.name_key(first) == unicode.name_key(second)
+  name_key(first) == name_key(second)
 }
 
 // Whether `builders` has, for each application, the position of the first with the same builder.

@@ -1,6 +1,6 @@
 // Finds who is behind each application, and what each builder may still have of one year.
-import unicode
 import ./builder_rules { are_builders, builder_homes, is_in_limit, same_builder }
+import ./names { name_key }
 import ./rounds { Application, Category, Count, Limits, Phase, Year }
 
 // Returns each application's builder, as the position of the first application that names it. One
@@ -12,20 +12,20 @@ pub fn identify(applications: [Application]) -> List<Size> {
   for at, application in applications {
     invariant builders.size == at
     invariant every key, first in firsts {
-      first < at and applications[first].builder is some(name) and unicode.name_key(name) == key
+      first < at and applications[first].builder is some(name) and name_key(name) == key
     }
 
     invariant every done in 0..at {
       builders[done] <= done
         and if applications[done].builder is some(name) {
-          firsts.get(unicode.name_key(name)) == builders[done]
+          firsts.get(name_key(name)) == builders[done]
         } else {
           builders[done] == done
         }
     }
 
     if application.builder is some(name) {
-      builders.push(firsts.get_or_insert(unicode.name_key(name), at))
+      builders.push(firsts.get_or_insert(name_key(name), at))
     } else {
       builders.push(at)
     }

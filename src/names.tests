@@ -107,3 +107,17 @@ test "names are the same just when they say the same, wherever they're compared"
     }
   }
 }
+
+fn each_char(inspect: fn(Char)) {
+  for code in 0..=0x10ffff {
+    if Char.of(u32(code)) is some(char) { inspect(char) }
+  }
+}
+
+test "white space is the same characters inside a name as at its ends" {
+  each_char(char => {
+    is_white = white_space.contains("{char}")
+    expect (name_key("{char}e{char}") == name_key("e")) == is_white
+    expect (name_key("e{char}e") == name_key("e e")) == is_white
+  })
+}

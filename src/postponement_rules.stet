@@ -1,13 +1,13 @@
 // The terms of the claims about postponing. Like those in rules.stet, they call none of the code
 // that they judge.
-import unicode
 import ./builder_rules { held_for }
+import ./names { name_key }
 import ./rounds { Application, Phase, Round }
 import ./stage_rules { allows, usage }
 
 pub spec fn is_named(round: Round, project: Int, name: Str) -> Bool {
   application = round.applications.get(project) else return false
-  unicode.name_key(application.name) == unicode.name_key(name)
+  name_key(application.name) == name_key(name)
 }
 
 // Whether the only change is that one project's phase `number` now has `year`.

@@ -1,9 +1,9 @@
 // Moves a promised phase to a later year, and changes nothing else in the round.
-import unicode
 import ./awards
 import ./builder_rules { keeps_builder_limit }
 import ./builders { identify }
 import ./ledgers { Ledger }
+import ./names { name_key }
 import ./postponement_lemmas {
   move_keeps_limit, move_keeps_terms, move_stays_sound, move_stays_within,
 }
@@ -105,8 +105,8 @@ pub fn postpone(round: Round, project: Str, phase: Int, year: Int) -> Round
 
   _ = awards.award(round)  // This refuses just what `plan` does.
 
-  key = unicode.name_key(project)
-  at = round.applications.find_where(it => unicode.name_key(it.name) == key)
+  key = name_key(project)
+  at = round.applications.find_where(it => name_key(it.name) == key)
     else fail Refusal { project, phase, year, reason: :no_such_project }
   if obstacle(round, at, phase, year) is some(reason) {
     fail Refusal { project: round.applications[at].name, phase, year, reason }

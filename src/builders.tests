@@ -220,6 +220,14 @@ test "a run of white space in a builder's name counts as one space" {
   )
 }
 
+test "a builder's name is the same in capitals, and with any form of i" {
+  check_one_builder("Yılmaz Homes", "YILMAZ HOMES")
+  check_one_builder("Yılmaz  Homes", "Yilmaz Homes")
+  check_one_builder("İpek", "ipek")
+  check_one_builder("I\u{307}pek", "IPEK")
+  check_one_builder("Großmann", "GROSSMANN")
+}
+
 test "a missing space, an accent or an invisible mark makes another builder" {
   check_two_builders("Acme Homes", "AcmeHomes")
   check_two_builders("Peña", "Pena")

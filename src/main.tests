@@ -126,7 +126,7 @@ test "a mistake in the round is named, and nothing is awarded" with scenarios {
 
 test "a project that's entered in two spellings is refused" with scenarios {
   with_tool(() => {
-    for (first, second) in [("Mill Pond", "Mill  Pond")] {
+    for (first, second) in [("Mill Pond", "Mill  Pond"), ("Yılmaz Court", "YILMAZ COURT")] {
       applications = [project(first, 1, [sized(5, 500)]), project(second, 1, [sized(5, 500)])]
       for command in ["plan -", "next -"] {
         expect run_command(command, input: json.encode(town(applications, years: 2)))
@@ -171,6 +171,17 @@ test "postpone prints the same round in next's form, with just that year changed
     again = run_command("postpone - Mill 2 2030", input: moved.stdout)
     expect again == CommandResult { stdout: entered.replace(`"granted": 2027`, `"granted": 2030`) }
     expect run_command("postpone - ' MILL ' 2 2030", input: entered) == again
+  })
+}
+
+test "postpone finds a project by another spelling, and keeps its own" with scenarios {
+  with_tool(() => {
+    court = project("Yılmaz Court", 1, [sized(10, 1000, granted: 2027)])
+    round = town([court], sewer: 6000, years: 2, future_percent: 100, builder_limit: 10)
+    run = run_command("postpone - 'YILMAZ  COURT' 1 2028", input: json.encode(round))
+    expect run.exit_code == 0
+    expect json.decode<Round>(run.stdout)
+      == Round { ..round, applications: [project("Yılmaz Court", 1, [sized(10, 1000, 2028)])] }
   })
 }
 

@@ -36,7 +36,12 @@ fn unused_reserve(round: Round, limits: Limits, category: Category) -> Int {
 
 // The towns spell their builders in ASCII, apart from what's replaced here.
 fn plain_words(name: Str) -> List<Text> {
-  name.replace("\u{a0}", " ").words().map(word => word.lower_ascii())
+  name
+    .replace("\u{a0}", " ")
+    .replace("İ", "i")
+    .replace("ı", "i")
+    .words()
+    .map(word => word.lower_ascii())
 }
 
 // The applications of this one's builder.

@@ -8,12 +8,27 @@ import ./rounds { Application, Category, Round, Year }
 import ./samples { built_by, phase, project, town }
 
 // No symbol is the same as another, or as several others together.
-type Symbol = gap | e | e_acute | e_dot | double_s | sigma | hyphen | invisible
+type Symbol =
+  | gap
+  | e
+  | e_acute
+  | e_dot
+  | i
+  | i_acute
+  | i_acute_then_dot
+  | i_ogonek
+  | double_s
+  | sigma
+  | hyphen
+  | invisible
 
 type Symbols = List<Symbol> where it.size <= 5
 
 const white_space = "\t\n\u{b}\u{c}\r \u{85}\u{a0}\u{1680}\u{2000}\u{2001}\u{2002}\u{2003}\u{2004}"
   + "\u{2005}\u{2006}\u{2007}\u{2008}\u{2009}\u{200a}\u{2028}\u{2029}\u{202f}\u{205f}\u{3000}"
+
+// The four letters, and each again with a dot, since İ may be typed as I and a dot.
+const forms_of_i: List<Text> = ["i", "I", "ı", "İ", "i\u{307}", "I\u{307}", "ı\u{307}", "İ\u{307}"]
 
 fn spellings(symbol: Symbol) -> List<Text> {
   match symbol {
@@ -21,6 +36,10 @@ fn spellings(symbol: Symbol) -> List<Text> {
     :e => ["e", "E"]
     :e_acute => ["é", "É", "e\u{301}", "E\u{301}"]
     :e_dot => ["ė", "Ė", "e\u{307}", "E\u{307}"]
+    :i => forms_of_i
+    :i_acute => ["í", "Í"] + forms_of_i.map(i => "{i}\u{301}")
+    :i_acute_then_dot => ["í\u{307}", "Í\u{307}"] + forms_of_i.map(i => "{i}\u{301}\u{307}")
+    :i_ogonek => ["į", "Į", "Į\u{307}"] + forms_of_i.map(i => "{i}\u{328}")
     :double_s => ["ss", "SS", "ß", "ẞ"]
     :sigma => ["σ", "ς", "Σ"]
     :hyphen => ["-"]
@@ -119,5 +138,22 @@ test "white space is the same characters inside a name as at its ends" {
     is_white = white_space.contains("{char}")
     expect (name_key("{char}e{char}") == name_key("e")) == is_white
     expect (name_key("e{char}e") == name_key("e e")) == is_white
+  })
+}
+
+test "every character is the same in either case, and however it's composed" {
+  each_char(char => {
+    name = "{char}"
+    for other in [unicode.upper(name), unicode.lower(name), unicode.nfd(name)] {
+      expect name_key(other) == name_key(name)
+    }
+  })
+}
+
+test "the forms of i are the same whatever follows, and no other mark is ignored" {
+  each_char(char => {
+    key = name_key("i{char}")
+    for i in ["I", "ı", "İ"] { expect name_key("{i}{char}") == key }
+    expect (key == name_key("i")) == (char == '\u{307}' or char.is_space())
   })
 }

@@ -24,8 +24,8 @@ const builder_names: List<Text> = [
   "acme\thomes ",
   "Acme \u{a0}Homes",
   "Birch",
-  "BIRCH",
-  "Birch",
+  "BİRCH",
+  "Bırch",
   "2027/0",
 ]
 

@@ -42,8 +42,8 @@ SPEC.md is a short brief. The owner has decided these ten matters of town policy
    project keeps it, and gains more only when it's passed over.
 9. **Are the planner's slips in past years and in names caught?** An application whose phases are
    all granted for years before the round's is refused as already finished. Other past years are
-   believed. Any run of white space inside a name counts as one space (rule 20), but other names
-   that only look alike are different, for projects and for builders.
+   believed. Any run of white space inside a name counts as one space, and I, i, İ and ı count as
+   one letter (rule 20). Other names that only look alike are different, for projects and builders.
 10. **Who gets held sewer that an affordable commitment turns out not to need?** The projects below
     it in that pass, and then those that were refused, in a second pass by rank. So a general
     project that ranks below it can take the room ahead of a better one that was refused.
@@ -75,8 +75,9 @@ SPEC.md is a short brief. The owner has decided these ten matters of town policy
     in its place, waits.
 18. Postponing changes that one phase's year, and nothing else in the round.
 19. A refused move prints no round.
-20. Two names that differ only in case, in white space at either end, or in the length and kind of a
-    run of white space inside, are the same name wherever names are compared.
+20. Two names that differ only in case, in the four forms of i, in white space at either end, or in
+    the length and kind of a run of white space inside, are the same name wherever names are
+    compared.
 21. `next` and `postpone` keep every name exactly as it was entered.
 
 ## Other rules
@@ -96,6 +97,8 @@ SPEC.md is a short brief. The owner has decided these ten matters of town policy
 - A builder's first single lot in a year is one that it was promised, or else the best that it gets.
 - Waiting credit belongs to the project, and not to its builder.
 - A single lot is one phase of one home.
+- A dot above an i is ignored even if it's repeated, or the letter has a mark below, since İ is the
+  same as I there too. A dot that follows another accent above the letter still counts.
 - A builder has nothing to do with a project of the same name.
 - A round is refused if a year's reserves exceed its cap, or if a promise is ahead of its dependency
   or beyond the last year that has limits. Years run from 1 to 9999.

@@ -81,11 +81,13 @@ The program only compares those names, and refuses a blank one. One rule serves 
 repeated projects and for the project that `postpone` is given. Two names are the same if they
 differ only in:
 - Case, so "Großmann" is "GROSSMANN".
+- The forms of i. A name doesn't tell its language, so I, i, İ and ı all count as one letter, and
+  "Yılmaz" is both "YILMAZ" and "Yilmaz".
 - White space at either end, or the length and kind of a run of it inside. That includes tabs, line
   breaks and no-break spaces. A space still differs from no space.
-- Whether an accented letter is typed as one character or two.
+- Whether an accented letter, such as é or İ, is typed as one character or two.
 
-Nothing else is guessed, so check the plan's builders for one that's listed twice. Accents,
+Nothing else is guessed, so check the plan's builders for one that's listed twice. Other accents,
 punctuation and invisible marks, such as a zero-width space, make names different. So do Greek
 capitals that drop an accent: "Οδός" isn't "ΟΔΟΣ".
 
@@ -250,7 +252,8 @@ as `ranking`, don't, and can panic on a score and credit that are too large to a
 These are only tested too:
 - Which names count as blank or the same, for projects and for builders. The claims compare names
   with `name_key` in src/names.stet, as the code does. A test types generated names in different
-  ways, and tries them wherever names are compared. Another tries every character as white space.
+  ways, and tries them wherever names are compared. Others try every character as white space, in
+  either case and after each form of i.
 - Which project, mistake or reason a refusal names, and its words.
 - The command: its arguments, reading and writing JSON, the tables, the exit codes, and that a
   refused move prints no round.

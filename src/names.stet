@@ -4,8 +4,9 @@ import unicode
 const first_mark: Char = '\u{300}'  // Unicode has no combining mark below this.
 const dot_above: Char = '\u{307}'
 
-// Two names are the same just when their keys are, and a blank name has an empty key. Show a name
-// as it was entered, and never by its key.
+pub fn is_blank(name: Str) -> Bool { unicode.trim(name).is_empty() }
+
+// Two names are the same just when their keys are. Show a name as it was entered, never by its key.
 pub fn name_key(name: Str) -> Text {
   with_plain_i(unicode.words(unicode.name_key(name)).join(" "))
 }

@@ -133,9 +133,10 @@ fn each_char(inspect: fn(Char)) {
   }
 }
 
-test "white space is the same characters inside a name as at its ends" {
+test "white space is the same characters in a blank name, inside a name and at its ends" {
   each_char(char => {
     is_white = white_space.contains("{char}")
+    expect is_blank("{char}") == is_white
     expect (name_key("{char}e{char}") == name_key("e")) == is_white
     expect (name_key("e{char}e") == name_key("e e")) == is_white
   })

@@ -1,6 +1,6 @@
 // What the planner enters for one yearly round, and the checks that it has to pass.
 import json { Json }
-import ./names { name_key }
+import ./names { is_blank, name_key }
 import ./rules
 
 pub type Year = Int where 1 <= it <= 9999
@@ -151,9 +151,8 @@ pub fn Round.validate(self) fails Problem {
     }
 
     name = application.name
-    key = name_key(name)
-    if key.is_empty() { fail :application(name, :blank_name) }
-    if not names.add(key) { fail :application(name, :repeated_name) }
+    if is_blank(name) { fail :application(name, :blank_name) }
+    if not names.add(name_key(name)) { fail :application(name, :repeated_name) }
     if application.flaw(@waiting_credit, @year, last_year) is some(flaw) {
       fail :application(name, flaw)
     }
@@ -163,7 +162,7 @@ pub fn Round.validate(self) fails Problem {
 fn Application.flaw(self, waiting_credit: Count, this_year: Year, last_year: Year) -> Flaw? {
   claim (result is none) == rules.is_sound_application(self, waiting_credit, this_year, last_year)
 
-  if @builder is some(builder) and name_key(builder).is_empty() { return :blank_builder }
+  if @builder is some(builder) and is_blank(builder) { return :blank_builder }
   if @phases.is_empty() { return :no_phases }
   if @category is :single_lot and (@phases.size > 1 or @phases[0].homes > 1) {
     return :not_one_home

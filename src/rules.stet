@@ -1,6 +1,6 @@
 // The terms that the claims are written in. They read only a round's data, and call none of the
-// code that they judge. But they compare names by its `name_key`, which is only tested.
-import ./names { name_key }
+// code that they judge. But they share names.stet with it, so that's only tested.
+import ./names { is_blank, name_key }
 import ./rounds { Application, Category, Limits, Phase, Round, Year }
 
 pub spec fn homes_in(phases: [Phase], year: Year) -> Int {
@@ -70,7 +70,8 @@ pub spec fn has_sound_limits(round: Round) -> Bool {
 pub spec fn has_own_names(applications: [Application]) -> Bool {
   every at, application in applications {
     key = name_key(application.name)
-    key.size > 0 and every earlier in 0..at { name_key(applications[earlier].name) != key }
+    not is_blank(application.name)
+      and every earlier in 0..at { name_key(applications[earlier].name) != key }
   }
 }
 
@@ -82,7 +83,7 @@ pub spec fn is_sound_application(
 ) -> Bool {
   phases = application.phases
   phases.size > 0
-    and (if application.builder is some(builder) { name_key(builder).size > 0 })
+    and (if application.builder is some(builder) { not is_blank(builder) })
     and (application.category is not :single_lot or (phases.size == 1 and phases[0].homes == 1))
     and application.score + application.credit + waiting_credit <= Int.max_value()
     and is_in_order(application)

@@ -1,17 +1,11 @@
 # Notes
 
 ## Open questions about the spec
-- **May a postponed phase have room that no other commitment could?** The ticket doesn't say, and
-  rules 3, 4, 12 and 15 cover every commitment. So for now it may not: a move is refused if it goes
-  beyond the new year's share or its builder's limit, or takes the permits or the sewer that are
-  held for another category. `plan` would let such a promise stand, but question 5 allows that for
-  limits that were lowered afterward.
-- **May a single lot be postponed to a year in which its builder already has one?** For now it may
-  not. That year's other builders may not have applied yet, so it could take the room of their first
-  lots (rule 17). So a builder can't move two lots to the same year.
+None.
 
 ## Decided questions
-SPEC.md is a short brief. The owner has decided these ten matters of town policy.
+SPEC.md is a short brief. The owner has decided these twelve matters of town policy, and that
+the cases in REVIEWS.md stand as they are, apart from case 6 (see question 9).
 
 1. **May a phase that's larger than its reserve use it?** Yes, if what's left of the reserve covers
    at least half of the phase. The rest may come from any permits still free, including what the
@@ -47,6 +41,14 @@ SPEC.md is a short brief. The owner has decided these ten matters of town policy
 10. **Who gets held sewer that an affordable commitment turns out not to need?** The projects below
     it in that pass, and then those that were refused, in a second pass by rank. So a general
     project that ranks below it can take the room ahead of a better one that was refused.
+11. **May a postponed phase have room that no other commitment could?** No. Rules 3, 4, 12 and 15
+    cover every commitment, so a move is refused if it goes beyond the new year's share or its
+    builder's limit, or takes the permits or the sewer that are held for another category. `plan`
+    would let such a promise stand, but question 5 allows that for limits that were lowered
+    afterward.
+12. **May a single lot be postponed to a year in which its builder already has one?** No. That
+    year's other builders may not have applied yet, so it could take the room of their first lots
+    (rule 17). So a builder can't move two lots to the same year.
 
 ## Rules that must always hold
 1. No year's awards exceed its permit cap or its sewer capacity.

@@ -32,6 +32,10 @@ promise for its new year, and offers its old permits to others.
     tmp/main postpone demo/2027.json "Mill Pond" 2 2029 > tmp/postponed.json
     tmp/main plan tmp/postponed.json
 
+**If a plan has been announced, enter its years as `granted` before postponing in that round.** An
+award that isn't entered can go to another project once the move frees some room, and nothing warns
+of it.
+
 Send the output to a new file, since the shell would empty FILE before it's read. PROJECT is matched
 as "Names" below says, and if it starts with a dash, put `--` before it. Phases are numbered from 1.
 A phase of any category may be postponed, and more than once.
@@ -250,10 +254,10 @@ time. `plan`, `next_round`, `postpone` and `award` check their input. The helper
 as `ranking`, don't, and can panic on a score and credit that are too large to add up.
 
 These are only tested too:
-- Which names count as blank or the same, for projects and for builders. The claims compare names
-  with `name_key` in src/names.stet, as the code does. A test types generated names in different
-  ways, and tries them wherever names are compared. Others try every character as white space, in
-  either case and after each form of i.
+- Which names count as blank or the same, for projects and for builders. The claims share
+  src/names.stet with the code. A test types generated names in different ways, and tries them
+  wherever names are compared. Others try every character as white space, in either case and after
+  each form of i.
 - Which project, mistake or reason a refusal names, and its words.
 - The command: its arguments, reading and writing JSON, the tables, the exit codes, and that a
   refused move prints no round.

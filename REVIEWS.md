@@ -1,4 +1,7 @@
 # Reviews
+Each review describes the program as it was then. The bug in Turkish names and case 6 have since
+been fixed, and the owner has decided that the other fourteen cases stand. NOTES.md has today's
+rules.
 
 ## 2027-01-09, at b2d5d20
 **No bug found.** I read the code and its claims, and tried the built program on:

@@ -269,4 +269,4 @@ that those make a difference. The model also judges a small future year under ev
 reserves. It judges the postponing of every phase of generated rounds to every year, and a test
 counts that each limit refuses some. Another test moves each project's years, and looks for it in
 the plan or the refusal. A script runs a round of 50,000 applications and some 25,000 builders over
-20 years through each command.
+20 years through each command, and plans it again with the builders' names typed in other ways.

@@ -84,3 +84,19 @@ promised = [phase for phase in next_round["applications"][-1]["phases"] if "gran
 promised[-1]["granted"] = 2047
 moved = run("postpone", "chain", str(len(promised)), "2047", file="next.json")
 assert json.loads(moved) == next_round
+
+
+# Typing each builder in several ways changes no award, and a very long name is no trouble.
+def respelled(name):
+    return name and " \u00a0".join(name.upper().split()).replace("I", rng.choice("iIıİ"))
+
+
+for it in applications:
+    it["builder"] = respelled(it.get("builder"))
+applications[-1]["builder"] = "İ" + "\u0323\u0307" * 100_000 + " " * 100_000 + "ı" * 100_000
+with open("respelled.json", "w") as file:
+    json.dump(dict(year=2027, future_percent=50, waiting_credit=5, limits=limits,
+                   applications=applications), file)
+again = json.loads(run("plan", "--json", file="respelled.json"))
+assert [year["grants"] for year in again["schedule"]] == [it["grants"] for it in plan["schedule"]]
+assert again["waiting"] == plan["waiting"]

@@ -78,6 +78,24 @@ test "a single lot finds sewer for its reserve when its year comes" {
   expect awards.award(next).applications[1].phases[0].granted == 2028
 }
 
+test "an affordable phase that finds the future share taken gets its reserve when that year comes" {
+  phases = [sized(1, 100), sized(10, 1000)]
+  applications = [project("Hill", 90, phases), project("Depot", 50, phases, :affordable)]
+  var round = town(applications, sewer: 6000, years: 2, future_percent: 50)
+  round.limits[0].permits = 2
+  round.limits[1].affordable_reserve = 10
+
+  plan = plans.plan(round)
+  expect plan.schedule[0].grants.map(it => "{it.project} {it.phase}") == ["Hill 1", "Depot 1"]
+  expect plan.schedule[1].grants.map(it => "{it.project} {it.phase}") == ["Hill 2"]
+  expect plan.waiting.map(it => (it.project, it.next_credit)) == [("Depot", 0)]
+  expect plan.waiting[0].phases.map(it => "{it.phase} {it.reason.name}") == ["2 over_cap"]
+
+  next_year = plans.plan(next_round(round)).schedule[0]
+  expect next_year.grants.map(it => "{it.project} {it.phase}") == ["Hill 2", "Depot 2"]
+  expect next_year.free_permits == 0
+}
+
 test "the next year's limits are never made up" {
   expect next_round(next_round(town([]))) fails :missing_limits(2028)
 

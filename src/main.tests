@@ -29,6 +29,23 @@ test "plan --json prints the library's plan" with scenarios {
   })
 }
 
+test "plan --json has just these fields, in this order" with scenarios {
+  with_tool(() => {
+    hill = built_by("Acme", project("Hill", 90, [sized(12, 1200), sized(21, 2100)]))
+    input = json.encode(town([hill], sewer: 6000, future_percent: 100))
+    run = run_command("plan - --json", input: input)
+    expect run.exit_code == 0
+    expect run.stdout.words().list().join("")
+      == `{"year":2027,"schedule":[{"limits":{"year":2027,`
+        + `"permits":20,"sewer":6000,"affordable_reserve":0,"single_lot_reserve":0},`
+        + `"grants":[{"project":"Hill","category":"general","phase":1,"homes":12,"sewer":1200,`
+        + `"is_new":true}],"free_permits":8,"free_sewer":4800,`
+        + `"builders":[{"builder":"Acme","general":12,"affordable":0,"single_lot":0}]}],`
+        + `"waiting":[{"project":"Hill","points":90,"next_credit":0,`
+        + `"phases":[{"phase":2,"homes":21,"sewer":2100,"reason":"over_cap"}]}]}`
+  })
+}
+
 test "what next prints can be read as the following round" with scenarios {
   with_tool(() => {
     next = run_command("next -", input: demo_text()).stdout
@@ -50,6 +67,19 @@ test "next carries over builders and their limits as entered, and adds none" wit
     expect plan.at("schedule").item(0).at("limits").at("builder_limit").int() == 0
 
     expect not run_command("next -", input: demo_text()).stdout.contains("builder")
+  })
+}
+
+test "the year 9999 has a plan, but no next round" with scenarios {
+  with_tool(() => {
+    var round = town([project("Hill", 90, [sized(12, 1200)])], sewer: 6000, future_percent: 100)
+    round.year = 9999
+    round.limits[0].year = 9999
+
+    plan = json.decode<plans.Plan>(run_command("plan - --json", input: json.encode(round)).stdout)
+    expect plan.schedule[0].grants.map(grant => "{grant.project} {grant.homes}") == ["Hill 12"]
+    expect run_command("next -", input: json.encode(round))
+      == refusal("no round can follow the year 9999")
   })
 }
 
@@ -121,6 +151,30 @@ test "a mistake in the round is named, and nothing is awarded" with scenarios {
         expect run_command(command, input: demo_text().replace(from, to)) == refusal(message)
       }
     }
+  })
+}
+
+test "a refusal names the limits first, then the applications, then the promises" with scenarios {
+  with_tool(() => {
+    applications = [
+      project("Mill", 20, [sized(21, 2100, granted: 2028)]),
+      project("Pond", 20, [sized(21, 2100, granted: 2027)]),
+      project("Oak", 10, []),
+      built_by("", project("Elm", 99, [sized(1, 100)])),
+    ]
+
+    var round = town(applications, sewer: 6000, years: 2, future_percent: 100)
+    round.limits[1].affordable_reserve = 21
+    expect run_command("plan -", input: json.encode(round))
+      == refusal("the reserves for 2028 add up to more than its permits")
+
+    round.limits[1].affordable_reserve = 0
+    expect run_command("plan -", input: json.encode(round))
+      == refusal(`application "Oak": it has no phases`)
+
+    round.applications.truncate(2)
+    expect run_command("plan -", input: json.encode(round))
+      == refusal("the phases already granted for 2027 need more permits or sewer than it has")
   })
 }
 
@@ -207,6 +261,11 @@ test "a refused move names the project and the reason, and prints no round" with
   })
 }
 
+fn check_mill_is_refused(round: Round, reason: Str) {
+  expect run_command("postpone - Mill 1 2028", input: json.encode(round))
+    == refusal("can't postpone phase 1 of \"Mill\" to 2028: {reason}")
+}
+
 test "a move that would break one of the town's rules says which" with scenarios {
   with_tool(() => {
     entered = mill([sized(6, 3000, granted: 2027), sized(4, 1000, granted: 2028)], years: 3)
@@ -233,16 +292,34 @@ test "a move that would break one of the town's rules says which" with scenarios
         "it wouldn't be within its builder's limit for that year",
       ),
     ] {
-      input = json.encode(Round { ..round, limits: [round.limits[0], limits] })
-      expect run_command("postpone - Mill 1 2028", input: input)
-        == refusal(`can't postpone phase 1 of "Mill" to 2028: ` + reason)
+      check_mill_is_refused(Round { ..round, limits: [round.limits[0], limits] }, reason)
     }
 
-    halved = json.encode(Round { ..round, future_percent: 50 })
-    expect run_command("postpone - Mill 1 2028", input: halved) == refusal(
-      `can't postpone phase 1 of "Mill" to 2028: `
-        + "that year would be committed beyond the future share"
-    )
+    halved = Round { ..round, future_percent: 50 }
+    check_mill_is_refused(halved, "that year would be committed beyond the future share")
+  })
+}
+
+test "a move that would break several of the town's rules names the first" with scenarios {
+  with_tool(() => {
+    applications = [
+      built_by("Acme", project("Mill", 20, [sized(8, 5000, granted: 2027)])),
+      built_by("Acme", project("Pond", 20, [sized(4, 400, granted: 2028)])),
+    ]
+
+    var round = town(applications, sewer: 6000, years: 2, future_percent: 50)
+    round.limits[1].affordable_reserve = 10
+    round.limits[1].builder_limit = 10
+    check_mill_is_refused(round, "that year would be committed beyond the future share")
+
+    round.future_percent = 100
+    check_mill_is_refused(round, "it would take permits that are reserved for another category")
+
+    round.limits[1].affordable_reserve = 8
+    check_mill_is_refused(round, "it would take sewer that's held for another category's reserve")
+
+    round.applications[0].phases[0].sewer = 800
+    check_mill_is_refused(round, "it wouldn't be within its builder's limit for that year")
   })
 }
 
@@ -261,6 +338,24 @@ test "postpone needs a project and two numbers" with scenarios {
   with_tool(() => {
     for move in ["Mill two 2028", "Mill 2 soon", "Mill 1.5 2028", "Mill 2", "Mill", ""] {
       run = run_command("postpone - {move}", input: json.encode(mill_and_birch()))
+      expect run.exit_code == 2 and run.stdout == ""
+    }
+  })
+}
+
+test "a phase or a year is a wrong command line only if it doesn't fit in 64 bits" with scenarios {
+  with_tool(() => {
+    entered = mill([sized(8, 800, granted: 2027)], years: 2)
+    largest = "9223372036854775807"
+    expect run_command("postpone - Mill {largest} 2028", input: entered) == refusal(
+      "can't postpone phase {largest} of \"Mill\" to 2028: the project has no such phase"
+    )
+    expect run_command("postpone - Mill 1 {largest}", input: entered) == refusal(
+      "can't postpone phase 1 of \"Mill\" to {largest}: the round has no limits for that year"
+    )
+
+    for move in ["9223372036854775808 2028", "1 9223372036854775808"] {
+      run = run_command("postpone - Mill {move}", input: entered)
       expect run.exit_code == 2 and run.stdout == ""
     }
   })

@@ -100,6 +100,28 @@ test "each waiting phase has its reason" {
     == [:over_cap, :dependency, :over_sewer, :permits, :sewer]
 }
 
+test "only a project that has started gets past years that have no permits" {
+  hill = project("Hill", 90, [sized(1, 100, granted: 2026), sized(5, 500)])
+  birch = project("Birch", 50, [sized(5, 500)])
+  var round = town([hill, birch], sewer: 6000, years: 3, future_percent: 100)
+  for edit limits in round.limits[..2] {
+    limits.permits = 0
+    limits.sewer = 0
+  }
+
+  result = plan(round)
+  expect result.schedule[2].grants.map(it => "{it.project} {it.phase}") == ["Hill 2"]
+  expect result.schedule.map(year => year.free_permits) == [0, 0, 15]
+  expect result.waiting == [
+    Waiting {
+      project: "Birch",
+      points: 50,
+      next_credit: 5,
+      phases: [WaitingPhase { phase: 1, homes: 5, sewer: 500, reason: :over_cap }],
+    },
+  ]
+}
+
 // Who gets this year's permits, why the rest wait, and how many permits are left.
 fn summary(round: Round) -> Text {
   result = plan(round)

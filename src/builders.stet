@@ -1,5 +1,5 @@
 // Finds who is behind each application, and what each builder may still have of one year.
-import ./builder_rules { are_builders, builder_homes, is_in_limit, same_builder }
+import ./builder_rules { are_builders, builder_homes, is_in_limit }
 import ./names { name_key }
 import ./rounds { Application, Category, Count, Limits, Phase, Year }
 

@@ -2,12 +2,11 @@
 // ready and within the limit at its turn in the open stage, so it was refused for lack of room.
 import ./builder_lemmas { same_homes }
 import ./builder_rules { held_for, is_in_limit }
-import ./rank_lemmas { after_turn, nobody_loses, shows_turn, totals_grow, turn_settles, was_ready }
+import ./rank_lemmas { after_turn, nobody_loses, totals_grow, turn_settles, was_ready }
 import ./rounds { Application, Limits }
 import ./rules { all_only_gain, is_in_order, is_within, missed_out }
 import ./stage_rules {
-  is_stage, lacks_room, precedes_leftovers, protects_from_leftovers, serves_reserves,
-  spares_within_limit,
+  is_stage, lacks_room, protects_from_leftovers, serves_reserves, spares_within_limit,
 }
 
 proof fn lacked_room_when_open(

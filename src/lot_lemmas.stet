@@ -7,10 +7,7 @@ import ./rank_lemmas {
   turn_settles,
 }
 import ./rounds { Application, Limits }
-import ./rules {
-  all_only_gain, homes_granted, is_in_order, is_within, unused_reserve, lots_have_one_home,
-  same_totals,
-}
+import ./rules { all_only_gain, is_in_order, is_within, lots_have_one_home, unused_reserve }
 import ./stage_rules {
   at_turn, is_second_lot, is_stage, is_unserved_lot, lacks_room, outranks, precedes_leftovers,
   protects_first_lots, without_second_lots,

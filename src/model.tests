@@ -4,7 +4,7 @@ import ./awards
 import ./carryover
 import ./plans { BuilderPermits, Grant, Plan, Reason, Waiting, WaitingPhase, YearPlan }
 import ./postponements { Refusal, postpone }
-import ./rounds { Application, Category, Homes, Limits, Percent, Phase, Round, Year }
+import ./rounds { Application, Category, Homes, Limits, Phase, Round, Year }
 import ./samples
 import ./towns { Town, busy_town, each_busy_round, overcommitted_year }
 

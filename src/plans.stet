@@ -1,13 +1,13 @@
 // Lays out a round's result: its awards, the schedule, the capacity still free and who is waiting.
 import json { Json }
 import ./awards
-import ./builder_rules { are_builders, held_for, same_builder }
+import ./builder_rules { are_builders }
 import ./builders { Holdings, identify, is_within_limit }
 import ./carryover
 import ./ledgers { Ledger }
 import ./plan_rules {
-  adds_up, describes, grants_among, grants_due, has_reason, is_first_reason, has_row,
-  lists_builders, lists_grants, lists_phases, lists_waiting,
+  adds_up, describes, grants_among, grants_due, has_reason, is_first_reason, lists_builders,
+  lists_grants, lists_waiting,
 }
 import ./rounds { Application, Category, Count, Homes, Limits, Problem, Round, Year }
 import ./rules { homes_granted, is_waiting, is_within, sewer_granted }

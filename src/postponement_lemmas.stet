@@ -2,11 +2,11 @@
 import ./builder_lemmas { only_one_gains, share_homes }
 import ./builder_rules { keeps_builder_limit, keeps_limit_of, same_builder }
 import ./postponement_rules { may_postpone, only_moves, only_moves_phase }
-import ./rounds { Application, Category, Limits, Round, Year }
+import ./rounds { Application, Category, Round, Year }
 import ./rules {
-  has_own_names, has_sound_limits, homes_for, homes_granted, is_sound, is_sound_application,
-  is_within, keeps_each_reserve, keeps_held_sewer, keeps_reserves, keeps_share, sewer_for,
-  sewer_granted, total_homes, total_sewer,
+  has_sound_limits, homes_for, homes_granted, is_sound, is_sound_application, is_within,
+  keeps_each_reserve, keeps_held_sewer, keeps_reserves, keeps_share, sewer_for, sewer_granted,
+  total_homes, total_sewer,
 }
 
 // What a move adds to one year, out of a phase's homes or sewer.

@@ -1,7 +1,7 @@
 // Shows that taking turns by rank keeps a worse project from taking a better one's room. The idea
 // is that all that had been given out by the end of a project's turn is still there without its
 // rivals.
-import ./builder_lemmas { builder_gains, only_one_gains, same_homes }
+import ./builder_lemmas { builder_gains, only_one_gains }
 import ./builder_rules { held_for, is_in_limit }
 import ./rounds { Application, Limits, Phase, Year }
 import ./rules {

@@ -99,12 +99,13 @@ pub spec fn applies(
   }
 }
 
-pub spec fn has_reason(decided: Application, at: Int, held: Int, this_year: YearPlan) -> Bool {
+// Whether a phase isn't ready for this year, or is too large for what the year has left.
+pub spec fn has_reason(decided: Application, at: Int, this_year: YearPlan) -> Bool {
   require 0 <= at < decided.phases.size
 
-  applies(:dependency, decided, at, held, this_year)
-    or applies(:permits, decided, at, held, this_year)
-    or applies(:sewer, decided, at, held, this_year)
+  not may_follow(decided.phases, at, this_year.limits.year)
+    or decided.phases[at].homes > this_year.free_permits
+    or decided.phases[at].sewer > this_year.free_sewer
 }
 
 pub spec fn is_first_reason(

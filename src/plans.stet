@@ -221,11 +221,9 @@ fn waiting_list(
 ) -> List<Waiting> {
   proved require every at in order { at < decided.size }
   proved require holdings.counts(decided, this_year.limits.year)
-
-  // Each waiting phase has a reason besides its builder's limit, so `held` makes no difference.
   proved require every application in decided {
     every at, phase in application.phases {
-      if phase.granted is none { has_reason(application, at, 0, this_year) }
+      if phase.granted is none { has_reason(application, at, this_year) }
     }
   }
 
@@ -248,7 +246,7 @@ fn waiting_for(
   waiting_credit: Count,
 ) -> Waiting? {
   proved require every at, phase in decided.phases {
-    if phase.granted is none { has_reason(decided, at, held, this_year) }
+    if phase.granted is none { has_reason(decided, at, this_year) }
   }
 
   claim (result is not none) == is_waiting(decided)
@@ -274,7 +272,7 @@ fn reason_for(decided: Application, at: Size, held: Count, this_year: YearPlan) 
   require at < decided.phases.size
 
   // This rules out the panic below.
-  proved require has_reason(decided, at, held, this_year)
+  proved require has_reason(decided, at, this_year)
   claim is_first_reason(result, decided, at, held, this_year)
 
   phase = decided.phases[at]

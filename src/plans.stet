@@ -1,7 +1,6 @@
 // Lays out a round's result: its awards, the schedule, the capacity still free and who is waiting.
 import json { Json }
 import ./awards
-import ./builder_rules { are_builders }
 import ./builders { Holdings, identify, is_within_limit }
 import ./carryover
 import ./ledgers { Ledger }
@@ -10,7 +9,7 @@ import ./plan_rules {
   lists_grants, lists_waiting,
 }
 import ./rounds { Application, Category, Count, Homes, Limits, Problem, Round, Year }
-import ./rules { homes_granted, is_waiting, is_within, sewer_granted }
+import ./rules { homes_granted, is_waiting, sewer_granted }
 
 pub data Plan {
   year: Year,
@@ -119,33 +118,33 @@ pub fn plan(round: Round) -> Plan fails Problem {
   order = awards.ranking(decided)
   builders = identify(decided)
 
-  schedule =
-    round.limits.map(limits => plan_year(limits, round.applications, decided, order, builders))
-  holdings = Ledger.of(round.limits[0], builders, decided).holdings
-  waiting = waiting_list(decided, order, holdings, schedule[0], round.waiting_credit)
+  ledger = Ledger.of(round.limits[0], builders, decided)
+  this_year = plan_year(ledger, round.applications, decided, order)
+  waiting = waiting_list(decided, order, ledger.holdings, this_year, round.waiting_credit)
+
+  var schedule: List<YearPlan> = [this_year]
+  for limits in round.limits[1..] {
+    later = Ledger.of(limits, builders, decided)
+    schedule.push(plan_year(later, round.applications, decided, order))
+  }
+
   Plan { year: round.year, schedule, waiting }
 }
 
 fn plan_year(
-  limits: Limits,
+  ledger: Ledger,
   entered: [Application],
   decided: [Application],
   order: [Size],
-  builders: [Size],
-) -> YearPlan fails Problem {
+) -> YearPlan {
   proved require is_permutation(order, range_list(0, decided.size))
   proved require entered.size == decided.size
-  proved require builders.size == decided.size, are_builders(builders, decided)
-  claim succeeds == is_within(limits, decided)
-  claim if succeeds { adds_up(result, limits, decided) }
-  claim if succeeds {
-    lists_grants(result.grants, limits.year, order, entered, decided)
-  }
+  proved require ledger.counts(decided), ledger.holdings.counts(decided, ledger.limits.year)
+  claim adds_up(result, ledger.limits, decided)
+  claim lists_grants(result.grants, ledger.limits.year, order, entered, decided)
+  claim lists_builders(result.builders, decided.size, decided, ledger.limits.year)
 
-  claim if succeeds {
-    lists_builders(result.builders, decided.size, decided, limits.year)
-  }
-
+  limits = ledger.limits
   var grants = List<Grant>()
   for done, at in order {
     invariant grants.sum(grant => grant.homes)
@@ -156,7 +155,6 @@ fn plan_year(
     grants.append(grants_for(limits.year, entered[at], decided[at]))
   }
 
-  ledger = Ledger.of(limits, builders, decided)
   YearPlan {
     limits,
     grants,

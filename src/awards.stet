@@ -29,13 +29,6 @@ pub fn points(application: Application) -> Count { application.score + applicati
 // waiting credit, and then to the one that was filed first.
 pub fn ranking(applications: [Application]) -> List<Size> {
   claim is_permutation(result, range_list(0, applications.size))
-  claim every place in 1..result.size {
-    better = applications[result[place - 1]]
-    worse = applications[result[place]]
-    (better.score + better.credit, better.credit, result[place])
-      > (worse.score + worse.credit, worse.credit, result[place - 1])
-  }
-
   claim is_best_first(result, applications)
 
   var order = List<Size>.filled_by(applications.size, at => at)

@@ -39,19 +39,9 @@ pub fn next_round(round: Round) -> Round fails Problem {
     if awards.award(round) returns awarded { carries_over(awarded, result.applications) }
   }
 
-  // Every project with a phase that's waiting or still to come is carried over, with all its years.
-  claim if succeeds {
-    if awards.award(round) returns awarded {
-      every application in awarded.applications {
-        if application.phases.any(phase => (phase.granted else 10_000) > round.year) {
-          any kept in result.applications {
-            kept == Application { ..application, credit: kept.credit }
-          }
-        }
-      }
-    }
-  }
-
+  // The next two follow from that one. They're kept because they state the town's rules on credit
+  // directly, and would catch a slip in `credit_due`.
+  //
   // A project that's passed over is carried over with more credit, even if it has started.
   claim if succeeds {
     if awards.award(round) returns awarded {

@@ -127,14 +127,6 @@ pub fn Round.validate(self) fails Problem {
   // Every sound round passes, and no other.
   claim succeeds == rules.is_sound(self)
 
-  claim if succeeds {
-    @limits.size > 0 and every at, limits in @limits { limits.year == @year + at }
-  }
-
-  claim if succeeds {
-    every application in @applications { rules.is_in_order(application) }
-  }
-
   if @limits.is_empty() { fail :missing_limits(@year) }
   for at, limits in @limits {
     if limits.year != @year + at { fail :missing_limits(@year + at) }

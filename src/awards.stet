@@ -9,17 +9,19 @@ import ./lot_lemmas { first_lots_come_first, still_protects_first_lots }
 import ./rank_lemmas { still_protects_better, turns_protect_better }
 import ./rounds { Application, Count, Limits, Percent, Problem, Round, Year }
 import ./rules {
-  all_only_gain, has_sound_limits, is_in_order, is_sound, is_within, keeps_each_reserve,
-  keeps_held_sewer, keeps_reserves, keeps_share, lots_have_one_home, lots_have_one_phase,
-  protects_eligible, protects_lots, same_totals, wastes_no_room,
+  all_only_gain, has_sound_limits, is_in_order, is_sound, is_within_capacity,
+  takes_no_other_reserve, keeps_held_sewer, keeps_room_for_both_reserves, keeps_future_share,
+  lots_have_one_home, lots_have_one_phase, protects_eligible, protects_lots, same_totals,
+  wastes_no_room,
 }
 import ./stage_lemmas {
-  fills_share_from_start, still_fills_share, still_keeps_held_sewer, still_only_started,
+  fills_future_share_from_start, still_fills_future_share, still_keeps_held_sewer,
+  still_only_started,
 }
 import ./stage_rules {
-  commits_only_to_started, fills_share, follows_stages, is_best_first, is_future_year, is_this_year,
-  precedes_leftovers, protects_first_lots, protects_from_leftovers, serves_reserves, starts_nobody,
-  protects_better,
+  commits_only_to_started, fills_future_share, follows_stages, is_best_first, is_future_year,
+  is_this_year, precedes_leftovers, protects_first_lots, protects_from_leftovers, serves_reserves,
+  starts_nobody, protects_better,
 }
 import ./stages { is_settled }
 
@@ -40,11 +42,12 @@ pub fn ranking(applications: [Application]) -> List<Size> {
 pub fn award(round: Round) -> Round fails Problem {
   // A round is refused just when it has a mistake, or promises that already exceed a limit.
   claim succeeds
-    == (is_sound(round) and every limits in round.limits { is_within(limits, round.applications) })
+    == (is_sound(round)
+      and every limits in round.limits { is_within_capacity(limits, round.applications) })
 
   // No year's awards exceed its permit cap or its sewer capacity.
   claim if succeeds {
-    every limits in round.limits { is_within(limits, result.applications) }
+    every limits in round.limits { is_within_capacity(limits, result.applications) }
   }
 
   // Phases are granted whole, only for years that have limits, and every promise keeps its year.
@@ -75,19 +78,24 @@ pub fn award(round: Round) -> Round fails Problem {
   // A future year is never committed beyond its share, and its reserves never open.
   claim if succeeds {
     every ahead in 1..round.limits.size {
-      keeps_share(
+      keeps_future_share(
         round.limits[ahead],
         round.future_percent,
         round.applications,
         result.applications,
-      ) and keeps_reserves(round.limits[ahead], round.applications, result.applications)
+      )
+        and keeps_room_for_both_reserves(
+          round.limits[ahead],
+          round.applications,
+          result.applications,
+        )
     }
   }
 
   // No project is promised a permit that a future year needs for another category's reserve.
   claim if succeeds {
     every ahead in 1..round.limits.size {
-      keeps_each_reserve(round.limits[ahead], round.applications, result.applications)
+      takes_no_other_reserve(round.limits[ahead], round.applications, result.applications)
     }
   }
 
@@ -139,7 +147,7 @@ pub fn award(round: Round) -> Round fails Problem {
   // within its builder's limit.
   claim if succeeds {
     every ahead in 1..round.limits.size {
-      fills_share(
+      fills_future_share(
         round.limits[ahead],
         round.future_percent,
         round.applications,
@@ -207,14 +215,14 @@ fn award_this_year(
   proved require every application in applications { is_in_order(application) }
   proved require lots_have_one_home(applications)
 
-  claim succeeds == is_within(limits, old applications)
+  claim succeeds == is_within_capacity(limits, old applications)
   claim all_only_gain(old applications, applications, limits.year, limits.year)
   claim every application in applications { is_in_order(application) }
   claim every other: Year {
     other == limits.year or same_totals(old applications, applications, other)
   }
 
-  claim if succeeds { is_within(limits, applications) }
+  claim if succeeds { is_within_capacity(limits, applications) }
   claim if succeeds { wastes_no_room(limits, old applications, applications) }
   claim if succeeds { protects_eligible(limits, old applications, applications) }
   claim if succeeds { protects_lots(limits, old applications, applications) }
@@ -239,7 +247,7 @@ fn award_this_year(
   prove precedes_leftovers(limits, old applications, opened)
   stages.run(:leftovers, order, edit applications, edit ledger)
   prove all_only_gain(old applications, applications, limits.year, limits.year)
-  prove is_within(limits, applications)
+  prove is_within_capacity(limits, applications)
   proof leftovers_come_last(limits, old applications, reserved, opened, applications)
   proof first_lots_come_first(limits, old applications, opened, applications)
   proof turns_protect_better(limits, old applications, opened, applications)
@@ -304,7 +312,8 @@ fn commit_future_years(
   proved require commits_only_to_started(round.year, entered, applications)
   proved require follows_stages(round, 0, applications)
 
-  claim succeeds == every at in 1..round.limits.size { is_within(round.limits[at], entered) }
+  claim succeeds
+    == every at in 1..round.limits.size { is_within_capacity(round.limits[at], entered) }
   claim all_only_gain(
     old applications,
     applications,
@@ -317,13 +326,13 @@ fn commit_future_years(
   claim if succeeds { follows_stages(round, round.limits.size - 1, applications) }
   claim if succeeds {
     every at in 1..round.limits.size {
-      is_within(round.limits[at], applications)
-        and keeps_share(round.limits[at], percent, entered, applications)
-        and keeps_reserves(round.limits[at], entered, applications)
-        and keeps_each_reserve(round.limits[at], entered, applications)
+      is_within_capacity(round.limits[at], applications)
+        and keeps_future_share(round.limits[at], percent, entered, applications)
+        and keeps_room_for_both_reserves(round.limits[at], entered, applications)
+        and takes_no_other_reserve(round.limits[at], entered, applications)
         and keeps_held_sewer(round.limits[at], entered, applications)
         and keeps_builder_limit(round.limits[at], entered, applications)
-        and fills_share(round.limits[at], percent, entered, applications)
+        and fills_future_share(round.limits[at], percent, entered, applications)
     }
   }
 
@@ -337,12 +346,12 @@ fn commit_future_years(
     invariant is_best_first(order, applications)
     invariant are_builders(builders, applications)
     invariant follows_stages(round, ahead - 1, applications)
-    invariant every at in 1..ahead { is_within(round.limits[at], entered) }
-    invariant every at in 1..ahead { is_within(round.limits[at], applications) }
+    invariant every at in 1..ahead { is_within_capacity(round.limits[at], entered) }
+    invariant every at in 1..ahead { is_within_capacity(round.limits[at], applications) }
     invariant every at in 1..ahead {
-      keeps_share(round.limits[at], percent, entered, applications)
-        and keeps_reserves(round.limits[at], entered, applications)
-        and keeps_each_reserve(round.limits[at], entered, applications)
+      keeps_future_share(round.limits[at], percent, entered, applications)
+        and keeps_room_for_both_reserves(round.limits[at], entered, applications)
+        and takes_no_other_reserve(round.limits[at], entered, applications)
         and keeps_held_sewer(round.limits[at], entered, applications)
     }
 
@@ -350,7 +359,7 @@ fn commit_future_years(
 
     // The years that are done stay full.
     invariant every at in 1..ahead {
-      fills_share(round.limits[at], percent, entered, applications)
+      fills_future_share(round.limits[at], percent, entered, applications)
     }
 
     invariant every at in ahead..round.limits.size {
@@ -370,7 +379,7 @@ fn commit_future_years(
 
     // A future year starts no project, so each commitment is still to one that had started.
     proof still_only_started(round.year, entered, so_far, applications, round.year + ahead)
-    proof fills_share_from_start(
+    proof fills_future_share_from_start(
       round.limits[ahead],
       percent,
       entered,
@@ -379,9 +388,9 @@ fn commit_future_years(
       round.year,
     )
     prove every at in 1..ahead {
-      fills_share(round.limits[at], percent, entered, applications)
+      fills_future_share(round.limits[at], percent, entered, applications)
     } by {
-      still_fills_share(
+      still_fills_future_share(
         round.limits[at],
         percent,
         entered,
@@ -405,7 +414,7 @@ fn commit_year(
   proved require is_best_first(order, applications), lots_have_one_phase(applications)
   proved require every application in applications { is_in_order(application) }
 
-  claim succeeds == is_within(limits, old applications)
+  claim succeeds == is_within_capacity(limits, old applications)
   claim all_only_gain(old applications, applications, limits.year, limits.year)
   claim every application in applications { is_in_order(application) }
   claim every other: Year {
@@ -419,13 +428,13 @@ fn commit_year(
   }
 
   claim if succeeds {
-    is_within(limits, applications)
-      and keeps_share(limits, percent, old applications, applications)
-      and keeps_reserves(limits, old applications, applications)
-      and keeps_each_reserve(limits, old applications, applications)
+    is_within_capacity(limits, applications)
+      and keeps_future_share(limits, percent, old applications, applications)
+      and keeps_room_for_both_reserves(limits, old applications, applications)
+      and takes_no_other_reserve(limits, old applications, applications)
       and keeps_held_sewer(limits, old applications, applications)
       and keeps_builder_limit(limits, old applications, applications)
-      and fills_share(limits, percent, old applications, applications)
+      and fills_future_share(limits, percent, old applications, applications)
   }
 
   var ledger = Ledger.of(limits, builders, applications)

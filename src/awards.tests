@@ -155,7 +155,7 @@ test "a commitment doesn't take the other reserve, even if promises have cut int
   }
 }
 
-test "a commitment leaves a future year's reserve its share of the sewer" {
+test "a commitment leaves a future year's reserve its part of the sewer" {
   for (sewer, expected) in [(4800, "2027 2028"), (4801, "2027 -")] {
     big = project("Big", 1, [sized(16, 6000), sized(16, Count(sewer))])
     round = town([big], sewer: 6000, single_lots: 4, years: 2, future_percent: 100)

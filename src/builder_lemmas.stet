@@ -106,7 +106,7 @@ pub proof fn same_homes(before: [Application], after: [Application], year: Year)
 }
 
 // A builder has the same permits, whichever of its projects is asked.
-pub proof fn share_homes(
+pub proof fn same_builder_same_homes(
   one: Int,
   other: Int,
   category: Category,

@@ -60,7 +60,12 @@ pub spec fn held_for(project: Int, applications: [Application], year: Year) -> I
 }
 
 // Whether a phase is within the limit, when `held` permits already count toward that.
-pub spec fn is_in_limit(limits: Limits, category: Category, held: Int, phase: Phase) -> Bool {
+pub spec fn builder_limit_allows(
+  limits: Limits,
+  category: Category,
+  held: Int,
+  phase: Phase,
+) -> Bool {
   match category {
     :general => if limits.builder_limit is some(limit) { held == 0 or held + phase.homes <= limit }
     :affordable => true

@@ -1,5 +1,5 @@
 // Finds who is behind each application, and what each builder may still have of one year.
-import ./builder_rules { are_builders, builder_homes, is_in_limit }
+import ./builder_rules { are_builders, builder_homes, builder_limit_allows }
 import ./names { name_key }
 import ./rounds { Application, Category, Count, Limits, Phase, Year }
 
@@ -36,8 +36,13 @@ pub fn identify(applications: [Application]) -> List<Size> {
 
 // Whether a phase is within the limit, if its builder has `held` of the year's permits in the same
 // category. Phases can't be split, so a builder's first may be of any size.
-pub fn is_within_limit(limits: Limits, category: Category, held: Count, phase: Phase) -> Bool {
-  claim result == is_in_limit(limits, category, held, phase)
+pub fn is_within_builder_limit(
+  limits: Limits,
+  category: Category,
+  held: Count,
+  phase: Phase,
+) -> Bool {
+  claim result == builder_limit_allows(limits, category, held, phase)
 
   match category {
     :general => {

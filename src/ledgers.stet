@@ -1,8 +1,10 @@
 // Counts what one year has given out.
-import ./builder_rules { are_builders, builder_homes_among, is_in_limit }
-import ./builders { Holdings, is_within_limit }
+import ./builder_rules { are_builders, builder_homes_among, builder_limit_allows }
+import ./builders { Holdings, is_within_builder_limit }
 import ./rounds { Application, Category, Count, Limits, Percent, Phase, Problem }
-import ./rules { homes_for, homes_granted, is_within, sewer_granted, total_homes, total_sewer }
+import ./rules {
+  homes_for, homes_granted, is_within_capacity, sewer_granted, total_homes, total_sewer,
+}
 import ./stage_rules { Usage }
 
 pub type Ledger {
@@ -53,7 +55,7 @@ pub fn Ledger.of(limits: Limits, builders: [Size], applications: [Application]) 
     fails Problem {
   from builders
   proved require builders.size == applications.size, are_builders(builders, applications)
-  claim succeeds == is_within(limits, applications)
+  claim succeeds == is_within_capacity(limits, applications)
   claim if succeeds { result.limits == limits and result.counts(applications) }
   claim if succeeds { result.holdings.counts(applications, limits.year) }
 
@@ -107,9 +109,9 @@ pub fn Ledger.has_room(self, phase: Phase) -> Bool {
 
 // Whether the builder of the application at `project` is within the limit with this phase.
 pub fn Ledger.builder_may_have(self, project: Size, category: Category, phase: Phase) -> Bool {
-  claim result == is_in_limit(@limits, category, @holdings.homes(project, category), phase)
+  claim result == builder_limit_allows(@limits, category, @holdings.homes(project, category), phase)
 
-  is_within_limit(@limits, category, @holdings.held(project, category), phase)
+  is_within_builder_limit(@limits, category, @holdings.held(project, category), phase)
 }
 
 // Earlier promises may have cut into the reserves, so this can exceed the permits that are free.
@@ -122,8 +124,8 @@ pub fn Ledger.spares_reserves(self, category: Category, phase: Phase) -> Bool {
   @free_permits() - phase.homes >= @reserved_for_others(category)
 }
 
-// Whether the phase can do without those permits' share of the sewer. Both sides are multiplied by
-// the cap, which has the effect of rounding that share up.
+// Whether the phase can do without the sewer that's held for those permits. Both sides are
+// multiplied by the cap, which has the effect of rounding what's held up.
 pub fn Ledger.spares_sewer(self, category: Category, phase: Phase) -> Bool {
   left = i128(@free_sewer() - phase.sewer)
   phase.sewer == 0 or left * @limits.permits >= @reserved_for_others(category) * @limits.sewer
@@ -135,7 +137,7 @@ pub spec fn Ledger.spoken_for(self) -> Int {
 }
 
 // Whether the year would still be within `percent` of both its limits, with this phase added.
-pub fn Ledger.stays_within(self, percent: Percent, phase: Phase) -> Bool {
+pub fn Ledger.fits_future_share(self, percent: Percent, phase: Phase) -> Bool {
   phase.homes <= share(@limits.permits, percent) - @permits_used
     and phase.sewer <= share(@limits.sewer, percent) - @sewer_used
 }

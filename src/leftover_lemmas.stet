@@ -1,10 +1,10 @@
 // Shows that the leftovers take no room from a phase that's within the limit. Such a phase was also
 // ready and within the limit at its turn in the open stage, so it was refused for lack of room.
 import ./builder_lemmas { same_homes }
-import ./builder_rules { held_for, is_in_limit }
+import ./builder_rules { held_for, builder_limit_allows }
 import ./rank_lemmas { after_turn, nobody_loses, totals_grow, turn_settles, was_ready }
 import ./rounds { Application, Limits }
-import ./rules { all_only_gain, is_in_order, is_within, missed_out }
+import ./rules { all_only_gain, is_in_order, is_within_capacity, missed_out }
 import ./stage_rules {
   is_stage, lacks_room, protects_from_leftovers, serves_reserves, spares_within_limit,
 }
@@ -20,12 +20,12 @@ proof fn lacked_room_when_open(
   require is_stage(:open, limits, reserved, opened),
     all_only_gain(opened, after, limits.year, limits.year)
   require 0 <= project < reserved.size, after.size == reserved.size
-  require is_within(limits, after), is_in_order(after[project])
+  require is_within_capacity(limits, after), is_in_order(after[project])
   require missed_out(reserved[project], after[project], at, limits.year)
 
   spec phase = reserved[project].phases[at]
 
-  require is_in_limit(
+  require builder_limit_allows(
     limits,
     reserved[project].category,
     held_for(project, after, limits.year),
@@ -54,14 +54,14 @@ pub proof fn leftovers_come_last(
     all_only_gain(before, reserved, limits.year, limits.year)
   require is_stage(:open, limits, reserved, opened),
     all_only_gain(opened, after, limits.year, limits.year)
-  require is_within(limits, after), every application in after { is_in_order(application) }
+  require is_within_capacity(limits, after), every application in after { is_in_order(application) }
   claim protects_from_leftovers(limits, before, after)
 
   prove all_only_gain(reserved, after, limits.year, limits.year)
   prove every project in 0..before.size {
     every at, phase in before[project].phases {
       if missed_out(before[project], after[project], at, limits.year)
-          and is_in_limit(
+          and builder_limit_allows(
             limits,
             before[project].category,
             held_for(project, after, limits.year),

@@ -1,5 +1,5 @@
 // Shows that commitments keep every builder within its limit, first for one turn and then for many.
-import ./builder_lemmas { builder_gains, only_one_gains, same_homes, share_homes }
+import ./builder_lemmas { builder_gains, only_one_gains, same_homes, same_builder_same_homes }
 import ./builder_rules {
   builder_homes, has_phase_of, held_for, keeps_builder_limit, keeps_limit_of, same_builder,
 }
@@ -73,7 +73,7 @@ pub proof fn turn_keeps_limit(
   // The builder's other projects see the same permits, and other builders see no change.
   prove every other in 0..before.size { keeps_limit_of(other, limits, before, after) } by {
     if same_builder(before, other, project) {
-      share_homes(other, project, :general, before, limits.year)
+      same_builder_same_homes(other, project, :general, before, limits.year)
       prove same_builder(after, other, project)
     }
   }

@@ -1,13 +1,15 @@
 // Shows that a second single lot never takes the room of another builder's first. The idea is that
 // the first was refused in a stage that gives out no second lots, and before any stage that did.
-import ./builder_lemmas { are_alike, builder_gains, gain_from, same_homes, share_homes }
+import ./builder_lemmas { are_alike, builder_gains, gain_from, same_homes, same_builder_same_homes }
 import ./builder_rules { held_for, same_builder }
 import ./rank_lemmas {
   after_turn, are_stages, has_no_more, needs_a_reserve, nobody_loses, stages_only_gain, totals_grow,
   turn_settles,
 }
 import ./rounds { Application, Limits }
-import ./rules { all_only_gain, is_in_order, is_within, lots_have_one_home, unused_reserve }
+import ./rules {
+  all_only_gain, is_in_order, is_within_capacity, lots_have_one_home, unused_reserve,
+}
 import ./stage_rules {
   at_turn, is_second_lot, is_stage, is_unserved_lot, lacks_room, outranks, precedes_leftovers,
   protects_first_lots, without_second_lots,
@@ -27,7 +29,7 @@ spec fn is_limited_stage(
     and all_only_gain(start, end, limits.year, limits.year)
     and all_only_gain(end, after, limits.year, limits.year)
     and lots_have_one_home(start)
-    and is_within(limits, after)
+    and is_within_capacity(limits, after)
     and every application in after { is_in_order(application) }
 }
 
@@ -70,7 +72,7 @@ proof fn better_lot_lacks_room(
     nobody_loses(start, end, year)
     nobody_loses(end, after, year)
     totals_grow(after_turn(better, start, end), at_turn(lot, start, end), year, better)
-    share_homes(lot, better, :single_lot, at_turn(lot, start, end), year)
+    same_builder_same_homes(lot, better, :single_lot, at_turn(lot, start, end), year)
     totals_grow(after_turn(better, start, end), after, year, better)
   }
 }
@@ -182,7 +184,7 @@ pub proof fn first_lots_come_first(
   after: [Application],
 ) {
   require precedes_leftovers(limits, before, opened), is_stage(:leftovers, limits, opened, after)
-  require is_within(limits, after), every application in after { is_in_order(application) }
+  require is_within_capacity(limits, after), every application in after { is_in_order(application) }
   require lots_have_one_home(before), after.size == before.size
   claim protects_first_lots(limits, before, after)
 

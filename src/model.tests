@@ -72,7 +72,12 @@ fn may_follow(phases: [Phase], at: Size, year: Year) -> Bool {
 }
 
 // Whether a phase that has no permits for this year would be within its builder's limit there.
-fn is_within_limit(round: Round, limits: Limits, application: Application, phase: Phase) -> Bool {
+fn is_within_builder_limit(
+  round: Round,
+  limits: Limits,
+  application: Application,
+  phase: Phase,
+) -> Bool {
   held = phases_held(round, application, application.category, limits.year)
   match application.category {
     :general => held.is_empty()
@@ -98,7 +103,7 @@ fn attempt(edit round: Round, project: Size, at: Size, limits: Limits, rule: Rul
   if phase.granted is not none or not may_follow(application.phases, at, limits.year) { return }
 
   own = unused_reserve(round, limits, application.category)
-  is_within = is_within_limit(round, limits, application, phase)
+  is_within_limit = is_within_builder_limit(round, limits, application, phase)
   round.applications[project].phases[at].granted = limits.year
 
   permits = holders(round, limits.year).size
@@ -108,12 +113,12 @@ fn attempt(edit round: Round, project: Size, at: Size, limits: Limits, rule: Rul
   spares_others = permits + held_for_others <= limits.permits
   is_allowed = permits <= limits.permits and sewer <= limits.sewer and match rule {
     :first_from_lot_reserve =>
-      application.category is :single_lot and phase.homes <= own and is_within
+      application.category is :single_lot and phase.homes <= own and is_within_limit
     :from_lot_reserve => application.category is :single_lot and phase.homes <= own
     :from_affordable_reserve => application.category is :affordable and phase.homes <= 2 * own
-    :from_anything => is_within
+    :from_anything => is_within_limit
     :from_leftovers => true
-    :from_future => is_within
+    :from_future => is_within_limit
       and spares_others
       and (phase.sewer == 0
         or limits.sewer - sewer >= (held_for_others * limits.sewer).ceil_div(limits.permits))
@@ -203,7 +208,7 @@ fn model_reason(decided: Round, application: Application, at: Size) -> Reason {
     :dependency => not may_follow(application.phases, at, decided.year)
     :over_cap => phase.homes > limits.permits
     :over_sewer => phase.sewer > limits.sewer
-    :builder_limit => not is_within_limit(decided, limits, application, phase)
+    :builder_limit => not is_within_builder_limit(decided, limits, application, phase)
     :permits => holders(decided, decided.year).size + phase.homes > limits.permits
     :sewer => flow(decided, decided.year) + phase.sewer > limits.sewer
   }) else panic("the model left a phase waiting for no reason")
@@ -326,7 +331,7 @@ fn check_protected_from(rivals: [Category], round: Round) {
   }
 }
 
-fn is_over_share(round: Round, limits: Limits) -> Bool {
+fn is_over_future_share(round: Round, limits: Limits) -> Bool {
   holders(round, limits.year).size * 100 > limits.permits * round.future_percent
     or flow(round, limits.year) * 100 > limits.sewer * round.future_percent
 }
@@ -342,7 +347,7 @@ fn check_strained_years(round: Round) {
   for limits in round.limits[1..] {
     before = holders(round, limits.year)
     after = holders(decided, limits.year)
-    if is_over_share(round, limits) { expect after == before }
+    if is_over_future_share(round, limits) { expect after == before }
     if cuts_into_reserves(round, limits) {
       for category in Category.all {
         gained = after.count(it => it == category) - before.count(it => it == category)
@@ -399,7 +404,7 @@ fn check_credit_is_kept(round: Round) {
 }
 
 // A builder that gains general permits in a future year is within its limit, or has just one phase.
-fn check_commitments_are_shared(round: Round) {
+fn check_commitments_keep_builder_limit(round: Round) {
   decided = awards.award(round)
   for limits in round.limits[1..] {
     limit = limits.builder_limit else continue
@@ -424,7 +429,7 @@ fn missed_within_limit(entered: Round, decided: Round, project: Size) -> List<Ph
     if entered.applications[project].phases[at].granted is none
         and phase.granted != entered.year
         and may_follow(application.phases, at, entered.year)
-        and is_within_limit(decided, entered.limits[0], application, phase) {
+        and is_within_builder_limit(decided, entered.limits[0], application, phase) {
       missed.push(phase)
     }
   }
@@ -480,7 +485,7 @@ fn check_round(round: Round) {
   check_future_reserves(round)
   check_future_sewer(round)
   check_credit_is_kept(round)
-  check_commitments_are_shared(round)
+  check_commitments_keep_builder_limit(round)
   check_leftovers_come_last(round)
   check_first_lots_come_first(round)
 }
@@ -502,7 +507,7 @@ test "busy towns often lower a limit after promises were made" {
       return
     }
 
-    if round.limits[1..].any(limits => is_over_share(round, limits)) { over_share += 1 }
+    if round.limits[1..].any(limits => is_over_future_share(round, limits)) { over_share += 1 }
     if cuts_into_reserves(round, round.limits[0]) { cut_this_year += 1 }
     if round.limits[1..].any(limits => cuts_into_reserves(round, limits)) { cut_later += 1 }
   })
@@ -610,7 +615,7 @@ fn model_postponed(entered: Round, project: Size, at: Size, year: Int) -> Round?
 fn check_move_is_harmless(entered: Round, moved: Round) {
   _ = plans.plan(moved)
   for limits in entered.limits[1..] {
-    expect is_over_share(entered, limits) or not is_over_share(moved, limits)
+    expect is_over_future_share(entered, limits) or not is_over_future_share(moved, limits)
     expect cuts_into_reserves(entered, limits) or not cuts_into_reserves(moved, limits)
     for category in [Category.affordable, Category.single_lot] {
       size = if category is :affordable {

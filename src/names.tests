@@ -66,7 +66,7 @@ fn one_home(name: Str, granted: Year? = none, category: Category = :general) -> 
   project(name, 1, [phase(1, granted: granted)], category)
 }
 
-// Each year has two permits, and a builder's share is one.
+// Each year has two permits, and a builder's limit is one.
 fn round_of(applications: [Application]) -> Round {
   town(applications, permits: 2, years: 2, future_percent: 100, builder_limit: 1)
 }

@@ -1,6 +1,6 @@
 // The terms of the claims about a plan. Like those in rules.stet, they call none of the code that
 // they judge.
-import ./builder_rules { builder_homes, held_for, is_in_limit, same_builder }
+import ./builder_rules { builder_homes, held_for, builder_limit_allows, same_builder }
 import ./plans { BuilderPermits, Grant, Reason, Waiting, WaitingPhase, YearPlan }
 import ./rounds { Application, Limits, Year }
 import ./rules { credit_due, is_waiting, may_follow, total_homes, total_sewer }
@@ -93,7 +93,7 @@ pub spec fn applies(
     :dependency => not may_follow(phases, at, this_year.limits.year)
     :over_cap => phases[at].homes > this_year.limits.permits
     :over_sewer => phases[at].sewer > this_year.limits.sewer
-    :builder_limit => not is_in_limit(this_year.limits, decided.category, held, phases[at])
+    :builder_limit => not builder_limit_allows(this_year.limits, decided.category, held, phases[at])
     :permits => phases[at].homes > this_year.free_permits
     :sewer => phases[at].sewer > this_year.free_sewer
   }

@@ -1,7 +1,7 @@
 // Lays out a round's result: its awards, the schedule, the capacity still free and who is waiting.
 import json { Json }
 import ./awards
-import ./builders { Holdings, identify, is_within_limit }
+import ./builders { Holdings, identify, is_within_builder_limit }
 import ./carryover
 import ./ledgers { Ledger }
 import ./plan_rules {
@@ -277,7 +277,10 @@ fn reason_for(decided: Application, at: Size, held: Count, this_year: YearPlan) 
   if not rounds.is_ready(decided.phases, at, this_year.limits.year) { return :dependency }
   if phase.homes > this_year.limits.permits { return :over_cap }
   if phase.sewer > this_year.limits.sewer { return :over_sewer }
-  if not is_within_limit(this_year.limits, decided.category, held, phase) { return :builder_limit }
+  if not is_within_builder_limit(this_year.limits, decided.category, held, phase) {
+    return :builder_limit
+  }
+
   if phase.homes > this_year.free_permits { return :permits }
   if phase.sewer > this_year.free_sewer { return :sewer }
   panic("a phase that's ready and fits is never left waiting")

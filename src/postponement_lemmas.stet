@@ -1,12 +1,12 @@
 // Shows that a move which is allowed keeps the round sound, and every year within its limits.
-import ./builder_lemmas { only_one_gains, share_homes }
+import ./builder_lemmas { only_one_gains, same_builder_same_homes }
 import ./builder_rules { keeps_builder_limit, keeps_limit_of, same_builder }
 import ./postponement_rules { may_postpone, only_moves, only_moves_phase }
 import ./rounds { Application, Category, Round, Year }
 import ./rules {
-  has_sound_limits, homes_for, homes_granted, is_sound, is_sound_application, is_within,
-  keeps_each_reserve, keeps_held_sewer, keeps_reserves, keeps_share, sewer_for, sewer_granted,
-  total_homes, total_sewer,
+  has_sound_limits, homes_for, homes_granted, is_sound, is_sound_application, is_within_capacity,
+  takes_no_other_reserve, keeps_held_sewer, keeps_room_for_both_reserves, keeps_future_share,
+  sewer_for, sewer_granted, total_homes, total_sewer,
 }
 
 // What a move adds to one year, out of a phase's homes or sewer.
@@ -75,12 +75,18 @@ pub proof fn move_stays_sound(before: Round, after: Round, project: Int, number:
   )
 }
 
-pub proof fn move_stays_within(before: Round, after: Round, project: Int, number: Int, year: Int) {
+pub proof fn move_stays_within_capacity(
+  before: Round,
+  after: Round,
+  project: Int,
+  number: Int,
+  year: Int,
+) {
   require has_sound_limits(before)
-  require every limits in before.limits { is_within(limits, before.applications) }
+  require every limits in before.limits { is_within_capacity(limits, before.applications) }
   require may_postpone(before, project, number, year),
     only_moves(before, after, project, number, year)
-  claim every limits in before.limits { is_within(limits, after.applications) } by {
+  claim every limits in before.limits { is_within_capacity(limits, after.applications) } by {
     totals_move(before, after, project, number, year, limits.year)
   }
 }
@@ -91,9 +97,9 @@ pub proof fn move_keeps_terms(before: Round, after: Round, project: Int, number:
     only_moves(before, after, project, number, year)
 
   spec limits = before.limits[year - before.year]
-  claim keeps_share(limits, before.future_percent, before.applications, after.applications)
-  claim keeps_reserves(limits, before.applications, after.applications)
-  claim keeps_each_reserve(limits, before.applications, after.applications)
+  claim keeps_future_share(limits, before.future_percent, before.applications, after.applications)
+  claim keeps_room_for_both_reserves(limits, before.applications, after.applications)
+  claim takes_no_other_reserve(limits, before.applications, after.applications)
   claim keeps_held_sewer(limits, before.applications, after.applications)
 
   totals_move(before, after, project, number, year, limits.year)
@@ -114,7 +120,7 @@ pub proof fn move_keeps_limit(before: Round, after: Round, project: Int, number:
   prove moved[project].phases[number - 1].granted == limits.year
   prove every other in 0..entered.size { keeps_limit_of(other, limits, entered, moved) } by {
     if same_builder(entered, other, project) {
-      share_homes(other, project, :general, entered, limits.year)
+      same_builder_same_homes(other, project, :general, entered, limits.year)
       prove same_builder(moved, other, project)
     }
   }

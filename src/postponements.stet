@@ -5,13 +5,13 @@ import ./builders { identify }
 import ./ledgers { Ledger }
 import ./names { name_key }
 import ./postponement_lemmas {
-  move_keeps_limit, move_keeps_terms, move_stays_sound, move_stays_within,
+  move_keeps_limit, move_keeps_terms, move_stays_sound, move_stays_within_capacity,
 }
 import ./postponement_rules { is_named, may_postpone, only_moves }
 import ./rounds { Category, Percent, Phase, Problem, Round, Year, dependency }
 import ./rules {
-  has_sound_limits, is_in_order, is_sound, is_within, keeps_each_reserve, keeps_held_sewer,
-  keeps_reserves, keeps_share,
+  has_sound_limits, is_in_order, is_sound, is_within_capacity, takes_no_other_reserve,
+  keeps_held_sewer, keeps_room_for_both_reserves, keeps_future_share,
 }
 import ./stage_rules { allows }
 
@@ -81,7 +81,8 @@ pub fn postpone(round: Round, project: Str, phase: Int, year: Int) -> Round
 
   // `plan` won't refuse what it returns: the round is sound, and no year is over its limits.
   claim if succeeds {
-    is_sound(result) and every limits in result.limits { is_within(limits, result.applications) }
+    is_sound(result)
+      and every limits in result.limits { is_within_capacity(limits, result.applications) }
   }
 
   // No phase is ahead of the phase it depends on.
@@ -92,9 +93,9 @@ pub fn postpone(round: Round, project: Str, phase: Int, year: Int) -> Round
   // The new year stays within its share, and keeps what it holds for the other categories.
   claim if succeeds {
     limits = round.limits[year - round.year]
-    keeps_share(limits, round.future_percent, round.applications, result.applications)
-      and keeps_reserves(limits, round.applications, result.applications)
-      and keeps_each_reserve(limits, round.applications, result.applications)
+    keeps_future_share(limits, round.future_percent, round.applications, result.applications)
+      and keeps_room_for_both_reserves(limits, round.applications, result.applications)
+      and takes_no_other_reserve(limits, round.applications, result.applications)
       and keeps_held_sewer(limits, round.applications, result.applications)
   }
 
@@ -115,7 +116,7 @@ pub fn postpone(round: Round, project: Str, phase: Int, year: Int) -> Round
   var moved = round
   moved.applications[at].phases[phase - 1].granted = Year(year)
   proof move_stays_sound(round, moved, at, phase, year)
-  proof move_stays_within(round, moved, at, phase, year)
+  proof move_stays_within_capacity(round, moved, at, phase, year)
   proof move_keeps_terms(round, moved, at, phase, year)
   proof move_keeps_limit(round, moved, at, phase, year)
   moved
@@ -124,7 +125,7 @@ pub fn postpone(round: Round, project: Str, phase: Int, year: Int) -> Round
 // Why the application at `project` can't have its phase `number` moved to `year`.
 fn obstacle(round: Round, project: Size, number: Int, year: Int) -> Reason? fails Problem {
   proved require project < round.applications.size, has_sound_limits(round)
-  proved require every limits in round.limits { is_within(limits, round.applications) }
+  proved require every limits in round.limits { is_within_capacity(limits, round.applications) }
   claim succeeds and (result is none) == may_postpone(round, project, number, year)
 
   application = round.applications[project]
@@ -161,7 +162,7 @@ fn shortage(
 
   if phase.homes > ledger.free_permits() { return :permits }
   if phase.sewer > ledger.free_sewer() { return :sewer }
-  if not ledger.stays_within(percent, phase) { return :future_share }
+  if not ledger.fits_future_share(percent, phase) { return :future_share }
   if not ledger.spares_reserves(category, phase) { return :reserved_permits }
   if not ledger.spares_sewer(category, phase) { return :held_sewer }
   if not ledger.builder_may_have(project, category, phase) { return :builder_limit }

@@ -2,11 +2,11 @@
 // is that all that had been given out by the end of a project's turn is still there without its
 // rivals.
 import ./builder_lemmas { builder_gains, only_one_gains }
-import ./builder_rules { held_for, is_in_limit }
+import ./builder_rules { held_for, builder_limit_allows }
 import ./rounds { Application, Limits, Phase, Year }
 import ./rules {
-  all_only_gain, homes_for, homes_granted, homes_in, is_in_order, is_within, may_follow, missed_out,
-  only_gains, sewer_granted, sewer_in, total_homes, total_sewer, unused_reserve,
+  all_only_gain, homes_for, homes_granted, homes_in, is_in_order, is_within_capacity, may_follow,
+  missed_out, only_gains, sewer_granted, sewer_in, total_homes, total_sewer, unused_reserve,
 }
 import ./stage_rules {
   at_turn, is_stage, lacks_room, lost_fairly, precedes_leftovers, protects_better, reserve_of,
@@ -81,7 +81,7 @@ pub proof fn turn_settles(
   require after[project].phases[at].granted is none,
     may_follow(after[project].phases, at, limits.year)
   claim lacks_room(limits, after_turn(project, before, after), after[project].phases[at])
-    or not is_in_limit(
+    or not builder_limit_allows(
       limits,
       before[project].category,
       held_for(project, after_turn(project, before, after), limits.year),
@@ -160,10 +160,15 @@ pub proof fn was_ready(
 ) {
   decreases at
   require shows_turn(stage, limits, start, end, after, view, project)
-  require 0 <= at < start[project].phases.size, is_within(limits, after)
+  require 0 <= at < start[project].phases.size, is_within_capacity(limits, after)
   require is_in_order(after[project]), may_follow(after[project].phases, at, limits.year)
   require stage is :open or unused_reserve(start[project].category, limits, view) > 0
-  require is_in_limit(limits, start[project].category, held_for(project, view, limits.year), missed)
+  require builder_limit_allows(
+    limits,
+    start[project].category,
+    held_for(project, view, limits.year),
+    missed,
+  )
   claim may_follow(end[project].phases, at, limits.year)
 
   year = limits.year
@@ -202,7 +207,7 @@ proof fn loses_fairly_in(
   }
 
   require is_stage(stage, limits, start, end), all_only_gain(end, after, limits.year, limits.year)
-  require is_within(limits, after), after.size == before.size, is_in_order(after[project])
+  require is_within_capacity(limits, after), after.size == before.size, is_in_order(after[project])
   require stage is :open
     or (reserve_of(stage) == before[project].category
       and unused_reserve(before[project].category, limits, before) > 0)
@@ -216,7 +221,7 @@ proof fn loses_fairly_in(
   if missed_out(before[project], after[project], at, year) {
     phase = before[project].phases[at]
     if (stage is :open or unused_reserve(category, limits, undone) > 0)
-        and is_in_limit(limits, category, held_for(project, undone, year), phase) {
+        and builder_limit_allows(limits, category, held_for(project, undone, year), phase) {
       was_ready(stage, limits, start, end, after, undone, project, at, phase)
       turn_settles(stage, limits, start, end, project, at)
       totals_grow(after_turn(project, start, end), undone, year, project)
@@ -239,7 +244,7 @@ pub spec fn are_stages(
     and is_stage(:reserved(:affordable), limits, lots, reserved)
     and is_stage(:open, limits, reserved, opened)
     and is_stage(:leftovers, limits, opened, after)
-    and is_within(limits, after)
+    and is_within_capacity(limits, after)
     and every application in after { is_in_order(application) }
 }
 
@@ -320,7 +325,7 @@ pub proof fn turns_protect_better(
   after: [Application],
 ) {
   require precedes_leftovers(limits, before, opened), is_stage(:leftovers, limits, opened, after)
-  require is_within(limits, after), every application in after { is_in_order(application) }
+  require is_within_capacity(limits, after), every application in after { is_in_order(application) }
   claim protects_better(limits, before, after)
 
   prove every reserved: List<Application> {

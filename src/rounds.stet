@@ -35,7 +35,7 @@ pub data Limits {
   sewer: Count,
   affordable_reserve: Count = 0,
   single_lot_reserve: Count = 0,
-  builder_limit: Count? = none,  // one builder's share, in general permits
+  builder_limit: Count? = none,  // on one builder's general permits
 }
 
 pub data Round {

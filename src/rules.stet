@@ -27,7 +27,7 @@ pub spec fn total_sewer(applications: [Application], year: Year) -> Int {
   applications.sum(application => sewer_granted(application, year))
 }
 
-pub spec fn is_within(limits: Limits, applications: [Application]) -> Bool {
+pub spec fn is_within_capacity(limits: Limits, applications: [Application]) -> Bool {
   total_homes(applications, limits.year) <= limits.permits
     and total_sewer(applications, limits.year) <= limits.sewer
 }
@@ -138,14 +138,19 @@ pub spec fn spoken_for(limits: Limits, applications: [Application]) -> Int {
     + unused_reserve(:single_lot, limits, applications)
 }
 
-// Whether a change leaves room for the reserves, or at least no less room than there was.
-pub spec fn keeps_reserves(limits: Limits, before: [Application], after: [Application]) -> Bool {
+// Whether a change leaves room to fill both reserves at once, or at least no less room than there
+// was.
+pub spec fn keeps_room_for_both_reserves(
+  limits: Limits,
+  before: [Application],
+  after: [Application],
+) -> Bool {
   spoken_for(limits, after) <= max(spoken_for(limits, before), limits.permits)
 }
 
 // Whether a change gives none of a year's permits to other categories, or leaves enough of them
 // free for all that's unused of this one's reserve.
-pub spec fn keeps_reserve_of(
+pub spec fn others_spare_reserve(
   category: Category,
   limits: Limits,
   before: [Application],
@@ -158,16 +163,18 @@ pub spec fn keeps_reserve_of(
     or total_homes(after, year) + unused_reserve(category, limits, after) <= limits.permits
 }
 
-pub spec fn keeps_each_reserve(
+// Whether that's so of each reserve. This adds to `keeps_room_for_both_reserves` if promises have
+// left too little for both, since one category could then fill its reserve out of the other's.
+pub spec fn takes_no_other_reserve(
   limits: Limits,
   before: [Application],
   after: [Application],
 ) -> Bool {
-  keeps_reserve_of(:affordable, limits, before, after)
-    and keeps_reserve_of(:single_lot, limits, before, after)
+  others_spare_reserve(:affordable, limits, before, after)
+    and others_spare_reserve(:single_lot, limits, before, after)
 }
 
-// Whether `taken` more sewer leaves at least the share of a year's sewer that goes with `reserved`
+// Whether `taken` more sewer leaves at least the part of a year's sewer that goes with `reserved`
 // of its permits. Promises may have left less, and then none can be taken.
 pub spec fn leaves_sewer_for(
   reserved: Int,
@@ -179,7 +186,7 @@ pub spec fn leaves_sewer_for(
   taken == 0 or left * limits.permits >= reserved * limits.sewer
 }
 
-// Whether the sewer that a change gives to other categories leaves each unused reserve its share,
+// Whether the sewer that a change gives to other categories leaves each unused reserve its part,
 // and the sewer that it gives to general projects leaves both.
 pub spec fn keeps_held_sewer(limits: Limits, before: [Application], after: [Application]) -> Bool {
   year = limits.year
@@ -194,7 +201,7 @@ pub spec fn keeps_held_sewer(limits: Limits, before: [Application], after: [Appl
 }
 
 // Whether a change adds nothing to a year, or leaves it within `percent` of both its limits.
-pub spec fn keeps_share(
+pub spec fn keeps_future_share(
   limits: Limits,
   percent: Int,
   before: [Application],

@@ -4,7 +4,8 @@ import ./builder_rules { held_for }
 import ./rounds { Application, Limits, Percent, Year }
 import ./rules { all_only_gain, eligible_only_gain, keeps_held_sewer, same_totals }
 import ./stage_rules {
-  at_turn, commits_only_to_started, fills_share, is_best_first, is_turn, starts_nobody, usage,
+  at_turn, commits_only_to_started, fills_future_share, is_best_first, is_turn, starts_nobody,
+  usage,
 }
 import ./stages { Stage }
 
@@ -21,7 +22,7 @@ pub proof fn still_only_started(
 }
 
 // A year that its stage has filled is also full for the phases that waited when the round began.
-pub proof fn fills_share_from_start(
+pub proof fn fills_future_share_from_start(
   limits: Limits,
   percent: Percent,
   before: [Application],
@@ -31,12 +32,12 @@ pub proof fn fills_share_from_start(
 ) {
   require all_only_gain(before, middle, first, limits.year - 1)
   require all_only_gain(middle, after, limits.year, limits.year)
-  require fills_share(limits, percent, middle, after)
-  claim fills_share(limits, percent, before, after)
+  require fills_future_share(limits, percent, middle, after)
+  claim fills_future_share(limits, percent, before, after)
 }
 
 // A year stays full through the stages for later ones.
-pub proof fn still_fills_share(
+pub proof fn still_fills_future_share(
   limits: Limits,
   percent: Percent,
   before: [Application],
@@ -44,10 +45,10 @@ pub proof fn still_fills_share(
   after: [Application],
   later: Int,
 ) {
-  require fills_share(limits, percent, before, middle)
+  require fills_future_share(limits, percent, before, middle)
   require later > limits.year, all_only_gain(middle, after, later, later)
   require starts_nobody(middle, after), same_totals(middle, after, limits.year)
-  claim fills_share(limits, percent, before, after)
+  claim fills_future_share(limits, percent, before, after)
 
   same_homes(middle, after, limits.year)
 }

@@ -1,6 +1,6 @@
 // The terms of the claims about who gets a year's room. Like those in rules.stet, they call none of
 // the code that they judge.
-import ./builder_rules { held_for, is_in_limit }
+import ./builder_rules { held_for, builder_limit_allows }
 import ./rounds { Application, Category, Limits, Percent, Phase, Round, Year }
 import ./rules {
   all_only_gain, has_a_grant, homes_for, homes_in, may_follow, missed_out, sewer_in, total_homes,
@@ -61,13 +61,13 @@ pub spec fn allows(
   still_held = total.reserve_left(limits, :affordable) + total.reserve_left(limits, :single_lot)
   held_for_others = still_held - total.reserve_left(limits, category)
   spares_others = total.homes + held_for_others <= limits.permits
-  is_in_share = is_in_limit(limits, category, held, phase)
+  is_within_limit = builder_limit_allows(limits, category, held, phase)
   total.homes <= limits.permits and total.sewer <= limits.sewer and match stage {
-    :first_lots => category is :single_lot and own > 0 and is_in_share
+    :first_lots => category is :single_lot and own > 0 and is_within_limit
     :reserved(served) => category == served and phase.homes <= 2 * own
-    :open => is_in_share
+    :open => is_within_limit
     :leftovers => true
-    :future(percent) => is_in_share
+    :future(percent) => is_within_limit
       and spares_others
       and (phase.sewer == 0
         or (limits.sewer - total.sewer) * limits.permits >= held_for_others * limits.sewer)
@@ -97,7 +97,7 @@ pub spec fn commits_only_to_started(
 
 // Whether a future year has no room for any phase of a started project that's ready by then, is
 // within its limit, and is left waiting or put off to a later year.
-pub spec fn fills_share(
+pub spec fn fills_future_share(
   limits: Limits,
   percent: Percent,
   before: [Application],
@@ -313,7 +313,8 @@ pub spec fn lost_fairly(
   undone = without_rivals(project, before, after)
   exceeds_reserve = unused_reserve(category, limits, before) > 0
     and phase.homes > 2 * unused_reserve(category, limits, undone)
-  exceeds_limit = not is_in_limit(limits, category, held_for(project, undone, limits.year), phase)
+  exceeds_limit =
+    not builder_limit_allows(limits, category, held_for(project, undone, limits.year), phase)
   exceeds_reserve or exceeds_limit or lacks_room(limits, undone, phase)
 }
 
@@ -335,7 +336,7 @@ pub spec fn spares_within_limit(
   after.size == before.size and every project in 0..before.size {
     every at, phase in before[project].phases {
       if missed_out(before[project], after[project], at, limits.year)
-          and is_in_limit(
+          and builder_limit_allows(
             limits,
             before[project].category,
             held_for(project, after, limits.year),

@@ -6,13 +6,14 @@ import ./limit_lemmas { still_keeps_limit, turn_keeps_limit }
 import ./rounds { Application, Category, Percent, Phase, Year, is_ready }
 import ./rules {
   all_only_gain, eligible_homes, eligible_only_gain, eligible_sewer, has_a_grant, homes_for,
-  homes_granted, homes_in, is_in_order, keeps_each_reserve, keeps_held_sewer, keeps_reserves,
-  keeps_share, lots_have_one_phase, only_gains, same_totals, sewer_for, sewer_granted, sewer_in,
-  total_homes, total_sewer,
+  homes_granted, homes_in, is_in_order, takes_no_other_reserve, keeps_held_sewer,
+  keeps_room_for_both_reserves, keeps_future_share, lots_have_one_phase, only_gains, same_totals,
+  sewer_for, sewer_granted, sewer_in, total_homes, total_sewer,
 }
 import ./stage_lemmas { has_had_turns, one_more_turn, still_keeps_held_sewer }
 import ./stage_rules {
-  allows, fills_share, is_best_first, is_due, is_stage, is_turn, reserve_of, starts_nobody, usage,
+  allows, fills_future_share, is_best_first, is_due, is_stage, is_turn, reserve_of, starts_nobody,
+  usage,
 }
 
 pub type Stage =
@@ -20,7 +21,7 @@ pub type Stage =
   | reserved(Category)  // One category uses its reserve, and may top it up from any free permits.
   | open                // What's left, reserved or not, is open to all phases within the limit.
   | leftovers           // What's still left is open to all phases, whatever the limit.
-  | future(Percent)     // Projects that have started share part of a later year, within its limit.
+  | future(Percent)     // Projects that have started get part of a later year, within the limit.
 
 fn fits(stage: Stage, ledger: Ledger, project: Size, category: Category, phase: Phase) -> Bool {
   spec held = ledger.holdings.homes(project, category)
@@ -34,7 +35,7 @@ fn fits(stage: Stage, ledger: Ledger, project: Size, category: Category, phase: 
       category == served and phase.homes.ceil_div(2) <= ledger.reserve_left(category)
     :open => ledger.builder_may_have(project, category, phase)
     :leftovers => true
-    :future(percent) => ledger.stays_within(percent, phase)
+    :future(percent) => ledger.fits_future_share(percent, phase)
       and ledger.spares_reserves(category, phase)
       and ledger.spares_sewer(category, phase)
       and ledger.builder_may_have(project, category, phase)
@@ -62,7 +63,7 @@ spec fn are_eligible_settled(stage: Stage, ledger: Ledger, applications: [Applic
   }
 }
 
-proof fn settled_fills_share(
+proof fn settled_fills_future_share(
   percent: Percent,
   ledger: Ledger,
   before: [Application],
@@ -74,9 +75,9 @@ proof fn settled_fills_share(
     is_settled(:future(percent), ledger, project, application)
   }
 
-  claim fills_share(ledger.limits, percent, before, after)
+  claim fills_future_share(ledger.limits, percent, before, after)
 
-  // `is_settled` speaks of the ledger's totals, and `fills_share` of the applications'.
+  // `is_settled` speaks of the ledger's totals, and `fills_future_share` of the applications'.
   prove usage(after, ledger.limits.year) == ledger.used()
 }
 
@@ -122,9 +123,9 @@ pub fn run(stage: Stage, order: [Size], edit applications: List<Application>, ed
 
   // A future year's reserves never open.
   claim if stage is :future(percent) {
-    keeps_share(ledger.limits, percent, old applications, applications)
-      and keeps_reserves(ledger.limits, old applications, applications)
-      and keeps_each_reserve(ledger.limits, old applications, applications)
+    keeps_future_share(ledger.limits, percent, old applications, applications)
+      and keeps_room_for_both_reserves(ledger.limits, old applications, applications)
+      and takes_no_other_reserve(ledger.limits, old applications, applications)
       and keeps_held_sewer(ledger.limits, old applications, applications)
   }
 
@@ -138,7 +139,7 @@ pub fn run(stage: Stage, order: [Size], edit applications: List<Application>, ed
   }
 
   claim if is_final and stage is :future(percent) {
-    fills_share(ledger.limits, percent, old applications, applications)
+    fills_future_share(ledger.limits, percent, old applications, applications)
   }
 
   claim if stage is :future(_) { starts_nobody(old applications, applications) }
@@ -233,10 +234,10 @@ pub fn run(stage: Stage, order: [Size], edit applications: List<Application>, ed
   }
 
   prove if is_final and stage is :future(percent) {
-    fills_share(ledger.limits, percent, old applications, applications)
+    fills_future_share(ledger.limits, percent, old applications, applications)
   } by {
     if stage is :future(percent) {
-      settled_fills_share(percent, ledger, old applications, applications)
+      settled_fills_future_share(percent, ledger, old applications, applications)
     }
   }
 }

@@ -258,11 +258,11 @@ fn serve_reserves(order: [Size], edit applications: List<Application>, edit ledg
   proved require is_permutation(order, range_list(0, applications.size))
   proved require is_best_first(order, applications)
   proved require ledger.counts(applications),
-    ledger.holdings.counts(applications, ledger.limits.year)
+    ledger.by_builder.counts(applications, ledger.limits.year)
   proved require every application in applications { is_in_order(application) }
 
   claim ledger.limits == limits and ledger.counts(applications)
-  claim ledger.holdings.counts(applications, limits.year)
+  claim ledger.by_builder.counts(applications, limits.year)
   claim all_only_gain(old applications, applications, limits.year, limits.year)
   claim every application in applications { is_in_order(application) }
   claim every other: Year {

@@ -54,22 +54,24 @@ pub spec fn builder_homes(
 }
 
 // The permits that count toward a project's limit: its builder's, in its own category.
-pub spec fn held_for(project: Int, applications: [Application], year: Year) -> Int {
+pub spec fn homes_toward_limit(project: Int, applications: [Application], year: Year) -> Int {
   category = applications.get(project)?.category else return 0
   builder_homes(project, category, applications, year)
 }
 
-// Whether a phase is within the limit, when `held` permits already count toward that.
+// Whether a phase is within the limit, when `builder_has` is its `homes_toward_limit`.
 pub spec fn builder_limit_allows(
   limits: Limits,
   category: Category,
-  held: Int,
+  builder_has: Int,
   phase: Phase,
 ) -> Bool {
   match category {
-    :general => if limits.builder_limit is some(limit) { held == 0 or held + phase.homes <= limit }
+    :general => if limits.builder_limit is some(limit) {
+      builder_has == 0 or builder_has + phase.homes <= limit
+    }
     :affordable => true
-    :single_lot => held == 0
+    :single_lot => builder_has == 0
   }
 }
 

@@ -34,50 +34,50 @@ pub fn identify(applications: [Application]) -> List<Size> {
   builders
 }
 
-// Whether a phase is within the limit, if its builder has `held` of the year's permits in the same
-// category. Phases can't be split, so a builder's first may be of any size.
+// Whether a phase is within the limit. `builder_has` is how many of the year's permits its builder
+// has in the same category. Phases can't be split, so a builder's first may be of any size.
 pub fn is_within_builder_limit(
   limits: Limits,
   category: Category,
-  held: Count,
+  builder_has: Count,
   phase: Phase,
 ) -> Bool {
-  claim result == builder_limit_allows(limits, category, held, phase)
+  claim result == builder_limit_allows(limits, category, builder_has, phase)
 
   match category {
     :general => {
       limit = limits.builder_limit else return true
-      held == 0 or phase.homes <= limit - held
+      builder_has == 0 or phase.homes <= limit - builder_has
     }
     :affordable => true
-    :single_lot => held == 0
+    :single_lot => builder_has == 0
   }
 }
 
-data Holding { general: Count = 0, affordable: Count = 0, single_lot: Count = 0 }
+data Totals { general: Count = 0, affordable: Count = 0, single_lot: Count = 0 }
 
 // What each builder has of one year's permits.
-pub type Holdings {
+pub type BuilderTotals {
   pub readonly builders: [Size],  // from `identify`
-  by_builder: List<Holding>,
+  totals: List<Totals>,
 }
 
-pub spec fn Holdings.homes(self, project: Int, category: Category) -> Int {
+pub spec fn BuilderTotals.homes(self, project: Int, category: Category) -> Int {
   opaque
 
   claim result >= 0
 
   builder = @builders.get(project) else return 0
-  holding = @by_builder.get(builder) else return 0
+  totals = @totals.get(builder) else return 0
   match category {
-    :general => holding.general
-    :affordable => holding.affordable
-    :single_lot => holding.single_lot
+    :general => totals.general
+    :affordable => totals.affordable
+    :single_lot => totals.single_lot
   }
 }
 
 // Whether these are the applications' builders, and what each has in `year`.
-pub spec fn Holdings.counts(self, applications: [Application], year: Year) -> Bool {
+pub spec fn BuilderTotals.counts(self, applications: [Application], year: Year) -> Bool {
   @builders.size == applications.size
     and are_builders(@builders, applications)
     and every project in 0..applications.size {
@@ -88,9 +88,9 @@ pub spec fn Holdings.counts(self, applications: [Application], year: Year) -> Bo
 }
 
 // Whether this is `before`, with just these homes added for the builder of `project`.
-pub spec fn Holdings.has_added(
+pub spec fn BuilderTotals.has_added(
   self,
-  before: Holdings,
+  before: BuilderTotals,
   project: Int,
   category: Category,
   homes: Int,
@@ -103,34 +103,34 @@ pub spec fn Holdings.has_added(
   }
 }
 
-pub fn Holdings.new(builders: [Size]) -> Holdings {
+pub fn BuilderTotals.new(builders: [Size]) -> BuilderTotals {
   claim result.builders == builders
   claim every project in 0..builders.size {
     every category: Category { result.homes(project, category) == 0 }
   }
 
-  Holdings { builders, by_builder: List.filled(builders.size, Holding {}) }
+  BuilderTotals { builders, totals: List.filled(builders.size, Totals {}) }
 }
 
 // The permits of one category that belong to the builder of the application at `project`.
-pub fn Holdings.held(self, project: Size, category: Category) -> Count {
+pub fn BuilderTotals.permits(self, project: Size, category: Category) -> Count {
   claim result == @homes(project, category)
 
-  holding = @by_builder[@builders[project]]
+  totals = @totals[@builders[project]]
   match category {
-    :general => holding.general
-    :affordable => holding.affordable
-    :single_lot => holding.single_lot
+    :general => totals.general
+    :affordable => totals.affordable
+    :single_lot => totals.single_lot
   }
 }
 
-pub fn Holdings.add(edit self, project: Size, category: Category, homes: Count) {
+pub fn BuilderTotals.add(edit self, project: Size, category: Category, homes: Count) {
   claim @has_added(old self, project, category, homes)
 
-  edit holding = @by_builder[@builders[project]]
+  edit totals = @totals[@builders[project]]
   match category {
-    :general => holding.general += homes
-    :affordable => holding.affordable += homes
-    :single_lot => holding.single_lot += homes
+    :general => totals.general += homes
+    :affordable => totals.affordable += homes
+    :single_lot => totals.single_lot += homes
   }
 }

@@ -1,6 +1,6 @@
 // Counts what one year has given out.
 import ./builder_rules { are_builders, builder_homes_among, builder_limit_allows }
-import ./builders { Holdings, is_within_builder_limit }
+import ./builders { BuilderTotals, is_within_builder_limit }
 import ./rounds { Application, Category, Count, Limits, Percent, Phase, Problem }
 import ./rules {
   homes_for, homes_granted, is_within_capacity, sewer_granted, total_homes, total_sewer,
@@ -13,7 +13,7 @@ pub type Ledger {
   pub readonly sewer_used: Count = 0,
   pub readonly affordable_homes: Count = 0,
   pub readonly single_lots: Count = 0,
-  pub readonly holdings: Holdings,
+  pub readonly by_builder: BuilderTotals,
 }
   claim @permits_used <= @limits.permits and @sewer_used <= @limits.sewer
 
@@ -57,14 +57,14 @@ pub fn Ledger.of(limits: Limits, builders: [Size], applications: [Application]) 
   proved require builders.size == applications.size, are_builders(builders, applications)
   claim succeeds == is_within_capacity(limits, applications)
   claim if succeeds { result.limits == limits and result.counts(applications) }
-  claim if succeeds { result.holdings.counts(applications, limits.year) }
+  claim if succeeds { result.by_builder.counts(applications, limits.year) }
 
-  var ledger = Ledger { limits, holdings: Holdings.new(builders) }
+  var ledger = Ledger { limits, by_builder: BuilderTotals.new(builders) }
   for at, application in applications {
     invariant ledger.limits == limits and ledger.counts(applications[..at])
     invariant every project in 0..applications.size {
       every category: Category {
-        ledger.holdings.homes(project, category)
+        ledger.by_builder.homes(project, category)
           == builder_homes_among(at, project, category, applications, limits.year)
       }
     }
@@ -81,7 +81,7 @@ fn Ledger.record_promises(edit self, project: Size, application: Application) fa
   claim fails == (homes > (old self).free_permits() or sewer > (old self).free_sewer())
   claim if succeeds { @has_added(old self, application.category, homes, sewer) }
   claim if succeeds {
-    @holdings.has_added(old @holdings, project, application.category, homes)
+    @by_builder.has_added(old @by_builder, project, application.category, homes)
   }
 
   for phase in application.phases {
@@ -109,9 +109,10 @@ pub fn Ledger.has_room(self, phase: Phase) -> Bool {
 
 // Whether the builder of the application at `project` is within the limit with this phase.
 pub fn Ledger.builder_may_have(self, project: Size, category: Category, phase: Phase) -> Bool {
-  claim result == builder_limit_allows(@limits, category, @holdings.homes(project, category), phase)
+  claim result
+    == builder_limit_allows(@limits, category, @by_builder.homes(project, category), phase)
 
-  is_within_builder_limit(@limits, category, @holdings.held(project, category), phase)
+  is_within_builder_limit(@limits, category, @by_builder.permits(project, category), phase)
 }
 
 // Earlier promises may have cut into the reserves, so this can exceed the permits that are free.
@@ -150,7 +151,7 @@ pub fn Ledger.record(edit self, project: Size, category: Category, phase: Phase)
 
   @permits_used += phase.homes
   @sewer_used += phase.sewer
-  @holdings.add(project, category, phase.homes)
+  @by_builder.add(project, category, phase.homes)
   match category {
     :general => {}
     :affordable => @affordable_homes += phase.homes

@@ -1,7 +1,7 @@
 // Shows that the leftovers take no room from a phase that's within the limit. Such a phase was also
 // ready and within the limit at its turn in the open stage, so it was refused for lack of room.
 import ./builder_lemmas { same_homes }
-import ./builder_rules { held_for, builder_limit_allows }
+import ./builder_rules { homes_toward_limit, builder_limit_allows }
 import ./rank_lemmas { after_turn, nobody_loses, totals_grow, turn_settles, was_ready }
 import ./rounds { Application, Limits }
 import ./rules { all_only_gain, is_in_order, is_within_capacity, missed_out }
@@ -28,7 +28,7 @@ proof fn lacked_room_when_open(
   require builder_limit_allows(
     limits,
     reserved[project].category,
-    held_for(project, after, limits.year),
+    homes_toward_limit(project, after, limits.year),
     phase,
   )
 
@@ -64,7 +64,7 @@ pub proof fn leftovers_come_last(
           and builder_limit_allows(
             limits,
             before[project].category,
-            held_for(project, after, limits.year),
+            homes_toward_limit(project, after, limits.year),
             phase,
           ) {
         lacks_room(limits, opened, phase)

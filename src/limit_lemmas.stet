@@ -1,7 +1,8 @@
 // Shows that commitments keep every builder within its limit, first for one turn and then for many.
 import ./builder_lemmas { builder_gains, only_one_gains, same_homes, same_builder_same_homes }
 import ./builder_rules {
-  builder_homes, has_phase_of, held_for, keeps_builder_limit, keeps_limit_of, same_builder,
+  builder_homes, has_phase_of, homes_toward_limit, keeps_builder_limit, keeps_limit_of,
+  same_builder,
 }
 import ./rank_lemmas { nobody_loses }
 import ./rounds { Application, Limits, Percent }
@@ -14,24 +15,25 @@ proof fn phases_keep_limit(
   percent: Percent,
   limits: Limits,
   used: Usage,
-  held: Int,
+  builder_has: Int,
   before: Application,
   after: Application,
 ) {
   decreases count
   require only_gains(before, after, limits.year, limits.year), 0 <= count <= before.phases.size
-  require is_turn(:future(percent), limits, used, held, before, after)
-  require before.category is :general, held >= 0
+  require is_turn(:future(percent), limits, used, builder_has, before, after)
+  require before.category is :general, builder_has >= 0
 
   spec gain =
     homes_in(after.phases[..count], limits.year) - homes_in(before.phases[..count], limits.year)
   claim gain >= 0
-  claim if gain > 0 and limits.builder_limit is some(limit) and held + gain > limit {
-    held == 0 and any phase in after.phases { phase.granted == limits.year and phase.homes == gain }
+  claim if gain > 0 and limits.builder_limit is some(limit) and builder_has + gain > limit {
+    builder_has == 0
+      and any phase in after.phases { phase.granted == limits.year and phase.homes == gain }
   }
 
   if count > 0 {
-    phases_keep_limit(count - 1, percent, limits, used, held, before, after)
+    phases_keep_limit(count - 1, percent, limits, used, builder_has, before, after)
   }
 }
 
@@ -50,7 +52,7 @@ pub proof fn turn_keeps_limit(
     :future(percent),
     limits,
     used,
-    held_for(project, before, limits.year),
+    homes_toward_limit(project, before, limits.year),
     before[project],
     after[project],
   )
@@ -58,13 +60,13 @@ pub proof fn turn_keeps_limit(
 
   only_one_gains(project, before, after, limits.year)
   if before[project].category is :general {
-    held = held_for(project, before, limits.year)
+    builder_has = homes_toward_limit(project, before, limits.year)
     phases_keep_limit(
       before[project].phases.size,
       percent,
       limits,
       used,
-      held,
+      builder_has,
       before[project],
       after[project],
     )

@@ -1,7 +1,7 @@
 // Shows that a second single lot never takes the room of another builder's first. The idea is that
 // the first was refused in a stage that gives out no second lots, and before any stage that did.
 import ./builder_lemmas { are_alike, builder_gains, gain_from, same_homes, same_builder_same_homes }
-import ./builder_rules { held_for, same_builder }
+import ./builder_rules { homes_toward_limit, same_builder }
 import ./rank_lemmas {
   after_turn, are_stages, has_no_more, needs_a_reserve, nobody_loses, stages_only_gain, totals_grow,
   turn_settles,
@@ -16,7 +16,7 @@ import ./stage_rules {
 }
 import ./stages { Stage }
 
-// Whether a round passes from `start` to `end` in a stage that holds single lots to the limit.
+// Whether a round passes from `start` to `end` in a stage that keeps single lots to the limit.
 spec fn is_limited_stage(
   stage: Stage,
   limits: Limits,
@@ -43,7 +43,7 @@ proof fn was_first_at_turn(
 ) {
   require is_limited_stage(stage, limits, start, end, after), 0 <= lot < start.size
   require start[lot].category is :single_lot, end[lot] != start[lot]
-  claim held_for(lot, at_turn(lot, start, end), limits.year) == 0
+  claim homes_toward_limit(lot, at_turn(lot, start, end), limits.year) == 0
   claim stage is :open or unused_reserve(:single_lot, limits, at_turn(lot, start, end)) > 0
 
   prove start[lot].phases[0].granted is none and end[lot].phases[0].granted is not none

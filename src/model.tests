@@ -8,8 +8,8 @@ import ./rounds { Application, Category, Homes, Limits, Phase, Round, Year }
 import ./samples
 import ./towns { Town, busy_town, each_busy_round, overcommitted_year }
 
-// The model keeps no totals. It lists a year's permits one by one, by who holds them.
-fn holders(round: Round, year: Year) -> List<Category> {
+// The model keeps no totals. It lists a year's permits one by one, by the category that has each.
+fn permits_given(round: Round, year: Year) -> List<Category> {
   var permits = List<Category>()
   for application in round.applications {
     for phase in application.phases {
@@ -31,7 +31,7 @@ fn unused_reserve(round: Round, limits: Limits, category: Category) -> Int {
     :single_lot => limits.single_lot_reserve
   }
 
-  max(0, size - holders(round, limits.year).count(holder => holder == category))
+  max(0, size - permits_given(round, limits.year).count(it => it == category))
 }
 
 // The towns spell their builders in ASCII, apart from what's replaced here.
@@ -54,7 +54,7 @@ fn portfolio(round: Round, application: Application) -> List<Application> {
 }
 
 // The phases of one category that this application's builder has for a year.
-fn phases_held(
+fn builder_phases(
   round: Round,
   application: Application,
   category: Category,
@@ -78,12 +78,13 @@ fn is_within_builder_limit(
   application: Application,
   phase: Phase,
 ) -> Bool {
-  held = phases_held(round, application, application.category, limits.year)
+  builder_has = builder_phases(round, application, application.category, limits.year)
   match application.category {
-    :general => held.is_empty()
+    :general => builder_has.is_empty()
       or limits.builder_limit is none
-      or (limits.builder_limit is some(limit) and held.sum(it => it.homes) + phase.homes <= limit)
-    :single_lot => held.is_empty()
+      or (limits.builder_limit is some(limit)
+        and builder_has.sum(it => it.homes) + phase.homes <= limit)
+    :single_lot => builder_has.is_empty()
     :affordable => true
   }
 }
@@ -106,7 +107,7 @@ fn attempt(edit round: Round, project: Size, at: Size, limits: Limits, rule: Rul
   is_within_limit = is_within_builder_limit(round, limits, application, phase)
   round.applications[project].phases[at].granted = limits.year
 
-  permits = holders(round, limits.year).size
+  permits = permits_given(round, limits.year).size
   sewer = flow(round, limits.year)
   others = Category.all.filter(category => category != application.category)
   held_for_others = others.sum(category => unused_reserve(round, limits, category))
@@ -209,7 +210,7 @@ fn model_reason(decided: Round, application: Application, at: Size) -> Reason {
     :over_cap => phase.homes > limits.permits
     :over_sewer => phase.sewer > limits.sewer
     :builder_limit => not is_within_builder_limit(decided, limits, application, phase)
-    :permits => holders(decided, decided.year).size + phase.homes > limits.permits
+    :permits => permits_given(decided, decided.year).size + phase.homes > limits.permits
     :sewer => flow(decided, decided.year) + phase.sewer > limits.sewer
   }) else panic("the model left a phase waiting for no reason")
 }
@@ -219,8 +220,9 @@ fn model_builders(decided: Round, year: Year) -> List<BuilderPermits> {
   for application in decided.applications {
     builder = application.builder else continue
     if portfolio(decided, application)[0] != application { continue }
-    homes =
-      Category.all.map(it => phases_held(decided, application, it, year).sum(phase => phase.homes))
+    homes = Category.all.map(
+      it => builder_phases(decided, application, it, year).sum(phase => phase.homes)
+    )
     if homes.sum() == 0 { continue }
     rows.push(BuilderPermits {
       builder,
@@ -294,9 +296,9 @@ fn check_against_model(round: Round) {
   expect plan == model_plan(round, expected)
   for at, limits in round.limits {
     year = plan.schedule[at]
-    expect year.grants.sum(grant => grant.homes) == holders(expected, limits.year).size
+    expect year.grants.sum(grant => grant.homes) == permits_given(expected, limits.year).size
     expect year.grants.sum(grant => grant.sewer) == flow(expected, limits.year)
-    expect year.free_permits == limits.permits - holders(expected, limits.year).size
+    expect year.free_permits == limits.permits - permits_given(expected, limits.year).size
     expect year.free_sewer == limits.sewer - flow(expected, limits.year)
   }
 
@@ -325,28 +327,28 @@ fn check_protected_from(rivals: [Category], round: Round) {
       }
 
       expect phase.homes > 2 * unused_reserve(undone, limits, application.category)
-        or phase.homes > limits.permits - holders(undone, round.year).size
+        or phase.homes > limits.permits - permits_given(undone, round.year).size
         or phase.sewer > limits.sewer - flow(undone, round.year)
     }
   }
 }
 
 fn is_over_future_share(round: Round, limits: Limits) -> Bool {
-  holders(round, limits.year).size * 100 > limits.permits * round.future_percent
+  permits_given(round, limits.year).size * 100 > limits.permits * round.future_percent
     or flow(round, limits.year) * 100 > limits.sewer * round.future_percent
 }
 
 fn cuts_into_reserves(round: Round, limits: Limits) -> Bool {
   held = Category.all.sum(category => unused_reserve(round, limits, category))
-  holders(round, limits.year).size + held > limits.permits
+  permits_given(round, limits.year).size + held > limits.permits
 }
 
 // Promises stand after a future year's limits are lowered, and the round makes that year no worse.
 fn check_strained_years(round: Round) {
   decided = awards.award(round)
   for limits in round.limits[1..] {
-    before = holders(round, limits.year)
-    after = holders(decided, limits.year)
+    before = permits_given(round, limits.year)
+    after = permits_given(decided, limits.year)
     if is_over_future_share(round, limits) { expect after == before }
     if cuts_into_reserves(round, limits) {
       for category in Category.all {
@@ -357,10 +359,10 @@ fn check_strained_years(round: Round) {
   }
 }
 
-// The permits of a reserve that its applicants hold, or could still get.
+// The permits of a reserve that its applicants have, or could still get.
 fn within_reach(round: Round, limits: Limits, category: Category) -> Int {
-  permits = holders(round, limits.year)
-  permits.count(holder => holder == category)
+  permits = permits_given(round, limits.year)
+  permits.count(it => it == category)
     + min(unused_reserve(round, limits, category), limits.permits - permits.size)
 }
 
@@ -409,15 +411,15 @@ fn check_commitments_keep_builder_limit(round: Round) {
   for limits in round.limits[1..] {
     limit = limits.builder_limit else continue
     for application in round.applications {
-      held = phases_held(decided, application, :general, limits.year)
-      if held == phases_held(round, application, :general, limits.year) { continue }
-      expect held.size == 1 or held.sum(phase => phase.homes) <= limit
+      builder_has = builder_phases(decided, application, :general, limits.year)
+      if builder_has == builder_phases(round, application, :general, limits.year) { continue }
+      expect builder_has.size == 1 or builder_has.sum(phase => phase.homes) <= limit
     }
   }
 }
 
 fn has_room(round: Round, phase: Phase) -> Bool {
-  holders(round, round.year).size + phase.homes <= round.limits[0].permits
+  permits_given(round, round.year).size + phase.homes <= round.limits[0].permits
     and flow(round, round.year) + phase.sewer <= round.limits[0].sewer
 }
 
@@ -452,7 +454,10 @@ fn second_lots(entered: Round, decided: Round) -> List<Size> {
   for project in best_first(entered) {
     lot = decided.applications[project]
     if lot.category is not :single_lot or lot == entered.applications[project] { continue }
-    if not phases_held(so_far, lot, :single_lot, entered.year).is_empty() { seconds.push(project) }
+    if not builder_phases(so_far, lot, :single_lot, entered.year).is_empty() {
+      seconds.push(project)
+    }
+
     so_far.applications[project] = lot
   }
 
@@ -516,13 +521,13 @@ test "busy towns often lower a limit after promises were made" {
 }
 
 test "busy towns often meet the builder limit" {
-  var held_back = 0, leftovers = 0, seconds = 0, fewer_commitments = 0
+  var over_limit = 0, leftovers = 0, seconds = 0, fewer_commitments = 0
   each_busy_round(round => {
     if overcommitted_year(round) is not none { return }
     decided = awards.award(round)
     reasons = plans.plan(round).waiting.flat_map(it => it.phases).map(phase => phase.reason)
-    if reasons.has(:builder_limit) { held_back += 1 }
-    if holders(before_leftovers(round), round.year) != holders(decided, round.year) {
+    if reasons.has(:builder_limit) { over_limit += 1 }
+    if permits_given(before_leftovers(round), round.year) != permits_given(decided, round.year) {
       leftovers += 1
     }
 
@@ -533,7 +538,7 @@ test "busy towns often meet the builder limit" {
     if awards.award(unlimited).applications != decided.applications { fewer_commitments += 1 }
   })
 
-  for count in [held_back, leftovers, seconds, fewer_commitments] { expect count >= 50 }
+  for count in [over_limit, leftovers, seconds, fewer_commitments] { expect count >= 50 }
 }
 
 // Busy towns seldom have a phase waiting for a future year whose reserves are cut, so this tries

@@ -1,6 +1,6 @@
 // The terms of the claims about a plan. Like those in rules.stet, they call none of the code that
 // they judge.
-import ./builder_rules { builder_homes, held_for, builder_limit_allows, same_builder }
+import ./builder_rules { builder_homes, homes_toward_limit, builder_limit_allows, same_builder }
 import ./plans { BuilderPermits, Grant, Reason, Waiting, WaitingPhase, YearPlan }
 import ./rounds { Application, Limits, Year }
 import ./rules { credit_due, is_waiting, may_follow, total_homes, total_sewer }
@@ -78,12 +78,12 @@ pub spec fn lists_builders(
   }
 }
 
-// `held` is how many of this year's permits count toward the project's builder's limit.
+// `builder_has` is how many of this year's permits count toward the project's builder's limit.
 pub spec fn applies(
   reason: Reason,
   decided: Application,
   at: Int,
-  held: Int,
+  builder_has: Int,
   this_year: YearPlan,
 ) -> Bool {
   require 0 <= at < decided.phases.size
@@ -93,7 +93,8 @@ pub spec fn applies(
     :dependency => not may_follow(phases, at, this_year.limits.year)
     :over_cap => phases[at].homes > this_year.limits.permits
     :over_sewer => phases[at].sewer > this_year.limits.sewer
-    :builder_limit => not builder_limit_allows(this_year.limits, decided.category, held, phases[at])
+    :builder_limit =>
+      not builder_limit_allows(this_year.limits, decided.category, builder_has, phases[at])
     :permits => phases[at].homes > this_year.free_permits
     :sewer => phases[at].sewer > this_year.free_sewer
   }
@@ -112,13 +113,13 @@ pub spec fn is_first_reason(
   reason: Reason,
   decided: Application,
   at: Int,
-  held: Int,
+  builder_has: Int,
   this_year: YearPlan,
 ) -> Bool {
   require 0 <= at < decided.phases.size
 
-  applies(reason, decided, at, held, this_year) and every other: Reason {
-    if Int(other) < Int(reason) { not applies(other, decided, at, held, this_year) }
+  applies(reason, decided, at, builder_has, this_year) and every other: Reason {
+    if Int(other) < Int(reason) { not applies(other, decided, at, builder_has, this_year) }
   }
 }
 
@@ -127,7 +128,7 @@ pub spec fn lists_phases(
   listed: [WaitingPhase],
   count: Int,
   decided: Application,
-  held: Int,
+  builder_has: Int,
   this_year: YearPlan,
 ) -> Bool {
   phases = decided.phases
@@ -138,21 +139,21 @@ pub spec fn lists_phases(
       and it.phase == at + 1
       and it.homes == phases[at].homes
       and it.sewer == phases[at].sewer
-      and is_first_reason(it.reason, decided, at, held, this_year)
+      and is_first_reason(it.reason, decided, at, builder_has, this_year)
   }
 }
 
 pub spec fn describes(
   waiting: Waiting,
   decided: Application,
-  held: Int,
+  builder_has: Int,
   this_year: YearPlan,
   waiting_credit: Int,
 ) -> Bool {
   waiting.project == decided.name
     and waiting.points == decided.score + decided.credit
     and waiting.next_credit == credit_due(decided, this_year.limits.year, waiting_credit)
-    and lists_phases(waiting.phases, decided.phases.size, decided, held, this_year)
+    and lists_phases(waiting.phases, decided.phases.size, decided, builder_has, this_year)
 }
 
 // Whether `listed` is just the projects that have a phase waiting, in this order.
@@ -169,7 +170,7 @@ pub spec fn lists_waiting(
       and describes(
         waiting,
         decided[projects[row]],
-        held_for(projects[row], decided, this_year.limits.year),
+        homes_toward_limit(projects[row], decided, this_year.limits.year),
         this_year,
         waiting_credit,
       )

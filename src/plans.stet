@@ -1,7 +1,7 @@
 // Lays out a round's result: its awards, the schedule, the capacity still free and who is waiting.
 import json { Json }
 import ./awards
-import ./builders { Holdings, identify, is_within_builder_limit }
+import ./builders { BuilderTotals, identify, is_within_builder_limit }
 import ./carryover
 import ./ledgers { Ledger }
 import ./plan_rules {
@@ -120,7 +120,7 @@ pub fn plan(round: Round) -> Plan fails Problem {
 
   ledger = Ledger.of(round.limits[0], builders, decided)
   this_year = plan_year(ledger, round.applications, decided, order)
-  waiting = waiting_list(decided, order, ledger.holdings, this_year, round.waiting_credit)
+  waiting = waiting_list(decided, order, ledger.by_builder, this_year, round.waiting_credit)
 
   var schedule: List<YearPlan> = [this_year]
   for limits in round.limits[1..] {
@@ -139,7 +139,7 @@ fn plan_year(
 ) -> YearPlan {
   proved require is_permutation(order, range_list(0, decided.size))
   proved require entered.size == decided.size
-  proved require ledger.counts(decided), ledger.holdings.counts(decided, ledger.limits.year)
+  proved require ledger.counts(decided), ledger.by_builder.counts(decided, ledger.limits.year)
   claim adds_up(result, ledger.limits, decided)
   claim lists_grants(result.grants, ledger.limits.year, order, entered, decided)
   claim lists_builders(result.builders, decided.size, decided, ledger.limits.year)
@@ -166,19 +166,19 @@ fn plan_year(
 
 fn builders_for(ledger: Ledger, decided: [Application]) -> List<BuilderPermits> {
   spec year = ledger.limits.year
-  proved require ledger.holdings.counts(decided, year)
+  proved require ledger.by_builder.counts(decided, year)
   claim lists_builders(result, decided.size, decided, year)
 
-  holdings = ledger.holdings
+  by_builder = ledger.by_builder
   var rows = List<BuilderPermits>()
   for at, application in decided {
     invariant lists_builders(rows, at, decided, year)
 
     builder = application.builder else continue
-    if holdings.builders[at] != at { continue }
-    general = holdings.held(at, :general)
-    affordable = holdings.held(at, :affordable)
-    single_lot = holdings.held(at, :single_lot)
+    if by_builder.builders[at] != at { continue }
+    general = by_builder.permits(at, :general)
+    affordable = by_builder.permits(at, :affordable)
+    single_lot = by_builder.permits(at, :single_lot)
     if general > 0 or affordable > 0 or single_lot > 0 {
       rows.push(BuilderPermits { builder, general, affordable, single_lot })
     }
@@ -213,12 +213,12 @@ fn grants_for(year: Year, entered: Application, decided: Application) -> List<Gr
 fn waiting_list(
   decided: [Application],
   order: [Size],
-  holdings: Holdings,
+  by_builder: BuilderTotals,
   this_year: YearPlan,
   waiting_credit: Count,
 ) -> List<Waiting> {
   proved require every at in order { at < decided.size }
-  proved require holdings.counts(decided, this_year.limits.year)
+  proved require by_builder.counts(decided, this_year.limits.year)
   proved require every application in decided {
     every at, phase in application.phases {
       if phase.granted is none { has_reason(application, at, this_year) }
@@ -229,17 +229,19 @@ fn waiting_list(
 
   var waiting = List<Waiting>()
   for at in order {
-    held = holdings.held(at, decided[at].category)
-    if waiting_for(decided[at], held, this_year, waiting_credit) is some(row) { waiting.push(row) }
+    builder_has = by_builder.permits(at, decided[at].category)
+    if waiting_for(decided[at], builder_has, this_year, waiting_credit) is some(row) {
+      waiting.push(row)
+    }
   }
 
   waiting
 }
 
-// `held` is what the project's builder has of this year's permits, in the project's category.
+// `builder_has` is how many of this year's permits count toward the project's builder's limit.
 fn waiting_for(
   decided: Application,
-  held: Count,
+  builder_has: Count,
   this_year: YearPlan,
   waiting_credit: Count,
 ) -> Waiting? {
@@ -248,12 +250,14 @@ fn waiting_for(
   }
 
   claim (result is not none) == is_waiting(decided)
-  claim if result is some(waiting) { describes(waiting, decided, held, this_year, waiting_credit) }
+  claim if result is some(waiting) {
+    describes(waiting, decided, builder_has, this_year, waiting_credit)
+  }
 
   var phases = List<WaitingPhase>()
   for at, phase in decided.phases {
     if phase.granted is not none { continue }
-    reason = reason_for(decided, at, held, this_year)
+    reason = reason_for(decided, at, builder_has, this_year)
     phases.push(WaitingPhase { phase: at + 1, homes: phase.homes, sewer: phase.sewer, reason })
   }
 
@@ -266,18 +270,18 @@ fn waiting_for(
   }
 }
 
-fn reason_for(decided: Application, at: Size, held: Count, this_year: YearPlan) -> Reason {
+fn reason_for(decided: Application, at: Size, builder_has: Count, this_year: YearPlan) -> Reason {
   require at < decided.phases.size
 
   // This rules out the panic below.
   proved require has_reason(decided, at, this_year)
-  claim is_first_reason(result, decided, at, held, this_year)
+  claim is_first_reason(result, decided, at, builder_has, this_year)
 
   phase = decided.phases[at]
   if not rounds.is_ready(decided.phases, at, this_year.limits.year) { return :dependency }
   if phase.homes > this_year.limits.permits { return :over_cap }
   if phase.sewer > this_year.limits.sewer { return :over_sewer }
-  if not is_within_builder_limit(this_year.limits, decided.category, held, phase) {
+  if not is_within_builder_limit(this_year.limits, decided.category, builder_has, phase) {
     return :builder_limit
   }
 

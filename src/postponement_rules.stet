@@ -1,6 +1,6 @@
 // The terms of the claims about postponing. Like those in rules.stet, they call none of the code
 // that they judge.
-import ./builder_rules { held_for }
+import ./builder_rules { homes_toward_limit }
 import ./names { name_key }
 import ./rounds { Application, Phase, Round }
 import ./stage_rules { allows, usage }
@@ -57,7 +57,7 @@ pub spec fn may_postpone(round: Round, project: Int, number: Int, year: Int) -> 
       :future(round.future_percent),
       limits,
       usage(round.applications, limits.year),
-      held_for(project, round.applications, limits.year),
+      homes_toward_limit(project, round.applications, limits.year),
       application.category,
       phase,
     )

@@ -156,9 +156,9 @@ fn shortage(
   category: Category,
   phase: Phase,
 ) -> Reason? {
-  spec held = ledger.holdings.homes(project, category)
+  spec builder_has = ledger.by_builder.homes(project, category)
   claim (result is none)
-    == allows(:future(percent), ledger.limits, ledger.used(), held, category, phase)
+    == allows(:future(percent), ledger.limits, ledger.used(), builder_has, category, phase)
 
   if phase.homes > ledger.free_permits() { return :permits }
   if phase.sewer > ledger.free_sewer() { return :sewer }

@@ -2,7 +2,7 @@
 // is that all that had been given out by the end of a project's turn is still there without its
 // rivals.
 import ./builder_lemmas { builder_gains, only_one_gains }
-import ./builder_rules { held_for, builder_limit_allows }
+import ./builder_rules { homes_toward_limit, builder_limit_allows }
 import ./rounds { Application, Limits, Phase, Year }
 import ./rules {
   all_only_gain, homes_for, homes_granted, homes_in, is_in_order, is_within_capacity, may_follow,
@@ -58,7 +58,7 @@ pub proof fn totals_grow(less: [Application], more: [Application], year: Year, p
   claim homes_for(less[project].category, more, year)
       - homes_for(less[project].category, less, year)
     >= homes_granted(more[project], year) - homes_granted(less[project], year)
-  claim held_for(project, more, year) - held_for(project, less, year)
+  claim homes_toward_limit(project, more, year) - homes_toward_limit(project, less, year)
     >= homes_granted(more[project], year) - homes_granted(less[project], year)
 
   builder_gains(project, project, less[project].category, less, more, year)
@@ -84,7 +84,7 @@ pub proof fn turn_settles(
     or not builder_limit_allows(
       limits,
       before[project].category,
-      held_for(project, after_turn(project, before, after), limits.year),
+      homes_toward_limit(project, after_turn(project, before, after), limits.year),
       after[project].phases[at],
     )
     or (stage is not :open
@@ -166,7 +166,7 @@ pub proof fn was_ready(
   require builder_limit_allows(
     limits,
     start[project].category,
-    held_for(project, view, limits.year),
+    homes_toward_limit(project, view, limits.year),
     missed,
   )
   claim may_follow(end[project].phases, at, limits.year)
@@ -221,7 +221,12 @@ proof fn loses_fairly_in(
   if missed_out(before[project], after[project], at, year) {
     phase = before[project].phases[at]
     if (stage is :open or unused_reserve(category, limits, undone) > 0)
-        and builder_limit_allows(limits, category, held_for(project, undone, year), phase) {
+        and builder_limit_allows(
+          limits,
+          category,
+          homes_toward_limit(project, undone, year),
+          phase,
+        ) {
       was_ready(stage, limits, start, end, after, undone, project, at, phase)
       turn_settles(stage, limits, start, end, project, at)
       totals_grow(after_turn(project, start, end), undone, year, project)

@@ -120,7 +120,7 @@ pub spec fn homes_for(category: Category, applications: [Application], year: Yea
   applications.sum(it => if it.category == category { homes_granted(it, year) } else { 0 })
 }
 
-// The permits of a reserve that its own applicants don't hold.
+// The permits of a reserve that its own applicants haven't used.
 pub spec fn unused_reserve(category: Category, limits: Limits, applications: [Application]) -> Int {
   size = match category {
     :general => 0

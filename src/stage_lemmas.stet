@@ -1,6 +1,6 @@
 // Steps that lead from one turn to a whole stage, and from one stage to a whole round.
 import ./builder_lemmas { same_homes }
-import ./builder_rules { held_for }
+import ./builder_rules { homes_toward_limit }
 import ./rounds { Application, Limits, Percent, Year }
 import ./rules { all_only_gain, eligible_only_gain, keeps_held_sewer, same_totals }
 import ./stage_rules {
@@ -82,7 +82,7 @@ pub spec fn has_had_turns(
           stage,
           limits,
           usage(at_turn(project, before, now), limits.year),
-          held_for(project, at_turn(project, before, now), limits.year),
+          homes_toward_limit(project, at_turn(project, before, now), limits.year),
           before[project],
           now[project],
         )
@@ -110,7 +110,7 @@ pub proof fn one_more_turn(
     stage,
     limits,
     usage(middle, limits.year),
-    held_for(order[done], middle, limits.year),
+    homes_toward_limit(order[done], middle, limits.year),
     middle[order[done]],
     after[order[done]],
   )

@@ -1,6 +1,6 @@
 // The terms of the claims about who gets a year's room. Like those in rules.stet, they call none of
 // the code that they judge.
-import ./builder_rules { held_for, builder_limit_allows }
+import ./builder_rules { homes_toward_limit, builder_limit_allows }
 import ./rounds { Application, Category, Limits, Percent, Phase, Round, Year }
 import ./rules {
   all_only_gain, has_a_grant, homes_for, homes_in, may_follow, missed_out, sewer_in, total_homes,
@@ -46,13 +46,13 @@ pub spec fn reserve_of(stage: Stage) -> Category? {
   }
 }
 
-// Whether a stage's terms leave room for this phase, once `used` has been given out, and `held` of
-// that counts toward its builder's limit.
+// Whether a stage's terms leave room for this phase, once `used` has been given out. `builder_has`
+// is how much of that counts toward its builder's limit.
 pub spec fn allows(
   stage: Stage,
   limits: Limits,
   used: Usage,
-  held: Int,
+  builder_has: Int,
   category: Category,
   phase: Phase,
 ) -> Bool {
@@ -61,7 +61,7 @@ pub spec fn allows(
   still_held = total.reserve_left(limits, :affordable) + total.reserve_left(limits, :single_lot)
   held_for_others = still_held - total.reserve_left(limits, category)
   spares_others = total.homes + held_for_others <= limits.permits
-  is_within_limit = builder_limit_allows(limits, category, held, phase)
+  is_within_limit = builder_limit_allows(limits, category, builder_has, phase)
   total.homes <= limits.permits and total.sewer <= limits.sewer and match stage {
     :first_lots => category is :single_lot and own > 0 and is_within_limit
     :reserved(served) => category == served and phase.homes <= 2 * own
@@ -113,7 +113,7 @@ pub spec fn fills_future_share(
           :future(percent),
           limits,
           usage(after, limits.year),
-          held_for(project, after, limits.year),
+          homes_toward_limit(project, after, limits.year),
           application.category,
           phase,
         )
@@ -152,13 +152,13 @@ pub spec fn at_turn(
     .map(other => if outranks(before, other, project) { after[other] } else { before[other] })
 }
 
-// Whether the phase at `at` is due its permits in a turn that begins with `used` and `held` given
-// out: it's ready, and fits beside what the project's earlier phases got.
+// Whether the phase at `at` is due its permits in a turn that begins with `used` and `builder_has`:
+// it's ready, and fits beside what the project's earlier phases got.
 pub spec fn is_due(
   stage: Stage,
   limits: Limits,
   used: Usage,
-  held: Int,
+  builder_has: Int,
   before: Application,
   after: Application,
   at: Int,
@@ -174,7 +174,7 @@ pub spec fn is_due(
       stage,
       limits,
       used.plus(before.category, homes, sewer),
-      held + homes,
+      builder_has + homes,
       before.category,
       before.phases[at],
     )
@@ -185,13 +185,14 @@ pub spec fn is_turn(
   stage: Stage,
   limits: Limits,
   used: Usage,
-  held: Int,
+  builder_has: Int,
   before: Application,
   after: Application,
 ) -> Bool {
   after.phases.size == before.phases.size and every at in 0..before.phases.size {
     if before.phases[at].granted is none {
-      (after.phases[at].granted is not none) == is_due(stage, limits, used, held, before, after, at)
+      (after.phases[at].granted is not none)
+        == is_due(stage, limits, used, builder_has, before, after, at)
     }
   }
 }
@@ -206,8 +207,8 @@ pub spec fn is_stage(
   opaque
   all_only_gain(before, after, limits.year, limits.year) and every project in 0..before.size {
     used = usage(at_turn(project, before, after), limits.year)
-    held = held_for(project, at_turn(project, before, after), limits.year)
-    is_turn(stage, limits, used, held, before[project], after[project])
+    builder_has = homes_toward_limit(project, at_turn(project, before, after), limits.year)
+    is_turn(stage, limits, used, builder_has, before[project], after[project])
   }
 }
 
@@ -313,8 +314,12 @@ pub spec fn lost_fairly(
   undone = without_rivals(project, before, after)
   exceeds_reserve = unused_reserve(category, limits, before) > 0
     and phase.homes > 2 * unused_reserve(category, limits, undone)
-  exceeds_limit =
-    not builder_limit_allows(limits, category, held_for(project, undone, limits.year), phase)
+  exceeds_limit = not builder_limit_allows(
+    limits,
+    category,
+    homes_toward_limit(project, undone, limits.year),
+    phase,
+  )
   exceeds_reserve or exceeds_limit or lacks_room(limits, undone, phase)
 }
 
@@ -339,7 +344,7 @@ pub spec fn spares_within_limit(
           and builder_limit_allows(
             limits,
             before[project].category,
-            held_for(project, after, limits.year),
+            homes_toward_limit(project, after, limits.year),
             phase,
           ) {
         lacks_room(limits, opened, phase)
@@ -369,7 +374,8 @@ pub spec fn is_second_lot(
 ) -> Bool {
   require after.size == before.size
 
-  before.get(lot)?.category == :single_lot and held_for(lot, at_turn(lot, before, after), year) > 0
+  before.get(lot)?.category == :single_lot
+    and homes_toward_limit(lot, at_turn(lot, before, after), year) > 0
 }
 
 // The result of a round, with every new award to a second single lot taken back.
@@ -401,7 +407,7 @@ pub spec fn is_unserved_lot(
 
   before[lot].category is :single_lot
     and missed_out(before[lot], after[lot], 0, year)
-    and held_for(lot, after, year) == 0
+    and homes_toward_limit(lot, after, year) == 0
 }
 
 // Whether each such lot is too large for the year, even with all the second lots taken back.

@@ -24,8 +24,8 @@ pub type Stage =
   | future(Percent)     // Projects that have started get part of a later year, within the limit.
 
 fn fits(stage: Stage, ledger: Ledger, project: Size, category: Category, phase: Phase) -> Bool {
-  spec held = ledger.holdings.homes(project, category)
-  claim result == allows(stage, ledger.limits, ledger.used(), held, category, phase)
+  spec builder_has = ledger.by_builder.homes(project, category)
+  claim result == allows(stage, ledger.limits, ledger.used(), builder_has, category, phase)
 
   ledger.has_room(phase) and match stage {
     :first_lots => category is :single_lot
@@ -49,10 +49,10 @@ pub spec fn is_settled(
   project: Int,
   application: Application,
 ) -> Bool {
-  held = ledger.holdings.homes(project, application.category)
+  builder_has = ledger.by_builder.homes(project, application.category)
   (stage is :future(_) and not has_a_grant(application)) or every at, phase in application.phases {
     if phase.granted is none and rules.may_follow(application.phases, at, ledger.limits.year) {
-      not allows(stage, ledger.limits, ledger.used(), held, application.category, phase)
+      not allows(stage, ledger.limits, ledger.used(), builder_has, application.category, phase)
     }
   }
 }
@@ -69,7 +69,7 @@ proof fn settled_fills_future_share(
   before: [Application],
   after: [Application],
 ) {
-  require ledger.counts(after), ledger.holdings.counts(after, ledger.limits.year)
+  require ledger.counts(after), ledger.by_builder.counts(after, ledger.limits.year)
   require all_only_gain(before, after, ledger.limits.year, ledger.limits.year)
   require every project, application in after {
     is_settled(:future(percent), ledger, project, application)
@@ -108,11 +108,11 @@ pub fn run(stage: Stage, order: [Size], edit applications: List<Application>, ed
 
   proved require if stage is :future(_) { lots_have_one_phase(applications) }
   proved require ledger.counts(applications),
-    ledger.holdings.counts(applications, ledger.limits.year)
+    ledger.by_builder.counts(applications, ledger.limits.year)
   proved require every application in applications { is_in_order(application) }
 
   claim ledger.limits == old ledger.limits and ledger.counts(applications)
-  claim ledger.holdings.counts(applications, ledger.limits.year)
+  claim ledger.by_builder.counts(applications, ledger.limits.year)
   claim all_only_gain(old applications, applications, year, year)
   claim is_best_first(order, applications)
   claim is_stage(stage, ledger.limits, old applications, applications)
@@ -183,7 +183,7 @@ pub fn run(stage: Stage, order: [Size], edit applications: List<Application>, ed
   }
 
   for done, at in order {
-    invariant ledger.holdings.counts(applications, ledger.limits.year)
+    invariant ledger.by_builder.counts(applications, ledger.limits.year)
     invariant if stage is :open | :leftovers {
       every project, application in applications {
         is_settled(:reserved(application.category), ledger, project, application)
@@ -215,7 +215,7 @@ pub fn run(stage: Stage, order: [Size], edit applications: List<Application>, ed
     spec so_far = applications
     consider(stage, at, edit applications[at], edit ledger)
     proof only_one_gains(at, so_far, applications, year)
-    proof still_builders(ledger.holdings.builders, so_far, applications)
+    proof still_builders(ledger.by_builder.builders, so_far, applications)
     proof one_more_turn(done, order, stage, ledger.limits, old applications, so_far, applications)
     prove if stage is :future(_) {
       keeps_held_sewer(ledger.limits, old applications, applications)
@@ -246,8 +246,8 @@ pub fn run(stage: Stage, order: [Size], edit applications: List<Application>, ed
 // after the one it depends on.
 fn consider(stage: Stage, project: Size, edit application: Application, edit ledger: Ledger) {
   spec this_year = old ledger.limits.year
-  spec held = (old ledger).holdings.homes(project, (old application).category)
-  proved require is_in_order(application), project < ledger.holdings.builders.size
+  spec builder_has = (old ledger).by_builder.homes(project, (old application).category)
+  proved require is_in_order(application), project < ledger.by_builder.builders.size
 
   // These are `run`'s claims, for one application.
   claim ledger.has_added(
@@ -256,8 +256,8 @@ fn consider(stage: Stage, project: Size, edit application: Application, edit led
     homes_granted(application, this_year) - homes_granted(old application, this_year),
     sewer_granted(application, this_year) - sewer_granted(old application, this_year),
   )
-  claim ledger.holdings.has_added(
-    old ledger.holdings,
+  claim ledger.by_builder.has_added(
+    old ledger.by_builder,
     project,
     application.category,
     homes_granted(application, this_year) - homes_granted(old application, this_year),
@@ -288,7 +288,14 @@ fn consider(stage: Stage, project: Size, edit application: Application, edit led
   }
 
   claim only_gains(old application, application, this_year, this_year)
-  claim is_turn(stage, old ledger.limits, (old ledger).used(), held, old application, application)
+  claim is_turn(
+    stage,
+    old ledger.limits,
+    (old ledger).used(),
+    builder_has,
+    old application,
+    application,
+  )
   claim is_in_order(application)
   claim is_settled(stage, ledger, project, application)
   claim if stage is :future(_) {
@@ -327,8 +334,8 @@ fn consider(stage: Stage, project: Size, edit application: Application, edit led
       homes_in(application.phases[..at], year) - homes_in((old application).phases[..at], year),
       sewer_in(application.phases[..at], year) - sewer_in((old application).phases[..at], year),
     )
-    invariant ledger.holdings.has_added(
-      old ledger.holdings,
+    invariant ledger.by_builder.has_added(
+      old ledger.by_builder,
       project,
       application.category,
       ledger.permits_used - old ledger.permits_used,
@@ -339,7 +346,7 @@ fn consider(stage: Stage, project: Size, edit application: Application, edit led
           stage,
           old ledger.limits,
           (old ledger).used(),
-          held,
+          builder_has,
           old application,
           application,
           done,

@@ -54,16 +54,16 @@ for year in plan["schedule"]:
 builder_of = {it["name"]: it.get("builder") for it in applications}
 builders = [builder for builder in dict.fromkeys(builder_of.values()) if builder]
 for year in plan["schedule"]:
-    held = collections.defaultdict(lambda: dict(general=[], affordable=[], single_lot=[]))
+    has = collections.defaultdict(lambda: dict(general=[], affordable=[], single_lot=[]))
     for grant in year["grants"]:
         builder = builder_of[grant["project"]] or grant["project"]
-        held[builder][grant["category"]].append(grant["homes"])
+        has[builder][grant["category"]].append(grant["homes"])
     assert year["builders"] == [
-        dict(builder=builder, **{category: sum(homes) for category, homes in held[builder].items()})
-        for builder in builders if builder in held
+        dict(builder=builder, **{category: sum(homes) for category, homes in has[builder].items()})
+        for builder in builders if builder in has
     ]
     if year["limits"]["year"] > 2027 and "builder_limit" in year["limits"]:
-        assert all(len(it["general"]) == 1 or sum(it["general"]) <= 40 for it in held.values())
+        assert all(len(it["general"]) == 1 or sum(it["general"]) <= 40 for it in has.values())
 
 # Every phase is in the plan exactly once.
 listed = [(it["project"], it["phase"]) for year in plan["schedule"] for it in year["grants"]]

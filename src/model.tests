@@ -68,7 +68,7 @@ fn builder_phases(
 
 fn may_follow(phases: [Phase], at: Size, year: Year) -> Bool {
   number = phases[at].after else at
-  number == 0 or (phases[number - 1].granted else 9999) <= year
+  number == 0 or (phases[number - 1].granted is some(granted) and granted <= year)
 }
 
 // Whether a phase that has no permits for this year would be within its builder's limit there.

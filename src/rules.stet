@@ -32,12 +32,17 @@ pub spec fn is_within_capacity(limits: Limits, applications: [Application]) -> B
     and total_sewer(applications, limits.year) <= limits.sewer
 }
 
+// Whether a phase is granted for `year` or earlier. One that's waiting has no year, so it isn't.
+pub spec fn has_permits_by(phase: Phase, year: Int) -> Bool {
+  phase.granted is some(granted) and granted <= year
+}
+
 // Whether the phase that `phases[at]` depends on, if any, has permits by `year`.
 pub spec fn may_follow(phases: [Phase], at: Int, year: Int) -> Bool {
   require 0 <= at < phases.size
 
   number = phases[at].after else at
-  number == 0 or (number <= at and phases[number - 1].granted is some(first) and first <= year)
+  number == 0 or (number <= at and has_permits_by(phases[number - 1], year))
 }
 
 pub spec fn is_in_order(application: Application) -> Bool {
@@ -328,7 +333,7 @@ pub spec fn is_waiting(decided: Application) -> Bool {
 
 // Whether a project has a phase that's waiting, or promised for a year after `year`.
 pub spec fn is_unfinished(decided: Application, year: Int) -> Bool {
-  any phase in decided.phases { phase.granted is none or (phase.granted else 0) > year }
+  any phase in decided.phases { not has_permits_by(phase, year) }
 }
 
 // Whether a project has a phase waiting, and no permits for `year` or later.

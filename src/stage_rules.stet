@@ -1,10 +1,10 @@
 // The terms of the claims about who gets a year's room. Like those in rules.stet, they call none of
 // the code that they judge.
-import ./builder_rules { homes_toward_limit, builder_limit_allows }
+import ./builder_rules { builder_limit_allows, homes_toward_limit }
 import ./rounds { Application, Category, Limits, Percent, Phase, Round, Year }
 import ./rules {
-  all_only_gain, has_a_grant, homes_for, homes_in, may_follow, missed_out, sewer_in, total_homes,
-  total_sewer, unused_reserve,
+  all_only_gain, has_a_grant, has_permits_by, homes_for, homes_in, may_follow, missed_out, sewer_in,
+  total_homes, total_sewer, unused_reserve,
 }
 import ./stages { Stage }
 
@@ -107,7 +107,7 @@ pub spec fn fills_future_share(
     every at, phase in application.phases {
       if has_a_grant(application)
           and before[project].phases.get(at)?.granted is none
-          and (phase.granted else 10_000) > limits.year
+          and not has_permits_by(phase, limits.year)
           and may_follow(application.phases, at, limits.year) {
         not allows(
           :future(percent),

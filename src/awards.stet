@@ -11,8 +11,7 @@ import ./rounds { Application, Count, Limits, Percent, Problem, Round, Year }
 import ./rules {
   all_only_gain, has_sound_limits, is_in_order, is_sound, is_within_capacity,
   takes_no_other_reserve, keeps_held_sewer, keeps_room_for_both_reserves, keeps_future_share,
-  lots_have_one_home, lots_have_one_phase, protects_eligible, protects_lots, same_totals,
-  wastes_no_room,
+  lots_have_one_home, protects_eligible, protects_lots, same_totals, wastes_no_room,
 }
 import ./stage_lemmas {
   fills_future_share_from_start, still_fills_future_share, still_keeps_held_sewer,
@@ -308,7 +307,7 @@ fn commit_future_years(
     other == round.year or same_totals(entered, applications, other)
   }
 
-  proved require lots_have_one_phase(entered)
+  proved require lots_have_one_home(entered)
   proved require commits_only_to_started(round.year, entered, applications)
   proved require follows_stages(round, 0, applications)
 
@@ -411,7 +410,7 @@ fn commit_year(
 ) fails Problem {
   proved require is_permutation(order, range_list(0, applications.size))
   proved require builders.size == applications.size, are_builders(builders, applications)
-  proved require is_best_first(order, applications), lots_have_one_phase(applications)
+  proved require is_best_first(order, applications), lots_have_one_home(applications)
   proved require every application in applications { is_in_order(application) }
 
   claim succeeds == is_within_capacity(limits, old applications)

@@ -309,13 +309,7 @@ pub spec fn eligible_sewer(applications: [Application], year: Year) -> Int {
   total_sewer(applications, year) - sewer_for(:general, applications, year)
 }
 
-// A single lot that has started has nothing left to commit.
-pub spec fn lots_have_one_phase(applications: [Application]) -> Bool {
-  every application in applications {
-    application.category is not :single_lot or application.phases.size == 1
-  }
-}
-
+// This follows from `is_sound`. So a single lot that has started has nothing left to commit.
 pub spec fn lots_have_one_home(applications: [Application]) -> Bool {
   every application in applications {
     application.category is not :single_lot

@@ -6,9 +6,9 @@ import ./limit_lemmas { still_keeps_limit, turn_keeps_limit }
 import ./rounds { Application, Category, Percent, Phase, Year, is_ready }
 import ./rules {
   all_only_gain, eligible_homes, eligible_only_gain, eligible_sewer, has_a_grant, homes_for,
-  homes_granted, homes_in, is_in_order, takes_no_other_reserve, keeps_held_sewer,
-  keeps_room_for_both_reserves, keeps_future_share, lots_have_one_phase, only_gains, same_totals,
-  sewer_for, sewer_granted, sewer_in, total_homes, total_sewer,
+  homes_granted, homes_in, is_in_order, keeps_future_share, keeps_held_sewer,
+  keeps_room_for_both_reserves, lots_have_one_home, only_gains, same_totals, sewer_for,
+  sewer_granted, sewer_in, takes_no_other_reserve, total_homes, total_sewer,
 }
 import ./stage_lemmas { has_had_turns, one_more_turn, still_keeps_held_sewer }
 import ./stage_rules {
@@ -106,7 +106,7 @@ pub fn run(stage: Stage, order: [Size], edit applications: List<Application>, ed
     }
   }
 
-  proved require if stage is :future(_) { lots_have_one_phase(applications) }
+  proved require if stage is :future(_) { lots_have_one_home(applications) }
   proved require ledger.counts(applications),
     ledger.by_builder.counts(applications, ledger.limits.year)
   proved require every application in applications { is_in_order(application) }
@@ -190,7 +190,7 @@ pub fn run(stage: Stage, order: [Size], edit applications: List<Application>, ed
       }
     }
 
-    invariant if stage is :future(_) { lots_have_one_phase(applications) }
+    invariant if stage is :future(_) { lots_have_one_home(applications) }
     invariant if stage is :future(_) and is_final {
       are_eligible_settled(stage, ledger, applications)
     }

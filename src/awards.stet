@@ -1,28 +1,32 @@
 // Decides which phases are granted, and for which year.
 import ./builder_lemmas { still_builders }
-import ./builder_rules { are_builders, keeps_builder_limit }
+import ./builder_rules { are_builders }
 import ./builders { identify }
+import ./commitment_rules {
+  commits_only_to_started, fills_future_share, keeps_builder_limit, keeps_future_share,
+  keeps_held_sewer, keeps_room_for_both_reserves, starts_nobody, takes_no_other_reserve,
+}
+import ./fairness_rules {
+  protects_better, protects_eligible, protects_first_lots, protects_from_leftovers, protects_lots,
+  wastes_no_room,
+}
+import ./input_rules { has_sound_limits, is_sound, lots_have_one_home }
 import ./ledgers { Ledger }
 import ./leftover_lemmas { leftovers_come_last, still_protects_from_leftovers }
 import ./limit_lemmas { keeps_limit_from_start, keeps_limit_to_end, still_keeps_limit }
 import ./lot_lemmas { first_lots_come_first, still_protects_first_lots }
+import ./phase_rules { all_only_gain, is_in_order }
 import ./rank_lemmas { still_protects_better, turns_protect_better }
 import ./rounds { Application, Count, Limits, Percent, Problem, Round, Year }
-import ./rules {
-  all_only_gain, has_sound_limits, is_in_order, is_sound, is_within_capacity,
-  takes_no_other_reserve, keeps_held_sewer, keeps_room_for_both_reserves, keeps_future_share,
-  lots_have_one_home, protects_eligible, protects_lots, same_totals, wastes_no_room,
-}
 import ./stage_lemmas {
   fills_future_share_from_start, still_fills_future_share, still_keeps_held_sewer,
   still_only_started,
 }
 import ./stage_rules {
-  commits_only_to_started, fills_future_share, follows_stages, is_best_first, is_future_year,
-  is_this_year, precedes_leftovers, protects_first_lots, protects_from_leftovers, serves_reserves,
-  starts_nobody, protects_better,
+  follows_stages, is_best_first, is_future_year, is_this_year, precedes_leftovers, serves_reserves,
 }
 import ./stages { is_settled }
+import ./total_rules { is_within_capacity, same_totals }
 
 pub fn points(application: Application) -> Count { application.score + application.credit }
 

@@ -1,8 +1,7 @@
-// The terms of the claims about builders. Like those in rules.stet, they call none of the code that
-// they judge.
+// Who is behind an application, and what counts toward that builder's limit.
 import ./names { name_key }
 import ./rounds { Application, Category, Limits, Phase, Year }
-import ./rules { homes_granted }
+import ./total_rules { homes_granted }
 
 // An application that names no builder shares its builder with no other.
 pub spec fn same_builder(applications: [Application], one: Int, other: Int) -> Bool {
@@ -73,41 +72,4 @@ pub spec fn builder_limit_allows(
     :affordable => true
     :single_lot => builder_has == 0
   }
-}
-
-// Whether a project's builder has a general phase of this size for `year`.
-pub spec fn has_phase_of(
-  homes: Int,
-  project: Int,
-  applications: [Application],
-  year: Year,
-) -> Bool {
-  any other, application in applications {
-    same_builder(applications, project, other)
-      and application.category is :general
-      and any phase in application.phases { phase.granted == year and phase.homes == homes }
-  }
-}
-
-// Whether a change adds nothing to the general permits of a project's builder, or leaves them
-// within the limit, or they're all for its one new phase.
-pub spec fn keeps_limit_of(
-  project: Int,
-  limits: Limits,
-  before: [Application],
-  after: [Application],
-) -> Bool {
-  limit = limits.builder_limit else return true
-  had = builder_homes(project, :general, before, limits.year)
-  has = builder_homes(project, :general, after, limits.year)
-  has == had or has <= limit or (had == 0 and has_phase_of(has, project, after, limits.year))
-}
-
-pub spec fn keeps_builder_limit(
-  limits: Limits,
-  before: [Application],
-  after: [Application],
-) -> Bool {
-  opaque
-  every project in 0..before.size { keeps_limit_of(project, limits, before, after) }
 }

@@ -2,10 +2,10 @@
 import ./builder_rules { are_builders, builder_homes_among, builder_limit_allows }
 import ./builders { BuilderTotals, is_within_builder_limit }
 import ./rounds { Application, Category, Count, Limits, Percent, Phase, Problem }
-import ./rules {
+import ./stage_rules { Usage }
+import ./total_rules {
   homes_for, homes_granted, is_within_capacity, sewer_granted, total_homes, total_sewer,
 }
-import ./stage_rules { Usage }
 
 pub type Ledger {
   pub readonly limits: Limits,

@@ -1,13 +1,13 @@
 // Shows that the leftovers take no room from a phase that's within the limit. Such a phase was also
 // ready and within the limit at its turn in the open stage, so it was refused for lack of room.
 import ./builder_lemmas { same_homes }
-import ./builder_rules { homes_toward_limit, builder_limit_allows }
+import ./builder_rules { builder_limit_allows, homes_toward_limit }
+import ./fairness_rules { protects_from_leftovers, spares_within_limit }
+import ./phase_rules { all_only_gain, is_in_order, missed_out }
 import ./rank_lemmas { after_turn, nobody_loses, totals_grow, turn_settles, was_ready }
 import ./rounds { Application, Limits }
-import ./rules { all_only_gain, is_in_order, is_within_capacity, missed_out }
-import ./stage_rules {
-  is_stage, lacks_room, protects_from_leftovers, serves_reserves, spares_within_limit,
-}
+import ./stage_rules { is_stage, serves_reserves }
+import ./total_rules { is_within_capacity, lacks_room }
 
 proof fn lacked_room_when_open(
   limits: Limits,

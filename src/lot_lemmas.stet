@@ -1,20 +1,18 @@
 // Shows that a second single lot never takes the room of another builder's first. The idea is that
 // the first was refused in a stage that gives out no second lots, and before any stage that did.
-import ./builder_lemmas { are_alike, builder_gains, gain_from, same_homes, same_builder_same_homes }
+import ./builder_lemmas { are_alike, builder_gains, gain_from, same_builder_same_homes, same_homes }
 import ./builder_rules { homes_toward_limit, same_builder }
+import ./fairness_rules { is_second_lot, is_unserved_lot, protects_first_lots, without_second_lots }
+import ./input_rules { lots_have_one_home }
+import ./phase_rules { all_only_gain, is_in_order }
 import ./rank_lemmas {
   after_turn, are_stages, has_no_more, needs_a_reserve, nobody_loses, stages_only_gain, totals_grow,
   turn_settles,
 }
 import ./rounds { Application, Limits }
-import ./rules {
-  all_only_gain, is_in_order, is_within_capacity, lots_have_one_home, unused_reserve,
-}
-import ./stage_rules {
-  at_turn, is_second_lot, is_stage, is_unserved_lot, lacks_room, outranks, precedes_leftovers,
-  protects_first_lots, without_second_lots,
-}
+import ./stage_rules { at_turn, is_stage, outranks, precedes_leftovers }
 import ./stages { Stage }
+import ./total_rules { is_within_capacity, lacks_room, unused_reserve }
 
 // Whether a round passes from `start` to `end` in a stage that keeps single lots to the limit.
 spec fn is_limited_stage(

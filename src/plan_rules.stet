@@ -1,9 +1,10 @@
-// The terms of the claims about a plan. Like those in rules.stet, they call none of the code that
-// they judge.
-import ./builder_rules { builder_homes, homes_toward_limit, builder_limit_allows, same_builder }
+// What a plan has to show.
+import ./builder_rules { builder_homes, builder_limit_allows, homes_toward_limit, same_builder }
+import ./carryover_rules { credit_due }
+import ./phase_rules { is_waiting, may_follow }
 import ./plans { BuilderPermits, Grant, Reason, Waiting, WaitingPhase, YearPlan }
 import ./rounds { Application, Limits, Year }
-import ./rules { credit_due, is_waiting, may_follow, total_homes, total_sewer }
+import ./total_rules { total_homes, total_sewer }
 
 pub spec fn adds_up(year: YearPlan, limits: Limits, decided: [Application]) -> Bool {
   homes = total_homes(decided, limits.year)

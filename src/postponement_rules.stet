@@ -1,5 +1,4 @@
-// The terms of the claims about postponing. Like those in rules.stet, they call none of the code
-// that they judge.
+// When a phase may be postponed, and what that changes.
 import ./builder_rules { homes_toward_limit }
 import ./names { name_key }
 import ./rounds { Application, Phase, Round }

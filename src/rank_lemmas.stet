@@ -2,17 +2,16 @@
 // is that all that had been given out by the end of a project's turn is still there without its
 // rivals.
 import ./builder_lemmas { builder_gains, only_one_gains }
-import ./builder_rules { homes_toward_limit, builder_limit_allows }
+import ./builder_rules { builder_limit_allows, homes_toward_limit }
+import ./fairness_rules { lost_fairly, protects_better, without_rivals }
+import ./phase_rules { all_only_gain, is_in_order, may_follow, missed_out, only_gains }
 import ./rounds { Application, Limits, Phase, Year }
-import ./rules {
-  all_only_gain, homes_for, homes_granted, homes_in, is_in_order, is_within_capacity, may_follow,
-  missed_out, only_gains, sewer_granted, sewer_in, total_homes, total_sewer, unused_reserve,
-}
-import ./stage_rules {
-  at_turn, is_stage, lacks_room, lost_fairly, precedes_leftovers, protects_better, reserve_of,
-  without_rivals,
-}
+import ./stage_rules { at_turn, is_stage, precedes_leftovers, reserve_of }
 import ./stages { Stage }
+import ./total_rules {
+  homes_for, homes_granted, homes_in, is_within_capacity, lacks_room, sewer_granted, sewer_in,
+  total_homes, total_sewer, unused_reserve,
+}
 
 pub spec fn has_no_more(less: Application, more: Application, year: Year) -> Bool {
   less.category == more.category

@@ -1,7 +1,8 @@
 // What the planner enters for one yearly round, and the checks that it has to pass.
 import json { Json }
+import ./input_rules { is_sound, is_sound_application }
 import ./names { is_blank, name_key }
-import ./rules
+import ./phase_rules { is_unfinished, may_follow }
 
 pub type Year = Int where 1 <= it <= 9999
 pub type Count = Int where it >= 0, "can't be negative"
@@ -107,7 +108,7 @@ pub fn dependency(phases: [Phase], at: Size) -> Count {
 // Whether what `phases[at]` depends on has been granted for `year` or earlier.
 pub fn is_ready(phases: [Phase], at: Size, year: Year) -> Bool {
   require at < phases.size
-  claim result == rules.may_follow(phases, at, year)
+  claim result == may_follow(phases, at, year)
 
   number = dependency(phases, at)
   number == 0 or (number <= at and phases[number - 1].granted is some(granted) and granted <= year)
@@ -117,7 +118,7 @@ pub fn Application.has_started(self) -> Bool { @phases.any(phase => phase.grante
 
 // Whether every phase has been granted for `year` or earlier.
 pub fn Application.is_finished_by(self, year: Int) -> Bool {
-  claim result == not rules.is_unfinished(self, year)
+  claim result == not is_unfinished(self, year)
 
   @phases.all(phase => phase.granted is some(granted) and granted <= year)
 }
@@ -125,7 +126,7 @@ pub fn Application.is_finished_by(self, year: Int) -> Bool {
 // Fails with the first mistake in the round.
 pub fn Round.validate(self) fails Problem {
   // Every sound round passes, and no other.
-  claim succeeds == rules.is_sound(self)
+  claim succeeds == is_sound(self)
 
   if @limits.is_empty() { fail :missing_limits(@year) }
   for at, limits in @limits {
@@ -152,7 +153,7 @@ pub fn Round.validate(self) fails Problem {
 }
 
 fn Application.flaw(self, waiting_credit: Count, this_year: Year, last_year: Year) -> Flaw? {
-  claim (result is none) == rules.is_sound_application(self, waiting_credit, this_year, last_year)
+  claim (result is none) == is_sound_application(self, waiting_credit, this_year, last_year)
 
   if @builder is some(builder) and is_blank(builder) { return :blank_builder }
   if @phases.is_empty() { return :no_phases }

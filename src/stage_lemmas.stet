@@ -1,13 +1,14 @@
 // Steps that lead from one turn to a whole stage, and from one stage to a whole round.
 import ./builder_lemmas { same_homes }
 import ./builder_rules { homes_toward_limit }
-import ./rounds { Application, Limits, Percent, Year }
-import ./rules { all_only_gain, eligible_only_gain, keeps_held_sewer, same_totals }
-import ./stage_rules {
-  at_turn, commits_only_to_started, fills_future_share, is_best_first, is_turn, starts_nobody,
-  usage,
+import ./commitment_rules {
+  commits_only_to_started, fills_future_share, keeps_held_sewer, starts_nobody,
 }
+import ./phase_rules { all_only_gain }
+import ./rounds { Application, Limits, Percent, Year }
+import ./stage_rules { at_turn, is_best_first, is_turn, usage }
 import ./stages { Stage }
+import ./total_rules { eligible_only_gain, same_totals }
 
 pub proof fn still_only_started(
   year: Year,

@@ -1,12 +1,9 @@
-// The terms of the claims about who gets a year's room. Like those in rules.stet, they call none of
-// the code that they judge.
+// The six stages, and the order in which each one serves the projects.
 import ./builder_rules { builder_limit_allows, homes_toward_limit }
+import ./phase_rules { all_only_gain, has_a_grant, may_follow }
 import ./rounds { Application, Category, Limits, Percent, Phase, Round, Year }
-import ./rules {
-  all_only_gain, has_a_grant, has_permits_by, homes_for, homes_in, may_follow, missed_out, sewer_in,
-  total_homes, total_sewer, unused_reserve,
-}
 import ./stages { Stage }
+import ./total_rules { homes_for, homes_in, sewer_in, total_homes, total_sewer }
 
 // What has been given out of one year.
 pub spec data Usage { homes: Int, sewer: Int, affordable_homes: Int, single_lots: Int }
@@ -73,52 +70,6 @@ pub spec fn allows(
         or (limits.sewer - total.sewer) * limits.permits >= held_for_others * limits.sewer)
       and total.homes * 100 <= limits.permits * percent
       and total.sewer * 100 <= limits.sewer * percent
-  }
-}
-
-pub spec fn starts_nobody(before: [Application], after: [Application]) -> Bool {
-  after.size == before.size and every project in 0..after.size {
-    has_a_grant(after[project]) == has_a_grant(before[project])
-  }
-}
-
-// Whether each project that has a grant either had one before, or has permits for `year`.
-pub spec fn commits_only_to_started(
-  year: Year,
-  before: [Application],
-  after: [Application],
-) -> Bool {
-  after.size == before.size and every project, application in after {
-    if has_a_grant(application) {
-      has_a_grant(before[project]) or any phase in application.phases { phase.granted == year }
-    }
-  }
-}
-
-// Whether a future year has no room for any phase of a started project that's ready by then, is
-// within its limit, and is left waiting or put off to a later year.
-pub spec fn fills_future_share(
-  limits: Limits,
-  percent: Percent,
-  before: [Application],
-  after: [Application],
-) -> Bool {
-  after.size == before.size and every project, application in after {
-    every at, phase in application.phases {
-      if has_a_grant(application)
-          and before[project].phases.get(at)?.granted is none
-          and not has_permits_by(phase, limits.year)
-          and may_follow(application.phases, at, limits.year) {
-        not allows(
-          :future(percent),
-          limits,
-          usage(after, limits.year),
-          homes_toward_limit(project, after, limits.year),
-          application.category,
-          phase,
-        )
-      }
-    }
   }
 }
 
@@ -264,162 +215,5 @@ pub spec fn is_future_year(
   any middle: List<Application> {
     is_stage(:future(percent), limits, before, middle)
       and is_stage(:future(percent), limits, middle, after)
-  }
-}
-
-// Whether `other` is a worse project of the same category.
-pub spec fn is_rival(other: Int, project: Int, applications: [Application]) -> Bool {
-  outranks(applications, project, other)
-    and applications.get(other)?.category == applications.get(project)?.category
-}
-
-// The result of a round, with every new award to a project's rivals taken back.
-pub spec fn without_rivals(
-  project: Int,
-  before: [Application],
-  after: [Application],
-) -> List<Application> {
-  require after.size == before.size
-  claim result.size == before.size
-  claim every other in 0..before.size {
-    result[other] == if is_rival(other, project, before) { before[other] } else { after[other] }
-  }
-
-  range_list(0, before.size)
-    .map(other => if is_rival(other, project, before) { before[other] } else { after[other] })
-}
-
-pub spec fn lacks_room(limits: Limits, applications: [Application], phase: Phase) -> Bool {
-  total_homes(applications, limits.year) + phase.homes > limits.permits
-    or total_sewer(applications, limits.year) + phase.sewer > limits.sewer
-}
-
-// Whether a phase that missed out is too large for the year even without its rivals. This leaves
-// out one that its reserve can't half cover, since a smaller rival may draw on that first, and
-// one that's beyond its builder's limit even without them.
-pub spec fn lost_fairly(
-  limits: Limits,
-  before: [Application],
-  after: [Application],
-  project: Int,
-  at: Int,
-) -> Bool {
-  opaque
-
-  require 0 <= project < before.size, after.size == before.size
-
-  if not missed_out(before[project], after[project], at, limits.year) { return true }
-  category = before[project].category
-  phase = before[project].phases[at]
-  undone = without_rivals(project, before, after)
-  exceeds_reserve = unused_reserve(category, limits, before) > 0
-    and phase.homes > 2 * unused_reserve(category, limits, undone)
-  exceeds_limit = not builder_limit_allows(
-    limits,
-    category,
-    homes_toward_limit(project, undone, limits.year),
-    phase,
-  )
-  exceeds_reserve or exceeds_limit or lacks_room(limits, undone, phase)
-}
-
-pub spec fn protects_better(limits: Limits, before: [Application], after: [Application]) -> Bool {
-  after.size == before.size and every project in 0..before.size {
-    every at in 0..before[project].phases.size { lost_fairly(limits, before, after, project, at) }
-  }
-}
-
-// Whether each phase that missed out, though it's within the limit, is too large for what the year
-// had left at `opened`.
-pub spec fn spares_within_limit(
-  limits: Limits,
-  before: [Application],
-  opened: [Application],
-  after: [Application],
-) -> Bool {
-  opaque
-  after.size == before.size and every project in 0..before.size {
-    every at, phase in before[project].phases {
-      if missed_out(before[project], after[project], at, limits.year)
-          and builder_limit_allows(
-            limits,
-            before[project].category,
-            homes_toward_limit(project, after, limits.year),
-            phase,
-          ) {
-        lacks_room(limits, opened, phase)
-      }
-    }
-  }
-}
-
-// Whether that's so with the leftover awards taken back.
-pub spec fn protects_from_leftovers(
-  limits: Limits,
-  before: [Application],
-  after: [Application],
-) -> Bool {
-  any opened: List<Application> {
-    precedes_leftovers(limits, before, opened)
-      and spares_within_limit(limits, before, opened, after)
-  }
-}
-
-// Whether this is a single lot whose builder has a promised or a better one for the year.
-pub spec fn is_second_lot(
-  lot: Int,
-  year: Year,
-  before: [Application],
-  after: [Application],
-) -> Bool {
-  require after.size == before.size
-
-  before.get(lot)?.category == :single_lot
-    and homes_toward_limit(lot, at_turn(lot, before, after), year) > 0
-}
-
-// The result of a round, with every new award to a second single lot taken back.
-pub spec fn without_second_lots(
-  year: Year,
-  before: [Application],
-  after: [Application],
-) -> List<Application> {
-  opaque
-
-  require after.size == before.size
-  claim result.size == before.size
-  claim every lot in 0..before.size {
-    result[lot] == if is_second_lot(lot, year, before, after) { before[lot] } else { after[lot] }
-  }
-
-  range_list(0, before.size)
-    .map(lot => if is_second_lot(lot, year, before, after) { before[lot] } else { after[lot] })
-}
-
-// Whether a single lot missed out, and its builder has none for the year.
-pub spec fn is_unserved_lot(
-  lot: Int,
-  year: Year,
-  before: [Application],
-  after: [Application],
-) -> Bool {
-  require 0 <= lot < before.size, after.size == before.size
-
-  before[lot].category is :single_lot
-    and missed_out(before[lot], after[lot], 0, year)
-    and homes_toward_limit(lot, after, year) == 0
-}
-
-// Whether each such lot is too large for the year, even with all the second lots taken back.
-pub spec fn protects_first_lots(
-  limits: Limits,
-  before: [Application],
-  after: [Application],
-) -> Bool {
-  opaque
-  after.size == before.size and every lot in 0..before.size {
-    if is_unserved_lot(lot, limits.year, before, after) {
-      lacks_room(limits, without_second_lots(limits.year, before, after), before[lot].phases[0])
-    }
   }
 }

@@ -1,19 +1,19 @@
 // Offers one year's capacity to the applications, under one set of terms.
 import ./builder_lemmas { only_one_gains, still_builders }
-import ./builder_rules { keeps_builder_limit }
+import ./commitment_rules {
+  fills_future_share, keeps_builder_limit, keeps_future_share, keeps_held_sewer,
+  keeps_room_for_both_reserves, starts_nobody, takes_no_other_reserve,
+}
+import ./input_rules { lots_have_one_home }
 import ./ledgers { Ledger }
 import ./limit_lemmas { still_keeps_limit, turn_keeps_limit }
+import ./phase_rules { all_only_gain, has_a_grant, is_in_order, may_follow, only_gains }
 import ./rounds { Application, Category, Percent, Phase, Year, is_ready }
-import ./rules {
-  all_only_gain, eligible_homes, eligible_only_gain, eligible_sewer, has_a_grant, homes_for,
-  homes_granted, homes_in, is_in_order, keeps_future_share, keeps_held_sewer,
-  keeps_room_for_both_reserves, lots_have_one_home, only_gains, same_totals, sewer_for,
-  sewer_granted, sewer_in, takes_no_other_reserve, total_homes, total_sewer,
-}
 import ./stage_lemmas { has_had_turns, one_more_turn, still_keeps_held_sewer }
-import ./stage_rules {
-  allows, fills_future_share, is_best_first, is_due, is_stage, is_turn, reserve_of, starts_nobody,
-  usage,
+import ./stage_rules { allows, is_best_first, is_due, is_stage, is_turn, reserve_of, usage }
+import ./total_rules {
+  eligible_homes, eligible_only_gain, eligible_sewer, homes_for, homes_granted, homes_in,
+  same_totals, sewer_for, sewer_granted, sewer_in, total_homes, total_sewer,
 }
 
 pub type Stage =
@@ -51,7 +51,7 @@ pub spec fn is_settled(
 ) -> Bool {
   builder_has = ledger.by_builder.homes(project, application.category)
   (stage is :future(_) and not has_a_grant(application)) or every at, phase in application.phases {
-    if phase.granted is none and rules.may_follow(application.phases, at, ledger.limits.year) {
+    if phase.granted is none and may_follow(application.phases, at, ledger.limits.year) {
       not allows(stage, ledger.limits, ledger.used(), builder_has, application.category, phase)
     }
   }

@@ -2,6 +2,10 @@
 import ./builder_lemmas { still_builders }
 import ./builder_rules { are_builders }
 import ./builders { identify }
+import ./commitment_lemmas {
+  fills_future_share_from_start, still_fills_future_share, still_keeps_held_sewer,
+  still_only_started,
+}
 import ./commitment_rules {
   commits_only_to_started, fills_future_share, keeps_builder_limit, keeps_future_share,
   keeps_held_sewer, keeps_room_for_both_reserves, starts_nobody, takes_no_other_reserve,
@@ -18,10 +22,6 @@ import ./lot_lemmas { first_lots_come_first, still_protects_first_lots }
 import ./phase_rules { all_only_gain, is_in_order }
 import ./rank_lemmas { still_protects_better, turns_protect_better }
 import ./rounds { Application, Count, Limits, Percent, Problem, Round, Year }
-import ./stage_lemmas {
-  fills_future_share_from_start, still_fills_future_share, still_keeps_held_sewer,
-  still_only_started,
-}
 import ./stage_rules {
   follows_stages, is_best_first, is_future_year, is_this_year, precedes_leftovers, serves_reserves,
 }

@@ -4,9 +4,10 @@ import ./builder_lemmas { same_homes }
 import ./builder_rules { builder_limit_allows, homes_toward_limit }
 import ./fairness_rules { protects_from_leftovers, spares_within_limit }
 import ./phase_rules { all_only_gain, is_in_order, missed_out }
-import ./rank_lemmas { after_turn, nobody_loses, totals_grow, turn_settles, was_ready }
 import ./rounds { Application, Limits }
+import ./stage_lemmas { after_turn, turn_settles, was_ready }
 import ./stage_rules { is_stage, serves_reserves }
+import ./total_lemmas { nobody_loses, totals_grow }
 import ./total_rules { is_within_capacity, lacks_room }
 
 proof fn lacked_room_when_open(

@@ -5,13 +5,11 @@ import ./builder_rules { homes_toward_limit, same_builder }
 import ./fairness_rules { is_second_lot, is_unserved_lot, protects_first_lots, without_second_lots }
 import ./input_rules { lots_have_one_home }
 import ./phase_rules { all_only_gain, is_in_order }
-import ./rank_lemmas {
-  after_turn, are_stages, has_no_more, needs_a_reserve, nobody_loses, stages_only_gain, totals_grow,
-  turn_settles,
-}
 import ./rounds { Application, Limits }
+import ./stage_lemmas { after_turn, are_stages, needs_a_reserve, stages_only_gain, turn_settles }
 import ./stage_rules { at_turn, is_stage, outranks, precedes_leftovers }
 import ./stages { Stage }
+import ./total_lemmas { has_no_more, nobody_loses, totals_grow }
 import ./total_rules { is_within_capacity, lacks_room, unused_reserve }
 
 // Whether a round passes from `start` to `end` in a stage that keeps single lots to the limit.

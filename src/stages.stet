@@ -1,5 +1,6 @@
 // Offers one year's capacity to the applications, under one set of terms.
 import ./builder_lemmas { only_one_gains, still_builders }
+import ./commitment_lemmas { still_keeps_held_sewer }
 import ./commitment_rules {
   fills_future_share, keeps_builder_limit, keeps_future_share, keeps_held_sewer,
   keeps_room_for_both_reserves, starts_nobody, takes_no_other_reserve,
@@ -9,7 +10,7 @@ import ./ledgers { Ledger }
 import ./limit_lemmas { still_keeps_limit, turn_keeps_limit }
 import ./phase_rules { all_only_gain, has_a_grant, is_in_order, may_follow, only_gains }
 import ./rounds { Application, Category, Percent, Phase, Year, is_ready }
-import ./stage_lemmas { has_had_turns, one_more_turn, still_keeps_held_sewer }
+import ./stage_lemmas { has_had_turns, one_more_turn }
 import ./stage_rules { allows, is_best_first, is_due, is_stage, is_turn, reserve_of, usage }
 import ./total_rules {
   eligible_homes, eligible_only_gain, eligible_sewer, homes_for, homes_granted, homes_in,

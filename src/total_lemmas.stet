@@ -1,0 +1,48 @@
+// Steps that show how a year's totals grow with what its applications gain.
+import ./builder_lemmas { builder_gains }
+import ./builder_rules { homes_toward_limit }
+import ./phase_rules { all_only_gain, only_gains }
+import ./rounds { Application, Year }
+import ./total_rules {
+  homes_for, homes_granted, homes_in, sewer_granted, sewer_in, total_homes, total_sewer,
+}
+
+pub spec fn has_no_more(less: Application, more: Application, year: Year) -> Bool {
+  less.category == more.category
+    and less.builder == more.builder
+    and homes_granted(less, year) <= homes_granted(more, year)
+    and sewer_granted(less, year) <= sewer_granted(more, year)
+}
+
+// A project's first phases gain no more than all of them do.
+pub proof fn gains_add_up(before: Application, after: Application, year: Year, count: Int) {
+  require only_gains(before, after, year, year), 0 <= count <= before.phases.size
+  claim 0
+    <= homes_in(after.phases[..count], year) - homes_in(before.phases[..count], year)
+    <= homes_granted(after, year) - homes_granted(before, year)
+  claim 0
+    <= sewer_in(after.phases[..count], year) - sewer_in(before.phases[..count], year)
+    <= sewer_granted(after, year) - sewer_granted(before, year)
+}
+
+pub proof fn nobody_loses(before: [Application], after: [Application], year: Year) {
+  require all_only_gain(before, after, year, year)
+  claim every at in 0..before.size { has_no_more(before[at], after[at], year) }
+}
+
+// If nobody has less, the totals grow by at least what one project gains.
+pub proof fn totals_grow(less: [Application], more: [Application], year: Year, project: Int) {
+  require 0 <= project < less.size, more.size == less.size
+  require every at in 0..less.size { has_no_more(less[at], more[at], year) }
+  claim total_homes(more, year) - total_homes(less, year)
+    >= homes_granted(more[project], year) - homes_granted(less[project], year)
+  claim total_sewer(more, year) - total_sewer(less, year)
+    >= sewer_granted(more[project], year) - sewer_granted(less[project], year)
+  claim homes_for(less[project].category, more, year)
+      - homes_for(less[project].category, less, year)
+    >= homes_granted(more[project], year) - homes_granted(less[project], year)
+  claim homes_toward_limit(project, more, year) - homes_toward_limit(project, less, year)
+    >= homes_granted(more[project], year) - homes_granted(less[project], year)
+
+  builder_gains(project, project, less[project].category, less, more, year)
+}

@@ -163,8 +163,8 @@ fn main() {
 
 ## What's proved
 These hold for every round that the library answers. The claims are on `award`, `plan`,
-`next_round`, `postpone` and `Round.validate`, in terms that the files
-src/*_rules.stet define.
+`next_round`, `postpone` and `Round.validate`, in terms that the files in
+src/rules/ define.
 
 Here a **promise** is a year that's already entered for a phase, and a **commitment** is a future
 year that this round gives it. A phase is **ready** for a year if it has no promise, and the phase
@@ -242,7 +242,7 @@ them.
   for them and its builder's limit, just as a commitment does.
 
 **Refusals**
-- The input checks refuse a round for just the mistakes that `is_sound` in src/input_rules.stet lists,
+- The input checks refuse a round for just the mistakes that `is_sound` in src/rules/input_rules.stet lists,
   such as a repeated name or a promise that's ahead of its dependency. They can't catch every typo.
 - `award` and `plan` refuse any other round if its promises already exceed a year's cap or sewer
   capacity, and never otherwise. So does `next_round`, which also refuses the year 9999.

@@ -1,32 +1,32 @@
 // Decides which phases are granted, and for which year.
-import ./builder_lemmas { still_builders }
-import ./builder_rules { are_builders }
 import ./builders { identify }
-import ./commitment_lemmas {
-  fills_future_share_from_start, still_fills_future_share, still_keeps_held_sewer,
-  still_only_started,
-}
-import ./commitment_rules {
+import ./ledgers { Ledger }
+import ./rounds { Application, Count, Limits, Percent, Problem, Round, Year }
+import ./stages { is_settled }
+import ./rules/builder_rules { are_builders }
+import ./rules/commitment_rules {
   commits_only_to_started, fills_future_share, keeps_builder_limit, keeps_future_share,
   keeps_held_sewer, keeps_room_for_both_reserves, starts_nobody, takes_no_other_reserve,
 }
-import ./fairness_rules {
+import ./rules/fairness_rules {
   protects_better, protects_eligible, protects_first_lots, protects_from_leftovers, protects_lots,
   wastes_no_room,
 }
-import ./input_rules { has_sound_limits, is_sound, lots_have_one_home }
-import ./ledgers { Ledger }
-import ./leftover_lemmas { leftovers_come_last, still_protects_from_leftovers }
-import ./limit_lemmas { keeps_limit_from_start, keeps_limit_to_end, still_keeps_limit }
-import ./lot_lemmas { first_lots_come_first, still_protects_first_lots }
-import ./phase_rules { all_only_gain, is_in_order }
-import ./rank_lemmas { still_protects_better, turns_protect_better }
-import ./rounds { Application, Count, Limits, Percent, Problem, Round, Year }
-import ./stage_rules {
+import ./rules/input_rules { has_sound_limits, is_sound, lots_have_one_home }
+import ./rules/phase_rules { all_only_gain, is_in_order }
+import ./rules/stage_rules {
   follows_stages, is_best_first, is_future_year, is_this_year, precedes_leftovers, serves_reserves,
 }
-import ./stages { is_settled }
-import ./total_rules { is_within_capacity, same_totals }
+import ./rules/total_rules { is_within_capacity, same_totals }
+import ./lemmas/builder_lemmas { still_builders }
+import ./lemmas/commitment_lemmas {
+  fills_future_share_from_start, still_fills_future_share, still_keeps_held_sewer,
+  still_only_started,
+}
+import ./lemmas/leftover_lemmas { leftovers_come_last, still_protects_from_leftovers }
+import ./lemmas/limit_lemmas { keeps_limit_from_start, keeps_limit_to_end, still_keeps_limit }
+import ./lemmas/lot_lemmas { first_lots_come_first, still_protects_first_lots }
+import ./lemmas/rank_lemmas { still_protects_better, turns_protect_better }
 
 pub fn points(application: Application) -> Count { application.score + application.credit }
 

@@ -1,7 +1,7 @@
 // Finds who is behind each application, and what each builder may still have of one year.
-import ./builder_rules { are_builders, builder_homes, builder_limit_allows }
 import ./names { name_key }
 import ./rounds { Application, Category, Count, Limits, Phase, Year }
+import ./rules/builder_rules { are_builders, builder_homes, builder_limit_allows }
 
 // Returns each application's builder, as the position of the first application that names it. One
 // that names none is a builder of its own.

@@ -1,10 +1,10 @@
 // Carries promises and waiting credit from one round into the next.
 import ./awards
-import ./carryover_rules { carries_over, credit_due, is_passed_over }
-import ./input_rules { has_own_names }
-import ./phase_rules { is_waiting }
 import ./rounds { Application, Count, Problem, Round, Year }
-import ./total_rules { total_homes, total_sewer }
+import ./rules/carryover_rules { carries_over, credit_due, is_passed_over }
+import ./rules/input_rules { has_own_names }
+import ./rules/phase_rules { is_waiting }
+import ./rules/total_rules { total_homes, total_sewer }
 
 // Returns an application's credit once the round for `year` has been decided. It grows if the
 // project was passed over, and is spent once every phase has a year.

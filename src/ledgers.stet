@@ -1,9 +1,9 @@
 // Counts what one year has given out.
-import ./builder_rules { are_builders, builder_homes_among, builder_limit_allows }
 import ./builders { BuilderTotals, is_within_builder_limit }
 import ./rounds { Application, Category, Count, Limits, Percent, Phase, Problem }
-import ./stage_rules { Usage }
-import ./total_rules {
+import ./rules/builder_rules { are_builders, builder_homes_among, builder_limit_allows }
+import ./rules/stage_rules { Usage }
+import ./rules/total_rules {
   homes_for, homes_granted, is_within_capacity, sewer_granted, total_homes, total_sewer,
 }
 

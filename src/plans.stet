@@ -4,13 +4,13 @@ import ./awards
 import ./builders { BuilderTotals, identify, is_within_builder_limit }
 import ./carryover
 import ./ledgers { Ledger }
-import ./phase_rules { is_waiting }
-import ./plan_rules {
+import ./rounds { Application, Category, Count, Homes, Limits, Problem, Round, Year }
+import ./rules/phase_rules { is_waiting }
+import ./rules/plan_rules {
   adds_up, describes, grants_among, grants_due, has_reason, is_first_reason, lists_builders,
   lists_grants, lists_waiting,
 }
-import ./rounds { Application, Category, Count, Homes, Limits, Problem, Round, Year }
-import ./total_rules { homes_granted, sewer_granted }
+import ./rules/total_rules { homes_granted, sewer_granted }
 
 pub data Plan {
   year: Year,

@@ -1,21 +1,21 @@
 // Moves a promised phase to a later year, and changes nothing else in the round.
 import ./awards
 import ./builders { identify }
-import ./commitment_rules {
+import ./ledgers { Ledger }
+import ./names { name_key }
+import ./rounds { Category, Percent, Phase, Problem, Round, Year, dependency }
+import ./rules/commitment_rules {
   keeps_builder_limit, keeps_future_share, keeps_held_sewer, keeps_room_for_both_reserves,
   takes_no_other_reserve,
 }
-import ./input_rules { has_sound_limits, is_sound }
-import ./ledgers { Ledger }
-import ./names { name_key }
-import ./phase_rules { is_in_order }
-import ./postponement_lemmas {
+import ./rules/input_rules { has_sound_limits, is_sound }
+import ./rules/phase_rules { is_in_order }
+import ./rules/postponement_rules { is_named, may_postpone, only_moves }
+import ./rules/stage_rules { allows }
+import ./rules/total_rules { is_within_capacity }
+import ./lemmas/postponement_lemmas {
   move_keeps_limit, move_keeps_terms, move_stays_sound, move_stays_within_capacity,
 }
-import ./postponement_rules { is_named, may_postpone, only_moves }
-import ./rounds { Category, Percent, Phase, Problem, Round, Year, dependency }
-import ./stage_rules { allows }
-import ./total_rules { is_within_capacity }
 
 // A move that can't be made. The project is spelled as the round has it, if it's there.
 pub data Refusal { project: Text, phase: Int, year: Int, reason: Reason }

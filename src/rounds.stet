@@ -1,8 +1,8 @@
 // What the planner enters for one yearly round, and the checks that it has to pass.
 import json { Json }
-import ./input_rules { is_sound, is_sound_application }
 import ./names { is_blank, name_key }
-import ./phase_rules { is_unfinished, may_follow }
+import ./rules/input_rules { is_sound, is_sound_application }
+import ./rules/phase_rules { is_unfinished, may_follow }
 
 pub type Year = Int where 1 <= it <= 9999
 pub type Count = Int where it >= 0, "can't be negative"

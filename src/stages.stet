@@ -1,21 +1,21 @@
 // Offers one year's capacity to the applications, under one set of terms.
-import ./builder_lemmas { only_one_gains, still_builders }
-import ./commitment_lemmas { still_keeps_held_sewer }
-import ./commitment_rules {
+import ./ledgers { Ledger }
+import ./rounds { Application, Category, Percent, Phase, Year, is_ready }
+import ./rules/commitment_rules {
   fills_future_share, keeps_builder_limit, keeps_future_share, keeps_held_sewer,
   keeps_room_for_both_reserves, starts_nobody, takes_no_other_reserve,
 }
-import ./input_rules { lots_have_one_home }
-import ./ledgers { Ledger }
-import ./limit_lemmas { still_keeps_limit, turn_keeps_limit }
-import ./phase_rules { all_only_gain, has_a_grant, is_in_order, may_follow, only_gains }
-import ./rounds { Application, Category, Percent, Phase, Year, is_ready }
-import ./stage_lemmas { has_had_turns, one_more_turn }
-import ./stage_rules { allows, is_best_first, is_due, is_stage, is_turn, reserve_of, usage }
-import ./total_rules {
+import ./rules/input_rules { lots_have_one_home }
+import ./rules/phase_rules { all_only_gain, has_a_grant, is_in_order, may_follow, only_gains }
+import ./rules/stage_rules { allows, is_best_first, is_due, is_stage, is_turn, reserve_of, usage }
+import ./rules/total_rules {
   eligible_homes, eligible_only_gain, eligible_sewer, homes_for, homes_granted, homes_in,
   same_totals, sewer_for, sewer_granted, sewer_in, total_homes, total_sewer,
 }
+import ./lemmas/builder_lemmas { only_one_gains, still_builders }
+import ./lemmas/commitment_lemmas { still_keeps_held_sewer }
+import ./lemmas/limit_lemmas { still_keeps_limit, turn_keeps_limit }
+import ./lemmas/stage_lemmas { has_had_turns, one_more_turn }
 
 pub type Stage =
   | first_lots          // Single lots within the limit use their reserve.

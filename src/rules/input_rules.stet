@@ -1,7 +1,7 @@
 // Which rounds the input checks accept.
-import ./names { is_blank, name_key }
+import ../names { is_blank, name_key }
+import ../rounds { Application, Round }
 import ./phase_rules { is_in_order, is_unfinished }
-import ./rounds { Application, Round }
 
 // Whether the planner has made none of the mistakes that a round is refused for.
 pub spec fn is_sound(round: Round) -> Bool {

@@ -1,12 +1,12 @@
 // Steps that lead from single turns to a whole stage, and from a stage back to one project's turn.
+import ../rounds { Application, Limits, Phase }
+import ../stages { Stage }
+import ../rules/builder_rules { builder_limit_allows, homes_toward_limit }
+import ../rules/phase_rules { all_only_gain, is_in_order, may_follow }
+import ../rules/stage_rules { at_turn, is_best_first, is_stage, is_turn, reserve_of, usage }
+import ../rules/total_rules { homes_granted, is_within_capacity, lacks_room, unused_reserve }
 import ./builder_lemmas { only_one_gains }
-import ./builder_rules { builder_limit_allows, homes_toward_limit }
-import ./phase_rules { all_only_gain, is_in_order, may_follow }
-import ./rounds { Application, Limits, Phase }
-import ./stage_rules { at_turn, is_best_first, is_stage, is_turn, reserve_of, usage }
-import ./stages { Stage }
 import ./total_lemmas { gains_add_up, has_no_more, nobody_loses, totals_grow }
-import ./total_rules { homes_granted, is_within_capacity, lacks_room, unused_reserve }
 
 // Whether the first `done` projects in the order have had their turns, and the rest are untouched.
 pub spec fn has_had_turns(

@@ -1,7 +1,7 @@
 // Steps that show how a builder's permits change with those of its applications.
-import ./builder_rules { are_builders, builder_homes, builder_homes_among, same_builder }
-import ./rounds { Application, Category, Year }
-import ./total_rules { homes_granted }
+import ../rounds { Application, Category, Year }
+import ../rules/builder_rules { are_builders, builder_homes, builder_homes_among, same_builder }
+import ../rules/total_rules { homes_granted }
 
 // Whether two lists have the same builders, in the same categories.
 pub spec fn are_alike(before: [Application], after: [Application]) -> Bool {

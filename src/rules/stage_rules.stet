@@ -1,8 +1,8 @@
 // The six stages, and the order in which each one serves the projects.
+import ../rounds { Application, Category, Limits, Percent, Phase, Round, Year }
+import ../stages { Stage }
 import ./builder_rules { builder_limit_allows, homes_toward_limit }
 import ./phase_rules { all_only_gain, has_a_grant, may_follow }
-import ./rounds { Application, Category, Limits, Percent, Phase, Round, Year }
-import ./stages { Stage }
 import ./total_rules { homes_for, homes_in, sewer_in, total_homes, total_sewer }
 
 // What has been given out of one year.

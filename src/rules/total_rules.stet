@@ -1,5 +1,5 @@
 // What a list of applications takes from one year, and what that leaves.
-import ./rounds { Application, Category, Limits, Phase, Year }
+import ../rounds { Application, Category, Limits, Phase, Year }
 
 pub spec fn homes_in(phases: [Phase], year: Year) -> Int {
   phases.sum(phase => if phase.granted == year { phase.homes } else { 0 })

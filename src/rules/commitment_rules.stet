@@ -1,7 +1,7 @@
 // What a commitment has to leave of a future year, and who gets one.
+import ../rounds { Application, Category, Limits, Percent, Year }
 import ./builder_rules { builder_homes, homes_toward_limit, same_builder }
 import ./phase_rules { has_a_grant, has_permits_by, may_follow }
-import ./rounds { Application, Category, Limits, Percent, Year }
 import ./stage_rules { allows, usage }
 import ./total_rules { homes_for, sewer_for, total_homes, total_sewer, unused_reserve }
 

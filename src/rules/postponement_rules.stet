@@ -1,7 +1,7 @@
 // When a phase may be postponed, and what that changes.
+import ../names { name_key }
+import ../rounds { Application, Phase, Round }
 import ./builder_rules { homes_toward_limit }
-import ./names { name_key }
-import ./rounds { Application, Phase, Round }
 import ./stage_rules { allows, usage }
 
 pub spec fn is_named(round: Round, project: Int, name: Str) -> Bool {

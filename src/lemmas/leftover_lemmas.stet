@@ -1,14 +1,14 @@
 // Shows that the leftovers take no room from a phase that's within the limit. Such a phase was also
 // ready and within the limit at its turn in the open stage, so it was refused for lack of room.
+import ../rounds { Application, Limits }
+import ../rules/builder_rules { builder_limit_allows, homes_toward_limit }
+import ../rules/fairness_rules { protects_from_leftovers, spares_within_limit }
+import ../rules/phase_rules { all_only_gain, is_in_order, missed_out }
+import ../rules/stage_rules { is_stage, serves_reserves }
+import ../rules/total_rules { is_within_capacity, lacks_room }
 import ./builder_lemmas { same_homes }
-import ./builder_rules { builder_limit_allows, homes_toward_limit }
-import ./fairness_rules { protects_from_leftovers, spares_within_limit }
-import ./phase_rules { all_only_gain, is_in_order, missed_out }
-import ./rounds { Application, Limits }
 import ./stage_lemmas { after_turn, turn_settles, was_ready }
-import ./stage_rules { is_stage, serves_reserves }
 import ./total_lemmas { nobody_loses, totals_grow }
-import ./total_rules { is_within_capacity, lacks_room }
 
 proof fn lacked_room_when_open(
   limits: Limits,

@@ -1,16 +1,16 @@
 // Shows that a move which is allowed keeps the round sound, and every year within its limits.
-import ./builder_lemmas { only_one_gains, same_builder_same_homes }
-import ./builder_rules { same_builder }
-import ./commitment_rules {
+import ../rounds { Application, Category, Round, Year }
+import ../rules/builder_rules { same_builder }
+import ../rules/commitment_rules {
   keeps_builder_limit, keeps_future_share, keeps_held_sewer, keeps_limit_of,
   keeps_room_for_both_reserves, takes_no_other_reserve,
 }
-import ./input_rules { has_sound_limits, is_sound, is_sound_application }
-import ./postponement_rules { may_postpone, only_moves, only_moves_phase }
-import ./rounds { Application, Category, Round, Year }
-import ./total_rules {
+import ../rules/input_rules { has_sound_limits, is_sound, is_sound_application }
+import ../rules/postponement_rules { may_postpone, only_moves, only_moves_phase }
+import ../rules/total_rules {
   homes_for, homes_granted, is_within_capacity, sewer_for, sewer_granted, total_homes, total_sewer,
 }
+import ./builder_lemmas { only_one_gains, same_builder_same_homes }
 
 // What a move adds to one year, out of a phase's homes or sewer.
 spec fn gain(amount: Int, promised: Year?, new_year: Int, year: Year) -> Int {

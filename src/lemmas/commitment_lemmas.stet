@@ -1,11 +1,11 @@
 // Shows that what holds of one year's commitments holds of the whole round's.
-import ./builder_lemmas { same_homes }
-import ./commitment_rules {
+import ../rounds { Application, Limits, Percent, Year }
+import ../rules/commitment_rules {
   commits_only_to_started, fills_future_share, keeps_held_sewer, starts_nobody,
 }
-import ./phase_rules { all_only_gain }
-import ./rounds { Application, Limits, Percent, Year }
-import ./total_rules { eligible_only_gain, same_totals }
+import ../rules/phase_rules { all_only_gain }
+import ../rules/total_rules { eligible_only_gain, same_totals }
+import ./builder_lemmas { same_homes }
 
 // Two changes that each leave the held sewer also leave it together.
 pub proof fn still_keeps_held_sewer(

@@ -1,12 +1,12 @@
 // Shows that commitments keep every builder within its limit, first for one turn and then for many.
+import ../rounds { Application, Limits, Percent }
+import ../rules/builder_rules { builder_homes, homes_toward_limit, same_builder }
+import ../rules/commitment_rules { has_phase_of, keeps_builder_limit, keeps_limit_of }
+import ../rules/phase_rules { all_only_gain, only_gains }
+import ../rules/stage_rules { Usage, is_turn }
+import ../rules/total_rules { homes_in }
 import ./builder_lemmas { builder_gains, only_one_gains, same_builder_same_homes, same_homes }
-import ./builder_rules { builder_homes, homes_toward_limit, same_builder }
-import ./commitment_rules { has_phase_of, keeps_builder_limit, keeps_limit_of }
-import ./phase_rules { all_only_gain, only_gains }
-import ./rounds { Application, Limits, Percent }
-import ./stage_rules { Usage, is_turn }
 import ./total_lemmas { nobody_loses }
-import ./total_rules { homes_in }
 
 // What a turn gives to a project's first `count` phases is nothing, within the limit, or one phase.
 proof fn phases_keep_limit(

@@ -1,5 +1,5 @@
 // Which of a project's phases have a year, and how a round may change that.
-import ./rounds { Application, Phase, Year }
+import ../rounds { Application, Phase, Year }
 
 // Whether a phase is granted for `year` or earlier. One that's waiting has no year, so it isn't.
 pub spec fn has_permits_by(phase: Phase, year: Int) -> Bool {

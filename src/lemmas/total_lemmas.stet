@@ -1,11 +1,11 @@
 // Steps that show how a year's totals grow with what its applications gain.
-import ./builder_lemmas { builder_gains }
-import ./builder_rules { homes_toward_limit }
-import ./phase_rules { all_only_gain, only_gains }
-import ./rounds { Application, Year }
-import ./total_rules {
+import ../rounds { Application, Year }
+import ../rules/builder_rules { homes_toward_limit }
+import ../rules/phase_rules { all_only_gain, only_gains }
+import ../rules/total_rules {
   homes_for, homes_granted, homes_in, sewer_granted, sewer_in, total_homes, total_sewer,
 }
+import ./builder_lemmas { builder_gains }
 
 pub spec fn has_no_more(less: Application, more: Application, year: Year) -> Bool {
   less.category == more.category

@@ -1,17 +1,17 @@
 // Shows that taking turns by rank keeps a worse project from taking a better one's room. The idea
 // is that all that had been given out by the end of a project's turn is still there without its
 // rivals.
-import ./builder_rules { builder_limit_allows, homes_toward_limit }
-import ./fairness_rules { lost_fairly, protects_better, without_rivals }
-import ./phase_rules { all_only_gain, is_in_order, missed_out }
-import ./rounds { Application, Limits }
+import ../rounds { Application, Limits }
+import ../stages { Stage }
+import ../rules/builder_rules { builder_limit_allows, homes_toward_limit }
+import ../rules/fairness_rules { lost_fairly, protects_better, without_rivals }
+import ../rules/phase_rules { all_only_gain, is_in_order, missed_out }
+import ../rules/stage_rules { is_stage, precedes_leftovers, reserve_of }
+import ../rules/total_rules { is_within_capacity, unused_reserve }
 import ./stage_lemmas {
   after_turn, are_stages, needs_a_reserve, stages_only_gain, turn_settles, was_ready,
 }
-import ./stage_rules { is_stage, precedes_leftovers, reserve_of }
-import ./stages { Stage }
 import ./total_lemmas { has_no_more, nobody_loses, totals_grow }
-import ./total_rules { is_within_capacity, unused_reserve }
 
 // A project loses fairly if it had a turn in the first stage that gave its category anything.
 proof fn loses_fairly_in(

@@ -1,9 +1,9 @@
 // What a plan has to show.
+import ../plans { BuilderPermits, Grant, Reason, Waiting, WaitingPhase, YearPlan }
+import ../rounds { Application, Limits, Year }
 import ./builder_rules { builder_homes, builder_limit_allows, homes_toward_limit, same_builder }
 import ./carryover_rules { credit_due }
 import ./phase_rules { is_waiting, may_follow }
-import ./plans { BuilderPermits, Grant, Reason, Waiting, WaitingPhase, YearPlan }
-import ./rounds { Application, Limits, Year }
 import ./total_rules { total_homes, total_sewer }
 
 pub spec fn adds_up(year: YearPlan, limits: Limits, decided: [Application]) -> Bool {

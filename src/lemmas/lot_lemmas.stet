@@ -1,16 +1,18 @@
 // Shows that a second single lot never takes the room of another builder's first. The idea is that
 // the first was refused in a stage that gives out no second lots, and before any stage that did.
+import ../rounds { Application, Limits }
+import ../stages { Stage }
+import ../rules/builder_rules { homes_toward_limit, same_builder }
+import ../rules/fairness_rules {
+  is_second_lot, is_unserved_lot, protects_first_lots, without_second_lots,
+}
+import ../rules/input_rules { lots_have_one_home }
+import ../rules/phase_rules { all_only_gain, is_in_order }
+import ../rules/stage_rules { at_turn, is_stage, outranks, precedes_leftovers }
+import ../rules/total_rules { is_within_capacity, lacks_room, unused_reserve }
 import ./builder_lemmas { are_alike, builder_gains, gain_from, same_builder_same_homes, same_homes }
-import ./builder_rules { homes_toward_limit, same_builder }
-import ./fairness_rules { is_second_lot, is_unserved_lot, protects_first_lots, without_second_lots }
-import ./input_rules { lots_have_one_home }
-import ./phase_rules { all_only_gain, is_in_order }
-import ./rounds { Application, Limits }
 import ./stage_lemmas { after_turn, are_stages, needs_a_reserve, stages_only_gain, turn_settles }
-import ./stage_rules { at_turn, is_stage, outranks, precedes_leftovers }
-import ./stages { Stage }
 import ./total_lemmas { has_no_more, nobody_loses, totals_grow }
-import ./total_rules { is_within_capacity, lacks_room, unused_reserve }
 
 // Whether a round passes from `start` to `end` in a stage that keeps single lots to the limit.
 spec fn is_limited_stage(

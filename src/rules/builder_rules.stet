@@ -1,6 +1,6 @@
 // Who is behind an application, and what counts toward that builder's limit.
-import ./names { name_key }
-import ./rounds { Application, Category, Limits, Phase, Year }
+import ../names { name_key }
+import ../rounds { Application, Category, Limits, Phase, Year }
 import ./total_rules { homes_granted }
 
 // An application that names no builder shares its builder with no other.

@@ -1,6 +1,6 @@
 // What one round hands on to the next.
+import ../rounds { Application, Round }
 import ./phase_rules { is_unfinished, is_waiting }
-import ./rounds { Application, Round }
 
 // Whether a project has a phase waiting, and no permits for `year` or later.
 pub spec fn is_passed_over(decided: Application, year: Int) -> Bool {

@@ -1,7 +1,7 @@
 // Who may not lose this year's room to whom. These all follow from the stages in stage_rules.stet.
+import ../rounds { Application, Limits, Year }
 import ./builder_rules { builder_limit_allows, homes_toward_limit }
 import ./phase_rules { missed_out }
-import ./rounds { Application, Limits, Year }
 import ./stage_rules { at_turn, outranks, precedes_leftovers }
 import ./total_rules { homes_for, lacks_room, sewer_for, total_homes, total_sewer, unused_reserve }
 

@@ -1,8 +1,8 @@
-// Counts what one year has given out.
+// Counts what one year has given out, and says what it still has room for.
 import ./builders { BuilderTotals, is_within_builder_limit }
 import ./rounds { Application, Category, Count, Limits, Percent, Phase, Problem }
 import ./rules/builder_rules { are_builders, builder_homes_among, builder_limit_allows }
-import ./rules/stage_rules { Usage }
+import ./rules/stage_rules { Usage, allows }
 import ./rules/total_rules {
   homes_for, homes_granted, is_within_capacity, sewer_granted, total_homes, total_sewer,
 }
@@ -115,37 +115,6 @@ pub fn Ledger.builder_may_have(self, project: Size, category: Category, phase: P
   is_within_builder_limit(@limits, category, @by_builder.permits(project, category), phase)
 }
 
-// Earlier promises may have cut into the reserves, so this can exceed the permits that are free.
-pub fn Ledger.reserved_for_others(self, category: Category) -> i128 {
-  i128(@reserve_left(:affordable)) + @reserve_left(:single_lot) - @reserve_left(category)
-}
-
-// Whether the phase can do without the permits that are reserved for others.
-pub fn Ledger.spares_reserves(self, category: Category, phase: Phase) -> Bool {
-  @free_permits() - phase.homes >= @reserved_for_others(category)
-}
-
-// Whether the phase can do without the sewer that's held for those permits. Both sides are
-// multiplied by the cap, which has the effect of rounding what's held up.
-pub fn Ledger.spares_sewer(self, category: Category, phase: Phase) -> Bool {
-  left = i128(@free_sewer() - phase.sewer)
-  phase.sewer == 0 or left * @limits.permits >= @reserved_for_others(category) * @limits.sewer
-}
-
-// The permits that are used, or still held in a reserve.
-pub spec fn Ledger.spoken_for(self) -> Int {
-  @permits_used + @reserve_left(:affordable) + @reserve_left(:single_lot)
-}
-
-// Whether the year would still be within `percent` of both its limits, with this phase added.
-pub fn Ledger.fits_future_share(self, percent: Percent, phase: Phase) -> Bool {
-  phase.homes <= share(@limits.permits, percent) - @permits_used
-    and phase.sewer <= share(@limits.sewer, percent) - @sewer_used
-}
-
-// Rounds down.
-fn share(whole: Count, percent: Percent) -> Count { Count(i128(whole) * percent / 100) }
-
 pub fn Ledger.record(edit self, project: Size, category: Category, phase: Phase) {
   require @has_room(phase)
 
@@ -157,4 +126,59 @@ pub fn Ledger.record(edit self, project: Size, category: Category, phase: Phase)
     :affordable => @affordable_homes += phase.homes
     :single_lot => @single_lots += phase.homes
   }
+}
+
+// What a future year lacks for a commitment.
+pub type Shortage = permits | sewer | future_share | reserved_permits | held_sewer | builder_limit
+
+// The terms of a commitment, whether a round makes it or the planner postpones a phase. Returns the
+// first that this phase doesn't meet. It's inline because a round asks it of every waiting phase.
+pub inline fn Ledger.shortage(
+  self,
+  percent: Percent,
+  project: Size,
+  category: Category,
+  phase: Phase,
+) -> Shortage? {
+  spec builder_has = @by_builder.homes(project, category)
+  claim (result is none) == allows(:future(percent), @limits, @used(), builder_has, category, phase)
+
+  if phase.homes > @free_permits() { return :permits }
+  if phase.sewer > @free_sewer() { return :sewer }
+  if not @fits_future_share(percent, phase) { return :future_share }
+  if not @spares_reserves(category, phase) { return :reserved_permits }
+  if not @spares_sewer(category, phase) { return :held_sewer }
+  if not @builder_may_have(project, category, phase) { return :builder_limit }
+  none
+}
+
+// Whether the year would still be within `percent` of both its limits, with this phase added.
+fn Ledger.fits_future_share(self, percent: Percent, phase: Phase) -> Bool {
+  phase.homes <= share(@limits.permits, percent) - @permits_used
+    and phase.sewer <= share(@limits.sewer, percent) - @sewer_used
+}
+
+// Rounds down.
+fn share(whole: Count, percent: Percent) -> Count { Count(i128(whole) * percent / 100) }
+
+// Earlier promises may have cut into the reserves, so this can exceed the permits that are free.
+pub fn Ledger.reserved_for_others(self, category: Category) -> i128 {
+  i128(@reserve_left(:affordable)) + @reserve_left(:single_lot) - @reserve_left(category)
+}
+
+// Whether the phase can do without the permits that are reserved for others.
+fn Ledger.spares_reserves(self, category: Category, phase: Phase) -> Bool {
+  @free_permits() - phase.homes >= @reserved_for_others(category)
+}
+
+// Whether the phase can do without the sewer that's held for those permits. Both sides are
+// multiplied by the cap, which has the effect of rounding what's held up.
+fn Ledger.spares_sewer(self, category: Category, phase: Phase) -> Bool {
+  left = i128(@free_sewer() - phase.sewer)
+  phase.sewer == 0 or left * @limits.permits >= @reserved_for_others(category) * @limits.sewer
+}
+
+// The permits that are used, or still held in a reserve.
+pub spec fn Ledger.spoken_for(self) -> Int {
+  @permits_used + @reserve_left(:affordable) + @reserve_left(:single_lot)
 }

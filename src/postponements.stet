@@ -1,9 +1,9 @@
 // Moves a promised phase to a later year, and changes nothing else in the round.
 import ./awards
 import ./builders { identify }
-import ./ledgers { Ledger }
+import ./ledgers { Ledger, Shortage }
 import ./names { name_key }
-import ./rounds { Category, Percent, Phase, Problem, Round, Year, dependency }
+import ./rounds { Problem, Round, Year, dependency }
 import ./rules/commitment_rules {
   keeps_builder_limit, keeps_future_share, keeps_held_sewer, keeps_room_for_both_reserves,
   takes_no_other_reserve,
@@ -11,7 +11,6 @@ import ./rules/commitment_rules {
 import ./rules/input_rules { has_sound_limits, is_sound }
 import ./rules/phase_rules { is_in_order }
 import ./rules/postponement_rules { is_named, may_postpone, only_moves }
-import ./rules/stage_rules { allows }
 import ./rules/total_rules { is_within_capacity }
 import ./lemmas/postponement_lemmas {
   move_keeps_limit, move_keeps_terms, move_stays_sound, move_stays_within_capacity,
@@ -144,29 +143,19 @@ fn obstacle(round: Round, project: Size, number: Int, year: Int) -> Reason? fail
     }
   }
 
+  // A postponed phase is a new commitment of its year, so it needs room on the same terms as one.
   // Only the promises that are entered count, since `plan` makes its commitments around them.
   builders = identify(round.applications)
   ledger = Ledger.of(round.limits[year - round.year], builders, round.applications)
-  shortage(ledger, round.future_percent, project, application.category, phases[number - 1])
+  phase = phases[number - 1]
+  reason_for(try ledger.shortage(round.future_percent, project, application.category, phase))
 }
 
-// A postponed phase is a new commitment of its year, so it needs room on the same terms as one.
-fn shortage(
-  ledger: Ledger,
-  percent: Percent,
-  project: Size,
-  category: Category,
-  phase: Phase,
-) -> Reason? {
-  spec builder_has = ledger.by_builder.homes(project, category)
-  claim (result is none)
-    == allows(:future(percent), ledger.limits, ledger.used(), builder_has, category, phase)
-
-  if phase.homes > ledger.free_permits() { return :permits }
-  if phase.sewer > ledger.free_sewer() { return :sewer }
-  if not ledger.fits_future_share(percent, phase) { return :future_share }
-  if not ledger.spares_reserves(category, phase) { return :reserved_permits }
-  if not ledger.spares_sewer(category, phase) { return :held_sewer }
-  if not ledger.builder_may_have(project, category, phase) { return :builder_limit }
-  none
+table reason_for(shortage: Shortage) -> Reason {
+  :permits          => :permits
+  :sewer            => :sewer
+  :future_share     => :future_share
+  :reserved_permits => :reserved_permits
+  :held_sewer       => :held_sewer
+  :builder_limit    => :builder_limit
 }

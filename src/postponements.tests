@@ -1,6 +1,6 @@
 import ./carryover
 import ./plans { BuilderPermits }
-import ./rounds { Application, Count, Homes }
+import ./rounds { Application, Category, Count, Homes, Percent }
 import ./samples { built_by, mill_and_birch, phase, project, roomy_town, sized, town }
 
 // Why the move is refused, or none if it's made.

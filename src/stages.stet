@@ -36,10 +36,7 @@ fn fits(stage: Stage, ledger: Ledger, project: Size, category: Category, phase: 
       category == served and phase.homes.ceil_div(2) <= ledger.reserve_left(category)
     :open => ledger.builder_may_have(project, category, phase)
     :leftovers => true
-    :future(percent) => ledger.fits_future_share(percent, phase)
-      and ledger.spares_reserves(category, phase)
-      and ledger.spares_sewer(category, phase)
-      and ledger.builder_may_have(project, category, phase)
+    :future(percent) => ledger.shortage(percent, project, category, phase) is none
   }
 }
 

@@ -5,8 +5,7 @@ import ./rounds { Application, Count, Limits, Percent, Problem, Round, Year }
 import ./stages { is_settled }
 import ./rules/builder_rules { are_builders }
 import ./rules/commitment_rules {
-  commits_only_to_started, fills_future_share, keeps_builder_limit, keeps_future_share,
-  keeps_held_sewer, keeps_room_for_both_reserves, starts_nobody, takes_no_other_reserve,
+  commits_only_to_started, fills_future_share, keeps_commitment_terms, starts_nobody,
 }
 import ./rules/fairness_rules {
   protects_better, protects_eligible, protects_first_lots, protects_from_leftovers, protects_lots,
@@ -20,11 +19,10 @@ import ./rules/stage_rules {
 import ./rules/total_rules { is_within_capacity, same_totals }
 import ./lemmas/builder_lemmas { still_builders }
 import ./lemmas/commitment_lemmas {
-  fills_future_share_from_start, still_fills_future_share, still_keeps_held_sewer,
-  still_only_started,
+  fills_future_share_from_start, keeps_terms_from_start, keeps_terms_to_end,
+  still_fills_future_share, still_keeps_terms, still_only_started,
 }
 import ./lemmas/leftover_lemmas { leftovers_come_last, still_protects_from_leftovers }
-import ./lemmas/limit_lemmas { keeps_limit_from_start, keeps_limit_to_end, still_keeps_limit }
 import ./lemmas/lot_lemmas { first_lots_come_first, still_protects_first_lots }
 import ./lemmas/rank_lemmas { still_protects_better, turns_protect_better }
 
@@ -78,41 +76,16 @@ pub fn award(round: Round) -> Round fails Problem {
     every application in result.applications { is_in_order(application) }
   }
 
-  // A future year is never committed beyond its share, and its reserves never open.
+  // No commitment goes beyond its year's future share or its builder's limit, or takes the permits
+  // or the sewer that are held for another category's reserve.
   claim if succeeds {
     every ahead in 1..round.limits.size {
-      keeps_future_share(
+      keeps_commitment_terms(
         round.limits[ahead],
         round.future_percent,
         round.applications,
         result.applications,
       )
-        and keeps_room_for_both_reserves(
-          round.limits[ahead],
-          round.applications,
-          result.applications,
-        )
-    }
-  }
-
-  // No project is promised a permit that a future year needs for another category's reserve.
-  claim if succeeds {
-    every ahead in 1..round.limits.size {
-      takes_no_other_reserve(round.limits[ahead], round.applications, result.applications)
-    }
-  }
-
-  // No commitment takes sewer that a future year holds for another category's reserve.
-  claim if succeeds {
-    every ahead in 1..round.limits.size {
-      keeps_held_sewer(round.limits[ahead], round.applications, result.applications)
-    }
-  }
-
-  // No commitment takes a builder past that year's limit, unless it's its only general phase there.
-  claim if succeeds {
-    every ahead in 1..round.limits.size {
-      keeps_builder_limit(round.limits[ahead], round.applications, result.applications)
     }
   }
 
@@ -330,11 +303,7 @@ fn commit_future_years(
   claim if succeeds {
     every at in 1..round.limits.size {
       is_within_capacity(round.limits[at], applications)
-        and keeps_future_share(round.limits[at], percent, entered, applications)
-        and keeps_room_for_both_reserves(round.limits[at], entered, applications)
-        and takes_no_other_reserve(round.limits[at], entered, applications)
-        and keeps_held_sewer(round.limits[at], entered, applications)
-        and keeps_builder_limit(round.limits[at], entered, applications)
+        and keeps_commitment_terms(round.limits[at], percent, entered, applications)
         and fills_future_share(round.limits[at], percent, entered, applications)
     }
   }
@@ -352,13 +321,8 @@ fn commit_future_years(
     invariant every at in 1..ahead { is_within_capacity(round.limits[at], entered) }
     invariant every at in 1..ahead { is_within_capacity(round.limits[at], applications) }
     invariant every at in 1..ahead {
-      keeps_future_share(round.limits[at], percent, entered, applications)
-        and keeps_room_for_both_reserves(round.limits[at], entered, applications)
-        and takes_no_other_reserve(round.limits[at], entered, applications)
-        and keeps_held_sewer(round.limits[at], entered, applications)
+      keeps_commitment_terms(round.limits[at], percent, entered, applications)
     }
-
-    invariant every at in 1..ahead { keeps_builder_limit(round.limits[at], entered, applications) }
 
     // The years that are done stay full.
     invariant every at in 1..ahead {
@@ -375,9 +339,25 @@ fn commit_future_years(
     proof still_builders(builders, so_far, applications)
     prove every at in 0..ahead { same_totals(so_far, applications, round.limits[at].year) }
 
-    proof keeps_limit_from_start(round.limits[ahead], entered, so_far, applications, round.year)
-    prove every at in 1..ahead { keeps_builder_limit(round.limits[at], entered, applications) } by {
-      keeps_limit_to_end(round.limits[at], entered, so_far, applications, round.year + ahead)
+    proof keeps_terms_from_start(
+      round.limits[ahead],
+      percent,
+      entered,
+      so_far,
+      applications,
+      round.year,
+    )
+    prove every at in 1..ahead {
+      keeps_commitment_terms(round.limits[at], percent, entered, applications)
+    } by {
+      keeps_terms_to_end(
+        round.limits[at],
+        percent,
+        entered,
+        so_far,
+        applications,
+        round.year + ahead,
+      )
     }
 
     // A future year starts no project, so each commitment is still to one that had started.
@@ -432,11 +412,7 @@ fn commit_year(
 
   claim if succeeds {
     is_within_capacity(limits, applications)
-      and keeps_future_share(limits, percent, old applications, applications)
-      and keeps_room_for_both_reserves(limits, old applications, applications)
-      and takes_no_other_reserve(limits, old applications, applications)
-      and keeps_held_sewer(limits, old applications, applications)
-      and keeps_builder_limit(limits, old applications, applications)
+      and keeps_commitment_terms(limits, percent, old applications, applications)
       and fills_future_share(limits, percent, old applications, applications)
   }
 
@@ -447,6 +423,5 @@ fn commit_year(
   // An affordable project may have needed less sewer than was held for the permits that it took.
   // That can make room for a general project whose turn had passed.
   stages.run(:future(percent), order, edit applications, edit ledger)
-  proof still_keeps_held_sewer(limits, old applications, middle, applications)
-  proof still_keeps_limit(limits, old applications, middle, applications)
+  proof still_keeps_terms(limits, percent, old applications, middle, applications)
 }

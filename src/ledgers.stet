@@ -162,7 +162,7 @@ fn Ledger.fits_future_share(self, percent: Percent, phase: Phase) -> Bool {
 fn share(whole: Count, percent: Percent) -> Count { Count(i128(whole) * percent / 100) }
 
 // Earlier promises may have cut into the reserves, so this can exceed the permits that are free.
-pub fn Ledger.reserved_for_others(self, category: Category) -> i128 {
+fn Ledger.reserved_for_others(self, category: Category) -> i128 {
   i128(@reserve_left(:affordable)) + @reserve_left(:single_lot) - @reserve_left(category)
 }
 
@@ -176,9 +176,4 @@ fn Ledger.spares_reserves(self, category: Category, phase: Phase) -> Bool {
 fn Ledger.spares_sewer(self, category: Category, phase: Phase) -> Bool {
   left = i128(@free_sewer() - phase.sewer)
   phase.sewer == 0 or left * @limits.permits >= @reserved_for_others(category) * @limits.sewer
-}
-
-// The permits that are used, or still held in a reserve.
-pub spec fn Ledger.spoken_for(self) -> Int {
-  @permits_used + @reserve_left(:affordable) + @reserve_left(:single_lot)
 }

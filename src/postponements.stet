@@ -4,16 +4,13 @@ import ./builders { identify }
 import ./ledgers { Ledger, Shortage }
 import ./names { name_key }
 import ./rounds { Problem, Round, Year, dependency }
-import ./rules/commitment_rules {
-  keeps_builder_limit, keeps_future_share, keeps_held_sewer, keeps_room_for_both_reserves,
-  takes_no_other_reserve,
-}
+import ./rules/commitment_rules { keeps_commitment_terms }
 import ./rules/input_rules { has_sound_limits, is_sound }
 import ./rules/phase_rules { is_in_order }
 import ./rules/postponement_rules { is_named, may_postpone, only_moves }
 import ./rules/total_rules { is_within_capacity }
 import ./lemmas/postponement_lemmas {
-  move_keeps_limit, move_keeps_terms, move_stays_sound, move_stays_within_capacity,
+  move_keeps_terms, move_stays_sound, move_stays_within_capacity,
 }
 
 // A move that can't be made. The project is spelled as the round has it, if it's there.
@@ -91,18 +88,10 @@ pub fn postpone(round: Round, project: Str, phase: Int, year: Int) -> Round
     every application in result.applications { is_in_order(application) }
   }
 
-  // The new year stays within its share, and keeps what it holds for the other categories.
+  // The move meets the same terms in its new year as any commitment.
   claim if succeeds {
     limits = round.limits[year - round.year]
-    keeps_future_share(limits, round.future_percent, round.applications, result.applications)
-      and keeps_room_for_both_reserves(limits, round.applications, result.applications)
-      and takes_no_other_reserve(limits, round.applications, result.applications)
-      and keeps_held_sewer(limits, round.applications, result.applications)
-  }
-
-  // No builder goes past that year's limit, unless this is its only general phase there.
-  claim if succeeds {
-    keeps_builder_limit(round.limits[year - round.year], round.applications, result.applications)
+    keeps_commitment_terms(limits, round.future_percent, round.applications, result.applications)
   }
 
   _ = awards.award(round)  // This refuses just what `plan` does.
@@ -119,7 +108,6 @@ pub fn postpone(round: Round, project: Str, phase: Int, year: Int) -> Round
   proof move_stays_sound(round, moved, at, phase, year)
   proof move_stays_within_capacity(round, moved, at, phase, year)
   proof move_keeps_terms(round, moved, at, phase, year)
-  proof move_keeps_limit(round, moved, at, phase, year)
   moved
 }
 

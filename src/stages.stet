@@ -1,10 +1,7 @@
 // Offers one year's capacity to the applications, under one set of terms.
 import ./ledgers { Ledger }
 import ./rounds { Application, Category, Percent, Phase, Year, is_ready }
-import ./rules/commitment_rules {
-  fills_future_share, keeps_builder_limit, keeps_future_share, keeps_held_sewer,
-  keeps_room_for_both_reserves, starts_nobody, takes_no_other_reserve,
-}
+import ./rules/commitment_rules { fills_future_share, keeps_commitment_terms, starts_nobody }
 import ./rules/input_rules { lots_have_one_home }
 import ./rules/phase_rules { all_only_gain, has_a_grant, is_in_order, may_follow, only_gains }
 import ./rules/stage_rules { allows, is_best_first, is_due, is_stage, is_turn, reserve_of, usage }
@@ -13,8 +10,7 @@ import ./rules/total_rules {
   same_totals, sewer_for, sewer_granted, sewer_in, total_homes, total_sewer,
 }
 import ./lemmas/builder_lemmas { only_one_gains, still_builders }
-import ./lemmas/commitment_lemmas { still_keeps_held_sewer }
-import ./lemmas/limit_lemmas { still_keeps_limit, turn_keeps_limit }
+import ./lemmas/commitment_lemmas { still_keeps_terms, turn_keeps_terms }
 import ./lemmas/stage_lemmas { has_had_turns, one_more_turn }
 
 pub type Stage =
@@ -121,14 +117,7 @@ pub fn run(stage: Stage, order: [Size], edit applications: List<Application>, ed
 
   // A future year's reserves never open.
   claim if stage is :future(percent) {
-    keeps_future_share(ledger.limits, percent, old applications, applications)
-      and keeps_room_for_both_reserves(ledger.limits, old applications, applications)
-      and takes_no_other_reserve(ledger.limits, old applications, applications)
-      and keeps_held_sewer(ledger.limits, old applications, applications)
-  }
-
-  claim if stage is :future(_) {
-    keeps_builder_limit(ledger.limits, old applications, applications)
+    keeps_commitment_terms(ledger.limits, percent, old applications, applications)
   }
 
   claim are_eligible_settled(stage, ledger, applications)
@@ -200,12 +189,8 @@ pub fn run(stage: Stage, order: [Size], edit applications: List<Application>, ed
     }
 
     invariant eligible_only_gain(old applications, applications, year)
-    invariant if stage is :future(_) {
-      keeps_held_sewer(ledger.limits, old applications, applications)
-    }
-
-    invariant if stage is :future(_) {
-      keeps_builder_limit(ledger.limits, old applications, applications)
+    invariant if stage is :future(percent) {
+      keeps_commitment_terms(ledger.limits, percent, old applications, applications)
     }
 
     invariant has_had_turns(done, order, stage, old ledger.limits, old applications, applications)
@@ -215,19 +200,9 @@ pub fn run(stage: Stage, order: [Size], edit applications: List<Application>, ed
     proof only_one_gains(at, so_far, applications, year)
     proof still_builders(ledger.by_builder.builders, so_far, applications)
     proof one_more_turn(done, order, stage, ledger.limits, old applications, so_far, applications)
-    prove if stage is :future(_) {
-      keeps_held_sewer(ledger.limits, old applications, applications)
-    } by {
-      still_keeps_held_sewer(ledger.limits, old applications, so_far, applications)
-    }
-
-    prove if stage is :future(_) {
-      keeps_builder_limit(ledger.limits, old applications, applications)
-    } by {
-      if stage is :future(percent) {
-        turn_keeps_limit(at, percent, ledger.limits, usage(so_far, year), so_far, applications)
-        still_keeps_limit(ledger.limits, old applications, so_far, applications)
-      }
+    proof if stage is :future(percent) {
+      turn_keeps_terms(at, percent, ledger.limits, so_far, applications)
+      still_keeps_terms(ledger.limits, percent, old applications, so_far, applications)
     }
   }
 
@@ -260,27 +235,6 @@ fn consider(stage: Stage, project: Size, edit application: Application, edit led
     application.category,
     homes_granted(application, this_year) - homes_granted(old application, this_year),
   )
-  claim if stage is :future(_) {
-    ledger.spoken_for() <= max((old ledger).spoken_for(), ledger.limits.permits)
-  }
-
-  claim if stage is :future(percent) {
-    application == old application
-      or (ledger.permits_used * 100 <= ledger.limits.permits * percent
-        and ledger.sewer_used * 100 <= ledger.limits.sewer * percent)
-  }
-
-  claim if stage is :future(_) and application != old application {
-    every other: Category {
-      other == application.category or ledger.reserve_left(other) <= ledger.free_permits()
-    }
-  }
-
-  claim if stage is :future(_) and ledger.sewer_used != old ledger.sewer_used {
-    ledger.free_sewer() * ledger.limits.permits
-      >= ledger.reserved_for_others(application.category) * ledger.limits.sewer
-  }
-
   claim if is_settled(stage, old ledger, project, old application) {
     application == old application
   }

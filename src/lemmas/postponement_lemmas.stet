@@ -1,10 +1,7 @@
 // Shows that a move which is allowed keeps the round sound, and every year within its limits.
 import ../rounds { Application, Category, Round, Year }
 import ../rules/builder_rules { same_builder }
-import ../rules/commitment_rules {
-  keeps_builder_limit, keeps_future_share, keeps_held_sewer, keeps_limit_of,
-  keeps_room_for_both_reserves, takes_no_other_reserve,
-}
+import ../rules/commitment_rules { keeps_builder_limit, keeps_commitment_terms, keeps_limit_of }
 import ../rules/input_rules { has_sound_limits, is_sound, is_sound_application }
 import ../rules/postponement_rules { may_postpone, only_moves, only_moves_phase }
 import ../rules/total_rules {
@@ -94,21 +91,7 @@ pub proof fn move_stays_within_capacity(
   }
 }
 
-pub proof fn move_keeps_terms(before: Round, after: Round, project: Int, number: Int, year: Int) {
-  require has_sound_limits(before)
-  require may_postpone(before, project, number, year),
-    only_moves(before, after, project, number, year)
-
-  spec limits = before.limits[year - before.year]
-  claim keeps_future_share(limits, before.future_percent, before.applications, after.applications)
-  claim keeps_room_for_both_reserves(limits, before.applications, after.applications)
-  claim takes_no_other_reserve(limits, before.applications, after.applications)
-  claim keeps_held_sewer(limits, before.applications, after.applications)
-
-  totals_move(before, after, project, number, year, limits.year)
-}
-
-pub proof fn move_keeps_limit(before: Round, after: Round, project: Int, number: Int, year: Int) {
+proof fn move_keeps_limit(before: Round, after: Round, project: Int, number: Int, year: Int) {
   require has_sound_limits(before)
   require may_postpone(before, project, number, year),
     only_moves(before, after, project, number, year)
@@ -127,4 +110,18 @@ pub proof fn move_keeps_limit(before: Round, after: Round, project: Int, number:
       prove same_builder(moved, other, project)
     }
   }
+}
+
+pub proof fn move_keeps_terms(before: Round, after: Round, project: Int, number: Int, year: Int) {
+  require has_sound_limits(before)
+  require may_postpone(before, project, number, year),
+    only_moves(before, after, project, number, year)
+
+  spec limits = before.limits[year - before.year]
+  claim keeps_commitment_terms(
+    limits, before.future_percent, before.applications, after.applications,
+  )
+
+  totals_move(before, after, project, number, year, limits.year)
+  move_keeps_limit(before, after, project, number, year)
 }

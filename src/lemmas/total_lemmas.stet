@@ -1,9 +1,9 @@
 // Steps that show how a year's totals grow with what its applications gain.
-import ../rounds { Application, Year }
+import ../rounds { Application, Category, Year }
 import ../rules/builder_rules { homes_toward_limit }
 import ../rules/phase_rules { all_only_gain, only_gains }
 import ../rules/total_rules {
-  homes_for, homes_granted, homes_in, sewer_granted, sewer_in, total_homes, total_sewer,
+  homes_for, homes_granted, homes_in, sewer_for, sewer_granted, sewer_in, total_homes, total_sewer,
 }
 import ./builder_lemmas { builder_gains }
 
@@ -45,4 +45,23 @@ pub proof fn totals_grow(less: [Application], more: [Application], year: Year, p
     >= homes_granted(more[project], year) - homes_granted(less[project], year)
 
   builder_gains(project, project, less[project].category, less, more, year)
+}
+
+// If only one project changes, the totals change by just what it gains.
+pub proof fn only_one_adds(project: Int, before: [Application], after: [Application], year: Year) {
+  require 0 <= project < before.size, after.size == before.size
+  require every other in 0..before.size { other == project or after[other] == before[other] }
+  require after[project].category == before[project].category
+
+  spec homes = homes_granted(after[project], year) - homes_granted(before[project], year)
+  spec sewer = sewer_granted(after[project], year) - sewer_granted(before[project], year)
+  claim total_homes(after, year) == total_homes(before, year) + homes
+  claim total_sewer(after, year) == total_sewer(before, year) + sewer
+  claim every category: Category {
+    is_theirs = category == before[project].category
+    homes_for(category, after, year)
+        == homes_for(category, before, year) + (if is_theirs { homes } else { 0 })
+      and sewer_for(category, after, year)
+        == sewer_for(category, before, year) + (if is_theirs { sewer } else { 0 })
+  }
 }

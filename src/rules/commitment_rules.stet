@@ -5,6 +5,21 @@ import ./phase_rules { has_a_grant, has_permits_by, may_follow }
 import ./stage_rules { allows, usage }
 import ./total_rules { homes_for, sewer_for, total_homes, total_sewer, unused_reserve }
 
+// Whether what a change adds to a future year meets all the terms of a commitment, which follow.
+pub spec fn keeps_commitment_terms(
+  limits: Limits,
+  percent: Percent,
+  before: [Application],
+  after: [Application],
+) -> Bool {
+  opaque
+  keeps_future_share(limits, percent, before, after)
+    and keeps_room_for_both_reserves(limits, before, after)
+    and takes_no_other_reserve(limits, before, after)
+    and keeps_held_sewer(limits, before, after)
+    and keeps_builder_limit(limits, before, after)
+}
+
 // Whether a change adds nothing to a year, or leaves it within `percent` of both its limits.
 pub spec fn keeps_future_share(
   limits: Limits,

@@ -2,7 +2,7 @@
 import ./builders { identify }
 import ./ledgers { Ledger }
 import ./rounds { Application, Count, Limits, Percent, Problem, Round, Year }
-import ./stages { is_settled }
+import ./stages
 import ./rules/builder_rules { are_builders }
 import ./rules/commitment_rules {
   commits_only_to_started, fills_future_share, keeps_commitment_terms, starts_nobody,
@@ -12,7 +12,8 @@ import ./rules/fairness_rules {
   wastes_no_room,
 }
 import ./rules/input_rules { has_sound_limits, is_sound, lots_have_one_home }
-import ./rules/phase_rules { all_only_gain, is_in_order }
+import ./rules/phase_rules { all_only_gain, grants_only, is_in_order }
+import ./rules/settled_rules { are_reserves_settled }
 import ./rules/stage_rules {
   follows_stages, is_best_first, is_future_year, is_this_year, precedes_leftovers, serves_reserves,
 }
@@ -192,12 +193,7 @@ fn award_this_year(
   proved require lots_have_one_home(applications)
 
   claim succeeds == is_within_capacity(limits, old applications)
-  claim all_only_gain(old applications, applications, limits.year, limits.year)
-  claim every application in applications { is_in_order(application) }
-  claim every other: Year {
-    other == limits.year or same_totals(old applications, applications, other)
-  }
-
+  claim grants_only(limits.year, old applications, applications)
   claim if succeeds { is_within_capacity(limits, applications) }
   claim if succeeds { wastes_no_room(limits, old applications, applications) }
   claim if succeeds { protects_eligible(limits, old applications, applications) }
@@ -233,22 +229,12 @@ fn serve_reserves(order: [Size], edit applications: List<Application>, edit ledg
   spec limits = old ledger.limits
   proved require is_permutation(order, range_list(0, applications.size))
   proved require is_best_first(order, applications)
-  proved require ledger.counts(applications),
-    ledger.by_builder.counts(applications, ledger.limits.year)
+  proved require ledger.tracks(applications)
   proved require every application in applications { is_in_order(application) }
 
-  claim ledger.limits == limits and ledger.counts(applications)
-  claim ledger.by_builder.counts(applications, limits.year)
-  claim all_only_gain(old applications, applications, limits.year, limits.year)
-  claim every application in applications { is_in_order(application) }
-  claim every other: Year {
-    other == limits.year or same_totals(old applications, applications, other)
-  }
-
-  claim every project, application in applications {
-    is_settled(:reserved(application.category), ledger, project, application)
-  }
-
+  claim ledger.limits == limits and ledger.tracks(applications)
+  claim grants_only(limits.year, old applications, applications)
+  claim are_reserves_settled(ledger, applications)
   claim protects_eligible(limits, old applications, applications)
   claim protects_lots(limits, old applications, applications)
   claim is_best_first(order, applications)
@@ -261,9 +247,7 @@ fn serve_reserves(order: [Size], edit applications: List<Application>, edit ledg
   prove protects_lots(limits, old applications, lots)
   stages.run(:reserved(:affordable), order, edit applications, edit ledger)
   prove all_only_gain(old applications, applications, limits.year, limits.year)
-  prove every project, application in applications {
-    is_settled(:reserved(application.category), ledger, project, application)
-  }
+  prove are_reserves_settled(ledger, applications)
 }
 
 fn commit_future_years(
@@ -398,12 +382,7 @@ fn commit_year(
   proved require every application in applications { is_in_order(application) }
 
   claim succeeds == is_within_capacity(limits, old applications)
-  claim all_only_gain(old applications, applications, limits.year, limits.year)
-  claim every application in applications { is_in_order(application) }
-  claim every other: Year {
-    other == limits.year or same_totals(old applications, applications, other)
-  }
-
+  claim grants_only(limits.year, old applications, applications)
   claim starts_nobody(old applications, applications)
   claim is_best_first(order, applications)
   claim if succeeds {

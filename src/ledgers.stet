@@ -27,11 +27,16 @@ pub spec fn Ledger.used(self) -> Usage {
 }
 
 // Whether the ledger's totals are those of these applications.
-pub spec fn Ledger.counts(self, applications: [Application]) -> Bool {
+spec fn Ledger.counts(self, applications: [Application]) -> Bool {
   @permits_used == total_homes(applications, @limits.year)
     and @sewer_used == total_sewer(applications, @limits.year)
     and @affordable_homes == homes_for(:affordable, applications, @limits.year)
     and @single_lots == homes_for(:single_lot, applications, @limits.year)
+}
+
+// Whether that's so of each builder's totals too.
+pub spec fn Ledger.tracks(self, applications: [Application]) -> Bool {
+  @counts(applications) and @by_builder.counts(applications, @limits.year)
 }
 
 // Whether this is `before`, with just these homes and this sewer demand added.
@@ -56,8 +61,7 @@ pub fn Ledger.of(limits: Limits, builders: [Size], applications: [Application]) 
   from builders
   proved require builders.size == applications.size, are_builders(builders, applications)
   claim succeeds == is_within_capacity(limits, applications)
-  claim if succeeds { result.limits == limits and result.counts(applications) }
-  claim if succeeds { result.by_builder.counts(applications, limits.year) }
+  claim if succeeds { result.limits == limits and result.tracks(applications) }
 
   var ledger = Ledger { limits, by_builder: BuilderTotals.new(builders) }
   for at, application in applications {

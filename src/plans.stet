@@ -140,7 +140,7 @@ fn plan_year(
 ) -> YearPlan {
   proved require is_permutation(order, range_list(0, decided.size))
   proved require entered.size == decided.size
-  proved require ledger.counts(decided), ledger.by_builder.counts(decided, ledger.limits.year)
+  proved require ledger.tracks(decided)
   claim adds_up(result, ledger.limits, decided)
   claim lists_grants(result.grants, ledger.limits.year, order, entered, decided)
   claim lists_builders(result.builders, decided.size, decided, ledger.limits.year)

@@ -3,14 +3,19 @@ import ./ledgers { Ledger }
 import ./rounds { Application, Category, Percent, Phase, Year, is_ready }
 import ./rules/commitment_rules { fills_future_share, keeps_commitment_terms, starts_nobody }
 import ./rules/input_rules { lots_have_one_home }
-import ./rules/phase_rules { all_only_gain, has_a_grant, is_in_order, may_follow, only_gains }
-import ./rules/stage_rules { allows, is_best_first, is_due, is_stage, is_turn, reserve_of, usage }
+import ./rules/phase_rules { grants_only, has_a_grant, is_in_order, only_gains }
+import ./rules/settled_rules {
+  are_eligible_settled, are_reserves_settled, are_settled, is_settled, may_open_reserves,
+  serves_beyond_reserves,
+}
+import ./rules/stage_rules { allows, is_best_first, is_due, is_stage, is_turn, reserve_of }
 import ./rules/total_rules {
-  eligible_homes, eligible_only_gain, eligible_sewer, homes_for, homes_granted, homes_in,
-  same_totals, sewer_for, sewer_granted, sewer_in, total_homes, total_sewer,
+  eligible_only_gain, homes_granted, homes_in, serves_only, sewer_granted, sewer_in,
 }
 import ./lemmas/builder_lemmas { only_one_gains, still_builders }
-import ./lemmas/commitment_lemmas { still_keeps_terms, turn_keeps_terms }
+import ./lemmas/commitment_lemmas {
+  settled_fills_future_share, still_keeps_terms, turn_keeps_terms,
+}
 import ./lemmas/stage_lemmas { has_had_turns, one_more_turn }
 
 pub type Stage =
@@ -36,182 +41,84 @@ fn fits(stage: Stage, ledger: Ledger, project: Size, category: Category, phase: 
   }
 }
 
-// Whether the stage has nothing more to give to this application.
-pub spec fn is_settled(
-  stage: Stage,
-  ledger: Ledger,
-  project: Int,
-  application: Application,
-) -> Bool {
-  builder_has = ledger.by_builder.homes(project, application.category)
-  (stage is :future(_) and not has_a_grant(application)) or every at, phase in application.phases {
-    if phase.granted is none and may_follow(application.phases, at, ledger.limits.year) {
-      not allows(stage, ledger.limits, ledger.used(), builder_has, application.category, phase)
-    }
-  }
-}
-
-spec fn are_eligible_settled(stage: Stage, ledger: Ledger, applications: [Application]) -> Bool {
-  every project, application in applications {
-    application.category is :general or is_settled(stage, ledger, project, application)
-  }
-}
-
-proof fn settled_fills_future_share(
-  percent: Percent,
-  ledger: Ledger,
-  before: [Application],
-  after: [Application],
-) {
-  require ledger.counts(after), ledger.by_builder.counts(after, ledger.limits.year)
-  require all_only_gain(before, after, ledger.limits.year, ledger.limits.year)
-  require every project, application in after {
-    is_settled(:future(percent), ledger, project, application)
-  }
-
-  claim fills_future_share(ledger.limits, percent, before, after)
-
-  // `is_settled` speaks of the ledger's totals, and `fills_future_share` of the applications'.
-  prove usage(after, ledger.limits.year) == ledger.used()
-}
-
 // Goes through all the applications in this order, and grants what fits in the ledger's year.
 pub fn run(stage: Stage, order: [Size], edit applications: List<Application>, edit ledger: Ledger) {
-  spec year = old ledger.limits.year
+  spec limits = old ledger.limits
 
   // An eligible project's commitment may free held sewer for a general one that has had its turn.
   spec is_final =
     stage is not :future(_) or are_eligible_settled(stage, old ledger, old applications)
-  proved require every at in order { at < applications.size }
-  proved require every at in 0..applications.size { order.has(at) }
-  proved require is_best_first(order, applications)
 
-  // A reserve opens, to top-ups or to everyone, only after every eligible phase has been tried
-  // against it.
-  proved require if stage is :reserved(:affordable) | :open | :leftovers {
-    every project, application in applications {
-      is_settled(:reserved(:single_lot), ledger, project, application)
-    }
-  }
-
-  proved require if stage is :open | :leftovers {
-    every project, application in applications {
-      is_settled(:reserved(:affordable), ledger, project, application)
-    }
-  }
-
-  proved require if stage is :future(_) { lots_have_one_home(applications) }
-  proved require ledger.counts(applications),
-    ledger.by_builder.counts(applications, ledger.limits.year)
+  proved require is_permutation(order, range_list(0, applications.size))
+  proved require is_best_first(order, applications), ledger.tracks(applications)
   proved require every application in applications { is_in_order(application) }
+  proved require if stage is :future(_) { lots_have_one_home(applications) }
 
-  claim ledger.limits == old ledger.limits and ledger.counts(applications)
-  claim ledger.by_builder.counts(applications, ledger.limits.year)
-  claim all_only_gain(old applications, applications, year, year)
+  // A reserve opens only after every eligible phase has been tried against it.
+  proved require may_open_reserves(stage, ledger, applications)
+
+  // Each project has one turn, by rank, and the next stage can start from the result.
+  claim is_stage(stage, limits, old applications, applications)
+  claim grants_only(limits.year, old applications, applications)
   claim is_best_first(order, applications)
-  claim is_stage(stage, ledger.limits, old applications, applications)
-  claim every application in applications { is_in_order(application) }
-  claim every other: Year {
-    other == year or same_totals(old applications, applications, other)
-  }
+  claim ledger.limits == limits and ledger.tracks(applications)
 
-  // A future year's reserves never open.
-  claim if stage is :future(percent) {
-    keeps_commitment_terms(ledger.limits, percent, old applications, applications)
-  }
-
+  // Nothing that fits is left waiting.
   claim are_eligible_settled(stage, ledger, applications)
-  claim if is_final {
-    every project, application in applications { is_settled(stage, ledger, project, application) }
+  claim if is_final { are_settled(stage, ledger, applications) }
+
+  // A future year takes only commitments that meet the terms, and ends up full.
+  claim if stage is :future(percent) {
+    keeps_commitment_terms(limits, percent, old applications, applications)
+      and starts_nobody(old applications, applications)
+      and if is_final {
+        fills_future_share(limits, percent, old applications, applications)
+      }
   }
 
-  claim if is_final and stage is :future(percent) {
-    fills_future_share(ledger.limits, percent, old applications, applications)
-  }
-
-  claim if stage is :future(_) { starts_nobody(old applications, applications) }
-
-  // The rest shows that an eligible phase which missed its reserve didn't lose to a general one.
-  claim if stage is :first_lots | :reserved(_) {
-    homes_for(:general, applications, year) == homes_for(:general, old applications, year)
-      and sewer_for(:general, applications, year) == sewer_for(:general, old applications, year)
-  }
-
-  claim eligible_homes(applications, year) >= eligible_homes(old applications, year)
-    and eligible_sewer(applications, year) >= eligible_sewer(old applications, year)
-  claim eligible_only_gain(old applications, applications, year)
-
-  // And that a single lot didn't lose to another category.
-  claim if reserve_of(stage) is some(:single_lot) {
-    total_homes(applications, year) - homes_for(:single_lot, applications, year)
-        == total_homes(old applications, year) - homes_for(:single_lot, old applications, year)
-      and total_sewer(applications, year) - sewer_for(:single_lot, applications, year)
-        == total_sewer(old applications, year) - sewer_for(:single_lot, old applications, year)
-  }
-
+  // These three show that a phase which missed its reserve didn't lose to a later category.
+  claim eligible_only_gain(old applications, applications, limits.year)
   claim if reserve_of(stage) is some(served) {
-    every at, application in applications {
-      application.category == served or application == (old applications)[at]
-    }
+    serves_only(served, limits.year, old applications, applications)
   }
 
-  // An eligible project that had to wait for an open stage was larger than its reserve.
   claim if stage is :open | :leftovers {
-    every at, application in applications {
-      application == (old applications)[at] or ledger.reserve_left(application.category) == 0
-    }
-  }
-
-  // The reserves have nothing more to give once they're open.
-  claim if stage is :open | :leftovers {
-    every project, application in applications {
-      is_settled(:reserved(application.category), ledger, project, application)
-    }
+    are_reserves_settled(ledger, applications)
+      and serves_beyond_reserves(ledger, old applications, applications)
   }
 
   for done, at in order {
-    invariant ledger.by_builder.counts(applications, ledger.limits.year)
-    invariant if stage is :open | :leftovers {
-      every project, application in applications {
-        is_settled(:reserved(application.category), ledger, project, application)
-      }
-    }
-
-    invariant if stage is :future(_) { lots_have_one_home(applications) }
-    invariant if stage is :future(_) and is_final {
-      are_eligible_settled(stage, ledger, applications)
-    }
-
+    invariant ledger.tracks(applications)
+    invariant has_had_turns(done, order, stage, limits, old applications, applications)
+    invariant eligible_only_gain(old applications, applications, limits.year)
     invariant every earlier in order[..done] {
       if is_final or applications[earlier].category is not :general {
         is_settled(stage, ledger, earlier, applications[earlier])
       }
     }
 
-    invariant eligible_only_gain(old applications, applications, year)
+    invariant if stage is :open | :leftovers { are_reserves_settled(ledger, applications) }
     invariant if stage is :future(percent) {
-      keeps_commitment_terms(ledger.limits, percent, old applications, applications)
+      lots_have_one_home(applications)
+        and keeps_commitment_terms(limits, percent, old applications, applications)
+        and if is_final { are_eligible_settled(stage, ledger, applications) }
     }
-
-    invariant has_had_turns(done, order, stage, old ledger.limits, old applications, applications)
 
     spec so_far = applications
     consider(stage, at, edit applications[at], edit ledger)
-    proof only_one_gains(at, so_far, applications, year)
-    proof still_builders(ledger.by_builder.builders, so_far, applications)
-    proof one_more_turn(done, order, stage, ledger.limits, old applications, so_far, applications)
-    proof if stage is :future(percent) {
-      turn_keeps_terms(at, percent, ledger.limits, so_far, applications)
-      still_keeps_terms(ledger.limits, percent, old applications, so_far, applications)
+    proof {
+      only_one_gains(at, so_far, applications, limits.year)
+      still_builders(ledger.by_builder.builders, so_far, applications)
+      one_more_turn(done, order, stage, limits, old applications, so_far, applications)
+      if stage is :future(percent) {
+        turn_keeps_terms(at, percent, limits, so_far, applications)
+        still_keeps_terms(limits, percent, old applications, so_far, applications)
+      }
     }
   }
 
-  prove if is_final and stage is :future(percent) {
-    fills_future_share(ledger.limits, percent, old applications, applications)
-  } by {
-    if stage is :future(percent) {
-      settled_fills_future_share(percent, ledger, old applications, applications)
-    }
+  proof if is_final and stage is :future(percent) {
+    settled_fills_future_share(percent, ledger, old applications, applications)
   }
 }
 

@@ -1,4 +1,5 @@
 // Shows that what holds of each turn in a future year holds of the whole round's commitments.
+import ../ledgers { Ledger }
 import ../rounds { Application, Limits, Percent, Phase, Year }
 import ../rules/builder_rules { homes_toward_limit }
 import ../rules/commitment_rules {
@@ -6,6 +7,7 @@ import ../rules/commitment_rules {
   starts_nobody,
 }
 import ../rules/phase_rules { all_only_gain, only_gains }
+import ../rules/settled_rules { are_settled }
 import ../rules/stage_rules { Usage, allows, is_turn, usage }
 import ../rules/total_rules { eligible_only_gain, homes_in, same_totals, sewer_in }
 import ./builder_lemmas { same_homes }
@@ -146,6 +148,21 @@ pub proof fn still_only_started(
   require commits_only_to_started(year, before, middle)
   require all_only_gain(middle, after, later, later), starts_nobody(middle, after)
   claim commits_only_to_started(year, before, after)
+}
+
+pub proof fn settled_fills_future_share(
+  percent: Percent,
+  ledger: Ledger,
+  before: [Application],
+  after: [Application],
+) {
+  require ledger.tracks(after)
+  require all_only_gain(before, after, ledger.limits.year, ledger.limits.year)
+  require are_settled(:future(percent), ledger, after)
+  claim fills_future_share(ledger.limits, percent, before, after)
+
+  // `is_settled` speaks of the ledger's totals, and `fills_future_share` of the applications'.
+  prove usage(after, ledger.limits.year) == ledger.used()
 }
 
 // A year that its stage has filled is also full for the phases that waited when the round began.

@@ -1,5 +1,6 @@
 // Which of a project's phases have a year, and how a round may change that.
 import ../rounds { Application, Phase, Year }
+import ./total_rules { same_totals }
 
 // Whether a phase is granted for `year` or earlier. One that's waiting has no year, so it isn't.
 pub spec fn has_permits_by(phase: Phase, year: Int) -> Bool {
@@ -54,6 +55,13 @@ pub spec fn all_only_gain(
 ) -> Bool {
   after.size == before.size
     and every at in 0..before.size { only_gains(before[at], after[at], first, last) }
+}
+
+// Whether a change only gives `year` to waiting phases, and leaves none ahead of its dependency.
+pub spec fn grants_only(year: Year, before: [Application], after: [Application]) -> Bool {
+  all_only_gain(before, after, year, year)
+    and (every application in after { is_in_order(application) })
+    and every other: Year { other == year or same_totals(before, after, other) }
 }
 
 // Whether a phase had no year, was free to go ahead in `year`, and didn't get that year.

@@ -75,10 +75,31 @@ pub spec fn same_totals(before: [Application], after: [Application], year: Year)
     and sewer_for(:general, after, year) == sewer_for(:general, before, year)
 }
 
-// Whether neither reserve's applicants have less of a year than they had.
+// Whether the reserves' applicants have no less of a year than they had, apart or together.
 pub spec fn eligible_only_gain(before: [Application], after: [Application], year: Year) -> Bool {
   homes_for(:affordable, after, year) >= homes_for(:affordable, before, year)
     and homes_for(:single_lot, after, year) >= homes_for(:single_lot, before, year)
     and sewer_for(:affordable, after, year) >= sewer_for(:affordable, before, year)
     and sewer_for(:single_lot, after, year) >= sewer_for(:single_lot, before, year)
+    and eligible_homes(after, year) >= eligible_homes(before, year)
+    and eligible_sewer(after, year) >= eligible_sewer(before, year)
+}
+
+// Whether a change is only to the projects of one reserve, so the others take what they did.
+pub spec fn serves_only(
+  served: Category,
+  year: Year,
+  before: [Application],
+  after: [Application],
+) -> Bool {
+  after.size == before.size
+    and (every at, application in after {
+      application.category == served or application == before[at]
+    })
+    and homes_for(:general, after, year) == homes_for(:general, before, year)
+    and sewer_for(:general, after, year) == sewer_for(:general, before, year)
+    and total_homes(after, year) - homes_for(served, after, year)
+      == total_homes(before, year) - homes_for(served, before, year)
+    and total_sewer(after, year) - sewer_for(served, after, year)
+      == total_sewer(before, year) - sewer_for(served, before, year)
 }

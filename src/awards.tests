@@ -1,5 +1,5 @@
 import ./rounds { Category, Homes, Phase }
-import ./samples { lot, phase, project, sized, town }
+import ./samples { lot, phase, project, town }
 
 // The year that each phase gets, application by application, or "-" if it waits.
 fn outcome(round: Round) -> Text {
@@ -157,7 +157,7 @@ test "a commitment doesn't take the other reserve, even if promises have cut int
 
 test "a commitment leaves a future year's reserve its part of the sewer" {
   for (sewer, expected) in [(4800, "2027 2028"), (4801, "2027 -")] {
-    big = project("Big", 1, [sized(16, 6000), sized(16, Count(sewer))])
+    big = project("Big", 1, [phase(16, sewer: 6000), phase(16, sewer: Count(sewer))])
     round = town([big], sewer: 6000, single_lots: 4, years: 2, future_percent: 100)
     expect outcome(round) == expected
   }
@@ -166,7 +166,7 @@ test "a commitment leaves a future year's reserve its part of the sewer" {
 test "the sewer that's held rounds up, and is only for the other categories" {
   for (category, most) in [(Category.general, 533), (Category.affordable, 866)] {
     for (sewer, expected) in [(most, "2027 2028"), (most + 1, "2027 -")] {
-      hill = project("Hill", 1, [sized(20, 6000), sized(10, Count(sewer))], category)
+      hill = project("Hill", 1, [phase(20, sewer: 6000), phase(10, sewer: Count(sewer))], category)
       var round = town([hill], sewer: 6000, future_percent: 100)
       round.limits.push(Limits {
         year: 2028,
@@ -182,16 +182,16 @@ test "the sewer that's held rounds up, and is only for the other categories" {
 }
 
 test "a phase that would take held sewer gets a later year that has room" {
-  big = project("Big", 1, [sized(16, 6000), sized(16, 4801)])
+  big = project("Big", 1, [phase(16, sewer: 6000), phase(16, sewer: 4801)])
   var round = town([big], sewer: 6000, single_lots: 4, years: 3, future_percent: 100)
   round.limits[2].single_lot_reserve = 3
   expect outcome(round) == "2027 2029"
 }
 
 test "a promise that cuts into held sewer stands, and only a phase that needs none can join it" {
-  promised = project("Promised", 0, [sized(1, 5000, granted: 2028)])
+  promised = project("Promised", 0, [phase(1, sewer: 5000, granted: 2028)])
   for (sewer, expected) in [(0, "2028, 2027 2028"), (1, "2028, 2027 -")] {
-    big = project("Big", 1, [sized(20, 0), sized(1, Count(sewer))])
+    big = project("Big", 1, [phase(20, sewer: 0), phase(1, sewer: Count(sewer))])
     round = town([promised, big], sewer: 6000, single_lots: 4, years: 2, future_percent: 100)
     expect outcome(round) == expected
   }
@@ -199,9 +199,9 @@ test "a promise that cuts into held sewer stands, and only a phase that needs no
 
 test "held sewer that an affordable commitment doesn't need goes to a project that was refused it" {
   // 2028 holds 3,000 at Big's first turn, and nothing once the affordable reserve is used up.
-  big = project("Big", 9, [sized(10, 0), sized(10, 3500)])
+  big = project("Big", 9, [phase(10, sewer: 0), phase(10, sewer: 3500)])
   for (sewer, expected) in [(2500, "2027 2028, 2027 2028"), (2501, "2027 2029, 2027 2028")] {
-    depot = affordable(1, [sized(10, 0), sized(10, Count(sewer))])
+    depot = affordable(1, [phase(10, sewer: 0), phase(10, sewer: Count(sewer))])
     var round = town([big, depot], sewer: 6000, affordable: 10, years: 3, future_percent: 100)
     round.limits[2].affordable_reserve = 0
     expect outcome(round) == expected
@@ -209,9 +209,9 @@ test "held sewer that an affordable commitment doesn't need goes to a project th
 }
 
 test "sewer that's freed partway through a pass goes to the next project in that pass" {
-  big = project("Big", 9, [sized(18, 0), sized(10, 3500)])
-  depot = affordable(5, [sized(1, 0), sized(10, 2000)])
-  low = project("Low", 1, [sized(1, 0), sized(10, 3500)])
+  big = project("Big", 9, [phase(18, sewer: 0), phase(10, sewer: 3500)])
+  depot = affordable(5, [phase(1, sewer: 0), phase(10, sewer: 2000)])
+  low = project("Low", 1, [phase(1, sewer: 0), phase(10, sewer: 3500)])
   var round = town([big, depot, low], sewer: 6000, years: 2, future_percent: 100)
   round.limits[1].affordable_reserve = 10
   expect outcome(round) == "2027 -, 2027 2028, 2027 2028"
@@ -227,7 +227,7 @@ test "the largest numbers don't overflow" {
 test "the largest reserves hold their sewer to the last unit" {
   huge = Int.max_value()
   for (sewer, expected) in [(1, "2027 2028"), (2, "2027 -")] {
-    big = project("Big", 1, [sized(huge, 0), sized(1, Count(sewer))])
+    big = project("Big", 1, [phase(huge, sewer: 0), phase(1, sewer: Count(sewer))])
     expect outcome(town([big], huge, huge, huge - 2, single_lots: 1, years: 2)) == expected
   }
 }

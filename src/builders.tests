@@ -2,14 +2,8 @@
 import ./carryover
 import ./plans { BuilderPermits, plan }
 import ./report
-import ./rounds { Homes, Round }
-import ./samples { built_by, project, sized, town }
-
-fn homes(count: Homes, granted: Year? = none) -> Phase { sized(count, count * 100, granted) }
-
-fn asking(name: Str, score: Count, count: Homes) -> Application {
-  project(name, score, [homes(count)])
-}
+import ./rounds { Round }
+import ./samples { built_by, lot, phase, project, town }
 
 fn acme(application: Application) -> Application { built_by("Acme", application) }
 
@@ -37,7 +31,11 @@ fn summary(round: Round) -> Text {
 }
 
 fn north_south_birch() -> List<Application> {
-  [acme(asking("North", 90, 8)), built_by(" ACME", asking("South", 80, 8)), asking("Birch", 50, 6)]
+  [
+    acme(project("North", 90, [phase(8)])),
+    built_by(" ACME", project("South", 80, [phase(8)])),
+    project("Birch", 50, [phase(6)]),
+  ]
 }
 
 test "a builder's second project gives way to a worse one, once it would pass the limit" {
@@ -66,16 +64,16 @@ test "leftovers are open whatever the limit" {
 
 test "a builder's first phase may be of any size" {
   applications = [
-    acme(asking("Tower", 90, 14)),
-    acme(asking("Annex", 80, 1)),
-    asking("Birch", 50, 6),
+    acme(project("Tower", 90, [phase(14)])),
+    acme(project("Annex", 80, [phase(1)])),
+    project("Birch", 50, [phase(6)]),
   ]
   expect summary(round_of(applications, builder_limit: each(0, 8)))
     == "Tower Birch; Annex for builder_limit"
 }
 
 test "a project with no builder is one of its own, in future years too" {
-  hill = project("Hill", 1, [homes(8), homes(5), homes(4), homes(10)])
+  hill = project("Hill", 1, [phase(8), phase(5), phase(4), phase(10)])
   var round = round_of([hill], years: 4)
   round.limits[0].permits = 8
 
@@ -86,8 +84,8 @@ test "a project with no builder is one of its own, in future years too" {
 }
 
 test "a future year has its own limit, counts its own promises, and gives out no leftovers" {
-  mill = acme(project("Mill", 1, [homes(5, granted: 2028)]))
-  hill = acme(project("Hill", 2, [homes(20), homes(4)]))
+  mill = acme(project("Mill", 1, [phase(5, granted: 2028)]))
+  hill = acme(project("Hill", 2, [phase(20), phase(4)]))
   for (limit, expected) in [(9, "Hill, Hill Mill"), (8, "Hill, Mill; Hill for builder_limit")] {
     var round = round_of([mill, hill], years: 2)
     round.limits[1].builder_limit = Count(limit)
@@ -95,26 +93,22 @@ test "a future year has its own limit, counts its own promises, and gives out no
   }
 }
 
-fn lot(name: Str, score: Count, sewer: Count = 100, granted: Year? = none) -> Application {
-  project(name, score, [sized(1, sewer, granted)], :single_lot)
-}
-
 fn acme_lots() -> List<Application> { [lot("A1", 90), lot("A2", 80), lot("A3", 70)].map(acme) }
 
 test "every builder's first single lot goes ahead of a second, even with no builder limit" {
-  applications = acme_lots() + [lot("Elm", 10), asking("Birch", 5, 2)]
+  applications = acme_lots() + [lot("Elm", 10), project("Birch", 5, [phase(2)])]
   expect summary(round_of(applications, permits: 4, single_lots: 2, builder_limit: none))
     == "A1 Elm Birch; A2 for builder_limit; A3 for builder_limit"
 }
 
 test "a second single lot may use what's left of the reserve, before that opens" {
-  applications = acme_lots() + [lot("Elm", 10), asking("Birch", 5, 1)]
+  applications = acme_lots() + [lot("Elm", 10), project("Birch", 5, [phase(1)])]
   expect summary(round_of(applications, permits: 4, single_lots: 3, builder_limit: none))
     == "A1 A2 Elm Birch; A3 for builder_limit"
 }
 
 test "with no reserve, a second single lot gets only leftovers" {
-  round = round_of(acme_lots() + [lot("Elm", 10), asking("Birch", 5, 1)], permits: 4)
+  round = round_of(acme_lots() + [lot("Elm", 10), project("Birch", 5, [phase(1)])], permits: 4)
   expect summary(round) == "A1 A2 Elm Birch; A3 for builder_limit"
   expect plan(round).schedule[0].builders == acme_has(0, single_lot: 2)
 }
@@ -127,42 +121,53 @@ test "a promised single lot is its builder's first, but only in its own year" {
 }
 
 test "a single lot that doesn't fit leaves its builder's next one as the first" {
-  applications = [acme(lot("Wet", 90, 6001)), acme(lot("Dry", 80)), lot("Elm", 10)]
+  applications = [acme(lot("Wet", 90, sewer: 6001)), acme(lot("Dry", 80)), lot("Elm", 10)]
   expect summary(round_of(applications, permits: 1, single_lots: 1))
     == "Dry; Wet for over_sewer; Elm for permits"
 }
 
 test "single lots and general permits don't count against each other" {
-  applications = [acme(lot("A1", 90)), acme(asking("North", 80, 4)), acme(asking("South", 70, 4))]
-  expect summary(round_of(applications + [asking("Birch", 5, 1)], permits: 9))
+  applications = [
+    acme(lot("A1", 90)),
+    acme(project("North", 80, [phase(4)])),
+    acme(project("South", 70, [phase(4)])),
+  ]
+  expect summary(round_of(applications + [project("Birch", 5, [phase(1)])], permits: 9))
     == "A1 North South; Birch for permits"
 
-  late_lot = [acme(asking("North", 80, 9)), acme(lot("A1", 70)), asking("Birch", 5, 1)]
+  late_lot = [
+    acme(project("North", 80, [phase(9)])),
+    acme(lot("A1", 70)),
+    project("Birch", 5, [phase(1)]),
+  ]
   expect summary(round_of(late_lot, permits: 10)) == "North A1; Birch for permits"
 }
 
 test "affordable phases are always within the limit, and don't count toward it" {
-  depot = acme(project("Depot", 40, [homes(6), homes(6)], :affordable))
-  round = round_of([depot, acme(asking("North", 30, 8)), asking("Birch", 10, 8)], affordable: 6)
+  depot = acme(project("Depot", 40, [phase(6), phase(6)], :affordable))
+  round = round_of(
+    [depot, acme(project("North", 30, [phase(8)])), project("Birch", 10, [phase(8)])],
+    affordable: 6,
+  )
   expect summary(round) == "Depot Depot North; Birch for permits"
   expect plan(round).schedule[0].builders == acme_has(8, affordable: 12)
 }
 
 test "promises count and may exceed the limit, and a project's name isn't a builder's" {
-  mill = acme(project("Mill", 20, [homes(6, granted: 2027), homes(6, granted: 2027)]))
-  round = round_of([mill, acme(asking("North", 90, 2)), asking("Acme", 50, 8)])
+  mill = acme(project("Mill", 20, [phase(6, granted: 2027), phase(6, granted: 2027)]))
+  round = round_of([mill, acme(project("North", 90, [phase(2)])), project("Acme", 50, [phase(8)])])
   expect summary(round) == "Acme Mill Mill; North for builder_limit"
   expect plan(round).schedule[0].builders == acme_has(12)
 }
 
 test "the builder's limit is a reason after the dependency and the size, and before what's left" {
-  phases: List<Phase> = [
-    homes(15),
-    homes(21),
-    homes(1),
-    Phase { homes: 1, sewer: 6001, after: 0 },
-    Phase { homes: 6, sewer: 0, after: 0 },
-    Phase { homes: 1, sewer: 6000, after: 0 },
+  phases = [
+    phase(15),
+    phase(21),
+    phase(1),
+    phase(1, sewer: 6001, after: 0),
+    phase(6, sewer: 0, after: 0),
+    phase(1, sewer: 6000, after: 0),
   ]
 
   expect plan(round_of([project("A", 1, phases)])).waiting[0].phases.map(it => it.reason)
@@ -171,24 +176,28 @@ test "the builder's limit is a reason after the dependency and the size, and bef
 
 test "the reason counts the leftovers that came after the phase's own turn" {
   // Wide is within the limit at its turn, and lacks sewer. Late then passes the limit.
-  wide = acme(project("Wide", 80, [sized(1, 6000)]))
-  applications = [acme(asking("North", 90, 4)), wide, acme(asking("Late", 70, 5))]
+  wide = acme(project("Wide", 80, [phase(1, sewer: 6000)]))
+  applications = [
+    acme(project("North", 90, [phase(4)])),
+    wide,
+    acme(project("Late", 70, [phase(5)])),
+  ]
   expect summary(round_of(applications[..2])) == "North; Wide for sewer"
   expect summary(round_of(applications)) == "North Late; Wide for builder_limit"
 }
 
 test "the largest limit doesn't overflow" {
   huge = Int.max_value()
-  applications = ["A", "B"].map(name => acme(project(name, 1, [sized(huge, 0)])))
+  applications = ["A", "B"].map(name => acme(project(name, 1, [phase(huge, sewer: 0)])))
   expect summary(round_of(applications, huge, builder_limit: huge)) == "A; B for builder_limit"
 }
 
 // North and South are better than Birch, and the year has room for two of the three.
 fn rivals(north: Str, south: Str) -> Round {
   applications = [
-    built_by(north, asking("North", 90, 10)),
-    built_by(south, asking("South", 80, 10)),
-    asking("Birch", 50, 10),
+    built_by(north, project("North", 90, [phase(10)])),
+    built_by(south, project("South", 80, [phase(10)])),
+    project("Birch", 50, [phase(10)]),
   ]
   round_of(applications, years: 2, builder_limit: 10)
 }
@@ -248,8 +257,8 @@ test "a builder's second single lot is its second however the name is spaced" {
 
 test "promises stand if two spellings of their builder together exceed its limit" {
   applications = [
-    built_by("Acme Homes", project("North", 90, [homes(6, granted: 2027)])),
-    built_by("Acme  Homes", project("South", 80, [homes(6, granted: 2027)])),
+    built_by("Acme Homes", project("North", 90, [phase(6, granted: 2027)])),
+    built_by("Acme  Homes", project("South", 80, [phase(6, granted: 2027)])),
   ]
   round = round_of(applications, years: 2, builder_limit: 10)
   expect summary(round) == "North South, "

@@ -1,6 +1,6 @@
 import ./plans
 import ./rounds { Limits, Phase }
-import ./samples { lot, phase, project, sized, town }
+import ./samples { lot, phase, project, town }
 
 test "finished projects leave, promises stay, and a project that's passed over gains credit" {
   round = town(
@@ -32,18 +32,23 @@ test "permits for this year or later stop credit from growing, and it grows agai
 }
 
 test "a project keeps its credit until every phase has a year" {
-  hill = Application { ..project("Hill", 50, [sized(1, 300), sized(15, 4500)]), credit: 30 }
-  applications = [project("Top", 90, [sized(10, 3000)]), hill]
+  hill = Application {
+    ..project("Hill", 50, [phase(1, sewer: 300), phase(15, sewer: 4500)]),
+    credit: 30,
+  }
+
+  applications = [project("Top", 90, [phase(10, sewer: 3000)]), hill]
 
   one_year = town(applications, sewer: 6000, future_percent: 100)
   plan = plans.plan(one_year)
   expect plan.schedule[0].grants.map(it => "{it.project} {it.phase}") == ["Top 1", "Hill 1"]
   expect plan.waiting.map(it => "{it.project} {it.next_credit}") == ["Hill 30"]
-  expect next_round(one_year).applications
-    == [Application { ..hill, phases: [sized(1, 300, granted: 2027), sized(15, 4500)] }]
+  expect next_round(one_year).applications == [
+    Application { ..hill, phases: [phase(1, sewer: 300, granted: 2027), phase(15, sewer: 4500)] },
+  ]
 
   two_years = town(applications, sewer: 6000, years: 2, future_percent: 100)
-  phases: List<Phase> = [sized(1, 300, granted: 2027), sized(15, 4500, granted: 2028)]
+  phases: List<Phase> = [phase(1, sewer: 300, granted: 2027), phase(15, sewer: 4500, granted: 2028)]
   expect next_round(two_years).applications == [Application { ..hill, credit: 0, phases }]
 }
 
@@ -72,14 +77,14 @@ test "a single lot finds its reserve still there when its year comes" {
 }
 
 test "a single lot finds sewer for its reserve when its year comes" {
-  big = project("Big", 1, [sized(16, 6000), sized(16, 6000)])
+  big = project("Big", 1, [phase(16, sewer: 6000), phase(16, sewer: 6000)])
   var next = next_round(town([big], sewer: 6000, single_lots: 4, years: 2, future_percent: 100))
-  next.applications.push(project("Lot", 99, [sized(1, 300)], :single_lot))
+  next.applications.push(lot("Lot", 99, sewer: 300))
   expect awards.award(next).applications[1].phases[0].granted == 2028
 }
 
 test "an affordable phase that finds the future share taken gets its reserve when that year comes" {
-  phases = [sized(1, 100), sized(10, 1000)]
+  phases = [phase(1, sewer: 100), phase(10, sewer: 1000)]
   applications = [project("Hill", 90, phases), project("Depot", 50, phases, :affordable)]
   var round = town(applications, sewer: 6000, years: 2, future_percent: 50)
   round.limits[0].permits = 2

@@ -1,7 +1,7 @@
 // These tests run the real main on a simulated machine.
 import server/scenarios { CommandResult, run_command }
 import ./rounds { Limits, Phase }
-import ./samples { built_by, mill_and_birch, project, sized, town }
+import ./samples { built_by, mill_and_birch, phase, project, town }
 
 const demo: [u8] = embed "../demo/2027.json"
 const demo_report: [u8] = embed "../test/2027.out"
@@ -31,7 +31,7 @@ test "plan --json prints the library's plan" with scenarios {
 
 test "plan --json has just these fields, in this order" with scenarios {
   with_tool(() => {
-    hill = built_by("Acme", project("Hill", 90, [sized(12, 1200), sized(21, 2100)]))
+    hill = built_by("Acme", project("Hill", 90, [phase(12, sewer: 1200), phase(21, sewer: 2100)]))
     input = json.encode(town([hill], sewer: 6000, future_percent: 100))
     run = run_command("plan - --json", input: input)
     expect run.exit_code == 0
@@ -58,7 +58,7 @@ test "what next prints can be read as the following round" with scenarios {
 
 test "next carries over builders and their limits as entered, and adds none" with scenarios {
   with_tool(() => {
-    south = built_by(" ACME", project("South", 80, [sized(21, 0)]))
+    south = built_by(" ACME", project("South", 80, [phase(21, sewer: 0)]))
     input = json.encode(town([south], years: 2, builder_limit: 0))
     next = run_command("next -", input: input).stdout
     expect next.contains(`"builder": " ACME"`) and next.contains(`"builder_limit": 0`)
@@ -72,7 +72,8 @@ test "next carries over builders and their limits as entered, and adds none" wit
 
 test "the year 9999 has a plan, but no next round" with scenarios {
   with_tool(() => {
-    var round = town([project("Hill", 90, [sized(12, 1200)])], sewer: 6000, future_percent: 100)
+    var round =
+      town([project("Hill", 90, [phase(12, sewer: 1200)])], sewer: 6000, future_percent: 100)
     round.year = 9999
     round.limits[0].year = 9999
 
@@ -157,10 +158,10 @@ test "a mistake in the round is named, and nothing is awarded" with scenarios {
 test "a refusal names the limits first, then the applications, then the promises" with scenarios {
   with_tool(() => {
     applications = [
-      project("Mill", 20, [sized(21, 2100, granted: 2028)]),
-      project("Pond", 20, [sized(21, 2100, granted: 2027)]),
+      project("Mill", 20, [phase(21, sewer: 2100, granted: 2028)]),
+      project("Pond", 20, [phase(21, sewer: 2100, granted: 2027)]),
       project("Oak", 10, []),
-      built_by("", project("Elm", 99, [sized(1, 100)])),
+      built_by("", project("Elm", 99, [phase(1, sewer: 100)])),
     ]
 
     var round = town(applications, sewer: 6000, years: 2, future_percent: 100)
@@ -181,7 +182,10 @@ test "a refusal names the limits first, then the applications, then the promises
 test "a project that's entered in two spellings is refused" with scenarios {
   with_tool(() => {
     for (first, second) in [("Mill Pond", "Mill  Pond"), ("Yılmaz Court", "YILMAZ COURT")] {
-      applications = [project(first, 1, [sized(5, 500)]), project(second, 1, [sized(5, 500)])]
+      applications = [
+        project(first, 1, [phase(5, sewer: 500)]),
+        project(second, 1, [phase(5, sewer: 500)]),
+      ]
       for command in ["plan -", "next -"] {
         expect run_command(command, input: json.encode(town(applications, years: 2)))
           == refusal("application \"{second}\": another application has the same name")
@@ -197,7 +201,7 @@ fn mill(phases: [Phase], years: Size = 1) -> Text {
 test "a project whose only promise is mistyped as a past year is refused" with scenarios {
   with_tool(() => {
     for command in ["plan -", "next -"] {
-      expect run_command(command, input: mill([sized(15, 4500, granted: 2017)])) == refusal(
+      expect run_command(command, input: mill([phase(15, sewer: 4500, granted: 2017)])) == refusal(
         `application "Mill": it's already finished, since all its phases are granted for past years`
       )
     }
@@ -207,10 +211,10 @@ test "a project whose only promise is mistyped as a past year is refused" with s
 test "a promise for this year is accepted, and so is a past one with a phase to come"
     with scenarios {
   with_tool(() => {
-    run = run_command("plan - --json", input: mill([sized(15, 4500, granted: 2027)]))
+    run = run_command("plan - --json", input: mill([phase(15, sewer: 4500, granted: 2027)]))
     expect json.decode<plans.Plan>(run.stdout).schedule[0].free_permits == 5
 
-    unfinished = mill([sized(15, 4500, granted: 2017), sized(5, 1500)])
+    unfinished = mill([phase(15, sewer: 4500, granted: 2017), phase(5, sewer: 1500)])
     plan = json.decode<plans.Plan>(run_command("plan - --json", input: unfinished).stdout)
     expect plan.schedule[0].grants.map(grant => grant.phase) == [2]
   })
@@ -230,12 +234,14 @@ test "postpone prints the same round in next's form, with just that year changed
 
 test "postpone finds a project by another spelling, and keeps its own" with scenarios {
   with_tool(() => {
-    court = project("Yılmaz Court", 1, [sized(10, 1000, granted: 2027)])
+    court = project("Yılmaz Court", 1, [phase(10, sewer: 1000, granted: 2027)])
     round = town([court], sewer: 6000, years: 2, future_percent: 100, builder_limit: 10)
     run = run_command("postpone - 'YILMAZ  COURT' 1 2028", input: json.encode(round))
     expect run.exit_code == 0
-    expect json.decode<Round>(run.stdout)
-      == Round { ..round, applications: [project("Yılmaz Court", 1, [sized(10, 1000, 2028)])] }
+    expect json.decode<Round>(run.stdout) == Round {
+      ..round,
+      applications: [project("Yılmaz Court", 1, [phase(10, sewer: 1000, granted: 2028)])],
+    }
   })
 }
 
@@ -268,7 +274,8 @@ fn check_mill_is_refused(round: Round, reason: Str) {
 
 test "a move that would break one of the town's rules says which" with scenarios {
   with_tool(() => {
-    entered = mill([sized(6, 3000, granted: 2027), sized(4, 1000, granted: 2028)], years: 3)
+    entered =
+      mill([phase(6, sewer: 3000, granted: 2027), phase(4, sewer: 1000, granted: 2028)], years: 3)
     expect run_command("postpone - Mill 1 2029", input: entered) == refusal(
       `can't postpone phase 1 of "Mill" to 2029: `
         + "phase 2 depends on it, and is promised for an earlier year"
@@ -303,8 +310,8 @@ test "a move that would break one of the town's rules says which" with scenarios
 test "a move that would break several of the town's rules names the first" with scenarios {
   with_tool(() => {
     applications = [
-      built_by("Acme", project("Mill", 20, [sized(8, 5000, granted: 2027)])),
-      built_by("Acme", project("Pond", 20, [sized(4, 400, granted: 2028)])),
+      built_by("Acme", project("Mill", 20, [phase(8, sewer: 5000, granted: 2027)])),
+      built_by("Acme", project("Pond", 20, [phase(4, sewer: 400, granted: 2028)])),
     ]
 
     var round = town(applications, sewer: 6000, years: 2, future_percent: 50)
@@ -345,7 +352,7 @@ test "postpone needs a project and two numbers" with scenarios {
 
 test "a phase or a year is a wrong command line only if it doesn't fit in 64 bits" with scenarios {
   with_tool(() => {
-    entered = mill([sized(8, 800, granted: 2027)], years: 2)
+    entered = mill([phase(8, sewer: 800, granted: 2027)], years: 2)
     largest = "9223372036854775807"
     expect run_command("postpone - Mill {largest} 2028", input: entered) == refusal(
       "can't postpone phase {largest} of \"Mill\" to 2028: the project has no such phase"
@@ -364,10 +371,10 @@ test "a phase or a year is a wrong command line only if it doesn't fit in 64 bit
 test "any name can be postponed, though one that looks like an option follows --" with scenarios {
   with_tool(() => {
     for name in ["14", "help", `A\B "C"`, "\u{c9}cole", "-North"] {
-      entered = json.encode(town([project(name, 1, [sized(1, 0, granted: 2027)])], years: 2))
+      entered = json.encode(town([project(name, 1, [phase(1, sewer: 0, granted: 2027)])], years: 2))
       run = run_command("postpone - -- '{name}' 1 2028", input: entered)
       expect json.decode<Round>(run.stdout).applications
-        == [project(name, 1, [sized(1, 0, granted: 2028)])]
+        == [project(name, 1, [phase(1, sewer: 0, granted: 2028)])]
     }
   })
 }

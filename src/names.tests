@@ -4,7 +4,7 @@ import random
 import ./carryover { next_round }
 import ./plans { plan }
 import ./postponements { Refusal, postpone }
-import ./rounds { Application, Category, Round, Year }
+import ./rounds { Application, Category, Round }
 import ./samples { built_by, phase, project, town }
 
 // No symbol is the same as another, or as several others together.
@@ -62,10 +62,6 @@ fn words(symbols: [Symbol]) -> List<List<Symbol>> {
   symbols.split_where(it => it is :gap).filter(word => not word.is_empty()).map(word => copy word)
 }
 
-fn one_home(name: Str, granted: Year? = none, category: Category = :general) -> Application {
-  project(name, 1, [phase(1, granted: granted)], category)
-}
-
 // Each year has two permits, and a builder's limit is one.
 fn round_of(applications: [Application]) -> Round {
   town(applications, permits: 2, years: 2, future_percent: 100, builder_limit: 1)
@@ -74,9 +70,9 @@ fn round_of(applications: [Application]) -> Round {
 fn check_as_builders(one: Str, other: Str, is_same: Bool) {
   for category in [Category.general, Category.single_lot] {
     applications = [
-      built_by(one, one_home("North", category: category)),
-      built_by(other, one_home("South", category: category)),
-      one_home("Birch", category: category),
+      built_by(one, project("North", 1, [phase(1)], category)),
+      built_by(other, project("South", 1, [phase(1)], category)),
+      project("Birch", 1, [phase(1)], category),
     ]
     year = plan(round_of(applications)).schedule[0]
     expect year.grants.map(it => it.project) == ["North", if is_same { "Birch" } else { "South" }]
@@ -84,22 +80,25 @@ fn check_as_builders(one: Str, other: Str, is_same: Bool) {
     expect year.builders.map(it => it.builder) == listed
   }
 
-  south = built_by(other, one_home("South", 2028))
-  round = round_of([built_by(one, one_home("North", 2027)), south])
+  south = built_by(other, project("South", 1, [phase(1, granted: 2028)]))
+  round = round_of([built_by(one, project("North", 1, [phase(1, granted: 2027)])), south])
   expect next_round(round).applications == [south]
   if is_same {
     expect postpone(round, "North", 1, 2028) fails Refusal { reason: :builder_limit, .. }
   } else {
     expect postpone(round, "North", 1, 2028)
-      == round_of([built_by(one, one_home("North", 2028)), south])
+      == round_of([built_by(one, project("North", 1, [phase(1, granted: 2028)])), south])
   }
 }
 
 fn check_as_projects(one: Str, other: Str, is_same: Bool) {
-  alone = round_of([one_home(one, 2027)])
-  both = round_of([one_home(one, 2028), one_home(other, 2028)])
+  alone = round_of([project(one, 1, [phase(1, granted: 2027)])])
+  both = round_of([
+    project(one, 1, [phase(1, granted: 2028)]),
+    project(other, 1, [phase(1, granted: 2028)]),
+  ])
   if is_same {
-    expect postpone(alone, other, 1, 2028) == round_of([one_home(one, 2028)])
+    expect postpone(alone, other, 1, 2028) == round_of([project(one, 1, [phase(1, granted: 2028)])])
     expect plan(both) fails :application(_, :repeated_name)
     expect next_round(both) fails :application(_, :repeated_name)
   } else {

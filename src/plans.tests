@@ -1,5 +1,4 @@
-import ./rounds { Phase }
-import ./samples { built_by, lot, phase, project, sized, town }
+import ./samples { built_by, lot, phase, project, town }
 
 test "the schedule lists each year's grants, best first, and what's still free" {
   round = town(
@@ -62,7 +61,7 @@ test "each year lists its named builders, as the round first orders and spells t
 }
 
 test "the sewer that a future year holds for a reserve shows as free" {
-  big = project("Big", 1, [sized(16, 6000), sized(16, 4800)])
+  big = project("Big", 1, [phase(16, sewer: 6000), phase(16, sewer: 4800)])
   later = plan(town([big], sewer: 6000, single_lots: 4, years: 2, future_percent: 100)).schedule[1]
   expect (later.free_permits, later.free_sewer) == (4, 1200)
 }
@@ -91,9 +90,9 @@ test "each waiting phase has its reason" {
     phase(15),
     phase(21),
     phase(1),
-    Phase { homes: 1, sewer: 1001, after: 0 },
+    phase(1, sewer: 1001, after: 0),
     phase(20, after: 0),
-    Phase { homes: 5, sewer: 1000, after: 0 },
+    phase(5, sewer: 1000, after: 0),
   ]
 
   expect plan(town([project("A", 1, phases)])).waiting[0].phases.map(it => it.reason)
@@ -101,8 +100,8 @@ test "each waiting phase has its reason" {
 }
 
 test "only a project that has started gets past years that have no permits" {
-  hill = project("Hill", 90, [sized(1, 100, granted: 2026), sized(5, 500)])
-  birch = project("Birch", 50, [sized(5, 500)])
+  hill = project("Hill", 90, [phase(1, sewer: 100, granted: 2026), phase(5, sewer: 500)])
+  birch = project("Birch", 50, [phase(5, sewer: 500)])
   var round = town([hill, birch], sewer: 6000, years: 3, future_percent: 100)
   for edit limits in round.limits[..2] {
     limits.permits = 0
@@ -131,31 +130,28 @@ fn summary(round: Round) -> Text {
 }
 
 fn depot(score: Count, homes: Homes) -> Application {
-  project("Depot", score, [sized(homes, homes * 300)], :affordable)
-}
-
-fn sewered_lot(name: Str, score: Count) -> Application {
-  project(name, score, [sized(1, 300)], :single_lot)
+  project("Depot", score, [phase(homes, sewer: homes * 300)], :affordable)
 }
 
 test "a single lot gets its sewer ahead of a better affordable project" {
-  round = town([depot(80, 12), sewered_lot("Elm", 50)], sewer: 3600, affordable: 12, single_lots: 4)
+  round =
+    town([depot(80, 12), lot("Elm", 50, sewer: 300)], sewer: 3600, affordable: 12, single_lots: 4)
   expect summary(round) == "granted Elm; waiting Depot for sewer; 19 free"
   expect plan(round).waiting[0].next_credit == 5
 }
 
 test "a top-up may use what the single lots left of their reserve" {
-  applications = [project("Big", 90, [sized(15, 4500)]), depot(50, 12)]
+  applications = [project("Big", 90, [phase(15, sewer: 4500)]), depot(50, 12)]
   var round = town(applications, permits: 15, sewer: 6000, affordable: 10, single_lots: 4)
   expect summary(round) == "granted Depot; waiting Big for permits; 3 free"
 
-  for name in ["A", "B", "C", "D"] { round.applications.push(sewered_lot(name, 10)) }
+  for name in ["A", "B", "C", "D"] { round.applications.push(lot(name, 10, sewer: 300)) }
   expect summary(round) == "granted A B C D; waiting Big for permits, Depot for permits; 11 free"
 }
 
 test "single lots go first when promises have left too little for both reserves" {
-  mill = project("Mill", 0, [sized(10, 1000, granted: 2027)])
-  applications = [mill, depot(90, 10), sewered_lot("Elm", 10)]
+  mill = project("Mill", 0, [phase(10, sewer: 1000, granted: 2027)])
+  applications = [mill, depot(90, 10), lot("Elm", 10, sewer: 300)]
   expect summary(town(applications, sewer: 6000, affordable: 10, single_lots: 4))
     == "granted Elm Mill; waiting Depot for permits; 9 free"
 }

@@ -1,7 +1,7 @@
 import ./carryover
 import ./plans { BuilderPermits }
-import ./rounds { Application, Category, Count, Homes, Percent }
-import ./samples { built_by, mill_and_birch, phase, project, roomy_town, sized, town }
+import ./rounds { Application, Category, Count, Homes, Phase }
+import ./samples { built_by, lot, mill_and_birch, phase, project, roomy_town, town }
 
 // Why the move is refused, or none if it's made.
 fn refused(round: Round, name: Str, number: Int, year: Int) -> Reason? {
@@ -16,8 +16,11 @@ test "a postponed phase is an earlier promise for its new year, and frees its ol
 
   moved = postpone(round, "Mill", 2, 2028)
   expect moved == roomy_town([
-    project("Mill", 20, [sized(8, 800, granted: 2026), sized(12, 1200, granted: 2028)]),
-    project("Birch", 50, [sized(10, 1000)]),
+    project("Mill", 20, [
+      phase(8, sewer: 800, granted: 2026),
+      phase(12, sewer: 1200, granted: 2028),
+    ]),
+    project("Birch", 50, [phase(10, sewer: 1000)]),
   ])
 
   schedule = plans.plan(moved).schedule
@@ -37,11 +40,12 @@ test "a project is found as names are compared, and a phase may be postponed twi
 }
 
 test "a project keeps its builder, its credit and its waiting phase" {
-  phases = [sized(6, 600, granted: 2028), sized(30, 3000)]
+  phases = [phase(6, sewer: 600, granted: 2028), phase(30, sewer: 3000)]
   pond = Application { ..built_by("Acme", project("Pond", 30, phases)), credit: 10 }
   moved = postpone(roomy_town([pond]), "Pond", 1, 2029)
-  expect moved.applications
-    == [Application { ..pond, phases: [sized(6, 600, granted: 2029), sized(30, 3000)] }]
+  expect moved.applications == [
+    Application { ..pond, phases: [phase(6, sewer: 600, granted: 2029), phase(30, sewer: 3000)] },
+  ]
 
   schedule = plans.plan(moved).schedule
   expect schedule[1].builders.is_empty()
@@ -51,10 +55,10 @@ test "a project keeps its builder, its credit and its waiting phase" {
 }
 
 test "a postponed single lot is carried into the next round" {
-  elm = project("Elm", 10, [sized(1, 100, granted: 2027)], :single_lot)
+  elm = lot("Elm", 10, sewer: 100, granted: 2027)
   expect carryover.next_round(roomy_town([elm])).applications.is_empty()
   expect carryover.next_round(postpone(roomy_town([elm]), "Elm", 1, 2028)).applications
-    == [Application { ..elm, phases: [sized(1, 100, granted: 2028)] }]
+    == [Application { ..elm, phases: [phase(1, sewer: 100, granted: 2028)] }]
 }
 
 test "only a promise that's still to come moves, and only to a later year that has limits" {
@@ -94,111 +98,112 @@ test "a round that can't be planned is refused first, even if the move would men
   expect postpone(round, "Mill", 2, 2028) fails Problem.application("Birch", :blank_builder)
 }
 
-// A project whose one phase is promised for `year`.
-fn promised(
-  name: Str,
-  homes: Homes,
-  sewer: Count,
-  year: Year,
+// Adds a project whose one phase is promised for 2027, and says why that can't move to 2028.
+fn refused_in(
+  take round: Round,
+  moving: Phase,
   category: Category = :general,
-) -> Application {
-  project(name, 1, [sized(homes, sewer, granted: year)], category)
-}
-
-// Why `mover` can't go to 2028, beside the promises of these others. That year has 20 permits and
-// 1,000 of sewer.
-fn refused_beside(
-  others: [Application],
-  mover: Application,
-  future_percent: Percent = 100,
-  affordable: Count = 0,
-  single_lots: Count = 0,
-  builder_limit: Count? = none,
+  builder: Text? = none,
 ) -> Reason? {
-  var round = town(others, 20, 1000, affordable, single_lots, 2, future_percent, builder_limit)
-  round.applications.push(mover)
-  refused(round, mover.name, 1, 2028)
+  mover = project("Mover", 1, [Phase { ..moving, granted: 2027 }], category)
+  round.applications.push(Application { ..mover, builder })
+  refused(round, "Mover", 1, 2028)
 }
 
 test "a move may fill its new year's permits and sewer, but not exceed them" {
-  others = [promised("Other", 8, 400, 2028)]
+  other = project("Other", 1, [phase(8, sewer: 400, granted: 2028)])
+  round = town([other], years: 2, future_percent: 100)
   category = each(Category.general, Category.affordable)
-  expect refused_beside(others, promised("A", 12, 600, 2027, category)) is none
-  expect refused_beside(others, promised("A", 13, 600, 2027, category)) == :permits
-  expect refused_beside(others, promised("A", 12, 601, 2027, category)) == :sewer
+  expect refused_in(round, phase(12, sewer: 600), category) is none
+  expect refused_in(round, phase(13, sewer: 600), category) == :permits
+  expect refused_in(round, phase(12, sewer: 601), category) == :sewer
 }
 
 test "a move stays within the future share, which rounds down" {
-  others = [promised("Other", 4, 40, 2028)]
-  expect refused_beside(others, promised("A", 6, 500, 2027), future_percent: 54) is none
-  expect refused_beside(others, promised("A", 7, 500, 2027), future_percent: 54) == :future_share
-  expect refused_beside(others, promised("A", 6, 501, 2027), future_percent: 54) == :future_share
-  expect refused_beside([], promised("A", 1, 0, 2027, each(Category.all)), future_percent: 0)
-    == :future_share
+  other = project("Other", 1, [phase(4, sewer: 40, granted: 2028)])
+  round = town([other], years: 2, future_percent: 54)
+  expect refused_in(round, phase(6, sewer: 500)) is none
+  expect refused_in(round, phase(7, sewer: 500)) == :future_share
+  expect refused_in(round, phase(6, sewer: 501)) == :future_share
+
+  closed = town([], years: 2, future_percent: 0)
+  expect refused_in(closed, phase(1, sewer: 0), each(Category.all)) == :future_share
 }
 
 test "a move may use its own reserve, but not another category's" {
+  round = town([], affordable: 6, single_lots: 4, years: 2, future_percent: 100)
   for (category, most) in [(Category.general, 10), (Category.affordable, 16)] {
-    fitting = promised("A", Homes(most), 0, 2027, category)
-    expect refused_beside([], fitting, affordable: 6, single_lots: 4) is none
-    larger = promised("A", Homes(most + 1), 0, 2027, category)
-    expect refused_beside([], larger, affordable: 6, single_lots: 4) == :reserved_permits
+    expect refused_in(round, phase(Homes(most), sewer: 0), category) is none
+    expect refused_in(round, phase(Homes(most + 1), sewer: 0), category) == :reserved_permits
   }
 
-  lot = promised("Lot", 1, 0, 2027, :single_lot)
-  expect refused_beside([], lot, affordable: 19, single_lots: 1) is none
-  expect refused_beside([], lot, affordable: 20) == :reserved_permits
+  one_for_lots = town([], affordable: 19, single_lots: 1, years: 2, future_percent: 100)
+  expect refused_in(one_for_lots, phase(1, sewer: 0), :single_lot) is none
+  none_for_lots = town([], affordable: 20, years: 2, future_percent: 100)
+  expect refused_in(none_for_lots, phase(1, sewer: 0), :single_lot) == :reserved_permits
 }
 
 test "a move leaves the sewer that's held for another category's reserve" {
-  expect refused_beside([], promised("A", 1, 800, 2027), single_lots: 4) is none
-  expect refused_beside([], promised("A", 1, 801, 2027), single_lots: 4) == :held_sewer
-  expect refused_beside([], promised("A", 1, 1000, 2027, :single_lot), single_lots: 4) is none
+  var round = town([], single_lots: 4, years: 2, future_percent: 100)
+  expect refused_in(round, phase(1, sewer: 800)) is none
+  expect refused_in(round, phase(1, sewer: 801)) == :held_sewer
+  expect refused_in(round, phase(1, sewer: 1000), :single_lot) is none
 
   // This promise has already cut into that sewer.
-  others = [promised("Other", 1, 900, 2028)]
-  expect refused_beside(others, promised("A", 1, 0, 2027), single_lots: 4) is none
-  expect refused_beside(others, promised("A", 1, 1, 2027), single_lots: 4) == :held_sewer
+  round.applications.push(project("Other", 1, [phase(1, sewer: 900, granted: 2028)]))
+  expect refused_in(round, phase(1, sewer: 0)) is none
+  expect refused_in(round, phase(1, sewer: 1)) == :held_sewer
 }
 
 test "a move keeps its builder within the limit, unless it's its only general phase there" {
-  others = [built_by("ACME ", promised("Other", 4, 0, 2028))]
-  large = promised("A", 7, 0, 2027)
-  expect refused_beside(others, built_by("Acme", large), builder_limit: 11) is none
-  expect refused_beside(others, built_by("Acme", large), builder_limit: 10) == :builder_limit
-  expect refused_beside(others, built_by("Birch", large), builder_limit: 0) is none
+  other = built_by("ACME ", project("Other", 1, [phase(4, sewer: 0, granted: 2028)]))
+  cases: List<(Count, Category, Text, Reason?)> = [
+    (11, :general, "Acme", none),
+    (10, :general, "Acme", :builder_limit),
+    (0, :general, "Birch", none),
+    (0, :affordable, "Acme", none),
+  ]
 
-  affordable = built_by("Acme", promised("A", 7, 0, 2027, :affordable))
-  expect refused_beside(others, affordable, builder_limit: 0) is none
+  for (limit, category, builder, expected) in cases {
+    round = town([other], years: 2, future_percent: 100, builder_limit: limit)
+    expect refused_in(round, phase(7, sewer: 0), category, builder) == expected
+  }
 
-  phases = [phase(7, granted: 2027), phase(4, granted: 2028)]
-  expect refused_beside([], project("No builder", 1, phases), builder_limit: 10) == :builder_limit
+  alone = project("No builder", 1, [phase(7, granted: 2027), phase(4, granted: 2028)])
+  round = town([alone], years: 2, future_percent: 100, builder_limit: 10)
+  expect refused(round, "No builder", 1, 2028) == :builder_limit
 }
 
 test "a move counts its builder's promises however the name is spaced" {
   applications = [
-    built_by("Acme Homes", promised("North", 6, 600, 2027)),
-    built_by("Acme  Homes", promised("South", 6, 600, 2028)),
+    built_by("Acme Homes", project("North", 1, [phase(6, sewer: 600, granted: 2027)])),
+    built_by("Acme  Homes", project("South", 1, [phase(6, sewer: 600, granted: 2028)])),
   ]
   round = town(applications, sewer: 6000, years: 2, future_percent: 100, builder_limit: 10)
   expect refused(round, "North", 1, 2028) == :builder_limit
 }
 
 test "a single lot can't join another of its builder's" {
-  others = [built_by("Acme", promised("Other", 1, 0, 2028, :single_lot))]
-  lot = promised("Lot", 1, 0, 2027, :single_lot)
-  expect refused_beside(others, built_by("Acme", lot)) == :builder_limit
-  expect refused_beside(others, built_by("Birch", lot)) is none
+  other = built_by("Acme", lot("Other", 1, sewer: 0, granted: 2028))
+  round = town([other], years: 2, future_percent: 100)
+  expect refused_in(round, phase(1, sewer: 0), :single_lot, builder: "Acme") == :builder_limit
+  expect refused_in(round, phase(1, sewer: 0), :single_lot, builder: "Birch") is none
 }
 
 test "a move goes ahead of the commitments that the round has yet to make" {
-  round = roomy_town([promised("Mill", 12, 0, 2027), project("Oak", 99, [phase(8), phase(20)])])
+  round = roomy_town([
+    project("Mill", 1, [phase(12, sewer: 0, granted: 2027)]),
+    project("Oak", 99, [phase(8), phase(20)]),
+  ])
   expect awards.award(round).applications[1].phases[1].granted == 2028
   expect awards.award(postpone(round, "Mill", 1, 2028)).applications[1].phases[1].granted == 2029
 }
 
 test "a promise that stands beyond a lowered limit doesn't stop a move to another year" {
-  var round = roomy_town([promised("Mill", 12, 0, each(2027, 2028)), promised("Oak", 8, 0, 2028)])
+  var round = roomy_town([
+    project("Mill", 1, [phase(12, sewer: 0, granted: each(2027, 2028))]),
+    project("Oak", 1, [phase(8, sewer: 0, granted: 2028)]),
+  ])
   round.future_percent = 60
   round.limits[1].affordable_reserve = 20
   expect refused(round, "Mill", 1, 2029) is none

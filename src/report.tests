@@ -1,4 +1,4 @@
-import ./rounds { Application, Phase }
+import ./rounds { Application }
 import ./samples { built_by, lot, phase, project, town }
 
 test "an empty round still shows its capacity" {
@@ -35,10 +35,7 @@ test "the builders follow the capacity, year by year" {
 
 test "each waiting phase has a row, with its reason in words" {
   oak = project("Oak", 9, [phase(15), phase(21), phase(1), phase(6, after: 1)])
-  elm = project("Elm", 1, [
-    Phase { homes: 2, sewer: 1001 },
-    Phase { homes: 3, sewer: 900, after: 0 },
-  ])
+  elm = project("Elm", 1, [phase(2, sewer: 1001), phase(3, sewer: 900, after: 0)])
   report = text(plans.plan(town([Application { ..elm, credit: 3 }, oak])))
   expect report.split_text("\n\n").last() == """
     Waiting

@@ -1,14 +1,14 @@
 // Short ways to write rounds in tests.
 import ./rounds { Application, Category, Count, Homes, Limits, Percent, Phase, Round, Year }
 
-// A phase whose homes need 10 units of sewer each.
-pub fn phase(homes: Homes, after: Count? = none, granted: Year? = none) -> Phase {
-  Phase { homes, sewer: homes * 10, after, granted }
-}
-
-// A phase with a sewer demand of its own.
-pub fn sized(homes: Homes, sewer: Count, granted: Year? = none) -> Phase {
-  Phase { homes, sewer, granted }
+// Unless `sewer` gives the whole phase's demand, its homes need 10 units each.
+pub fn phase(
+  homes: Homes,
+  sewer: Count? = none,
+  after: Count? = none,
+  granted: Year? = none,
+) -> Phase {
+  Phase { homes, sewer: sewer else (homes * 10), after, granted }
 }
 
 pub fn project(
@@ -20,7 +20,9 @@ pub fn project(
   Application { name, category, score, phases: copy phases }
 }
 
-pub fn lot(name: Str, score: Count) -> Application { project(name, score, [phase(1)], :single_lot) }
+pub fn lot(name: Str, score: Count, sewer: Count? = none, granted: Year? = none) -> Application {
+  project(name, score, [phase(1, sewer: sewer, granted: granted)], :single_lot)
+}
 
 pub fn built_by(builder: Str, application: Application) -> Application {
   Application { ..application, builder }
@@ -57,7 +59,10 @@ pub fn roomy_town(applications: [Application]) -> Round {
 // Mill's promise for this year leaves too few permits for Birch.
 pub fn mill_and_birch() -> Round {
   roomy_town([
-    project("Mill", 20, [sized(8, 800, granted: 2026), sized(12, 1200, granted: 2027)]),
-    project("Birch", 50, [sized(10, 1000)]),
+    project("Mill", 20, [
+      phase(8, sewer: 800, granted: 2026),
+      phase(12, sewer: 1200, granted: 2027),
+    ]),
+    project("Birch", 50, [phase(10, sewer: 1000)]),
   ])
 }

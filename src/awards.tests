@@ -220,7 +220,8 @@ test "sewer that's freed partway through a pass goes to the next project in that
 test "the largest numbers don't overflow" {
   huge = Int.max_value()
   phases = [huge, huge / 2, 1].map(homes => Phase { homes: Homes(homes), sewer: Count(homes) })
-  round = town([affordable(huge - 5, phases)], huge, huge, affordable: huge, years: 2)
+  round =
+    town([affordable(huge - 5, phases)], permits: huge, sewer: huge, affordable: huge, years: 2)
   expect outcome(round) == "2027 2028 -"
 }
 
@@ -228,6 +229,7 @@ test "the largest reserves hold their sewer to the last unit" {
   huge = Int.max_value()
   for (sewer, expected) in [(1, "2027 2028"), (2, "2027 -")] {
     big = project("Big", 1, [phase(huge, sewer: 0), phase(1, sewer: Count(sewer))])
-    expect outcome(town([big], huge, huge, huge - 2, single_lots: 1, years: 2)) == expected
+    round = town([big], permits: huge, sewer: huge, affordable: huge - 2, single_lots: 1, years: 2)
+    expect outcome(round) == expected
   }
 }

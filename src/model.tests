@@ -560,8 +560,16 @@ test "a crowded future year matches the model, and keeps the rules" {
 
   for affordable in 0..=5 {
     for single_lots in 0..=5 - affordable {
-      round = samples.town([promised, started], 5, 1000, affordable, single_lots, years: 2)
-      check_round(Round { ..round, future_percent: 100 })
+      check_round(
+        samples.town(
+          [promised, started],
+          permits: 5,
+          affordable: affordable,
+          single_lots: single_lots,
+          years: 2,
+          future_percent: 100,
+        )
+      )
     }
   }
 }

@@ -63,7 +63,7 @@ fn words(symbols: [Symbol]) -> List<List<Symbol>> {
 }
 
 // Each year has two permits, and a builder's limit is one.
-fn round_of(applications: [Application]) -> Round {
+fn two_permit_town(applications: [Application]) -> Round {
   town(applications, permits: 2, years: 2, future_percent: 100, builder_limit: 1)
 }
 
@@ -74,31 +74,32 @@ fn check_as_builders(one: Str, other: Str, is_same: Bool) {
       built_by(other, project("South", 1, [phase(1)], category)),
       project("Birch", 1, [phase(1)], category),
     ]
-    year = plan(round_of(applications)).schedule[0]
+    year = plan(two_permit_town(applications)).schedule[0]
     expect year.grants.map(it => it.project) == ["North", if is_same { "Birch" } else { "South" }]
     listed: List<Text> = if is_same { [one] } else { [one, other] }
     expect year.builders.map(it => it.builder) == listed
   }
 
   south = built_by(other, project("South", 1, [phase(1, granted: 2028)]))
-  round = round_of([built_by(one, project("North", 1, [phase(1, granted: 2027)])), south])
+  round = two_permit_town([built_by(one, project("North", 1, [phase(1, granted: 2027)])), south])
   expect next_round(round).applications == [south]
   if is_same {
     expect postpone(round, "North", 1, 2028) fails Refusal { reason: :builder_limit, .. }
   } else {
     expect postpone(round, "North", 1, 2028)
-      == round_of([built_by(one, project("North", 1, [phase(1, granted: 2028)])), south])
+      == two_permit_town([built_by(one, project("North", 1, [phase(1, granted: 2028)])), south])
   }
 }
 
 fn check_as_projects(one: Str, other: Str, is_same: Bool) {
-  alone = round_of([project(one, 1, [phase(1, granted: 2027)])])
-  both = round_of([
+  alone = two_permit_town([project(one, 1, [phase(1, granted: 2027)])])
+  both = two_permit_town([
     project(one, 1, [phase(1, granted: 2028)]),
     project(other, 1, [phase(1, granted: 2028)]),
   ])
   if is_same {
-    expect postpone(alone, other, 1, 2028) == round_of([project(one, 1, [phase(1, granted: 2028)])])
+    expect postpone(alone, other, 1, 2028)
+      == two_permit_town([project(one, 1, [phase(1, granted: 2028)])])
     expect plan(both) fails :application(_, :repeated_name)
     expect next_round(both) fails :application(_, :repeated_name)
   } else {

@@ -1,4 +1,4 @@
-import ./samples { built_by, lot, phase, project, town }
+import ./samples { built_by, lot, phase, project, summary, town }
 
 test "the schedule lists each year's grants, best first, and what's still free" {
   round = town(
@@ -121,14 +121,6 @@ test "only a project that has started gets past years that have no permits" {
   ]
 }
 
-// Who gets this year's permits, why the rest wait, and how many permits are left.
-fn summary(round: Round) -> Text {
-  result = plan(round)
-  granted = result.schedule[0].grants.map(grant => grant.project).join(" ")
-  waiting = result.waiting.map(it => "{it.project} for {it.phases[0].reason.name}").join(", ")
-  "granted {granted}; waiting {waiting}; {result.schedule[0].free_permits} free"
-}
-
 fn depot(score: Count, homes: Homes) -> Application {
   project("Depot", score, [phase(homes, sewer: homes * 300)], :affordable)
 }
@@ -136,22 +128,26 @@ fn depot(score: Count, homes: Homes) -> Application {
 test "a single lot gets its sewer ahead of a better affordable project" {
   round =
     town([depot(80, 12), lot("Elm", 50, sewer: 300)], sewer: 3600, affordable: 12, single_lots: 4)
-  expect summary(round) == "granted Elm; waiting Depot for sewer; 19 free"
+  expect summary(round) == "Elm; Depot for sewer"
+  expect plan(round).schedule[0].free_permits == 19
   expect plan(round).waiting[0].next_credit == 5
 }
 
 test "a top-up may use what the single lots left of their reserve" {
   applications = [project("Big", 90, [phase(15, sewer: 4500)]), depot(50, 12)]
   var round = town(applications, permits: 15, sewer: 6000, affordable: 10, single_lots: 4)
-  expect summary(round) == "granted Depot; waiting Big for permits; 3 free"
+  expect summary(round) == "Depot; Big for permits"
+  expect plan(round).schedule[0].free_permits == 3
 
   for name in ["A", "B", "C", "D"] { round.applications.push(lot(name, 10, sewer: 300)) }
-  expect summary(round) == "granted A B C D; waiting Big for permits, Depot for permits; 11 free"
+  expect summary(round) == "A B C D; Big for permits; Depot for permits"
+  expect plan(round).schedule[0].free_permits == 11
 }
 
 test "single lots go first when promises have left too little for both reserves" {
   mill = project("Mill", 0, [phase(10, sewer: 1000, granted: 2027)])
   applications = [mill, depot(90, 10), lot("Elm", 10, sewer: 300)]
-  expect summary(town(applications, sewer: 6000, affordable: 10, single_lots: 4))
-    == "granted Elm Mill; waiting Depot for permits; 9 free"
+  round = town(applications, sewer: 6000, affordable: 10, single_lots: 4)
+  expect summary(round) == "Elm Mill; Depot for permits"
+  expect plan(round).schedule[0].free_permits == 9
 }

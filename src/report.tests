@@ -22,7 +22,8 @@ test "the builders follow the capacity, year by year" {
     built_by("Acme", project("Depot", 8, [phase(5)], :affordable)),
   ]
 
-  sections = text(plans.plan(town(applications, 2000, 20_000, years: 2))).split_text("\n\n").list()
+  round = town(applications, permits: 2000, sewer: 20_000, years: 2)
+  sections = text(plans.plan(round)).split_text("\n\n").list()
   expect sections[2].starts_with("Capacity\n") and sections[4].starts_with("Waiting\n")
   expect sections[3] == """
     Builders

@@ -1,4 +1,5 @@
-// Short ways to write rounds in tests.
+// Short ways to write rounds, and to read their plans, in tests.
+import ./plans { plan }
 import ./rounds { Application, Category, Count, Homes, Limits, Percent, Phase, Round, Year }
 
 // Unless `sewer` gives the whole phase's demand, its homes need 10 units each.
@@ -28,7 +29,7 @@ pub fn built_by(builder: Str, application: Application) -> Application {
   Application { ..application, builder }
 }
 
-// A round for 2027, in which every year has the same limits.
+// A round for 2027, in which every year has the same limits. Pass the numbers by name.
 pub fn town(
   applications: [Application],
   permits: Count = 20,
@@ -65,4 +66,12 @@ pub fn mill_and_birch() -> Round {
     ]),
     project("Birch", 50, [phase(10, sewer: 1000)]),
   ])
+}
+
+// Who gets each year's permits, and why the rest wait, as in "Elm Oak, Oak; Birch for sewer".
+pub fn summary(round: Round) -> Text {
+  result = plan(round)
+  years = result.schedule.map(year => year.grants.map(grant => grant.project).join(" "))
+  waiting = result.waiting.map(it => "; {it.project} for {it.phases[0].reason.name}")
+  years.join(", ") + waiting.join("")
 }

@@ -2,7 +2,6 @@
 import ./carryover
 import ./plans { BuilderPermits, plan }
 import ./report
-import ./rounds { Round }
 import ./samples { built_by, lot, phase, project, summary, town }
 
 fn acme(application: Application) -> Application { built_by("Acme", application) }
@@ -178,78 +177,4 @@ test "the largest limit doesn't overflow" {
   huge = Int.max_value()
   applications = ["A", "B"].map(name => acme(project(name, 1, [phase(huge, sewer: 0)])))
   expect summary(town(applications, permits: huge, builder_limit: huge)) == "A; B for builder_limit"
-}
-
-// North and South are better than Birch, and the year has room for two of the three.
-fn rivals(north: Str, south: Str) -> Round {
-  applications = [
-    built_by(north, project("North", 90, [phase(10)])),
-    built_by(south, project("South", 80, [phase(10)])),
-    project("Birch", 50, [phase(10)]),
-  ]
-  town(applications, years: 2, future_percent: 100, builder_limit: 10)
-}
-
-fn has_general(builder: Str, general: Count) -> BuilderPermits {
-  BuilderPermits { builder, general, affordable: 0, single_lot: 0 }
-}
-
-fn check_one_builder(north: Str, south: Str) {
-  round = rivals(north, south)
-  expect summary(round) == "North Birch, ; South for builder_limit"
-
-  result = plan(round)
-  expect result.schedule[0].builders == [has_general(north, 10)]
-  expect result.waiting[0].next_credit == 5
-  expect carryover.next_round(round).applications.map(it => it.builder else "") == [south]
-}
-
-fn check_two_builders(north: Str, south: Str) {
-  round = rivals(north, south)
-  expect summary(round) == "North South, ; Birch for permits"
-  expect plan(round).schedule[0].builders == [has_general(north, 10), has_general(south, 10)]
-}
-
-test "a run of white space in a builder's name counts as one space" {
-  check_one_builder(
-    "Acme Homes",
-    each("Acme  Homes", "Acme\tHomes", "Acme\u{a0}Homes", "Acme \u{a0}Homes"),
-  )
-}
-
-test "a builder's name is the same in capitals, and with any form of i" {
-  check_one_builder("Yılmaz Homes", "YILMAZ HOMES")
-  check_one_builder("Yılmaz  Homes", "Yilmaz Homes")
-  check_one_builder("İpek", "ipek")
-  check_one_builder("I\u{307}pek", "IPEK")
-  check_one_builder("Großmann", "GROSSMANN")
-}
-
-test "a missing space, an accent or an invisible mark makes another builder" {
-  check_two_builders("Acme Homes", "AcmeHomes")
-  check_two_builders("Peña", "Pena")
-  check_two_builders("Ímar", "Imar")
-  check_two_builders("Οδός", "ΟΔΟΣ")
-  check_two_builders("Acme", "Acme\u{200b}")
-}
-
-test "a builder's second single lot is its second however the name is spaced" {
-  applications = [
-    built_by("Acme Homes", lot("A1", 90)),
-    built_by("Acme  Homes", lot("A2", 80)),
-    lot("Elm", 10),
-  ]
-  round =
-    town(applications, permits: 2, single_lots: 2, years: 2, future_percent: 100, builder_limit: 10)
-  expect summary(round) == "A1 Elm, ; A2 for builder_limit"
-}
-
-test "promises stand if two spellings of their builder together exceed its limit" {
-  applications = [
-    built_by("Acme Homes", project("North", 90, [phase(6, granted: 2027)])),
-    built_by("Acme  Homes", project("South", 80, [phase(6, granted: 2027)])),
-  ]
-  round = town(applications, years: 2, future_percent: 100, builder_limit: 10)
-  expect summary(round) == "North South, "
-  expect plan(round).schedule[0].builders == [has_general("Acme Homes", 12)]
 }

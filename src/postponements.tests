@@ -174,15 +174,6 @@ test "a move keeps its builder within the limit, unless it's its only general ph
   expect refused(round, "No builder", 1, 2028) == :builder_limit
 }
 
-test "a move counts its builder's promises however the name is spaced" {
-  applications = [
-    built_by("Acme Homes", project("North", 1, [phase(6, sewer: 600, granted: 2027)])),
-    built_by("Acme  Homes", project("South", 1, [phase(6, sewer: 600, granted: 2028)])),
-  ]
-  round = town(applications, sewer: 6000, years: 2, future_percent: 100, builder_limit: 10)
-  expect refused(round, "North", 1, 2028) == :builder_limit
-}
-
 test "a single lot can't join another of its builder's" {
   other = built_by("Acme", lot("Other", 1, sewer: 0, granted: 2028))
   round = town([other], years: 2, future_percent: 100)

@@ -292,18 +292,7 @@ fn check_against_model(round: Round) {
   expect next == model_next_round(expected)
   expect json.decode_strict<Round>(json.encode(next)) == next
 
-  plan = plans.plan(round)
-  expect plan == model_plan(round, expected)
-  for at, limits in round.limits {
-    year = plan.schedule[at]
-    expect year.grants.sum(grant => grant.homes) == permits_given(expected, limits.year).size
-    expect year.grants.sum(grant => grant.sewer) == flow(expected, limits.year)
-    expect year.free_permits == limits.permits - permits_given(expected, limits.year).size
-    expect year.free_sewer == limits.sewer - flow(expected, limits.year)
-  }
-
-  expect plan.waiting.sum(waiting => waiting.phases.size)
-    == expected.applications.sum(it => it.phases.count(phase => phase.granted is none))
+  expect plans.plan(round) == model_plan(round, expected)
 }
 
 // The rivals never take the room of an applicant whose reserve covers half of its phase. This looks

@@ -1,7 +1,7 @@
 // Makes years of rounds for a small town, from generated values.
 import random
-import ./carryover
-import ./rounds { Application, Category, Limits, Percent, Phase, Round, Year }
+import ../carryover
+import ../rounds { Application, Category, Limits, Percent, Phase, Round, Year }
 
 // The numbers are small so that ties, exact fits and full years are all common.
 type Small = Int where 0 <= it <= 7

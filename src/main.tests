@@ -4,6 +4,7 @@ import ./rounds { Limits, Phase }
 import ./samples { built_by, mill_and_birch, phase, project, town }
 
 const demo: [u8] = embed "../demo/2027.json"
+const readme: [u8] = embed "../README.md"
 const demo_report: [u8] = embed "../test/2027.out"
 
 fn with_tool(scene: fn()) { scenarios.run(main, autostart: false, scene) }
@@ -19,6 +20,11 @@ test "plan prints tables" with scenarios {
     expect run_command("plan -", input: demo_text())
       == CommandResult { stdout: demo_report.utf8_lossy() }
   })
+}
+
+test "README.md shows the demo, and just what plan prints for it" {
+  expect readme.contains("```json\n{demo_text()}```")
+  expect readme.contains("```text\n{demo_report.utf8_lossy()}```")
 }
 
 test "plan --json prints the library's plan" with scenarios {

@@ -6,7 +6,6 @@ import ./rules/input_rules { lots_have_one_home }
 import ./rules/phase_rules { grants_only, has_a_grant, is_in_order, only_gains }
 import ./rules/settled_rules {
   are_eligible_settled, are_reserves_settled, are_settled, is_settled, may_open_reserves,
-  serves_beyond_reserves,
 }
 import ./rules/stage_rules { allows, is_best_first, is_due, is_stage, is_turn, reserve_of }
 import ./rules/total_rules {
@@ -119,6 +118,18 @@ pub fn run(stage: Stage, order: [Size], edit applications: List<Application>, ed
 
   proof if is_final and stage is :future(percent) {
     settled_fills_future_share(percent, ledger, old applications, applications)
+  }
+}
+
+// Whether each project that gained by a change has none of its reserve left. That's so of an open
+// stage, since an eligible phase that had to wait for one was larger than its reserve.
+spec fn serves_beyond_reserves(
+  ledger: Ledger,
+  before: [Application],
+  after: [Application],
+) -> Bool {
+  after.size == before.size and every at, application in after {
+    application == before[at] or ledger.reserve_left(application.category) == 0
   }
 }
 

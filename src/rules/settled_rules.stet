@@ -52,15 +52,3 @@ pub spec fn may_open_reserves(stage: Stage, ledger: Ledger, applications: [Appli
     :first_lots | :reserved(_) | :future(_) => true
   }
 }
-
-// Whether each project that gained by a change has none of its reserve left. That's so of an open
-// stage, since an eligible phase that had to wait for one was larger than its reserve.
-pub spec fn serves_beyond_reserves(
-  ledger: Ledger,
-  before: [Application],
-  after: [Application],
-) -> Bool {
-  after.size == before.size and every at, application in after {
-    application == before[at] or ledger.reserve_left(application.category) == 0
-  }
-}

@@ -346,6 +346,8 @@ fn commit_future_years(
 
     // A future year starts no project, so each commitment is still to one that had started.
     proof still_only_started(round.year, entered, so_far, applications, round.year + ahead)
+
+    // This year is full for the phases that waited at the start, and the earlier years stay so.
     proof fills_future_share_from_start(
       round.limits[ahead],
       percent,

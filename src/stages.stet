@@ -194,6 +194,8 @@ fn consider(stage: Stage, project: Size, edit application: Application, edit led
   year = ledger.limits.year
   for at in 0..application.phases.size {
     invariant only_gains(old application, application, year, year)
+
+    // The phases still to come are untouched.
     invariant every rest in at..application.phases.size {
       application.phases[rest] == (old application).phases[rest]
     }
@@ -210,6 +212,8 @@ fn consider(stage: Stage, project: Size, edit application: Application, edit led
       application.category,
       ledger.permits_used - old ledger.permits_used,
     )
+
+    // Those that are done got the year just if it was due to them.
     invariant every done in 0..at {
       if (old application).phases[done].granted is none {
         (application.phases[done].granted is not none) == is_due(

@@ -75,7 +75,6 @@ pub proof fn turn_keeps_limit(
   prove every other in 0..before.size { keeps_limit_of(other, limits, before, after) } by {
     if same_builder(before, other, project) {
       same_builder_same_homes(other, project, :general, before, limits.year)
-      prove same_builder(after, other, project)
     }
   }
 }

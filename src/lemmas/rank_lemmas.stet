@@ -124,7 +124,6 @@ pub proof fn turns_protect_better(
       }
     }
   } by {
-    stages_only_gain(limits, before, firsts, lots, reserved, opened, after)
     prove every project in 0..before.size {
       every at in 0..before[project].phases.size { lost_fairly(limits, before, after, project, at) }
     } by {
